@@ -1,0 +1,34 @@
+// These tests run the real main on a simulated machine, where waiting takes no time.
+import extra/tui
+import server/scenarios { HostProcess, becomes_true, run_command, start_command, write_file }
+
+fn screen(program: HostProcess) -> Text {
+  var pane = tui.Pane.new(80, 24, 0)
+  _ = pane.push(program.terminal_output().bytes)
+  pane.frame(0).text()
+}
+
+fn shows(program: HostProcess, text: Str) -> Bool {
+  becomes_true(2s, () => screen(program).contains(text))
+}
+
+test "the screen waits for the feed, and then follows it" with scenarios {
+  scenarios.run(main, autostart: false, () => {
+    program = start_command("watch feed.csv", has_terminal: true)
+    expect shows(program, "Can't read the feed")
+
+    write_file("feed.csv", "1,103.2,14.021,35.11,\n")
+    expect shows(program, "103.2 dbar") and shows(program, "T 14.021 °C   S 35.110 PSU   O₂ --")
+    expect not screen(program).contains("Can't read the feed")
+
+    program.type_text("q")
+    expect program.wait_for_exit(1s) == 0
+  })
+}
+
+test "it says so if there's no terminal" with scenarios {
+  scenarios.run(main, autostart: false, () => {
+    result = run_command("watch feed.csv")
+    expect result.exit_code == 1 and result.stderr.contains("can't use the terminal")
+  })
+}

@@ -1,0 +1,42 @@
+test "a line gives a time, a pressure and three values" {
+  expected = Reading {
+    time: 12.5,
+    pressure: 103.2,
+    temperature: 14.021,
+    salinity: 35.11,
+    oxygen: 212.4,
+  }
+
+  expect parse_line("12.5,103.2,14.021,35.110,212.4") == :reading(expected)
+  expect parse_line(" 12.50004, 1.032e2 ,14.021,35.110,212.4\r") == :reading(expected)
+}
+
+test "blank lines, comments and the heading aren't readings" {
+  line = each("", " \r", "# station 12", "time,pressure,temperature,salinity,oxygen")
+  expect parse_line(line) == :comment
+}
+
+test "a line without a believable time and pressure is damaged" {
+  line = each(
+    "1,2,3,4",
+    "1,2,3,4,5,6",
+    ",2,3,4,5",
+    "-1,2,3,4,5",
+    "1,12001,3,4,5",
+    "1,nan,3,4,5",
+    "1,1e300,3,4,5",
+  )
+  expect parse_line(line) == :damaged
+}
+
+test "a failed sensor loses only its own value" {
+  oxygen = each("", "nan", "-99", "1001", "-9.990e-29")
+  expect parse_line("1,2,3,4,{oxygen}")
+    == :reading(Reading { time: 1, pressure: 2, temperature: 3, salinity: 4 })
+}
+
+test "a reading that's written out reads back the same" (time: Time, pressure: Pressure) {
+  expect parse_line("{time},{pressure},,,") == :reading(Reading { time, pressure })
+}
+
+test "no bytes make the parser panic" (bytes: List<u8>) { _ = parse_line(bytes) }

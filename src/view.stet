@@ -1,0 +1,33 @@
+// What the screen shows, and what each key does.
+import extra/term_ui as ui
+import extra/tui { Run, Style }
+import ./app { App }
+import ./look
+import ./reading { Sensor }
+
+pub fn show(edit app: App) {
+  now = ui.elapsed()
+  readout(app, now)
+  ui.spacer()
+  if app.feed_problem is some(problem) { ui.label(problem, style: look.alarm) }
+  if ui.is_pressed(:char('q'), help: "quit") { ui.quit() }
+  ui.key_help()
+}
+
+// The latest reading, which is dimmed once it's too old to steer by.
+fn readout(app: App, now: Duration) {
+  latest = app.latest else return ui.label("Waiting for the first reading", style: look.muted)
+  dim = not app.is_live(now)
+  var runs: List<Run> = [
+    Run {
+      text: "{look.pressure(latest.pressure).pad_start(7)} dbar",
+      style: Style { bold: true, dim },
+    },
+  ]
+  for sensor in Sensor.all {
+    text = "   {sensor.symbol} {look.value(sensor, latest.value(sensor))} {sensor.unit}"
+    runs.push(Run { text, style: Style { color: look.color(sensor), dim } })
+  }
+
+  ui.styled_text(runs, wraps: false)
+}
