@@ -1,12 +1,12 @@
 // The state of the interface. There are no ports here, so the caller says what time it is.
 import ./feed { Batch }
-import ./reading { Reading }
+import ./track { Track }
 
 // After this long with no new reading, nobody knows where the frame is.
 const max_silence = 3s
 
 pub data App {
-  latest: Reading? = none,
+  track: Track = Track.new(0),
   damaged_lines: Size = 0,
   // The latest reading was written after this time.
   heard_at: Duration? = none,
@@ -16,7 +16,10 @@ pub data App {
 pub fn App.receive(edit self, batch: Batch) {
   for line in batch.lines {
     match line {
-      :reading(reading) => (@latest, @heard_at) = (reading, batch.written_after)
+      :reading(reading) => {
+        @track.add(reading)
+        @heard_at = batch.written_after
+      }
       :damaged => @damaged_lines += 1
       :comment => {}
     }

@@ -16,7 +16,8 @@ pub fn show(edit app: App) {
 
 // The latest reading, which is dimmed once it's too old to steer by.
 fn readout(app: App, now: Duration) {
-  latest = app.latest else return ui.label("Waiting for the first reading", style: look.muted)
+  latest =
+    app.track.latest() else return ui.label("Waiting for the first reading", style: look.muted)
   dim = not app.is_live(now)
   var runs: List<Run> = [
     Run {
@@ -24,10 +25,17 @@ fn readout(app: App, now: Duration) {
       style: Style { bold: true, dim },
     },
   ]
+  runs.push(Run { text: " {motion(app.track.speed()).pad_end(8)}", style: Style { dim } })
   for sensor in Sensor.all {
     text = "   {sensor.symbol} {look.value(sensor, latest.value(sensor))} {sensor.unit}"
     runs.push(Run { text, style: Style { color: look.color(sensor), dim } })
   }
 
   ui.styled_text(runs, wraps: false)
+}
+
+fn motion(measured: F64?) -> Text {
+  speed = measured else return ""
+  if speed.abs() < 0.05 { return "holding" }
+  "{if speed > 0.0 { "▼" } else { "▲" }} {speed.abs().to_fixed(2)}/s"
 }
