@@ -1,12 +1,12 @@
 // The state of the interface. There are no ports here, so the caller says what time it is.
+import ./cast { Cast }
 import ./feed { Batch }
-import ./track { Track }
 
 // After this long with no new reading, nobody knows where the frame is.
 const max_silence = 3s
 
 pub data App {
-  track: Track = Track.new(0),
+  cast: Cast = Cast.new(),
   damaged_lines: Size = 0,
   // The latest reading was written after this time.
   heard_at: Duration? = none,
@@ -17,7 +17,7 @@ pub fn App.receive(edit self, batch: Batch) {
   for line in batch.lines {
     match line {
       :reading(reading) => {
-        @track.add(reading)
+        @cast.add(reading)
         @heard_at = batch.written_after
       }
       :damaged => @damaged_lines += 1

@@ -3,6 +3,7 @@ import extra/tui { Color, Style }
 import ./reading { Dbar, Quantity, Sensor, Value, approximate }
 
 pub const muted = Style { dim: true }
+pub const good = Style { color: :green, bold: true }
 pub const alarm = Style { color: :red, bold: true }
 
 pub table color(sensor: Sensor) -> Color {

@@ -21,6 +21,12 @@ test "the screen waits for the feed, and then follows it" with scenarios {
     expect shows(program, "103.2 dbar") and shows(program, "T 14.021 °C   S 35.110 PSU   O₂ --")
     expect not screen(program).contains("Can't read the feed")
 
+    // What was in the file at first may be old, and only what's added to it is live.
+    expect shows(program, "no signal")
+    write_file("feed.csv", "1,103.2,14.021,35.11,\n2,104,,,\n3,103.5,,,\nnoise\n")
+    expect shows(program, "● live") and shows(program, "1 kept, 1 set aside, 1 damaged")
+    expect becomes_true(4s, () => screen(program).contains("no signal"))
+
     program.type_text("q")
     expect program.wait_for_exit(1s) == 0
   })

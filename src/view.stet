@@ -7,6 +7,7 @@ import ./reading { Sensor }
 
 pub fn show(edit app: App) {
   now = ui.elapsed()
+  title_bar(app, now)
   readout(app, now)
   ui.spacer()
   if app.feed_problem is some(problem) { ui.label(problem, style: look.alarm) }
@@ -14,10 +15,27 @@ pub fn show(edit app: App) {
   ui.key_help()
 }
 
+fn title_bar(app: App, now: Duration) {
+  profile = app.cast.profile
+  var counts = "{profile.kept.with_commas()} kept, {profile.set_aside.with_commas()} set aside"
+  if app.damaged_lines > 0 { counts.add(", {app.damaged_lines.with_commas()} damaged") }
+
+  ui.row(gap: 1, () => {
+    ui.label(" DESCENT ", style: Style { bold: true, reverse: true })
+    if app.is_live(now) {
+      ui.label("● live", style: look.good)
+    } else {
+      ui.label("○ no signal", style: look.alarm)
+    }
+
+    ui.label(counts, style: look.muted, align: :right, width: :fill)
+  })
+}
+
 // The latest reading, which is dimmed once it's too old to steer by.
 fn readout(app: App, now: Duration) {
   latest =
-    app.track.latest() else return ui.label("Waiting for the first reading", style: look.muted)
+    app.cast.track.latest() else return ui.label("Waiting for the first reading", style: look.muted)
   dim = not app.is_live(now)
   var runs: List<Run> = [
     Run {
@@ -25,7 +43,7 @@ fn readout(app: App, now: Duration) {
       style: Style { bold: true, dim },
     },
   ]
-  runs.push(Run { text: " {motion(app.track.speed()).pad_end(8)}", style: Style { dim } })
+  runs.push(Run { text: " {motion(app.cast.track.speed()).pad_end(8)}", style: Style { dim } })
   for sensor in Sensor.all {
     text = "   {sensor.symbol} {look.value(sensor, latest.value(sensor))} {sensor.unit}"
     runs.push(Run { text, style: Style { color: look.color(sensor), dim } })

@@ -1,0 +1,66 @@
+// The descent profile: each sensor's average in each decibar of undisturbed water.
+import ./reading { Pressure, Reading, Sensor }
+
+// A pressure in whole decibars.
+pub type Depth = Int where 1 <= it <= 12_000
+
+// Above this, the sensors may be in the air.
+const waterline: Pressure = 1
+
+// `total` is in ten-thousandths of the sensor's unit.
+pub data Sum { total: Int = 0, count: Size = 0 }
+
+// The readings within half a decibar of `depth`, with a Sum for each Sensor.
+pub data Bin { depth: Depth, sums: [Sum; 3] = [Sum {}; 3] }
+
+// `value` is in ten-thousandths of the sensor's unit.
+pub data Point { depth: Depth, value: Int }
+
+pub type Profile {
+  pub readonly bins: List<Bin> = [],
+  pub readonly deepest: Pressure = waterline,
+  pub readonly kept: Size = 0,
+  pub readonly set_aside: Size = 0,
+}
+  claim @deepest >= waterline
+
+pub fn Profile.new() -> Profile { Profile {} }
+
+// When the ship rolls, the frame rises into its own wake. So a reading is kept only if the frame is
+// sinking, and has come to water that it hasn't stirred yet.
+pub fn Profile.add(edit self, reading: Reading, previous: Pressure) {
+  claim if reading.pressure > previous and reading.pressure > old @deepest {
+    @deepest == reading.pressure and @kept == old @kept + 1
+  } else {
+    @bins == old @bins and @deepest == old @deepest
+  }
+
+  if reading.pressure <= waterline { return }
+  if reading.pressure <= previous or reading.pressure <= @deepest {
+    @set_aside += 1
+    return
+  }
+
+  @deepest = reading.pressure
+  @kept += 1
+  depth = (reading.pressure.units + 500) / 1000
+  if @bins.last()?.depth != depth { @bins.push(Bin { depth }) }
+  edit bin = @bins[@bins.size - 1]
+  for sensor in Sensor.all {
+    value = reading.value(sensor) else continue
+    edit sum = bin.sums[Int(sensor)]
+    sum.total += value.units
+    sum.count += 1
+  }
+}
+
+// How far down the profile goes.
+pub fn Profile.depth(self) -> Depth? { @bins.last()?.depth }
+
+// One sensor's averages from shallow to deep, leaving out the depths where it gave nothing.
+pub fn Profile.series(self, sensor: Sensor) -> List<Point> {
+  @bins.filter_map(bin => {
+    sum = bin.sums[Int(sensor)]
+    if sum.count > 0 { Point { depth: bin.depth, value: sum.total / sum.count } } else { none }
+  })
+}
