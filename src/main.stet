@@ -1,4 +1,5 @@
 // sampler watch FEED
+// sampler practice
 //
 // Shows a cast on the terminal until the operator quits.
 import cli
@@ -7,53 +8,66 @@ import screen_io { ScreenIo }
 import terminal
 import extra/term_ui as ui
 import ./app { App }
-import ./feed { Feed }
-import ./view
+import ./practice { Practice }
+import ./watch { Watch }
 
 // Draws a live depth profile, and calls the stops for the sample bottles.
 type Command =
-  | watch(feed: cli.File)  // follow the readings that are added to FEED
+  | watch(feed: cli.File)      // follow the readings that are added to FEED
+  | practice(PracticeOptions)  // try a cast from a simulated ship
+
+data PracticeOptions {
+  seed: Int?,  // the same seed gives the same sea
+}
 
 Command is cli.Cli
-
-const poll_interval = 100ms
+PracticeOptions is cli.Cli
 
 // How long the program has to finish after a signal such as SIGTERM.
 const time_to_stop = 5s
 
-type Watch { app: App, feed: Feed }
+type Failure { message: LogLine }
 
-// The frame won't wait for a missing file, so the problem is shown and the next poll tries again.
-fn Watch.read_feed(edit self, path: Path, now: Duration) {
-  batch = @feed.poll(path, now) catch e {
-    @app.feed_problem = "Can't read the feed: {e}"
-    return
-  }
-
-  @app.feed_problem = none
-  @app.receive(batch)
-}
-
-fn watch(feed_path: Path) -> ui.Ending {
-  var state = Watch { app: App {}, feed: Feed.new() }
+// Takes over the terminal, runs the view until it ends, and then puts the terminal back.
+fn run_on_screen<S: Copy + Owned>(
+  edit state: S,
+  view: concurrent fn(edit S, edit ui.ViewProvider),
+) -> ui.Ending {
   (ending, received) = terminal.full_screen(time_to_stop, screen => with ScreenIo = screen.io() {
-    ui.run(edit state, (edit draft, edit provider) => with ui.View = edit provider {
-      if ui.every("poll", poll_interval) { draft.read_feed(feed_path, ui.elapsed()) }
-      view.show(edit draft.app)
-    })
-  })
+    ui.run(edit state, ui.Options { uses_mouse: false }, view)
+  }) catch e {
+    fail Failure { message: "can't use the terminal: {e}" }
+  }
 
   // If a signal stopped the program, it exits by that signal once main has returned.
   if received is some(signal) { Signals.exit_with_signal(signal) }
   ending
 }
 
-fn main() -> u8 {
-  :watch(feed_file) = cli.read<Command>("sampler") catch e { return cli.report(e) }
-  ending = watch(feed_file.path()) catch e {
-    return io.report(1, "sampler: can't use the terminal: {e}")
-  }
+fn run_watch(feed_path: Path) -> ui.Ending {
+  var state = Watch.new(App {})
+  run_on_screen(edit state, (edit draft, edit provider) => with ui.View = edit provider {
+    draft.show(feed_path)
+  })
+}
 
+fn run_practice(options: PracticeOptions) -> ui.Ending {
+  var state = Practice.new(App {}, options.seed else Random.below(1 << 32))
+  run_on_screen(edit state, (edit draft, edit provider) => with ui.View = edit provider {
+    draft.show()
+  })
+}
+
+fn run(command: Command) -> ui.Ending {
+  match command {
+    :watch(feed) => run_watch(feed.path())
+    :practice(options) => run_practice(options)
+  }
+}
+
+fn main() -> u8 {
+  command = cli.read<Command>("sampler") catch e { return cli.report(e) }
+  ending = run(command) catch failure { return io.report(1, "sampler: {failure.message}") }
   match ending {
     :quit => 0
     :interrupted => 130  // as a shell reports Ctrl-C

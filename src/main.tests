@@ -38,3 +38,15 @@ test "it says so if there's no terminal" with scenarios {
     expect result.exit_code == 1 and result.stderr.contains("can't use the terminal")
   })
 }
+
+test "a practice cast needs no feed, and can be sped up" with scenarios {
+  scenarios.run(main, autostart: false, () => {
+    program = start_command("practice --seed 1", has_terminal: true)
+    expect shows(program, "● practice ×16") and shows(program, "▼")
+    program.type_text("+++")
+    expect shows(program, "● practice ×64")
+
+    program.type_text("\x03")
+    expect program.wait_for_exit(1s) == 130
+  })
+}

@@ -5,9 +5,10 @@ import ./app { App }
 import ./look
 import ./reading { Sensor }
 
-pub fn show(edit app: App) {
+// `source` says where the readings come from.
+pub fn show(edit app: App, source: Str) {
   now = ui.elapsed()
-  title_bar(app, now)
+  title_bar(app, source, now)
   readout(app, now)
   ui.spacer()
   if app.feed_problem is some(problem) { ui.label(problem, style: look.alarm) }
@@ -15,7 +16,7 @@ pub fn show(edit app: App) {
   ui.key_help()
 }
 
-fn title_bar(app: App, now: Duration) {
+fn title_bar(app: App, source: Str, now: Duration) {
   profile = app.cast.profile
   var counts = "{profile.kept.with_commas()} kept, {profile.set_aside.with_commas()} set aside"
   if app.damaged_lines > 0 { counts.add(", {app.damaged_lines.with_commas()} damaged") }
@@ -23,7 +24,7 @@ fn title_bar(app: App, now: Duration) {
   ui.row(gap: 1, () => {
     ui.label(" DESCENT ", style: Style { bold: true, reverse: true })
     if app.is_live(now) {
-      ui.label("● live", style: look.good)
+      ui.label("● {source}", style: look.good)
     } else {
       ui.label("○ no signal", style: look.alarm)
     }
