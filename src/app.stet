@@ -11,6 +11,7 @@ pub data App {
   // The latest reading was written after this time.
   heard_at: Duration? = none,
   feed_problem: Text? = none,
+  is_close_up: Bool = false,
 }
 
 pub fn App.receive(edit self, batch: Batch) {

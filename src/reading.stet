@@ -13,10 +13,12 @@ pub type Time = Seconds where 0 <= it <= 100_000_000_000
 pub type Value = Quantity where -1000 <= it <= 1000
 
 // A value outside `low` to `high` can't be seawater's, so it means that the sensor has failed.
-pub table Sensor | symbol: Str | unit: Str | places: Size | low: Value | high: Value {
-  temperature    | "T"         | "°C"      | 3            | -5         | 50
-  salinity       | "S"         | "PSU"     | 3            | 0          | 50
-  oxygen         | "O₂"        | "µmol/kg" | 1            | -10        | 1000
+// `contrast` is the smallest difference that counts as a change in the water, and not as noise.
+pub table Sensor | symbol: Str | unit: Str | places: Size | low: Value | high: Value
+    | contrast: Value {
+  temperature | "T"  | "°C"      | 3 | -5  | 50   | 0.1
+  salinity    | "S"  | "PSU"     | 3 | 0   | 50   | 0.02
+  oxygen      | "O₂" | "µmol/kg" | 1 | -10 | 1000 | 5
 }
 
 // A sensor that has failed has no value, and the cast goes on with the others.

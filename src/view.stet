@@ -3,6 +3,7 @@ import extra/term_ui as ui
 import extra/tui { Run, Style }
 import ./app { App }
 import ./look
+import ./plot
 import ./reading { Sensor }
 
 // `source` says where the readings come from.
@@ -10,8 +11,18 @@ pub fn show(edit app: App, source: Str) {
   now = ui.elapsed()
   title_bar(app, source, now)
   readout(app, now)
-  ui.spacer()
+  ui.separator()
+  ui.canvas(
+    (edit screen) => plot.draw(
+      edit screen,
+      app.cast.profile,
+      app.cast.track.latest()?.pressure,
+      [],
+      app.is_close_up,
+    )
+  )
   if app.feed_problem is some(problem) { ui.label(problem, style: look.alarm) }
+  if ui.is_pressed(:char('z'), help: "zoom") { app.is_close_up = not app.is_close_up }
   if ui.is_pressed(:char('q'), help: "quit") { ui.quit() }
   ui.key_help()
 }
