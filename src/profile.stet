@@ -8,7 +8,9 @@ pub type Depth = Int where 1 <= it <= 12_000
 const waterline: Pressure = 1
 
 // `total` is in ten-thousandths of the sensor's unit.
+// A decibar has room for 1,000 readings, since each is at least 0.001 dbar below the last.
 pub data Sum { total: Int = 0, count: Size = 0 }
+  where count <= 1000 and -10_000_000 * count <= total <= 10_000_000 * count
 
 // The readings within half a decibar of `depth`, with a Sum for each Sensor.
 pub data Bin { depth: Depth, sums: [Sum; 3] = [Sum {}; 3] }
@@ -23,6 +25,8 @@ pub type Profile {
   pub readonly set_aside: Size = 0,
 }
   claim @deepest >= waterline
+  claim every i in 1..@bins.size { @bins[i - 1].depth < @bins[i].depth }
+  claim if @bins.last() is some(last) { last.depth * 1000 <= @deepest.units + 500 }
 
 pub fn Profile.new() -> Profile { Profile {} }
 
@@ -48,9 +52,8 @@ pub fn Profile.add(edit self, reading: Reading, previous: Pressure) {
   edit bin = @bins[@bins.size - 1]
   for sensor in Sensor.all {
     value = reading.value(sensor) else continue
-    edit sum = bin.sums[Int(sensor)]
-    sum.total += value.units
-    sum.count += 1
+    sum = bin.sums[Int(sensor)]
+    bin.sums[Int(sensor)] = Sum { total: sum.total + value.units, count: sum.count + 1 }
   }
 }
 
