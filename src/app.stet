@@ -1,12 +1,13 @@
 // The state of the interface. There are no ports here, so the caller says what time it is.
 import ./cast { Cast }
 import ./feed { Batch }
+import ./plan
 
 // After this long with no new reading, nobody knows where the frame is.
 const max_silence = 3s
 
 pub data App {
-  cast: Cast = Cast.new(),
+  cast: Cast = Cast.new(plan.example),
   damaged_lines: Size = 0,
   // The latest reading was written after this time.
   heard_at: Duration? = none,

@@ -1,14 +1,55 @@
 // One cast: the frame's trip down and back up. It knows nothing about screens or files.
-import ./profile { Profile }
-import ./reading { Reading }
-import ./track { Track }
+import ./allocation { Demand }
+import ./features
+import ./plan { Plan }
+import ./profile { Depth, Profile, waterline }
+import ./reading { Dbar, Reading, Seconds }
+import ./schedule { Outcome, Schedule, continues }
+import ./track { Band, Track, has_stayed }
 
-pub type Cast { pub readonly track: Track, pub readonly profile: Profile = Profile.new() }
+// What the operator is told about the next stop.
+pub type Call =
+  | no_signal
+  | haul(Dbar)         // The frame is this far below the stop.
+  | lower(Dbar)        // It's this far above.
+  | settling(Seconds)  // It has to stay in the band for this much longer.
+  | ready
 
-pub fn Cast.new() -> Cast { Cast { track: Track.new(0) } }
+pub type Cast {
+  pub readonly plan: Plan,
+  pub readonly track: Track,
+  pub readonly profile: Profile = Profile.new(),
+  // This is none during the descent.
+  pub readonly ascent: Schedule? = none,
+}
+  claim @track.memory >= @plan.settling_time
+  claim every method { @plan == old @plan }
+
+  // Once the ascent has begun, it never ends or starts over, and nothing alters the profile.
+  claim every method {
+    if old @ascent is some(earlier) {
+      @profile == old @profile and @ascent is some(later) and continues(earlier, later)
+    }
+  }
+
+// There's a next stop, and the frame has stayed near it, under water, for the whole settling time.
+pub spec fn is_settled(cast: Cast) -> Bool {
+  cast.ascent is some(ascent)
+    and ascent.stops.get(ascent.outcomes.size) is some(stop)
+    and has_stayed(
+      cast.track.history,
+      Band {
+        shallow: Dbar.units(max(stop.depth * 1000 - cast.plan.band.units, 1000)),
+        deep: Dbar.units(stop.depth * 1000 + cast.plan.band.units),
+      },
+      cast.plan.settling_time,
+    )
+}
+
+pub fn Cast.new(take plan: Plan) -> Cast { Cast { track: Track.new(plan.settling_time), plan } }
 
 pub fn Cast.add(edit self, reading: Reading) {
-  claim @track.history == old @track.history + [reading]
+  claim @track.history == old @track.history + [reading] and @ascent == old @ascent
 
   // A reading that's no deeper than the one before it, or than the profile, never enters it.
   claim if reading.pressure <= old @profile.deepest
@@ -18,7 +59,92 @@ pub fn Cast.add(edit self, reading: Reading) {
 
   latest = @track.latest()
   @track.add(reading)
-  if latest is some(previous) and @track.trusted() is not none {
+  if @ascent is none and latest is some(previous) and @track.trusted() is not none {
     @profile.add(reading, previous.pressure)
   }
+}
+
+// The schedule that the ascent would have, if it began now.
+pub fn Cast.proposal(self) -> Schedule {
+  claim result.bottles == @plan.bottles and result.outcomes.is_empty()
+  claim result.demands.map(demand => demand.request) == @plan.requests
+
+  demands = @plan.requests.map(request => Demand {
+    request,
+    depth: features.locate(request.feature, @profile),
+  })
+
+  Schedule.new(demands, @plan.bottles)
+}
+
+pub fn Cast.begin_ascent(edit self) {
+  claim @ascent is not none and @profile == old @profile
+
+  if @ascent is none { @ascent = @proposal() }
+}
+
+// However wide the plan's band is, a frame that's in the air isn't in it.
+pub fn Cast.band_around(self, depth: Depth) -> Band {
+  middle = Dbar.units(depth * 1000)
+  Band { shallow: max(middle - @plan.band, waterline), deep: middle + @plan.band }
+}
+
+// Returns none unless there's a next stop. `is_live` says whether the latest reading is recent.
+pub fn Cast.call(self, is_live: Bool) -> Call? {
+  claim (result == Call.ready) == (is_live and is_settled(self))
+
+  stop = try (try @ascent).next()
+  latest = @track.latest() else return :no_signal
+  if not is_live { return :no_signal }
+
+  match @track.time_left(@band_around(stop.depth), @plan.settling_time) {
+    some(left) => if left == 0 { :ready } else { :settling(left) }
+    none => {
+      below = latest.pressure - Dbar.units(stop.depth * 1000)
+      if below > 0 { :haul(below) } else { :lower(-below) }
+    }
+  }
+}
+
+// If the next bottle is ready, records it as closed on the latest reading, and returns true.
+pub fn Cast.close_if_ready(edit self, is_live: Bool) -> Bool {
+  claim result == (is_live and is_settled(old self))
+  claim if result {
+    @track.history.last() is some(sample)
+      and recorded(self) == recorded(old self) + [Outcome.settled(sample)]
+  } else {
+    @ascent == old @ascent
+  }
+
+  if @call(is_live) != Call.ready { return false }
+  @record(:settled(@track.latest() else panic("a frame that has settled has been seen")))
+  true
+}
+
+// Records that the next bottle was closed when it wasn't ready.
+pub fn Cast.close_unsettled(edit self, sample: Reading?) {
+  claim if has_next_stop(old self) {
+    recorded(self) == recorded(old self) + [Outcome.unsettled(sample)]
+  }
+
+  @record(:unsettled(sample))
+}
+
+// The bottle stays open, and isn't used for another stop.
+pub fn Cast.skip_stop(edit self) {
+  claim if has_next_stop(old self) { recorded(self) == recorded(old self) + [Outcome.skipped] }
+
+  @record(:skipped)
+}
+
+fn Cast.record(edit self, outcome: Outcome) {
+  if edit @ascent is some(ascent) and ascent.next() is not none { ascent.record(outcome) }
+}
+
+spec fn recorded(cast: Cast) -> [Outcome] {
+  if cast.ascent is some(ascent) { ascent.outcomes } else { [] }
+}
+
+spec fn has_next_stop(cast: Cast) -> Bool {
+  cast.ascent is some(ascent) and ascent.outcomes.size < ascent.stops.size
 }

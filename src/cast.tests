@@ -1,8 +1,8 @@
-import ./reading { Pressure, Seconds, Value }
+import ./reading { Pressure, Value }
 
 // Gives the cast a reading each second, with these pressures and temperatures.
 fn cast_after(readings: [(Pressure, Value)]) -> Cast {
-  var cast = Cast.new()
+  var cast = Cast.new(plan.example)
   for second, (pressure, temperature) in readings {
     cast.add(Reading { time: Seconds.units(second * 1000), pressure, temperature })
   }
@@ -34,4 +34,83 @@ test "a spike in the pressure doesn't hide the rest of the descent" {
 test "a frame that's rising after a jump isn't in new water" {
   cast = cast_after([(9, 20), (10, 20), (50, 30), (49, 30), (51, 18)])
   expect temperatures(cast) == [(10, 20), (51, 18)]
+}
+
+// Gives the cast one reading, a second after the last.
+fn Cast.move_to(edit self, pressure: Pressure) {
+  time = if @track.latest() is some(latest) { latest.time + 1 } else { 0 }
+  @add(Reading { time, pressure, oxygen: 200 })
+}
+
+// A cast that has gone down to 20 dbar, and begun its ascent there.
+fn ascending(plan_text: Str) -> Cast {
+  var cast = Cast.new(plan.parse(plan_text))
+  for depth in 0..=20 { cast.move_to(Dbar.units(depth * 1000)) }
+  cast.begin_ascent()
+  cast
+}
+
+fn Cast.calls_at(edit self, pressures: [Pressure]) -> List<Call?> {
+  var calls = List<Call?>()
+  for pressure in pressures {
+    @move_to(pressure)
+    calls.push(@call(true))
+  }
+
+  calls
+}
+
+fn Cast.outcomes(self) -> List<Outcome> {
+  if @ascent is some(ascent) { ascent.outcomes } else { [] }
+}
+
+test "a stop is called, overshot, settled at and then lost to a roll" {
+  var cast = ascending("bottles 1\nsettle 2\n10")
+  expect cast.calls_at([15, 12, 7.5, 8, 10, 12, 12.1, 11]) == [
+    :haul(5),
+    :settling(2),
+    :lower(2.5),
+    :settling(2),
+    :settling(1),
+    :ready,
+    :haul(2.1),
+    :settling(2),
+  ]
+}
+
+test "bottles at one depth share a wait, and the next depth has its own" {
+  var cast = ascending("bottles 3\nsettle 2\n15 x2\n12")
+  expect cast.calls_at([15, 15, 14]).last() == Call.ready
+  expect cast.close_if_ready(true) and cast.close_if_ready(true)
+  expect not cast.close_if_ready(true) and cast.call(true) == Call.settling(2)
+
+  sample = Reading { time: 23, pressure: 14, oxygen: 200 }
+  expect cast.outcomes() == [:settled(sample), :settled(sample)]
+}
+
+test "a bottle isn't ready while the feed is silent" {
+  var cast = ascending("bottles 1\nsettle 2\n15")
+  expect cast.calls_at([15, 15, 15]).last() == Call.ready
+  expect cast.call(false) == Call.no_signal and not cast.close_if_ready(false)
+}
+
+test "a bottle that's closed early or skipped is used up" {
+  var cast = ascending("bottles 3\n15 x2")
+  cast.close_unsettled(none)
+  cast.skip_stop()
+  cast.skip_stop()  // The third bottle is spare, and has no stop.
+  expect cast.outcomes() == [:unsettled(none), :skipped] and cast.call(true) is none
+}
+
+test "a frame on deck is never ready, however wide the band" {
+  var cast = ascending("bottles 1\nband 10\nsettle 2\nsurface")
+  expect not cast.calls_at([15, 0, 0, 0, 0, 0]).has(Call.ready)
+}
+
+test "going deeper after the ascent has begun changes neither the profile nor the stops" {
+  var cast = ascending("bottles 2\nbottom\n25")
+  before = copy cast
+  _ = cast.calls_at([22, 24, 26, 28])
+  cast.begin_ascent()
+  expect cast.profile == before.profile and cast.ascent == before.ascent
 }

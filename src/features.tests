@@ -1,4 +1,5 @@
 import ./cast { Cast }
+import ./plan
 import ./reading { Dbar, Quantity, Reading }
 import ./ship { Ship }
 
@@ -82,7 +83,7 @@ test "the surface, the bottom and fixed depths are found once the frame has reac
 }
 
 test "the practice sea's layers are found through roll and noise" {
-  var ship = Ship.new(each(1..=3)), cast = Cast.new()
+  var ship = Ship.new(each(1..=3)), cast = Cast.new(plan.example)
   for _ in 0..10_500 { cast.add(ship.scan(1000)) }
 
   for (layer, truth, tolerance) in [

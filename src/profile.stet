@@ -5,7 +5,7 @@ import ./reading { Pressure, Reading, Sensor }
 pub type Depth = Int where 1 <= it <= 12_000
 
 // Above this, the sensors may be in the air.
-const waterline: Pressure = 1
+pub const waterline: Pressure = 1
 
 // `total` is in ten-thousandths of the sensor's unit.
 // A decibar has room for 1,000 readings, since each is at least 0.001 dbar below the last.

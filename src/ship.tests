@@ -1,7 +1,8 @@
 import ./cast { Cast }
+import ./plan
 
 test "the roll sets some readings aside, and the profile still has every decibar" {
-  var ship = Ship.new(1), cast = Cast.new()
+  var ship = Ship.new(1), cast = Cast.new(plan.example)
   for _ in 0..3000 { cast.add(ship.scan(200)) }
 
   expect cast.profile.set_aside > 200
