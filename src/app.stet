@@ -1,21 +1,33 @@
-// The state of the interface. There are no ports here, so the caller says what time it is.
+// The state of the interface, and what the operator can do to it. There are no ports here, so the
+// caller says what time it is.
 import ./cast { Cast }
 import ./feed { Batch }
-import ./plan
+import ./schedule { Schedule }
 
 // After this long with no new reading, nobody knows where the frame is.
 const max_silence = 3s
 
-pub data App {
-  cast: Cast = Cast.new(plan.example),
-  damaged_lines: Size = 0,
+// What can't be undone is asked about first.
+pub type Question = begin_ascent
+
+pub type App {
+  pub readonly cast: Cast,
+  // The cast's proposal, which is kept because it's too slow to work out for every frame.
+  proposal: Schedule,
+  pub readonly damaged_lines: Size = 0,
   // The latest reading was written after this time.
   heard_at: Duration? = none,
-  feed_problem: Text? = none,
-  is_close_up: Bool = false,
+  pub feed_problem: Text? = none,
+  pub is_close_up: Bool = false,
+  // A row of the table of requests or bottles.
+  pub selected: Size = 0,
+  pub readonly question: Question? = none,
 }
 
+pub fn App.new(take cast: Cast) -> App { App { proposal: cast.proposal(), cast } }
+
 pub fn App.receive(edit self, batch: Batch) {
+  kept = @cast.profile.kept
   for line in batch.lines {
     match line {
       :reading(reading) => {
@@ -26,8 +38,28 @@ pub fn App.receive(edit self, batch: Batch) {
       :comment => {}
     }
   }
+
+  if @cast.profile.kept != kept { @proposal = @cast.proposal() }
 }
 
 pub fn App.is_live(self, now: Duration) -> Bool {
   @heard_at is some(heard_at) and now - heard_at <= max_silence
+}
+
+// The ascent's schedule, or on the way down, the one that it would have.
+pub fn App.schedule(self) -> read Schedule {
+  if @cast.ascent is some(ascent) { ascent } else { @proposal }
+}
+
+pub fn App.ask_to_ascend(edit self) { @question = :begin_ascent }
+
+pub fn App.answer(edit self, is_yes: Bool) {
+  question = @question.take() else return
+  if not is_yes { return }
+
+  match question {
+    :begin_ascent => @cast.begin_ascent()
+  }
+
+  @selected = 0
 }

@@ -1,4 +1,4 @@
-// sampler watch FEED
+// sampler watch PLAN FEED
 // sampler practice
 //
 // Shows a cast on the terminal until the operator quits.
@@ -8,16 +8,19 @@ import screen_io { ScreenIo }
 import terminal
 import extra/term_ui as ui
 import ./app { App }
+import ./cast { Cast }
+import ./plan { Plan }
 import ./practice { Practice }
 import ./watch { Watch }
 
 // Draws a live depth profile, and calls the stops for the sample bottles.
 type Command =
-  | watch(feed: cli.File)      // follow the readings that are added to FEED
-  | practice(PracticeOptions)  // try a cast from a simulated ship
+  | watch(plan: cli.File, feed: cli.File)  // follow the readings that are added to FEED
+  | practice(PracticeOptions)              // try a cast from a simulated ship
 
 data PracticeOptions {
-  seed: Int?,  // the same seed gives the same sea
+  plan: cli.File?,  // use this plan, and not the example
+  seed: Int?,       // the same seed gives the same sea
 }
 
 Command is cli.Cli
@@ -44,15 +47,20 @@ fn run_on_screen<S: Copy + Owned>(
   ending
 }
 
-fn run_watch(feed_path: Path) -> ui.Ending {
-  var state = Watch.new(App {})
+fn load_plan(path: Path) -> Plan {
+  plan.parse(io.read_text(path)) catch e { fail Failure { message: "can't use the plan: {e}" } }
+}
+
+fn run_watch(plan_path: Path, feed_path: Path) -> ui.Ending {
+  var state = Watch.new(App.new(Cast.new(load_plan(plan_path))))
   run_on_screen(edit state, (edit draft, edit provider) => with ui.View = edit provider {
     draft.show(feed_path)
   })
 }
 
 fn run_practice(options: PracticeOptions) -> ui.Ending {
-  var state = Practice.new(App {}, options.seed else Random.below(1 << 32))
+  chosen = if options.plan is some(file) { load_plan(file.path()) } else { plan.example }
+  var state = Practice.new(App.new(Cast.new(chosen)), options.seed else Random.below(1 << 32))
   run_on_screen(edit state, (edit draft, edit provider) => with ui.View = edit provider {
     draft.show()
   })
@@ -60,7 +68,7 @@ fn run_practice(options: PracticeOptions) -> ui.Ending {
 
 fn run(command: Command) -> ui.Ending {
   match command {
-    :watch(feed) => run_watch(feed.path())
+    :watch(plan_file, feed) => run_watch(plan_file.path(), feed.path())
     :practice(options) => run_practice(options)
   }
 }

@@ -2,6 +2,8 @@
 import extra/tui
 import server/scenarios { HostProcess, becomes_true, run_command, start_command, write_file }
 
+const small_plan = "bottles 3\nsettle 2\nbottom\n10\nsurface\n"
+
 fn screen(program: HostProcess) -> Text {
   var pane = tui.Pane.new(80, 24, 0)
   _ = pane.push(program.terminal_output().bytes)
@@ -14,7 +16,8 @@ fn shows(program: HostProcess, text: Str) -> Bool {
 
 test "the screen waits for the feed, and then follows it" with scenarios {
   scenarios.run(main, autostart: false, () => {
-    program = start_command("watch feed.csv", has_terminal: true)
+    write_file("plan", small_plan)
+    program = start_command("watch plan feed.csv", has_terminal: true)
     expect shows(program, "Can't read the feed")
 
     write_file("feed.csv", "1,103.2,14.021,35.11,\n")
@@ -34,7 +37,7 @@ test "the screen waits for the feed, and then follows it" with scenarios {
 
 test "it says so if there's no terminal" with scenarios {
   scenarios.run(main, autostart: false, () => {
-    result = run_command("watch feed.csv")
+    result = run_command("practice")
     expect result.exit_code == 1 and result.stderr.contains("can't use the terminal")
   })
 }
@@ -48,5 +51,15 @@ test "a practice cast needs no feed, and can be sped up" with scenarios {
 
     program.type_text("\x03")
     expect program.wait_for_exit(1s) == 130
+  })
+}
+
+test "a mistake in the plan is reported before the screen opens" with scenarios {
+  scenarios.run(main, autostart: false, () => {
+    write_file("plan", "bottles 12\nbottom x0\n")
+    result = run_command("watch plan feed.csv")
+    expect result.exit_code == 1
+    expect result.stderr
+      == "sampler: can't use the plan: line 2: a count of bottles goes from 1 to 99\n"
   })
 }

@@ -5,7 +5,7 @@ import ./profile { Depth, Point, Profile }
 import ./reading { Pressure, Sensor }
 
 const axis_columns = 7
-const mark_columns = 5
+const mark_columns = 4
 const close_up_dbar_per_row = 5
 
 // A short label beside the panels, such as a bottle's number.

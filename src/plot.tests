@@ -23,7 +23,7 @@ fn drawn(size: (Int, Int), deepest: Depth, frame_at: Pressure, is_close_up: Bool
 }
 
 test "the plot shows each sensor, the marks and the frame" {
-  expect drawn((51, 5), 39, 12.3, false) == """
+  expect drawn((50, 5), 39, 12.3, false) == """
      dbar  10.0 T  19.5 35.0 S  35.0 O₂
         0 │         ⣠⠴⠚│     ⢸      │
        12▶│      ⣠⠴⠋⠁  │     ⢸      │

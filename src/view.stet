@@ -1,10 +1,14 @@
 // What the screen shows, and what each key does.
 import extra/term_ui as ui
 import extra/tui { Run, Style }
-import ./app { App }
+import ./app { App, Question }
 import ./look
 import ./plot
 import ./reading { Sensor }
+import ./schedule { Schedule }
+import ./tables
+
+const side_columns = 37
 
 // `source` says where the readings come from.
 pub fn show(edit app: App, source: Str) {
@@ -12,19 +16,64 @@ pub fn show(edit app: App, source: Str) {
   title_bar(app, source, now)
   readout(app, now)
   ui.separator()
-  ui.canvas(
-    (edit screen) => plot.draw(
-      edit screen,
-      app.cast.profile,
-      app.cast.track.latest()?.pressure,
-      [],
-      app.is_close_up,
+  ui.row(height: :fill, () => {
+    frame_at = app.cast.track.latest()?.pressure
+    ui.canvas(
+      (edit screen) => plot.draw(
+        edit screen,
+        app.cast.profile,
+        frame_at,
+        marks(app.schedule()),
+        app.is_close_up,
+      )
     )
-  )
+    ui.column(width: :fixed(side_columns), () => {
+      app.selected = match app.cast.ascent {
+        some(ascent) => tables.bottles(ascent, app.selected)
+        none => tables.requests(app.schedule(), app.selected)
+      }
+    })
+  })
+
   if app.feed_problem is some(problem) { ui.label(problem, style: look.alarm) }
+  keys(edit app)
+  ui.key_help()
+  if app.question is some(question) { ask(edit app, question) }
+}
+
+fn keys(edit app: App) {
+  if app.cast.ascent is none and ui.is_pressed(:char('u'), help: "go up") { app.ask_to_ascend() }
   if ui.is_pressed(:char('z'), help: "zoom") { app.is_close_up = not app.is_close_up }
   if ui.is_pressed(:char('q'), help: "quit") { ui.quit() }
-  ui.key_help()
+}
+
+fn ask(edit app: App, question: Question) {
+  schedule = app.schedule()
+  (title, detail): (Text, Text) = match question {
+    :begin_ascent => (
+      "Begin the ascent?",
+      "This ends the profile at {app.cast.profile.depth() else 0} dbar, and fixes the stops for {schedule.stops.size} of the {schedule.bottles} bottles.",
+    )
+  }
+
+  ui.dialog("question", title, gap: 1, () => {
+    ui.text(detail)
+    if ui.is_pressed(:char('y'), help: "yes") { app.answer(true) }
+    if ui.is_pressed(:char('n'), help: "no") or ui.is_pressed(:escape) { app.answer(false) }
+    ui.key_help()
+  })
+}
+
+// Each bottle's number, at its stop. Those that remain come first, so that they aren't hidden.
+fn marks(schedule: Schedule) -> List<plot.Mark> {
+  var all = List.filled_by(schedule.stops.size, index => plot.Mark {
+    depth: schedule.stops[index].depth,
+    label: "{index + 1}",
+    style: look.outcome(schedule.outcomes.get(index)),
+  })
+
+  all.rotate_left(schedule.outcomes.size)
+  all
 }
 
 fn title_bar(app: App, source: Str, now: Duration) {
@@ -33,7 +82,11 @@ fn title_bar(app: App, source: Str, now: Duration) {
   if app.damaged_lines > 0 { counts.add(", {app.damaged_lines.with_commas()} damaged") }
 
   ui.row(gap: 1, () => {
-    ui.label(" DESCENT ", style: Style { bold: true, reverse: true })
+    ui.label(if app.cast.ascent is none { " DESCENT " } else { " ASCENT " }, style: Style {
+      bold: true,
+      reverse: true,
+    })
+
     if app.is_live(now) {
       ui.label("● {source}", style: look.good)
     } else {
