@@ -2,13 +2,18 @@
 // caller says what time it is.
 import ./cast { Cast }
 import ./feed { Batch }
+import ./reading { Reading }
 import ./schedule { Schedule }
 
 // After this long with no new reading, nobody knows where the frame is.
 const max_silence = 3s
 
 // What can't be undone is asked about first.
-pub type Question = begin_ascent
+pub type Question =
+  | begin_ascent
+  | skip_stop
+  // This holds the reading from when the key was pressed, since the frame moves on meanwhile.
+  | close_unsettled(Reading?)
 
 pub type App {
   pub readonly cast: Cast,
@@ -53,13 +58,24 @@ pub fn App.schedule(self) -> read Schedule {
 
 pub fn App.ask_to_ascend(edit self) { @question = :begin_ascent }
 
+pub fn App.ask_to_skip(edit self) { @question = :skip_stop }
+
+pub fn App.close_bottle(edit self, now: Duration) {
+  if @cast.close_if_ready(@is_live(now)) { return @select_next_stop() }
+  @question = :close_unsettled(if @is_live(now) { @cast.track.trusted() } else { none })
+}
+
 pub fn App.answer(edit self, is_yes: Bool) {
   question = @question.take() else return
   if not is_yes { return }
 
   match question {
     :begin_ascent => @cast.begin_ascent()
+    :skip_stop => @cast.skip_stop()
+    :close_unsettled(sample) => @cast.close_unsettled(sample)
   }
 
-  @selected = 0
+  @select_next_stop()
 }
+
+fn App.select_next_stop(edit self) { @selected = @schedule().outcomes.size }

@@ -2,6 +2,7 @@
 import extra/term_ui as ui
 import ./app { App }
 import ./feed { Batch }
+import ./profile { Depth }
 import ./reading { Line }
 import ./ship { Ship }
 import ./view
@@ -24,6 +25,12 @@ pub fn Practice.show(edit self) {
 
 fn Practice.scan(edit self, now: Duration) {
   var lines = List<Line>()
-  for _ in 0..@pace { lines.push(:reading(@ship.scan(ship.cast_depth))) }
+  for _ in 0..@pace { lines.push(:reading(@ship.scan(@winch_target()))) }
   @app.receive(Batch { lines, written_after: now })
+}
+
+// The driver lowers until the ascent begins, goes to each stop that's called, and then surfaces.
+fn Practice.winch_target(self) -> Depth {
+  ascent = @app.cast.ascent else return ship.cast_depth
+  ascent.next()?.depth else 1
 }

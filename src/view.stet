@@ -2,13 +2,17 @@
 import extra/term_ui as ui
 import extra/tui { Run, Style }
 import ./app { App, Question }
+import ./countdown
 import ./look
 import ./plot
-import ./reading { Sensor }
+import ./reading { Dbar, Sensor }
 import ./schedule { Schedule }
 import ./tables
 
 const side_columns = 37
+
+// A frame that's higher than this above its deepest point is being hauled in.
+const largest_roll: Dbar = 10
 
 // `source` says where the readings come from.
 pub fn show(edit app: App, source: Str) {
@@ -28,32 +32,70 @@ pub fn show(edit app: App, source: Str) {
       )
     )
     ui.column(width: :fixed(side_columns), () => {
-      app.selected = match app.cast.ascent {
-        some(ascent) => tables.bottles(ascent, app.selected)
-        none => tables.requests(app.schedule(), app.selected)
+      if app.cast.ascent is some(ascent) {
+        countdown.show(app.cast, ascent, app.is_live(now))
+        app.selected = tables.bottles(ascent, app.selected)
+      } else {
+        app.selected = tables.requests(app.schedule(), app.selected)
       }
     })
   })
 
-  if app.feed_problem is some(problem) { ui.label(problem, style: look.alarm) }
-  keys(edit app)
+  status_line(app)
+  keys(edit app, now)
   ui.key_help()
   if app.question is some(question) { ask(edit app, question) }
 }
 
-fn keys(edit app: App) {
+fn keys(edit app: App, now: Duration) {
+  if app.cast.ascent?.next() is not none {
+    if ui.is_pressed(:char(' '), help: "closed") { app.close_bottle(now) }
+    if ui.is_pressed(:char('s'), help: "skip") { app.ask_to_skip() }
+  }
+
   if app.cast.ascent is none and ui.is_pressed(:char('u'), help: "go up") { app.ask_to_ascend() }
   if ui.is_pressed(:char('z'), help: "zoom") { app.is_close_up = not app.is_close_up }
   if ui.is_pressed(:char('q'), help: "quit") { ui.quit() }
 }
 
+fn status_line(app: App) {
+  if app.feed_problem is some(problem) { return ui.label(problem, style: look.alarm) }
+  if app.cast.ascent is some(ascent) { return sample_line(ascent, app.selected) }
+
+  is_rising = app.cast.track.trusted() is some(latest)
+    and app.cast.profile.deepest - latest.pressure > largest_roll
+  ui.label(
+    if is_rising { "The frame is coming up. Press u to begin the ascent." } else { "" },
+    style: look.caution,
+  )
+}
+
+// What's in the selected bottle, or if that's still to come, in the latest one.
+fn sample_line(ascent: Schedule, selected: Size) {
+  index = min(selected, ascent.outcomes.size - 1)
+  outcome = ascent.outcomes.get(index) else return ui.label("")
+  var line = "Bottle {index + 1} {outcome.label()}"
+  if outcome.reading() is some(sample) {
+    line.add(" at {look.pressure(sample.pressure)} dbar")
+    for sensor in Sensor.all {
+      line.add("   {sensor.symbol} {look.value(sensor, sample.value(sensor))}")
+    }
+  }
+
+  ui.label(line, style: look.outcome(outcome))
+}
+
 fn ask(edit app: App, question: Question) {
   schedule = app.schedule()
+  (bottle, deepest) = (schedule.next_bottle(), app.cast.profile.depth() else 0)
   (title, detail): (Text, Text) = match question {
     :begin_ascent => (
       "Begin the ascent?",
-      "This ends the profile at {app.cast.profile.depth() else 0} dbar, and fixes the stops for {schedule.stops.size} of the {schedule.bottles} bottles.",
+      "This ends the profile at {deepest} dbar, and fixes the stops for {schedule.stops.size} of the {schedule.bottles} bottles.",
     )
+    :skip_stop => ("Skip this stop?", "Bottle {bottle} will stay open, and won't get another stop.")
+    :close_unsettled(_) =>
+      ("Bottle {bottle} wasn't ready", "Did you close it anyway? It will be recorded as unsettled.")
   }
 
   ui.dialog("question", title, gap: 1, () => {

@@ -27,7 +27,7 @@ fn Desk.wait(edit self, time: Duration) {
 fn Desk.move_through(edit self, pressures: [Pressure]) -> Text {
   for pressure in pressures {
     @wait(1s)
-    oxygen = reading.Quantity.units(200_000 + (pressure.units - 30_000).abs() * 20)
+    oxygen = reading.Quantity.units(200_000 + min((pressure.units - 30_000).abs(), 100_000) * 20)
     scan = Reading { time: reading.Seconds.units(@now.ms()), pressure, temperature: 12, oxygen }
     @app.receive(Batch { lines: [:reading(scan)], written_after: @now })
   }
@@ -70,4 +70,77 @@ test "the ascent begins only once it's confirmed, and then lists the bottles fro
   ] {
     expect has_row(screen, row)
   }
+}
+
+const ready = "╹┗╸┗━╸╹ ╹╺┻┛ ╹"  // The last row of READY.
+
+// The frame is at 51 dbar, and the stops are at 48, 30 and 30.
+fn ascending() -> Desk {
+  var desk = lowered_to(50)
+  _ = desk.press("uy")
+  _ = desk.move_through([51])
+  desk
+}
+
+test "an operator who forgets to begin the ascent is reminded" {
+  var desk = lowered_to(50)
+  expect not desk.move_through([46, 42]).contains("Press u")
+  expect desk.move_through([38]).contains("Press u")
+}
+
+test "the countdown goes from hauling to settling to ready" {
+  var desk = ascending()
+  expect desk.press("sy").contains("Bottle 2 at 30 dbar")
+
+  far = desk.move_through([50, 49, 48, 47, 46, 45, 44, 43, 42])
+  expect far.contains("╺┻╸┗━╸ dbar to haul") and far.contains("Arriving in 0:12")
+  expect desk.move_through([37]).contains("Slow down")
+  expect desk.move_through([32, 27]).contains("too shallow")
+  expect desk.move_through([30, 30, 30, 30]).contains("╺┻╸ s to settle")
+  expect desk.move_through([30.4]).contains(ready)
+
+  closed = desk.press(" ")
+  expect has_row(closed, "2 30 oxygen-min 30.4 ✓")
+  expect has_row(closed, "Bottle 2 settled at 30.4 dbar T 12.000 S -- O₂ 20.8")
+  expect has_row(desk.press(" "), "2 settled, 0 unsettled")
+    and has_row(desk.screen(), "1 skipped, 0 spare")
+}
+
+test "a bottle that's closed early is unsettled, even if the frame settles before the answer" {
+  var desk = ascending()
+  expect desk.press(" ").contains("Bottle 1 wasn't ready")
+  _ = desk.move_through([48, 48, 48, 48, 48])
+  expect has_row(desk.press("y"), "1 48 bottom 51.0 !")
+}
+
+test "saying no records nothing" {
+  var desk = ascending()
+  expect has_row(desk.press(each(" n", "sn", "    n")), "1 48 bottom next")
+}
+
+test "ready is taken back when the feed falls silent" {
+  var desk = ascending()
+  expect desk.move_through([48, 48, 48, 48, 48]).contains(ready)
+  desk.wait(3100ms)
+  expect desk.screen().contains("No signal") and not desk.screen().contains(ready)
+  expect has_row(desk.press(" y"), "1 48 bottom unknown !")
+}
+
+type Step = key(u8) | move(Pressure) | resize(u8, u8)
+
+test "no keys, readings or window size break the screen" (is_ascending: Bool, steps: List<Step>) {
+  var desk = if is_ascending { ascending() } else { lowered_to(0) }
+  for step in steps.first_items(40) {
+    match step {
+      :key(choice) => {
+        _ = desk.screen()
+        events = desk.session.active_events()
+        desk.session.send_event(events[choice % events.size])
+      }
+      :move(pressure) => _ = desk.move_through([pressure, pressure])
+      :resize(columns, rows) => desk.session.resize((columns, rows / 4))
+    }
+  }
+
+  _ = desk.screen()
 }
