@@ -23,13 +23,20 @@ pub type App {
   // The latest reading was written after this time.
   heard_at: Duration? = none,
   pub feed_problem: Text? = none,
+  pub save_problem: Text? = none,
+  // The cast was taken up from a record, and the operator hasn't added to that yet.
+  pub readonly is_just_resumed: Bool,
   pub is_close_up: Bool = false,
   // A row of the table of requests or bottles.
   pub selected: Size = 0,
   pub readonly question: Question? = none,
 }
 
-pub fn App.new(take cast: Cast) -> App { App { proposal: cast.proposal(), cast } }
+pub fn App.new(take cast: Cast) -> App {
+  var app = App { proposal: cast.proposal(), is_just_resumed: cast.ascent is not none, cast }
+  app.selected = app.schedule().outcomes.size
+  app
+}
 
 pub fn App.receive(edit self, batch: Batch) {
   kept = @cast.profile.kept
@@ -61,7 +68,7 @@ pub fn App.ask_to_ascend(edit self) { @question = :begin_ascent }
 pub fn App.ask_to_skip(edit self) { @question = :skip_stop }
 
 pub fn App.close_bottle(edit self, now: Duration) {
-  if @cast.close_if_ready(@is_live(now)) { return @select_next_stop() }
+  if @cast.close_if_ready(@is_live(now)) { return @move_on() }
   @question = :close_unsettled(if @is_live(now) { @cast.track.trusted() } else { none })
 }
 
@@ -75,7 +82,10 @@ pub fn App.answer(edit self, is_yes: Bool) {
     :close_unsettled(sample) => @cast.close_unsettled(sample)
   }
 
-  @select_next_stop()
+  @move_on()
 }
 
-fn App.select_next_stop(edit self) { @selected = @schedule().outcomes.size }
+fn App.move_on(edit self) {
+  @selected = @schedule().outcomes.size
+  @is_just_resumed = false
+}

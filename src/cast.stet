@@ -1,4 +1,5 @@
 // One cast: the frame's trip down and back up. It knows nothing about screens or files.
+import json { Json }
 import ./allocation { Demand }
 import ./features
 import ./plan { Plan }
@@ -47,6 +48,20 @@ pub spec fn is_settled(cast: Cast) -> Bool {
 }
 
 pub fn Cast.new(take plan: Plan) -> Cast { Cast { track: Track.new(plan.settling_time), plan } }
+
+// All that's needed to carry on with an ascent.
+pub data Record { plan: Plan, profile: Profile, ascent: Schedule }
+
+pub Record is Json { is_saved = true }
+
+pub fn Cast.to_record(self) -> Record? {
+  Record { plan: @plan, profile: @profile, ascent: try @ascent }
+}
+
+// Where the frame is, and how long it has been there, have to come from the feed again.
+pub fn Cast.resume(take record: Record) -> Cast {
+  Cast { ..Cast.new(record.plan), profile: record.profile, ascent: record.ascent }
+}
 
 pub fn Cast.add(edit self, reading: Reading) {
   claim @track.history == old @track.history + [reading] and @ascent == old @ascent

@@ -1,4 +1,4 @@
-// sampler watch PLAN FEED
+// sampler watch PLAN FEED FOLDER
 // sampler practice
 //
 // Shows a cast on the terminal until the operator quits.
@@ -8,15 +8,17 @@ import screen_io { ScreenIo }
 import terminal
 import extra/term_ui as ui
 import ./app { App }
+import ./archive
 import ./cast { Cast }
 import ./plan { Plan }
 import ./practice { Practice }
+import ./sheet
 import ./watch { Watch }
 
 // Draws a live depth profile, and calls the stops for the sample bottles.
 type Command =
-  | watch(plan: cli.File, feed: cli.File)  // follow the readings that are added to FEED
-  | practice(PracticeOptions)              // try a cast from a simulated ship
+  | watch(plan: cli.File, feed: cli.File, folder: cli.File)  // follow FEED, and record in FOLDER
+  | practice(PracticeOptions)                                // try a cast from a simulated ship
 
 data PracticeOptions {
   plan: cli.File?,  // use this plan, and not the example
@@ -51,24 +53,63 @@ fn load_plan(path: Path) -> Plan {
   plan.parse(io.read_text(path)) catch e { fail Failure { message: "can't use the plan: {e}" } }
 }
 
-fn run_watch(plan_path: Path, feed_path: Path) -> ui.Ending {
-  var state = Watch.new(App.new(Cast.new(load_plan(plan_path))))
-  run_on_screen(edit state, (edit draft, edit provider) => with ui.View = edit provider {
-    draft.show(feed_path)
-  })
+// Two copies of the program would overwrite each other's records.
+fn reserve(folder: Path) -> io.Lock {
+  {
+    io.make_folders(folder)
+    io.lock("{folder}/", wait: 0s)
+  } catch e {
+    if e.reason is :busy {
+      fail Failure { message: "another sampler is using that folder" }
+    }
+
+    fail Failure { message: "can't use the folder: {e}" }
+  }
+}
+
+fn run_watch(plan_path: Path, feed_path: Path, folder: Path) -> ui.Ending {
+  _lock = reserve(folder)
+  resumed = archive.load(folder) catch e {
+    fail Failure { message: "can't resume the folder's cast: {e}" }
+  }
+
+  var state = Watch.new(App.new(resumed else Cast.new(load_plan(plan_path))))
+  ending = run_on_screen(edit state, (edit draft, edit provider) => with ui.View = edit provider {
+    draft.show(feed_path, folder)
+  }) catch failure {
+    save_or_print(edit state, folder)
+    fail failure
+  }
+
+  save_or_print(edit state, folder)
+  ending
+}
+
+fn save_or_print(edit state: Watch, folder: Path) {
+  state.save(folder) catch e {
+    print_sheet(state.app)
+    fail Failure { message: "can't save the record, so the bottle sheet is printed above: {e}" }
+  }
+}
+
+fn print_sheet(ended: App) {
+  if ended.cast.ascent is some(ascent) { Console.print(sheet.write(ascent).trim_end()) }
 }
 
 fn run_practice(options: PracticeOptions) -> ui.Ending {
   chosen = if options.plan is some(file) { load_plan(file.path()) } else { plan.example }
   var state = Practice.new(App.new(Cast.new(chosen)), options.seed else Random.below(1 << 32))
-  run_on_screen(edit state, (edit draft, edit provider) => with ui.View = edit provider {
+  ending = run_on_screen(edit state, (edit draft, edit provider) => with ui.View = edit provider {
     draft.show()
   })
+
+  print_sheet(state.app)
+  ending
 }
 
 fn run(command: Command) -> ui.Ending {
   match command {
-    :watch(plan_file, feed) => run_watch(plan_file.path(), feed.path())
+    :watch(plan_file, feed, folder) => run_watch(plan_file.path(), feed.path(), folder.path())
     :practice(options) => run_practice(options)
   }
 }

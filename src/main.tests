@@ -1,6 +1,8 @@
 // These tests run the real main on a simulated machine, where waiting takes no time.
 import extra/tui
-import server/scenarios { HostProcess, becomes_true, run_command, start_command, write_file }
+import server/scenarios {
+  HostProcess, becomes_true, read_file, run_command, start_command, write_file,
+}
 
 const small_plan = "bottles 3\nsettle 2\nbottom\n10\nsurface\n"
 
@@ -17,7 +19,7 @@ fn shows(program: HostProcess, text: Str) -> Bool {
 test "the screen waits for the feed, and then follows it" with scenarios {
   scenarios.run(main, autostart: false, () => {
     write_file("plan", small_plan)
-    program = start_command("watch plan feed.csv", has_terminal: true)
+    program = start_command("watch plan feed.csv cast", has_terminal: true)
     expect shows(program, "Can't read the feed")
 
     write_file("feed.csv", "1,103.2,14.021,35.11,\n")
@@ -57,9 +59,104 @@ test "a practice cast needs no feed, and can be sped up" with scenarios {
 test "a mistake in the plan is reported before the screen opens" with scenarios {
   scenarios.run(main, autostart: false, () => {
     write_file("plan", "bottles 12\nbottom x0\n")
-    result = run_command("watch plan feed.csv")
+    result = run_command("watch plan feed.csv cast")
     expect result.exit_code == 1
     expect result.stderr
       == "sampler: can't use the plan: line 2: a count of bottles goes from 1 to 99\n"
+  })
+}
+
+const watch_command = "watch plan feed.csv cast"
+
+// Adds a reading to the feed for each pressure, a second apart on the instrument's clock.
+fn add_readings(pressures: [Int]) {
+  var text = read_file("feed.csv") else ""
+  for pressure in pressures { text.add("{text.count("\n")},{pressure},10,35,200\n") }
+  write_file("feed.csv", text)
+}
+
+// Goes down to 20 dbar and begins the ascent, with the frame settled at the first stop.
+fn start_ascent() -> HostProcess {
+  write_file("plan", small_plan)
+  add_readings([0, 4, 8, 12, 16, 20])
+  program = start_command(watch_command, has_terminal: true)
+  expect shows(program, "20.0 dbar")
+  program.type_text("uy")
+  add_readings([18, 18])
+  expect shows(program, "Close it")
+  program
+}
+
+fn sheet_rows() -> List<Text> {
+  (read_file("cast/bottles.csv") else "").lines()[1..].map(line => Text(line))
+}
+
+test "a bottle that's shown as closed outlasts a crash, and the ascent carries on" with scenarios {
+  scenarios.run(main, autostart: false, () => {
+    first = start_ascent()
+    first.type_text(" ")
+    expect shows(first, "18.0 ✓")
+    if each(true, false) { first.signal(:kill) } else { scenarios.power_loss() }
+    expect first.wait_for_exit(1s) is not none
+
+    // The frame settled at the next stop meanwhile, but those readings may be old by now.
+    write_file("plan", "bottles 1\nsurface")
+    add_readings([14, 10, 10, 10])
+    second = start_command(watch_command, has_terminal: true)
+    expect shows(second, "10.0 dbar") and shows(second, "Resumed") and shows(second, "No signal")
+    add_readings([11])
+    expect shows(second, "Close it")
+    second.type_text(" q")
+
+    expect second.wait_for_exit(1s) == 0
+    expect sheet_rows() == [
+      "1,bottom,18,settled,7.000,18.000,10.0000,35.0000,200.0000",
+      "2,10,10,settled,12.000,11.000,10.0000,35.0000,200.0000",
+      "3,surface,5,pending,,,,,",
+    ]
+  })
+}
+
+test "a full disk is reported, and the save is tried again" with scenarios {
+  scenarios.run(main, autostart: false, () => {
+    program = start_ascent()
+    scenarios.set_disk_fault(:full)
+    program.type_text("sy")
+    expect shows(program, "Not saved")
+
+    scenarios.set_disk_fault(:ok)
+    expect shows(program, "Bottle 1 skipped") and sheet_rows()[0] == "1,bottom,18,skipped,,,,,"
+  })
+}
+
+test "a record that can't be saved by the end is printed" with scenarios {
+  scenarios.run(main, autostart: false, () => {
+    program = start_ascent()
+    scenarios.set_disk_fault(:full)
+    program.type_text("syq")
+    expect program.wait_for_exit(2s) == 1 and program.stdout().contains("1,bottom,18,skipped")
+  })
+}
+
+test "a second copy can't use the same folder" with scenarios {
+  scenarios.run(main, autostart: false, () => {
+    _ = start_ascent()
+    result = run_command(watch_command)
+    expect result.exit_code == 1 and result.stderr.contains("another sampler")
+  })
+}
+
+test "a record whose stops are out of order is refused, and left alone" with scenarios {
+  scenarios.run(main, autostart: false, () => {
+    program = start_ascent()
+    program.type_text("q")
+    expect program.wait_for_exit(1s) == 0
+
+    (deep, shallow) = (`{"depth":18,"demand":0}`, `{"depth":10,"demand":1}`)
+    edited = (read_file("cast/cast.json") else "").replace("{deep},{shallow}", "{shallow},{deep}")
+    write_file("cast/cast.json", edited)
+    result = run_command(watch_command)
+    expect result.exit_code == 1 and result.stderr.contains("can't resume")
+    expect read_file("cast/cast.json") == edited
   })
 }

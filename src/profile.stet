@@ -1,4 +1,5 @@
 // The descent profile: each sensor's average in each decibar of undisturbed water.
+import json { Json }
 import ./reading { Pressure, Reading, Sensor }
 
 // A pressure in whole decibars.
@@ -27,6 +28,8 @@ pub type Profile {
   claim @deepest >= waterline
   claim every i in 1..@bins.size { @bins[i - 1].depth < @bins[i].depth }
   claim if @bins.last() is some(last) { last.depth * 1000 <= @deepest.units + 500 }
+
+pub Profile is Json
 
 pub fn Profile.new() -> Profile { Profile {} }
 

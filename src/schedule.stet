@@ -1,4 +1,5 @@
 // The stops of the ascent, and what has happened at each.
+import json { Json }
 import ./allocation { Demand, Stop, is_deep_to_shallow, is_fair }
 import ./plan { BottleCount }
 import ./reading { Reading }
@@ -17,10 +18,14 @@ pub type Schedule {
   pub readonly stops: List<Stop>,
   pub readonly outcomes: List<Outcome> = [],
 }
-  claim @outcomes.size <= @stops.size
+  claim @outcomes.size <= @stops.size <= @bottles
+  // allow(slow-guard): there are at most 99 stops.
   claim is_deep_to_shallow(@stops)
+  // allow(slow-guard): as above.
   claim is_fair(@stops, @demands, @bottles)
   claim every method { continues(old self, self) }
+
+pub Schedule is Json
 
 // No bottle has been given another stop, and nothing that was recorded has changed.
 pub spec fn continues(earlier: Schedule, later: Schedule) -> Bool {

@@ -59,7 +59,17 @@ fn keys(edit app: App, now: Duration) {
 }
 
 fn status_line(app: App) {
-  if app.feed_problem is some(problem) { return ui.label(problem, style: look.alarm) }
+  if (app.save_problem else app.feed_problem) is some(problem) {
+    return ui.label(problem, style: look.alarm)
+  }
+
+  if app.is_just_resumed {
+    return ui.label(
+      "Resumed the ascent in this folder. A new cast needs a new folder.",
+      style: look.caution,
+    )
+  }
+
   if app.cast.ascent is some(ascent) { return sample_line(ascent, app.selected) }
 
   is_rising = app.cast.track.trusted() is some(latest)

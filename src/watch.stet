@@ -1,21 +1,33 @@
-// A real cast, whose readings come from a feed file.
+// A real cast, whose readings come from a feed file and whose record is kept in a folder.
 import extra/term_ui as ui
 import ./app { App }
+import ./archive
 import ./feed { Feed }
 import ./view
 
 const poll_interval = 100ms
+const save_retry_interval = 1s
 
-pub type Watch { pub readonly app: App, feed: Feed = Feed.new() }
+pub type Watch {
+  pub readonly app: App,
+  feed: Feed = Feed.new(),
+  // The `progress` that the folder holds.
+  saved_progress: Int = 0,
+}
 
 pub fn Watch.new(take app: App) -> Watch { Watch { app } }
 
-pub fn Watch.show(edit self, feed_path: Path) {
+pub fn Watch.show(edit self, feed_path: Path, folder: Path) {
   if ui.every("poll", poll_interval) { @read_feed(feed_path, ui.elapsed()) }
   view.show(edit @app, "live")
+
+  // The frame won't wait for a full disk, so the cast goes on after a failure.
+  if ui.has_changed("progress", "{@progress()}") or ui.every("retry", save_retry_interval) {
+    @save(folder) catch e { @app.save_problem = "Not saved: {e}" }
+  }
 }
 
-// The frame won't wait for a missing file, so the problem is shown and the next poll tries again.
+// Nor will it wait for a missing file, so the problem is shown and the next poll tries again.
 fn Watch.read_feed(edit self, path: Path, now: Duration) {
   batch = @feed.poll(path, now) catch e {
     @app.feed_problem = "Can't read the feed: {e}"
@@ -24,4 +36,18 @@ fn Watch.read_feed(edit self, path: Path, now: Duration) {
 
   @app.feed_problem = none
   @app.receive(batch)
+}
+
+// The record changes only by beginning and by gaining outcomes, so this counts its changes.
+fn Watch.progress(self) -> Int {
+  if @app.cast.ascent is some(ascent) { 1 + ascent.outcomes.size } else { 0 }
+}
+
+// Saves the record, if the folder doesn't have all of it yet.
+pub fn Watch.save(edit self, folder: Path) {
+  if @progress() != @saved_progress and @app.cast.to_record() is some(record) {
+    archive.save(folder, record)
+    @saved_progress = @progress()
+    @app.save_problem = none
+  }
 }
