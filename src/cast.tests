@@ -114,3 +114,94 @@ test "going deeper after the ascent has begun changes neither the profile nor th
   cast.begin_ascent()
   expect cast.profile == before.profile and cast.ascent == before.ascent
 }
+
+// A model of the rules, written from SPEC.md and NOTES.md, which keeps every reading.
+
+type Interval = Int where -1 <= it <= 5  // in half seconds
+type Shift = Int where -8 <= it <= 8     // in half decibars
+type Step = scan(Interval, Shift) | hover | spike | go_up | close | skip
+
+// Returns the readings at the end of `all` that have no gap or jump among them.
+fn model_run(all: [Reading]) -> [Reading] {
+  for at in reverse 1..all.size {
+    milliseconds = (all[at].time - all[at - 1].time).units
+    moved = (all[at].pressure - all[at - 1].pressure).units.abs()
+    if milliseconds <= 0 or milliseconds > 2000 or moved > 1000 + 5 * milliseconds {
+      return all[at..]
+    }
+  }
+
+  all
+}
+
+// The band is 2 dbar, and the settling time is 3 seconds.
+fn model_is_ready(all: [Reading], depth: Int) -> Bool {
+  run = model_run(all)
+  for reading in reverse run {
+    if (reading.pressure.units - depth * 1000).abs() > 2000 { return false }
+    if run[run.size - 1].time - reading.time >= 3 { return true }
+  }
+
+  false
+}
+
+fn model_is_kept(all: [Reading], kept: [Reading]) -> Bool {
+  run = model_run(all)
+  latest = run[run.size - 1]
+  latest.time - run[0].time >= 1
+    and latest.pressure > run[run.size - 2].pressure
+    and latest.pressure > 1
+    and kept.all(earlier => earlier.pressure < latest.pressure)
+}
+
+test "a cast agrees with the model, whatever the frame and the operator do" (steps: List<Step>) {
+  var cast = Cast.new(plan.parse("bottles 3\nsettle 3\n8 x2\n11\n9"))
+  var all = List<Reading>(), kept = List<Reading>(), stops: List<Int>? = none
+  var half_seconds = 100, half_dbar = 18
+
+  // The profile starts out reaching 10 dbar, so 11 is the only request that may not be found.
+  for step in [Step.hover, :scan(2, 2), :scan(2, -2)] + steps {
+    scans: List<(Int, Int)> = match step {
+      :scan(interval, shift) => [(interval, shift)]
+      :hover => [(2, 0), (2, 0), (1, 0)]
+      :spike => [(1, 400), (1, -400)]
+      :go_up | :close | :skip => []
+    }
+
+    for (interval, shift) in scans {
+      (half_seconds, half_dbar) =
+        (max(half_seconds + interval, 0), (half_dbar + shift).clamp(0, 2000))
+      reading = Reading {
+        time: Seconds.units(half_seconds * 500),
+        pressure: Dbar.units(half_dbar * 500),
+      }
+
+      cast.add(reading)
+      all.push(reading)
+      if stops is none and model_is_kept(all, kept) { kept.push(reading) }
+    }
+
+    if step is :go_up {
+      cast.begin_ascent()
+      reached = kept.any(reading => reading.pressure >= 10.5)
+      if stops is none {
+        stops = if reached { [11, 8, 8] } else { [9, 8, 8] }
+      }
+    }
+
+    is_ready = stops?.first() is some(depth) and model_is_ready(all, depth)
+    expect (cast.call(true) == Call.ready) == is_ready
+    if step is :close { expect cast.close_if_ready(true) == is_ready }
+    if step is :skip { cast.skip_stop() }
+    if (step is :skip or (step is :close and is_ready))
+        and edit stops is some(left)
+        and not left.is_empty() {
+      _ = left.remove(0)
+    }
+
+    expect cast.profile.kept == kept.size
+    expect cast.ascent.map(
+      ascent => ascent.stops[ascent.outcomes.size..].map(stop => Int(stop.depth))
+    ) == stops
+  }
+}

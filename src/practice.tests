@@ -1,0 +1,23 @@
+import ./cast { Call, Cast }
+import ./plan
+
+test "an operator who follows the calls fills every bottle within its band" {
+  var practice = Practice.new(App.new(Cast.new(plan.example)), each(1, 2))
+  practice.pace = max_pace
+  for _ in 0..170 { practice.scan(0s) }
+  practice.app.ask_to_ascend()
+  practice.app.answer(true)
+  descent = copy practice.app.cast.profile
+
+  for _ in 0..400 {
+    practice.scan(0s)
+    if practice.app.cast.call(true) == Call.ready { practice.app.close_bottle(0s) }
+  }
+
+  ascent = practice.app.schedule()
+  expect ascent.outcomes.size == 12 and practice.app.cast.profile == descent
+  for index, stop in ascent.stops {
+    expect ascent.outcomes[index] is :settled(sample)
+      and (sample.pressure.units - stop.depth * 1000).abs() <= 2000
+  }
+}
