@@ -11,7 +11,7 @@ salinity-min 300-1500
 oxygen-max
 mixed-layer-base
 salinity-max
-2000
-600
-250 x2
-850
+2000 dbar
+600 dbar
+250 dbar x2
+850 dbar

@@ -111,7 +111,7 @@ test "a bottle that's shown as closed outlasts a crash, and the ascent carries o
     expect second.wait_for_exit(1s) == 0
     expect sheet_rows() == [
       "1,bottom,18,settled,7.000,18.000,10.0000,35.0000,200.0000",
-      "2,10,10,settled,12.000,11.000,10.0000,35.0000,200.0000",
+      "2,10 dbar,10,settled,12.000,11.000,10.0000,35.0000,200.0000",
       "3,surface,5,pending,,,,,",
     ]
   })

@@ -110,7 +110,7 @@ fn parse_feature(words: [Str]) -> Feature {
     ["surface"] => :surface
     ["bottom"] => :bottom
     ["mixed-layer-base"] => :mixed_layer_base
-    [word] if parse_depth(word) is some(depth) => :fixed(depth)
+    [word] | [word, "dbar"] if parse_depth(word) is some(depth) => :fixed(depth)
     [word] => :layer(parse_layer(word), none)
     [word, range] => :layer(parse_layer(word), parse_range(range) else fail Problem.bad_range)
     else => fail Problem.unknown_request
@@ -140,7 +140,7 @@ pub fn Request.name(self) -> Text {
     :mixed_layer_base => "mixed-layer-base"
     :surface => "surface"
     :bottom => "bottom"
-    :fixed(depth) => "{depth}"
+    :fixed(depth) => "{depth} dbar"
   }
 }
 

@@ -4,6 +4,7 @@ import ./look
 import ./profile { Depth, Point, Profile }
 import ./reading { Pressure, Sensor }
 
+const heading_rows = 2
 const axis_columns = 7
 const mark_columns = 4
 const close_up_dbar_per_row = 5
@@ -22,7 +23,7 @@ pub fn draw(
   marks: [Mark],
   is_close_up: Bool,
 ) {
-  rows = screen.rows - 1  // The first has the panels' headings.
+  rows = screen.rows - heading_rows
   panel_columns = (screen.columns - axis_columns - mark_columns) / Sensor.all.size
   if rows < 1 or panel_columns < 2 { return }
 
@@ -49,11 +50,14 @@ pub fn draw(
   mark_column = axis_columns + Sensor.all.size * panel_columns
   for mark in reverse marks {
     row = axis.row_of(mark.depth) else continue
-    screen.put(mark_column, row + 1, "◂{mark.label}".pad_end(mark_columns), mark.style)
+    screen.put(mark_column, heading_rows + row, "◂{mark.label}".pad_end(mark_columns), mark.style)
   }
 
   if frame_depth is some(depth) and axis.row_of(depth) is some(row) {
-    screen.put(0, row + 1, "{"{depth}".pad_start(5)}▶", Style { bold: true, reverse: true })
+    screen.put(0, heading_rows + row, "{"{depth}".pad_start(5)}▶", Style {
+      bold: true,
+      reverse: true,
+    })
   }
 }
 
@@ -80,11 +84,11 @@ fn Axis.row_of(self, depth: Int) -> Int? {
 }
 
 fn draw_axis(edit screen: Frame, axis: Axis) {
-  screen.put(1, 0, "dbar", look.muted)
+  screen.put(1, 1, "dbar", look.muted)
   for row in 0..axis.rows {
     depth = axis.top + row * axis.dbar_per_row
     if depth % (2 * axis.dbar_per_row) == 0 {
-      screen.put(0, row + 1, "{depth}".pad_start(5), look.muted)
+      screen.put(0, heading_rows + row, "{depth}".pad_start(5), look.muted)
     }
   }
 }
@@ -103,14 +107,23 @@ fn draw_panel(
   points: [Point],
 ) {
   style = Style { color: look.color(sensor) }
-  for row in 0..axis.rows { screen.put(left - 1, row + 1, "│", look.muted) }
+  screen.put(
+    left,
+    0,
+    if sensor.name.size <= columns {
+      sensor.name
+    } else {
+      sensor.name.first_bytes(min(columns, 4))
+    },
+    style,
+  )
+  for row in 0..axis.rows { screen.put(left - 1, heading_rows + row, "│", look.muted) }
 
   values = points.map(point => point.value)
-  (some(lowest), some(highest)) =
-    (values.min(), values.max()) else return screen.put(left, 0, sensor.symbol, style)
+  (some(lowest), some(highest)) = (values.min(), values.max()) else return
   margin = max(2 * sensor.contrast.units - (highest - lowest), 0) / 2
   (low, high) = (lowest - margin, highest + margin)
-  screen.put(left, 0, heading(sensor, low, high, columns), style)
+  screen.put(left, 1, scale(sensor, low, high, columns), style)
 
   var cells = List.filled(columns * axis.rows, u8(0)), previous: Int? = none
   for point in points {
@@ -129,18 +142,17 @@ fn draw_panel(
   for at, dots in cells {
     if dots == 0 { continue }
     char = Char.of(0x2800 + u32(dots)) else panic("every braille pattern is a character")
-    screen.put(left + at % columns, at / columns + 1, "{char}", style)
+    screen.put(left + at % columns, heading_rows + at / columns, "{char}", style)
   }
 }
 
-// The ends of the scale, with the sensor's symbol between them if there's room.
-fn heading(sensor: Sensor, low: Int, high: Int, columns: Int) -> Text {
-  places = sensor.places - if columns < 16 { min(sensor.places, 2) } else { 1 }
-  (first, last) = ((F64(low) / 10_000.0).to_fixed(places), (F64(high) / 10_000.0).to_fixed(places))
-  room = columns - first.size - last.size
-  if room < 1 { return sensor.symbol }
+// The two ends of the scale, with as many places as there's room for.
+fn scale(sensor: Sensor, low: Int, high: Int, columns: Int) -> Text {
+  for places in reverse 0..sensor.places {
+    (first, last) =
+      ((F64(low) / 10_000.0).to_fixed(places), (F64(high) / 10_000.0).to_fixed(places))
+    if first.size + last.size < columns { return first + last.pad_start(columns - first.size) }
+  }
 
-  spare = room - sensor.symbol.char_count()
-  middle = if spare >= 2 { " ".repeat(spare / 2) + sensor.symbol } else { "" }
-  "{first}{middle.pad_end(room)}{last}"
+  ""
 }

@@ -23,8 +23,9 @@ fn drawn(size: (Int, Int), deepest: Depth, frame_at: Pressure, is_close_up: Bool
 }
 
 test "the plot shows each sensor, the marks and the frame" {
-  expect drawn((50, 5), 39, 12.3, false) == """
-     dbar  10.0 T  19.5 35.0 S  35.0 O₂
+  expect drawn((50, 6), 39, 12.3, false) == """
+           temperature  salinity     oxygen
+     dbar  10.00  19.49 34.98  35.02
         0 │         ⣠⠴⠚│     ⢸      │
        12▶│      ⣠⠴⠋⠁  │     ⢸      │
        20 │   ⣠⠴⠋⠁     │     ⢸      │
@@ -33,7 +34,7 @@ test "the plot shows each sensor, the marks and the frame" {
 }
 
 test "a close-up follows the frame" {
-  close = drawn((51, 5), 1000, 502, true)
+  close = drawn((51, 6), 1000, 502, true)
   expect close.contains("  490") and close.contains("  502▶") and not close.contains("◂")
 }
 
