@@ -70,6 +70,13 @@ fn status_line(app: App) {
     )
   }
 
+  if app.cast.track.latest() is not none and app.cast.track.trusted() is none {
+    return ui.label(
+      "Waiting for a second of readings with no gap, jump or repeated time.",
+      style: look.caution,
+    )
+  }
+
   if app.cast.ascent is some(ascent) { return sample_line(ascent, app.selected) }
 
   is_rising = app.cast.track.trusted() is some(latest)

@@ -88,6 +88,12 @@ test "an operator who forgets to begin the ascent is reminded" {
   expect desk.move_through([38]).contains("Press u")
 }
 
+test "the operator is told why readings aren't being used" {
+  var desk = lowered_to(50)
+  expect desk.move_through([900]).contains("no gap, jump")
+  expect not desk.move_through([51, 52]).contains("no gap, jump")
+}
+
 test "the countdown goes from hauling to settling to ready" {
   var desk = ascending()
   expect desk.press("sy").contains("Bottle 2 at 30 dbar")
