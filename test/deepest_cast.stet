@@ -1,0 +1,82 @@
+// Runs the built program, PROGRAM, on a real terminal and the largest cast: 12,000 dbar at 24
+// readings a second, with 99 bottles.
+import exec
+import io
+import net
+import settings
+import tasks
+import extra/tui
+
+const scans_per_dbar = 24
+const deepest_scan = 12_000 * scans_per_dbar
+
+// The frame sinks one decibar a second, and the oxygen is lowest at 800 dbar.
+fn feed_line(scan: Int, depth: F64) -> Text {
+  time = F64(scan) / F64(scans_per_dbar)
+  oxygen = 20.0 + (depth - 800.0).abs() / 50.0
+  "{time.to_fixed(3)},{depth.to_fixed(3)},{(20.0 - depth / 700.0).to_fixed(4)},34.7,{oxygen.to_fixed(3)}\n"
+}
+
+fn write_inputs() {
+  var feed = ""
+  for scan in 0..=deepest_scan { feed.add(feed_line(scan, F64(scan) / F64(scans_per_dbar))) }
+  io.save("feed.csv", feed)
+
+  var plan = "bottles 99\nbottom\n"
+  for from in 1..=98 { plan.add("oxygen-min {from}-12000\n") }
+  io.save("deep.plan", plan)
+}
+
+// Adds 31 seconds of readings at the first stop.
+fn hold_at_bottom() {
+  var lines = ""
+  for scan in 1..=31 * scans_per_dbar {
+    lines.add(feed_line(deepest_scan + scan, max(12_000.0 - F64(scan) / 24.0, 11_998.0)))
+  }
+
+  io.append_lines("feed.csv", lines)
+}
+
+// `screen` emulates the terminal.
+fn wait_for(terminal: net.Conn, edit screen: tui.Pane, text: Str) {
+  while not screen.frame(0).text().contains(text) {
+    output = tasks.limit_waits(60s, () => terminal.next()) catch _ { none }
+    _ = screen.push(output else panic("expected {text} in {screen.frame(0).text()}"))
+  }
+}
+
+fn main() {
+  write_inputs()
+  program = settings.program("PROGRAM") else panic("PROGRAM isn't set")
+  options = exec.Start {
+    input: :terminal,
+    output: :terminal,
+    rows: 24,
+    columns: 80,
+    input_permit: exec.any_input(),
+  }
+
+  :started(child) =
+    exec.start("{program} watch deep.plan feed.csv cast", options) else panic("it didn't start")
+  terminal = Exec.stream(child, :input) else panic("it has no terminal")
+  var screen = tui.Pane.new(80, 24, 0)
+
+  wait_for(terminal, edit screen, "12000.0 dbar")
+  terminal.add("uy".bytes)
+  wait_for(terminal, edit screen, "Bottle 1 at 11998 dbar")
+  hold_at_bottom()
+  wait_for(terminal, edit screen, "Close it")
+  terminal.add(" ".bytes)
+  wait_for(terminal, edit screen, "Bottle 2 at 800 dbar")
+  terminal.add("q".bytes)
+
+  // It can't end while the terminal's buffer is full.
+  while tasks.limit_waits(60s, () => terminal.next()) is not none {}
+  if not exec.wait_for_end(child) is :exited(0) { panic("it didn't end cleanly") }
+
+  sheet = io.read_text("cast/bottles.csv")
+  if sheet.lines().size != 100
+      or not sheet.contains("\n1,bottom,11998,settled,12031.000,11998.000,") {
+    panic("the sheet is wrong: {sheet}")
+  }
+}
