@@ -1,6 +1,6 @@
 // The state of the interface, and what the operator can do to it. There are no ports here, so the
 // caller says what time it is.
-import ./cast { Cast }
+import ./cast { Cast, keeps_ascent }
 import ./feed { Batch }
 import ./reading { Reading }
 import ./schedule { Schedule }
@@ -31,6 +31,7 @@ pub type App {
   pub selected: Size = 0,
   pub readonly question: Question? = none,
 }
+  claim every method { keeps_ascent(old @cast, @cast) }
 
 pub fn App.new(take cast: Cast) -> App {
   var app = App { proposal: cast.proposal(), is_just_resumed: cast.ascent is not none, cast }

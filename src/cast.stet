@@ -26,12 +26,14 @@ pub type Cast {
   claim @track.memory >= @plan.settling_time
   claim every method { @plan == old @plan }
 
-  // Once the ascent has begun, it never ends or starts over, and nothing alters the profile.
-  claim every method {
-    if old @ascent is some(earlier) {
-      @profile == old @profile and @ascent is some(later) and continues(earlier, later)
-    }
+  claim every method { keeps_ascent(old self, self) }
+
+// Once the ascent has begun, it never ends or starts over, and nothing alters the profile.
+pub spec fn keeps_ascent(before: Cast, after: Cast) -> Bool {
+  if before.ascent is some(earlier) {
+    after.profile == before.profile and after.ascent is some(later) and continues(earlier, later)
   }
+}
 
 // There's a next stop, and the frame has stayed near it, under water, for the whole settling time.
 pub spec fn is_settled(cast: Cast) -> Bool {

@@ -117,6 +117,19 @@ test "a bottle that's shown as closed outlasts a crash, and the ascent carries o
   })
 }
 
+test "a sheet that a crash left behind its record is written again" with scenarios {
+  scenarios.run(main, autostart: false, () => {
+    first = start_ascent()
+    stale = read_file("cast/bottles.csv") else panic("it's saved when the ascent begins")
+    first.type_text("syq")
+    expect first.wait_for_exit(1s) == 0
+    write_file("cast/bottles.csv", stale)
+
+    expect shows(start_command(watch_command, has_terminal: true), "Resumed")
+    expect becomes_true(2s, () => sheet_rows()[0] == "1,bottom,18,skipped,,,,,")
+  })
+}
+
 test "a full disk is reported, and the save is tried again" with scenarios {
   scenarios.run(main, autostart: false, () => {
     program = start_ascent()
