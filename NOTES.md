@@ -9,6 +9,9 @@
   as it does after a soak, and a wrong guess would end the profile for good.
 - **Metres or decibars?** Every depth is a pressure in decibars, each of which is about a metre.
   Metres would need the ship's latitude.
+- **Is there a soak?** The first trip through each depth is the one that's kept. If the frame is
+  lowered to soak and brought back up, start the feed after that, or the top of the profile comes
+  from the soak.
 
 ## What must always hold
 1. Each bottle is assigned once, and what was recorded for it never changes.
@@ -19,3 +22,44 @@
 5. A reading taken while the roll reverses the descent never enters the profile.
 6. No request gets a bottle while a more important one, whose feature was found, goes short.
 7. Stopping and starting the program doesn't lose the record of a closed bottle.
+
+## Other rules
+Readings
+- A run of readings is broken by a gap of over 2 s, a time that doesn't advance, or a jump of more
+  than 1 dbar plus 5 dbar a second. A break restarts the settling time, and the profile takes nothing
+  until the new run is 1 s long.
+- A line without a valid time and pressure (-20 to 12,000 dbar) is counted as damaged, and passed
+  over. A sensor's value is left out by itself if it's Sea-Bird's bad-value flag, or is outside -5 to
+  50 °C, 0 to 50 PSU or -10 to 1,000 µmol/kg.
+- The feed is live for 3 s after a reading is added to it. What was in the file at the start builds
+  the profile and counts toward settling, but isn't live.
+- A feed that's missing is waited for. One that gets shorter is read again from its top, as more of
+  the same cast.
+- Nothing at 1 dbar or less enters the profile, and no band reaches above 1 dbar.
+
+Features
+- Layers are looked for at 5 dbar and below, after a median and then a mean over 5 points. A tie goes
+  to the middle one of the tied depths. An extreme may be at the end of the profile or of its range.
+- An extreme isn't found unless the water varies by 0.1 °C, 0.02 PSU or 5 µmol/kg. A cline has to
+  change at a rate of that much in 10 dbar.
+- The mixed layer isn't found if there's no temperature between 10 and 20 dbar. A fixed depth isn't
+  found if the descent didn't reach it.
+
+Bottles
+- A plan has 1 to 99 bottles. Unless it says otherwise, the band is 2 dbar each way, including its
+  edges, and the settling time is 30 s on the instrument's clock.
+- A request takes what's left if it can't have all that it wants, and one that isn't found takes none.
+  Requests at the same depth don't share a bottle.
+- Bottles are numbered from the deepest stop. At one depth the more important comes first, and one
+  wait serves them all.
+- A skipped or spare bottle gets no other stop.
+- A bottle that wasn't ready when Space was pressed is recorded as unsettled, with the reading from
+  that moment. It has no reading if the feed wasn't live, or its run was under 1 s long.
+
+Saving
+- A resumed ascent uses the plan that it began with, and doesn't read the plan file. A record that
+  can't be read stops the program from starting, and is left as it is.
+- A save that fails is shown and tried again each second. If it still fails at the end, the bottle
+  sheet is printed and the exit code is 1.
+- Only one copy of the program can use a folder at a time.
+- A practice cast saves nothing, and prints its bottle sheet at the end.
