@@ -40,6 +40,7 @@ pub fn assign(demands: [Demand], bottles: BottleCount) -> List<Stop> {
 
   var stops = List<Stop>()
   for index, demand in demands {
+    // The stops so far are the answer for the demands so far.
     invariant is_deep_to_shallow(stops) and is_fair(stops, demands[..index], bottles)
 
     depth = demand.depth else continue
