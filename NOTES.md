@@ -29,8 +29,8 @@ Readings
   than 1 dbar plus 5 dbar a second. A break restarts the settling time, and the profile takes nothing
   until the new run is 1 s long.
 - A line without a valid time and pressure (-20 to 12,000 dbar) is counted as damaged, and passed
-  over. A sensor's value is left out by itself if it's Sea-Bird's bad-value flag, or is outside -5 to
-  50 °C, 0 to 50 PSU or -10 to 1,000 µmol/kg.
+  over. A sensor's value is left out by itself if it's outside -5 to 50 °C, 0 to 50 PSU or -10 to
+  1,000 µmol/kg. Sea-Bird's bad-value flag isn't valid in any column.
 - The feed is live for 3 s after a reading is added to it. What was in the file at the start builds
   the profile and counts toward settling, but isn't live.
 - A feed that's missing is waited for. One that gets shorter is read again from its top, as more of

@@ -58,16 +58,16 @@ fn parse_reading(line: [u8]) -> Reading? {
   }
 }
 
-// Instruments print any number of places, so this rounds where `Decimal.read` would refuse.
-fn parse_decimal<D: Decimal>(cell: [u8]) -> D? {
-  D.from_float(try cell.trim().to_float(), :half_even)
-}
-
 // Sea-Bird's software writes this in place of a value that it knows is bad. It would round to zero.
 const bad_value_flag = -9.99e-29
 
+// Instruments print any number of places, so this rounds where `Decimal.read` would refuse.
+fn parse_decimal<D: Decimal>(cell: [u8]) -> D? {
+  number = try cell.trim().to_float()
+  if number == bad_value_flag { none } else { D.from_float(number, :half_even) }
+}
+
 fn parse_value(cell: [u8], sensor: Sensor) -> Value? {
-  if cell.trim().to_float() == bad_value_flag { return none }
   value = try parse_decimal<Quantity>(cell)
   if sensor.low <= value <= sensor.high { Value.of(value) } else { none }
 }

@@ -29,6 +29,10 @@ test "a line without a believable time and pressure is damaged" {
   expect parse_line(line) == :damaged
 }
 
+test "a time or a pressure that the instrument flags as bad isn't taken for zero" {
+  expect parse_line(each("1,-9.990e-29,3,4,5", "-9.990e-29,2,3,4,5")) == :damaged
+}
+
 test "a failed sensor loses only its own value" {
   oxygen = each("", "nan", "-99", "1001", "-9.990e-29")
   expect parse_line("1,2,3,4,{oxygen}")
