@@ -1,6 +1,6 @@
 // One cast: the frame's trip down and back up. It knows nothing about screens or files.
 import json { Json }
-import ./allocation { Demand }
+import ./allocation { Demand, is_fair }
 import ./features
 import ./plan { Plan }
 import ./profile { Depth, Profile, waterline }
@@ -28,11 +28,29 @@ pub type Cast {
 
   claim every method { keeps_ascent(old self, self) }
 
+  // However an ascent begins, its stops are those for the profile that it ends.
+  claim every method {
+    if old @ascent is none and @ascent is some(ascent) { is_proposed(ascent, @plan, @profile) }
+  }
+
 // Once the ascent has begun, it never ends or starts over, and nothing alters the profile.
 pub spec fn keeps_ascent(before: Cast, after: Cast) -> Bool {
   if before.ascent is some(earlier) {
     after.profile == before.profile and after.ascent is some(later) and continues(earlier, later)
   }
+}
+
+// No bottle has been used, and they're all shared by priority among the plan's requests, each at
+// the depth where its feature is located in the profile.
+pub spec fn is_proposed(schedule: Schedule, plan: Plan, profile: Profile) -> Bool {
+  schedule.outcomes.size == 0
+    and schedule.bottles == plan.bottles
+    and is_fair(schedule.stops, schedule.demands, plan.bottles)
+    and schedule.demands.size == plan.requests.size
+    and every i, request in plan.requests {
+      schedule.demands[i].request == request
+        and schedule.demands[i].depth == features.locate(request.feature, profile)
+    }
 }
 
 // There's a next stop, and the frame has stayed near it, under water, for the whole settling time.
@@ -85,6 +103,7 @@ pub fn Cast.add(edit self, reading: Reading) {
 pub fn Cast.proposal(self) -> Schedule {
   claim result.bottles == @plan.bottles and result.outcomes.is_empty()
   claim result.demands.map(demand => demand.request) == @plan.requests
+  claim is_proposed(result, @plan, @profile)
 
   demands = @plan.requests.map(request => Demand {
     request,
@@ -96,6 +115,7 @@ pub fn Cast.proposal(self) -> Schedule {
 
 pub fn Cast.begin_ascent(edit self) {
   claim @ascent is not none and @profile == old @profile
+  claim @ascent == if old @ascent is none { (old self).proposal() } else { old @ascent }
 
   if @ascent is none { @ascent = @proposal() }
 }
