@@ -42,7 +42,22 @@ const cline_thickness = 10
 // Returns none if the profile doesn't show the feature, or doesn't reach it yet.
 pub fn locate(feature: Feature, profile: Profile) -> Depth? {
   // No stop is deeper than the frame has safely been.
-  tested claim if result is some(depth) { profile.depth() is some(deepest) and depth <= deepest }
+  claim if result is some(depth) { profile.depth() is some(deepest) and depth <= deepest }
+
+  // A layer is at 5 dbar or below, and within the range that was asked for.
+  claim if result is some(depth) and feature is :layer(_, range) {
+    depth >= 5 and if range is some(asked) { asked.from <= depth <= asked.to }
+  }
+
+  // The rest are found as soon as the frame has reached them.
+  claim if profile.depth() is some(deepest) {
+    match feature {
+      :fixed(depth) => if depth <= deepest { result == depth } else { result is none }
+      :surface => if deepest >= 5 { result == 5 } else { result is none }
+      :bottom => if deepest >= 7 { result == deepest - 2 } else { result is none }
+      :layer(_, _) | :mixed_layer_base => true
+    }
+  }
 
   deepest = try profile.depth()
   match feature {
@@ -59,6 +74,10 @@ pub fn locate(feature: Feature, profile: Profile) -> Depth? {
 }
 
 fn locate_shape(shape: Shape, range: Range?, profile: Profile) -> Depth? {
+  claim if result is some(depth) {
+    is_searched(depth, range) and profile.depth() is some(deepest) and depth <= deepest
+  }
+
   sensor = match shape {
     :minimum(sensor) | :maximum(sensor) | :steepest(sensor) => sensor
   }
@@ -86,6 +105,10 @@ fn is_searched(depth: Depth, range: Range?) -> Bool {
 }
 
 fn mixed_layer_base(temperatures: [Point]) -> Depth? {
+  claim if result is some(depth) {
+    any point in temperatures { point.depth == depth }
+  }
+
   start = try temperatures.find_where(point => point.depth >= mixed_layer_reference)
   reference = temperatures[start]
 
@@ -98,6 +121,8 @@ fn mixed_layer_base(temperatures: [Point]) -> Depth? {
 
 // The median removes a spike, such as a jellyfish in the pump, and then the mean evens out noise.
 fn smoothed(points: [Point]) -> List<Point> {
+  claim result.size == points.size and every i, point in result { point.depth == points[i].depth }
+
   medians = List.filled_by(points.size, at => {
     values = around(points, at).map(point => point.value).sorted()
     Point { ..points[at], value: values[values.size / 2] }
@@ -118,6 +143,10 @@ fn around(points: [Point], at: Int) -> [Point] {
 
 // How much the value would change in `cline_thickness`, at each point's gradient.
 fn steepness(points: [Point]) -> List<Point> {
+  claim every step in result {
+    any point in points { point.depth == step.depth }
+  }
+
   var steps = List<Point>()
   for at in reach..points.size - reach {
     (upper, lower) = (points[at - reach], points[at + reach])

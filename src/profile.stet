@@ -65,6 +65,8 @@ pub fn Profile.depth(self) -> Depth? { @bins.last()?.depth }
 
 // One sensor's averages from shallow to deep, leaving out the depths where it gave nothing.
 pub fn Profile.series(self, sensor: Sensor) -> List<Point> {
+  claim every point in result { @depth() is some(deepest) and point.depth <= deepest }
+
   @bins.filter_map(bin => {
     sum = bin.sums[Int(sensor)]
     if sum.count > 0 { Point { depth: bin.depth, value: sum.total / sum.count } } else { none }
