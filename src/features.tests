@@ -75,6 +75,13 @@ test "the mixed layer ends 0.2 °C from the temperature at 10 dbar" {
   expect locate(:mixed_layer_base, profile_of(100, 200, depth => 2000 - depth * 2)) is none
 }
 
+test "the mixed layer needs a temperature by 20 dbar" {
+  expect locate(:mixed_layer_base, profile_of(20, 200, depth => 2000 - max(depth - 50, 0) * 2))
+    == 61
+  expect locate(:mixed_layer_base, profile_of(21, 200, depth => 2000 - max(depth - 50, 0) * 2))
+    is none
+}
+
 test "the surface, the bottom and fixed depths are found once the frame has reached them" {
   even = profile_of(2, 200, _ => 1000)
   expect [Feature.surface, :bottom, :fixed(200), :fixed(201)].map(feature => locate(feature, even))
@@ -99,4 +106,109 @@ test "any feature can be looked for in any profile" (feature: Feature, readings:
   var built = Profile.new()
   for reading in readings.sorted_by(reading => reading.pressure) { built.add(reading, 0) }
   _ = locate(feature, built)
+}
+
+// A model of the rules in NOTES.md, which takes a layer's meaning from its name.
+
+// A decibar in which a sensor gave nothing, or else how many halves of its contrast it read.
+type Level = Int where 0 <= it <= 6
+type Levels = List<Level?> where it.size <= 40
+type Shallow = Int where 1 <= it <= 30
+
+table model_sensor(layer: Layer) -> Sensor {
+  :temperature_min or :temperature_max or :thermocline => :temperature
+  :salinity_min or :salinity_max or :halocline         => :salinity
+  :oxygen_min or :oxygen_max or :oxycline              => :oxygen
+}
+
+// In ten-thousandths of the sensor's unit.
+table model_contrast(sensor: Sensor) -> Int {
+  :temperature => 1000
+  :salinity    => 200
+  :oxygen      => 50_000
+}
+
+// The first level is at 2 dbar, and the other two sensors have failed.
+fn profile_at(sensor: Sensor, levels: [Level?]) -> Profile {
+  var built = Profile.new()
+  for at, level in levels {
+    value = level.map(halves => Quantity.units(halves * model_contrast(sensor) / 2))
+    var reading = Reading { time: 0, pressure: Dbar.units((at + 2) * 1000) }
+    if value is some(measured) {
+      match sensor {
+        :temperature => reading.temperature = measured
+        :salinity => reading.salinity = measured
+        :oxygen => reading.oxygen = measured
+      }
+    }
+
+    built.add(reading, 0)
+  }
+
+  built
+}
+
+fn nearest_five(values: [Int], at: Int) -> List<Int> {
+  positions = List.filled_by(values.size, other => other).sorted_by(other => (other - at).abs())
+  positions.first_items(5).map(other => values[other]).sorted()
+}
+
+// Each depth that has a value, and that value after a median and then a mean.
+fn model_water(sensor: Sensor, levels: [Level?]) -> List<(Int, Int)> {
+  var depths = List<Int>(), values = List<Int>()
+  for at, level in levels {
+    halves = level else continue
+    depths.push(at + 2)
+    values.push(halves * model_contrast(sensor) / 2)
+  }
+
+  count = min(values.size, 5)
+  medians = List.filled_by(values.size, at => nearest_five(values, at)[count / 2])
+  List.filled_by(values.size, at => (depths[at], nearest_five(medians, at).sum() / count))
+}
+
+fn model_layer(layer: Layer, from: Int, to: Int, levels: [Level?]) -> Int? {
+  water = model_water(model_sensor(layer), levels)
+  var scores = List<(Int, Int)>()
+  for at, (depth, value) in water {
+    if depth < 5 or depth < from or depth > to { continue }
+    if layer.name.ends_with("min") { scores.push((depth, -value)) }
+    if layer.name.ends_with("max") { scores.push((depth, value)) }
+    if layer.name.ends_with("cline")
+        and water.get(at - 2) is some(upper)
+        and water.get(at + 2) is some(lower) {
+      scores.push((depth, 10 * (lower.1 - upper.1).abs() / (lower.0 - upper.0)))
+    }
+  }
+
+  ranked = scores.sorted_by(score => score.1)
+  (worst, best) = ((try ranked.first()).1, (try ranked.last()).1)
+  variation = if layer.name.ends_with("cline") { best } else { best - worst }
+  tied = scores.filter(score => score.1 == best)
+  if variation >= model_contrast(model_sensor(layer)) { tied[tied.size / 2].0 } else { none }
+}
+
+test "each layer is where the model finds it" (levels: Levels, asked: (Shallow, Shallow)?) {
+  range = asked.map(((from, extent)) => Range { from, to: from + extent })
+  for layer in Layer.all {
+    found = locate(:layer(layer, range), profile_at(model_sensor(layer), levels))
+    expect found == model_layer(layer, range?.from else 0, range?.to else 12_000, levels)
+  }
+}
+
+test "and so is the base of the mixed layer" (levels: Levels) {
+  below = model_water(:temperature, levels).filter(point => point.0 >= 10)
+  base = below.first_where(point => below[0].0 <= 20 and (point.1 - below[0].1).abs() > 2000)
+  expect locate(:mixed_layer_base, profile_at(:temperature, levels)) == base.map(point => point.0)
+}
+
+test "the water has to vary by a sensor's full contrast" {
+  (layer, sensor) = each(
+    (Layer.temperature_max, Sensor.temperature),
+    (Layer.salinity_max, Sensor.salinity),
+    (Layer.oxygen_max, Sensor.oxygen),
+  )
+  height: Level = each(1, 2)
+  levels = List.filled_by(40, at => if at < 20 { Level.of(0) } else { Level.of(height) })
+  expect (find(layer, profile_at(sensor, levels)) is not none) == (height == 2)
 }
