@@ -31,6 +31,8 @@ pub type App {
   pub selected: Size = 0,
   pub readonly question: Question? = none,
 }
+  // The proposal is never out of date.
+  claim if @cast.ascent is none { @proposal == @cast.proposal() }
   claim every method { keeps_ascent(old @cast, @cast) }
 
 pub fn App.new(take cast: Cast) -> App {
@@ -74,6 +76,9 @@ pub fn App.close_bottle(edit self, now: Duration) {
 }
 
 pub fn App.answer(edit self, is_yes: Bool) {
+  // The ascent fixes the stops that were on the screen.
+  claim if is_yes and old @question is some(:begin_ascent) { @cast.ascent == (old self).schedule() }
+
   question = @question.take() else return
   if not is_yes { return }
 

@@ -92,6 +92,10 @@ pub fn Cast.add(edit self, reading: Reading) {
     @profile.bins == old @profile.bins
   }
 
+  // Whatever enters it is counted.
+  claim @profile.kept >= old @profile.kept
+  claim if @profile.kept == old @profile.kept { @profile.bins == old @profile.bins }
+
   latest = @track.latest()
   @track.add(reading)
   if @ascent is none and latest is some(previous) and @track.trusted() is not none {

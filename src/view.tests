@@ -2,7 +2,7 @@
 import ./cast { Cast }
 import ./feed { Batch }
 import ./plan
-import ./reading { Dbar, Pressure, Reading }
+import ./reading { Dbar, Line, Pressure, Reading }
 
 // An operator at the screen, with a feed that brings one reading each second.
 type Desk { app: App, session: ui.Session = ui.Session.new((80, 24)), now: Duration = 0s }
@@ -53,6 +53,18 @@ test "bottles move to more important features as they're found" {
     and has_row(early.screen(), "surface 5 1 of 1")
   expect has_row(late.screen(), "oxygen-min 30 2 of 2")
     and has_row(late.screen(), "surface 5 0 of 1")
+}
+
+test "the stops on the screen follow readings that come many at a time" {
+  var desk = lowered_to(7)
+  lines = List.filled_by(20, at => Line.reading(Reading {
+    time: reading.Seconds.units((9 + at) * 1000),
+    pressure: Dbar.units((8 + at) * 1000),
+  }))
+
+  desk.app.receive(Batch { lines, written_after: desk.now })
+  expect has_row(desk.screen(), "bottom 25 1 of 1")
+    and has_row(desk.press("uy"), "1 25 bottom next")
 }
 
 test "the ascent begins only once it's confirmed, and then lists the bottles from deep to shallow" {
