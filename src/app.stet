@@ -2,7 +2,7 @@
 // caller says what time it is.
 import ./cast { Cast, keeps_ascent }
 import ./feed { Batch }
-import ./reading { Reading }
+import ./reading { Line, Reading }
 import ./schedule { Schedule }
 
 // After this long with no new reading, nobody knows where the frame is.
@@ -35,13 +35,36 @@ pub type App {
   claim if @cast.ascent is none { @proposal == @cast.proposal() }
   claim every method { keeps_ascent(old @cast, @cast) }
 
+  // Only the feed says where the frame is, and when it was heard from.
+  claim every method except [receive] {
+    @cast.track.history == old @cast.track.history and @heard_at == old @heard_at
+  }
+
 pub fn App.new(take cast: Cast) -> App {
+  claim identical(result.cast, cast) and result.heard_at is none and result.question is none
+
   var app = App { proposal: cast.proposal(), is_just_resumed: cast.ascent is not none, cast }
   app.selected = app.schedule().outcomes.size
   app
 }
 
+spec fn readings_in(lines: [Line]) -> [Reading] {
+  lines.filter_map(line => if line is :reading(reading) { reading } else { none })
+}
+
 pub fn App.receive(edit self, batch: Batch) {
+  // No reading is passed over, since any one of them may be outside the band.
+  claim @cast.track.history == old @cast.track.history + readings_in(batch.lines)
+  claim @cast.ascent == old @cast.ascent and @question == old @question
+
+  // A line that isn't a reading is no sign of where the frame is.
+  claim @heard_at
+    == if batch.lines.any(line => line is :reading(_)) {
+      batch.written_after
+    } else {
+      old @heard_at
+    }
+
   kept = @cast.profile.kept
   for line in batch.lines {
     match line {
@@ -58,6 +81,8 @@ pub fn App.receive(edit self, batch: Batch) {
 }
 
 pub fn App.is_live(self, now: Duration) -> Bool {
+  claim result == (@heard_at is some(heard_at) and now - heard_at <= 3s)
+
   @heard_at is some(heard_at) and now - heard_at <= max_silence
 }
 

@@ -1,7 +1,7 @@
 // These tests run the real main on a simulated machine, where waiting takes no time.
 import extra/tui
 import server/scenarios {
-  HostProcess, becomes_true, read_file, run_command, start_command, write_file,
+  HostProcess, becomes_true, consistently, read_file, run_command, start_command, write_file,
 }
 
 const small_plan = "bottles 3\nsettle 2\nbottom\n10\nsurface\n"
@@ -89,6 +89,23 @@ fn start_ascent() -> HostProcess {
 
 fn sheet_rows() -> List<Text> {
   (read_file("cast/bottles.csv") else "").lines()[1..].map(line => Text(line))
+}
+
+test "a feed with a line every 2 seconds stays live, and one of garbage doesn't" with scenarios {
+  scenarios.run(main, autostart: false, () => {
+    program = start_ascent()
+    for _ in 0..3 {
+      add_readings([18])
+      expect consistently(2s, () => screen(program).contains("Close it"))
+    }
+
+    for _ in 0..3 {
+      write_file("feed.csv", ((read_file("feed.csv") else "").bytes) + "noise\n")
+      scenarios.wait(500ms)
+    }
+
+    expect screen(program).contains("No signal") and screen(program).contains("3 damaged")
+  })
 }
 
 test "a bottle that's shown as closed outlasts a crash, and the ascent carries on" with scenarios {

@@ -144,6 +144,16 @@ test "ready is taken back when the feed falls silent" {
   expect has_row(desk.press(" y"), "1 48 bottom unknown !")
 }
 
+test "and when it brings only garbage" {
+  var desk = ascending()
+  expect desk.move_through([48, 48, 48, 48, 48]).contains(ready)
+  for second in 1..=4 {
+    desk.wait(1s)
+    desk.app.receive(Batch { lines: [:damaged, :comment], written_after: desk.now })
+    expect desk.screen().contains(ready) == (second <= 3)
+  }
+}
+
 type Step = key(u8) | move(Pressure) | resize(u8, u8)
 
 test "no keys, readings or window size break the screen" (is_ascending: Bool, steps: List<Step>) {
