@@ -67,6 +67,10 @@ pub fn App.receive(edit self, batch: Batch) {
 
   kept = @cast.profile.kept
   for line in batch.lines {
+    // The count of kept readings shows whether the proposal has to be worked out again.
+    invariant @cast.profile.kept > kept
+      or (@cast.profile.kept == kept and @cast.profile.bins == old @cast.profile.bins)
+
     match line {
       :reading(reading) => {
         @cast.add(reading)

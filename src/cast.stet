@@ -6,7 +6,7 @@ import ./plan { Plan }
 import ./profile { Depth, Profile, waterline }
 import ./reading { Dbar, Reading, Seconds }
 import ./schedule { Outcome, Schedule, continues }
-import ./track { Band, Track, has_stayed }
+import ./track { Band, Track, has_stayed, is_trusted }
 
 // What the operator is told about the next stop.
 pub type Call =
@@ -92,9 +92,18 @@ pub fn Cast.add(edit self, reading: Reading) {
     @profile.bins == old @profile.bins
   }
 
-  // Whatever enters it is counted.
-  claim @profile.kept >= old @profile.kept
-  claim if @profile.kept == old @profile.kept { @profile.bins == old @profile.bins }
+  // Nor does one that may be a glitch. Every other reading of the descent does, and is counted.
+  claim if @ascent is none
+      and is_trusted(@track.history)
+      and reading.pressure > old @profile.deepest
+      and (old @track.history).last() is some(previous)
+      and reading.pressure > previous.pressure {
+    @profile.kept == old @profile.kept + 1 and @profile.deepest == reading.pressure
+  } else {
+    @profile.kept == old @profile.kept
+      and @profile.deepest == old @profile.deepest
+      and @profile.bins == old @profile.bins
+  }
 
   latest = @track.latest()
   @track.add(reading)

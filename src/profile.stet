@@ -33,13 +33,33 @@ pub Profile is Json
 
 pub fn Profile.new() -> Profile { Profile {} }
 
+// Each of the reading's values has been added to its own sensor's sum.
+spec fn gains(before: Bin, after: Bin, reading: Reading) -> Bool {
+  every at, value in [reading.temperature, reading.salinity, reading.oxygen] {
+    after.sums[at].total == before.sums[at].total + (value?.units else 0)
+      and after.sums[at].count == before.sums[at].count + if value is none { 0 } else { 1 }
+  }
+}
+
 // When the ship rolls, the frame rises into its own wake. So a reading is kept only if the frame is
 // sinking, and has come to water that it hasn't stirred yet.
 pub fn Profile.add(edit self, reading: Reading, previous: Pressure) {
   claim if reading.pressure > previous and reading.pressure > old @deepest {
     @deepest == reading.pressure and @kept == old @kept + 1
   } else {
-    @bins == old @bins and @deepest == old @deepest
+    @bins == old @bins and @deepest == old @deepest and @kept == old @kept
+  }
+
+  // A reading that's kept is added to its own decibar, which is the last, and no other changes.
+  claim if @kept > old @kept {
+    @bins.last() is some(bin)
+      and bin.depth * 1000 - 500 <= reading.pressure.units < bin.depth * 1000 + 500
+      and if (old @bins).last() is some(earlier) and earlier.depth == bin.depth {
+        @bins[..@bins.size - 1] == (old @bins)[..old @bins.size - 1]
+          and gains(earlier, bin, reading)
+      } else {
+        @bins[..@bins.size - 1] == old @bins and gains(Bin { depth: bin.depth }, bin, reading)
+      }
   }
 
   if reading.pressure <= waterline { return }

@@ -25,6 +25,7 @@ pub type Track {
   recent: List<Reading> = [],
   pub readonly history: ProofOnly<List<Reading>> = proof_only([]),
 }
+  claim @memory >= time_to_trust
   claim @recent.size <= @history.size and (@recent.size > 0 or @history.size == 0)
   claim every i in 0..@recent.size { @recent[i] == @history[@history.size - @recent.size + i] }
   claim every i in 1..@recent.size { is_unbroken(@recent[i - 1], @recent[i]) }
@@ -51,6 +52,11 @@ pub spec fn has_stayed(history: [Reading], band: Band, time: Seconds) -> Bool {
   any start in 0..history.size {
     is_stay(history, start, band) and history[history.size - 1].time - history[start].time >= time
   }
+}
+
+// The latest reading ends a run that's at least a second long, so it's no glitch.
+pub spec fn is_trusted(history: [Reading]) -> Bool {
+  has_stayed(history, Band { shallow: -20, deep: 12_000 }, 1)
 }
 
 pub fn Track.new(settling_time: Time) -> Track {
@@ -90,7 +96,7 @@ pub fn Track.latest(self) -> Reading? {
 
 // The latest reading, unless it may be a glitch.
 pub fn Track.trusted(self) -> Reading? {
-  claim result is none or result == @history.last()
+  claim result == if is_trusted(@history) { @history.last() } else { none }
 
   latest = try @recent.last()
   if latest.time - @recent[0].time >= time_to_trust { latest } else { none }
