@@ -1,9 +1,10 @@
 // The state of the interface, and what the operator can do to it. There are no ports here, so the
 // caller says what time it is.
-import ./cast { Cast, keeps_ascent }
+import ./cast { Cast, has_next_stop, is_settled, keeps_ascent, recorded, settled_count }
 import ./feed { Batch }
 import ./reading { Line, Reading }
-import ./schedule { Schedule }
+import ./schedule { Outcome, Schedule }
+import ./track { is_trusted }
 
 // After this long with no new reading, nobody knows where the frame is.
 const max_silence = 3s
@@ -34,6 +35,11 @@ pub type App {
   // The proposal is never out of date.
   claim if @cast.ascent is none { @proposal == @cast.proposal() }
   claim every method { keeps_ascent(old @cast, @cast) }
+
+  // Nothing is recorded unless the operator says so, and only `close_bottle` records one as
+  // settled.
+  claim every method except [close_bottle, answer] { @cast.ascent == old @cast.ascent }
+  claim every method except [close_bottle] { settled_count(@cast) == settled_count(old @cast) }
 
   // Only the feed says where the frame is, and when it was heard from.
   claim every method except [receive] {
@@ -100,11 +106,40 @@ pub fn App.ask_to_ascend(edit self) { @question = :begin_ascent }
 pub fn App.ask_to_skip(edit self) { @question = :skip_stop }
 
 pub fn App.close_bottle(edit self, now: Duration) {
+  // A bottle that's ready is recorded at once. Otherwise the operator is asked, and the reading
+  // that's offered is the latest, unless that's old or may be a glitch.
+  claim if @is_live(now) and is_settled(old @cast) {
+    @cast.track.history.last() is some(latest)
+      and recorded(@cast) == recorded(old @cast) + [Outcome.settled(latest)]
+  } else {
+    @cast.ascent == old @cast.ascent
+      and @question is some(:close_unsettled(sample))
+      and sample
+        == if @is_live(now) and is_trusted(@cast.track.history) {
+          @cast.track.history.last()
+        } else {
+          none
+        }
+  }
+
   if @cast.close_if_ready(@is_live(now)) { return @move_on() }
   @question = :close_unsettled(if @is_live(now) { @cast.track.trusted() } else { none })
 }
 
 pub fn App.answer(edit self, is_yes: Bool) {
+  claim @question is none
+  claim if not is_yes or old @question is none { @cast.ascent == old @cast.ascent }
+
+  // What the operator confirms is what's recorded.
+  claim if is_yes and has_next_stop(old @cast) and old @question is some(asked) {
+    match asked {
+      :begin_ascent => @cast.ascent == old @cast.ascent
+      :skip_stop => recorded(@cast) == recorded(old @cast) + [Outcome.skipped]
+      :close_unsettled(sample) =>
+        recorded(@cast) == recorded(old @cast) + [Outcome.unsettled(sample)]
+    }
+  }
+
   // The ascent fixes the stops that were on the screen.
   claim if is_yes and old @question is some(:begin_ascent) { @cast.ascent == (old self).schedule() }
 

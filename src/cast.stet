@@ -28,6 +28,14 @@ pub type Cast {
 
   claim every method { keeps_ascent(old self, self) }
 
+  // Only a reading moves the frame or adds to the profile.
+  claim every method except [add] {
+    @track.history == old @track.history and @profile == old @profile
+  }
+
+  // There's no other way to record a bottle as settled.
+  claim every method except [close_if_ready] { settled_count(self) == settled_count(old self) }
+
   // However an ascent begins, its stops are those for the profile that it ends.
   claim every method {
     if old @ascent is none and @ascent is some(ascent) { is_proposed(ascent, @plan, @profile) }
@@ -167,7 +175,10 @@ pub fn Cast.close_if_ready(edit self, is_live: Bool) -> Bool {
   }
 
   if @call(is_live) != Call.ready { return false }
-  @record(:settled(@track.latest() else panic("a frame that has settled has been seen")))
+  record_next(
+    edit @ascent,
+    :settled(@track.latest() else panic("a frame that has settled has been seen")),
+  )
   true
 }
 
@@ -177,24 +188,28 @@ pub fn Cast.close_unsettled(edit self, sample: Reading?) {
     recorded(self) == recorded(old self) + [Outcome.unsettled(sample)]
   }
 
-  @record(:unsettled(sample))
+  record_next(edit @ascent, :unsettled(sample))
 }
 
 // The bottle stays open, and isn't used for another stop.
 pub fn Cast.skip_stop(edit self) {
   claim if has_next_stop(old self) { recorded(self) == recorded(old self) + [Outcome.skipped] }
 
-  @record(:skipped)
+  record_next(edit @ascent, :skipped)
 }
 
-fn Cast.record(edit self, outcome: Outcome) {
-  if edit @ascent is some(ascent) and ascent.next() is not none { ascent.record(outcome) }
+fn record_next(edit ascent: Schedule?, outcome: Outcome) {
+  if edit ascent is some(begun) and begun.next() is not none { begun.record(outcome) }
 }
 
-spec fn recorded(cast: Cast) -> [Outcome] {
+pub spec fn recorded(cast: Cast) -> [Outcome] {
   if cast.ascent is some(ascent) { ascent.outcomes } else { [] }
 }
 
-spec fn has_next_stop(cast: Cast) -> Bool {
+pub spec fn settled_count(cast: Cast) -> Int {
+  recorded(cast).count(outcome => outcome is :settled(_))
+}
+
+pub spec fn has_next_stop(cast: Cast) -> Bool {
   cast.ascent is some(ascent) and ascent.outcomes.size < ascent.stops.size
 }

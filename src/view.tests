@@ -131,6 +131,12 @@ test "a bottle that's closed early is unsettled, even if the frame settles befor
   expect has_row(desk.press("y"), "1 48 bottom 51.0 !")
 }
 
+test "a glitch isn't recorded as what a bottle sampled" {
+  var desk = ascending()
+  _ = desk.move_through([900])
+  expect has_row(desk.press(" y"), "1 48 bottom unknown !")
+}
+
 test "saying no records nothing" {
   var desk = ascending()
   expect has_row(desk.press(each(" n", "sn", "    n")), "1 48 bottom next")
