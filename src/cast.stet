@@ -75,19 +75,33 @@ pub spec fn is_settled(cast: Cast) -> Bool {
     )
 }
 
-pub fn Cast.new(take plan: Plan) -> Cast { Cast { track: Track.new(plan.settling_time), plan } }
+pub fn Cast.new(take plan: Plan) -> Cast {
+  claim result.plan == plan and result.profile.bins.is_empty() and result.ascent is none
+  claim result.track.history.size == 0
+
+  Cast { track: Track.new(plan.settling_time), plan }
+}
 
 // All that's needed to carry on with an ascent.
 pub data Record { plan: Plan, profile: Profile, ascent: Schedule }
 
 pub Record is Json { is_saved = true }
 
+// The record has the cast's plan, its whole descent, and every stop and outcome.
+pub spec fn is_record_of(record: Record, cast: Cast) -> Bool {
+  record.plan == cast.plan and record.profile == cast.profile and record.ascent == cast.ascent
+}
+
 pub fn Cast.to_record(self) -> Record? {
+  claim if result is some(record) { is_record_of(record, self) } else { @ascent is none }
+
   Record { plan: @plan, profile: @profile, ascent: try @ascent }
 }
 
 // Where the frame is, and how long it has been there, have to come from the feed again.
 pub fn Cast.resume(take record: Record) -> Cast {
+  claim is_record_of(record, result) and result.track.history.size == 0
+
   Cast { ..Cast.new(record.plan), profile: record.profile, ascent: record.ascent }
 }
 

@@ -1,8 +1,10 @@
 // These tests run the real main on a simulated machine, where waiting takes no time.
+import json
 import extra/tui
 import server/scenarios {
   HostProcess, becomes_true, consistently, read_file, run_command, start_command, write_file,
 }
+import ./cast { Record }
 
 const small_plan = "bottles 3\nsettle 2\nbottom\n10\nsurface\n"
 
@@ -131,6 +133,28 @@ test "a bottle that's shown as closed outlasts a crash, and the ascent carries o
       "2,10 dbar,10,settled,12.000,11.000,10.0000,35.0000,200.0000",
       "3,surface,5,pending,,,,,",
     ]
+  })
+}
+
+fn saved_record() -> Record {
+  json.decode_saved<Record>(read_file("cast/cast.json") else panic("the ascent has begun"))
+}
+
+test "the descent outlasts a restart, whatever the feed holds by then" with scenarios {
+  scenarios.run(main, autostart: false, () => {
+    first = start_ascent()
+    descent = saved_record().profile
+    expect descent.bins.map(bin => Int(bin.depth)) == [4, 8, 12, 16, 20]
+    first.signal(:kill)
+    expect first.wait_for_exit(1s) is not none
+
+    if each(true, false) { write_file("feed.csv", "") }
+    add_readings([22, 26, 30])
+    second = start_command(watch_command, has_terminal: true)
+    expect shows(second, "30.0 dbar")
+    second.type_text("syq")
+    expect second.wait_for_exit(1s) == 0
+    expect saved_record().ascent.outcomes == [:skipped] and saved_record().profile == descent
   })
 }
 
