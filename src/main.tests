@@ -158,6 +158,22 @@ test "the descent outlasts a restart, whatever the feed holds by then" with scen
   })
 }
 
+test "each kind of outcome is saved as soon as it's shown" with scenarios {
+  scenarios.run(main, autostart: false, () => {
+    program = start_ascent()
+    expect sheet_rows()[0] == "1,bottom,18,pending,,,,,"
+    for at, (keys, row) in [
+      (" ", "1,bottom,18,settled,7.000,18.000,10.0000,35.0000,200.0000"),
+      (" y", "2,10 dbar,10,unsettled,7.000,18.000,10.0000,35.0000,200.0000"),
+      ("sy", "3,surface,5,skipped,,,,,"),
+    ] {
+      program.type_text(keys)
+      expect shows(program, "Bottle {at + 1} {row.split(',').list()[3]}")
+      expect sheet_rows()[at] == row and saved_record().ascent.outcomes.size == at + 1
+    }
+  })
+}
+
 test "a sheet that a crash left behind its record is written again" with scenarios {
   scenarios.run(main, autostart: false, () => {
     first = start_ascent()

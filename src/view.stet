@@ -2,6 +2,7 @@
 import extra/term_ui as ui
 import extra/tui { Run, Style }
 import ./app { App, Question }
+import ./cast { keeps_ascent }
 import ./countdown
 import ./look
 import ./plot
@@ -16,6 +17,8 @@ const largest_roll: Dbar = 10
 
 // `source` says where the readings come from.
 pub fn show(edit app: App, source: Str) {
+  claim keeps_ascent(old app.cast, app.cast) and app.cast.plan == old app.cast.plan
+
   now = ui.elapsed()
   title_bar(app, source, now)
   readout(app, now)

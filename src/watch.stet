@@ -2,7 +2,9 @@
 import extra/term_ui as ui
 import ./app { App }
 import ./archive
+import ./cast { Cast, Record, is_record_of, keeps_ascent }
 import ./feed { Feed }
+import ./schedule { continues }
 import ./view
 
 const poll_interval = 100ms
@@ -13,9 +15,30 @@ pub type Watch {
   feed: Feed = Feed.new(),
   // The `progress` that the folder holds.
   saved_progress: Int = 0,
+  // The record that this run last saved.
+  saved: ProofOnly<Record?> = proof_only(none),
+}
+  claim if @saved is some(record) {
+    @saved_progress == 1 + record.ascent.outcomes.size and carries_on(record, @app.cast)
+  } else {
+    @saved_progress == 0
+  }
+
+  claim every method { keeps_ascent(old @app.cast, @app.cast) }
+
+// The cast has all that's in the record, and perhaps more outcomes.
+spec fn carries_on(record: Record, cast: Cast) -> Bool {
+  record.plan == cast.plan
+    and record.profile == cast.profile
+    and cast.ascent is some(ascent)
+    and continues(record.ascent, ascent)
 }
 
-pub fn Watch.new(take app: App) -> Watch { Watch { app } }
+pub fn Watch.new(take app: App) -> Watch {
+  claim identical(result.app, app) and result.saved is none
+
+  Watch { app }
+}
 
 pub fn Watch.show(edit self, feed_path: Path, folder: Path) {
   if ui.every("poll", poll_interval) { @read_feed(feed_path, ui.elapsed()) }
@@ -45,9 +68,16 @@ fn Watch.progress(self) -> Int {
 
 // Saves the record, if the folder doesn't have all of it yet.
 pub fn Watch.save(edit self, folder: Path) {
+  claim if succeeds and @app.cast.ascent is not none {
+    @saved is some(record) and is_record_of(record, @app.cast)
+  }
+
+  claim @saved == old @saved or any archive.save(_, record) returned _ { @saved == record }
+  claim fails == (archive.save failed _)
+
   if @progress() != @saved_progress and @app.cast.to_record() is some(record) {
     archive.save(folder, record)
-    @saved_progress = @progress()
+    (@saved_progress, @saved) = (@progress(), proof_only(record))
     @app.save_problem = none
   }
 }
