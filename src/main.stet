@@ -15,6 +15,10 @@ import ./practice { Practice }
 import ./sheet
 import ./watch { Watch }
 
+// Nothing else writes to the folder, so the rules of `Watch.save` cover every save.
+claim never uses files except [files.read, reserve, archive.save]
+claim never uses archive.save except [Watch.save]
+
 // Draws a live depth profile, and calls the stops for the sample bottles.
 type Command =
   | watch(plan: cli.File, feed: cli.File, folder: cli.File)  // follow FEED, and record in FOLDER
@@ -68,6 +72,13 @@ fn reserve(folder: Path) -> io.Lock {
 }
 
 fn run_watch(plan_path: Path, feed_path: Path, folder: Path) -> ui.Ending {
+  // A new cast is begun only in a folder that's locked and has no record.
+  claim before archive.load(_) { reserve returned _ }
+  claim before load_plan(_) { archive.load returned none }
+
+  // It ends well only after a last save has.
+  claim if succeeds { save_or_print returned _ }
+
   _lock = reserve(folder)
   resumed = archive.load(folder) catch e {
     fail Failure { message: "can't resume the folder's cast: {e}" }
@@ -86,6 +97,8 @@ fn run_watch(plan_path: Path, feed_path: Path, folder: Path) -> ui.Ending {
 }
 
 fn save_or_print(edit state: Watch, folder: Path) {
+  claim if succeeds { Watch.save returned _ } else { print_sheet called }
+
   state.save(folder) catch e {
     print_sheet(state.app)
     fail Failure { message: "can't save the record, so the bottle sheet is printed above: {e}" }
@@ -97,6 +110,8 @@ fn print_sheet(ended: App) {
 }
 
 fn run_practice(options: PracticeOptions) -> ui.Ending {
+  claim never uses files except [files.read]
+
   chosen = if options.plan is some(file) { load_plan(file.path()) } else { plan.example }
   var state = Practice.new(App.new(Cast.new(chosen)), options.seed else Random.below(1 << 32))
   ending = run_on_screen(edit state, (edit draft, edit provider) => with ui.View = edit provider {

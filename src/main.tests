@@ -5,6 +5,8 @@ import server/scenarios {
   HostProcess, becomes_true, consistently, read_file, run_command, start_command, write_file,
 }
 import ./cast { Record }
+import ./reading { Reading }
+import ./schedule { Outcome }
 
 const small_plan = "bottles 3\nsettle 2\nbottom\n10\nsurface\n"
 
@@ -228,5 +230,49 @@ test "a record whose stops are out of order is refused, and left alone" with sce
     result = run_command(watch_command)
     expect result.exit_code == 1 and result.stderr.contains("can't resume")
     expect read_file("cast/cast.json") == edited
+  })
+}
+
+test "nor is a record that can't be read taken for a new cast" with scenarios {
+  scenarios.run(main, autostart: false, () => {
+    write_file("plan", small_plan)
+    (path, contents) =
+      each(("cast/cast.json", ""), ("cast/cast.json", "\{"), ("cast/cast.json/inside", ""))
+    write_file(path, contents)
+    result = run_command(watch_command)
+    expect result.exit_code == 1 and result.stderr.contains("can't resume")
+    expect read_file(path) == contents
+  })
+}
+
+test "a crash, a power cut or a bad disk at any point loses no bottle that was shown as saved"
+    with scenarios {
+  scenarios.run(main, autostart: false, () => {
+    first = start_ascent()
+    before = saved_record()
+    simulate(() => {
+      first.type_text(" ")
+      scenarios.wait(200ms)
+      first.type_text(" y")
+      scenarios.wait(200ms)
+    })
+
+    shown = screen(first)
+    scenarios.power_loss()
+
+    second = start_command(watch_command, has_terminal: true)
+    expect shows(second, "Resumed")
+    second.type_text("q")
+    expect second.wait_for_exit(1s) == 0
+
+    after = saved_record()
+    sample = Reading { time: 7, pressure: 18, temperature: 10, salinity: 35, oxygen: 200 }
+    closed = after.ascent.outcomes
+    expect closed == [Outcome.settled(sample), :unsettled(sample)][..closed.size]
+    expect after.profile == before.profile and after.ascent.stops == before.ascent.stops
+    expect sheet_rows().count(row => row.contains("settled")) == closed.size
+    if not shown.contains("Not saved") {
+      expect closed.size >= shown.count("18.0 ✓") + shown.count("18.0 !")
+    }
   })
 }
