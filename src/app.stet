@@ -41,9 +41,10 @@ pub type App {
   claim every method except [close_bottle, answer] { @cast.ascent == old @cast.ascent }
   claim every method except [close_bottle] { settled_count(@cast) == settled_count(old @cast) }
 
-  // Only the feed says where the frame is, and when it was heard from.
+  // Only the feed says where the frame is, and nothing else makes it live.
   claim every method except [receive] {
-    @cast.track.history == old @cast.track.history and @heard_at == old @heard_at
+    @cast.track.history == old @cast.track.history
+      and (@heard_at == old @heard_at or @heard_at is none)
   }
 
 pub fn App.new(take cast: Cast) -> App {
@@ -89,6 +90,8 @@ pub fn App.receive(edit self, batch: Batch) {
 
   if @cast.profile.kept != kept { @proposal = @cast.proposal() }
 }
+
+pub fn App.lose_signal(edit self) { @heard_at = none }
 
 pub fn App.is_live(self, now: Duration) -> Bool {
   claim result == (@heard_at is some(heard_at) and now - heard_at <= 3s)

@@ -1,9 +1,17 @@
 // Follows the file that the deck unit's software adds its readings to.
+import cores
 import io
+import tasks
 import ./reading { Line }
 
 // A long backlog is read in pieces of this size, so that the screen stays alive.
 const max_poll_bytes = 1 << 20
+
+// The screen stands still during a read, and may be saying READY. So a share that has hung gets
+// only this long.
+const max_read_time = 1s
+
+pub data Hung {}
 
 pub type Feed {
   // Where the next line starts.
@@ -18,17 +26,32 @@ pub fn Feed.new() -> Feed { Feed {} }
 // whose age isn't known.
 pub data Batch { lines: List<Line>, written_after: Duration? }
 
-// Returns the whole lines that have been added since the last poll.
-pub fn Feed.poll(edit self, path: Path, now: Duration) -> Batch {
+// Returns a piece of the file from `offset` on, and where it starts. That's the top, if the deck
+// unit's software has started the file again.
+fn read_piece(path: Path, offset: Size) -> (Size, List<u8>) {
   file = io.open(path)
   stat = file.stat()
   if stat.kind is not :file { fail file.error(:not_file) }
 
-  // The deck unit's software has started the file again.
-  if stat.size < @offset { self = Feed {} }
+  start = if stat.size < offset { 0 } else { offset }
+  var piece = List.filled(min(stat.size - start, max_poll_bytes), u8(0))
+  size = file.read_at(start, edit piece)
+  piece.truncate(size)
+  (start, piece)
+}
 
-  var buffer = List.filled(min(stat.size - @offset, max_poll_bytes), u8(0))
-  bytes = buffer[..file.read_at(@offset, edit buffer)]
+// Returns the whole lines that have been added since the last poll.
+pub fn Feed.poll(edit self, path: Path, now: Duration) -> Batch {
+  offset = @offset
+  (start, bytes) = tasks.limit_waits(
+    max_read_time,
+    () => cores.without_blocking(() => read_piece(path, offset)),
+  ) catch cores.Interrupted(_) {
+    fail Hung {}
+  }
+
+  if start != offset { self = Feed {} }
+
   is_backlog = bytes.size == max_poll_bytes
   written_after = if is_backlog { none } else { @drained_at }
   @drained_at = if is_backlog { none } else { now }

@@ -112,6 +112,23 @@ test "a feed with a line every 2 seconds stays live, and one of garbage doesn't"
   })
 }
 
+test "ready is taken back if the feed is on a share that hangs" with scenarios {
+  scenarios.run(main, autostart: false, () => {
+    program = start_ascent()
+    scenarios.set_disk_fault(:stalled("feed.csv"))
+    expect shows(program, "isn't answering") and not screen(program).contains("Close it")
+
+    // The keys still work meanwhile.
+    program.type_text(" y")
+    expect becomes_true(5s, () => screen(program).contains("unknown !"))
+
+    scenarios.set_disk_fault(:ok)
+    scenarios.wait(2s)
+    add_readings([14, 10, 10, 10])
+    expect shows(program, "Close it")
+  })
+}
+
 test "a bottle that's shown as closed outlasts a crash, and the ascent carries on" with scenarios {
   scenarios.run(main, autostart: false, () => {
     first = start_ascent()

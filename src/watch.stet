@@ -1,4 +1,5 @@
 // A real cast, whose readings come from a feed file and whose record is kept in a folder.
+import io
 import extra/term_ui as ui
 import ./app { App }
 import ./archive
@@ -10,9 +11,13 @@ import ./view
 const poll_interval = 100ms
 const save_retry_interval = 1s
 
+// This is longer than a read may take, or reads that hang would leave no time for the keys.
+const hung_poll_interval = 2s
+
 pub type Watch {
   pub readonly app: App,
   feed: Feed = Feed.new(),
+  no_poll_until: Duration = 0s,
   // The `progress` that the folder holds.
   saved_progress: Int = 0,
   // The record that this run last saved.
@@ -52,8 +57,19 @@ pub fn Watch.show(edit self, feed_path: Path, folder: Path) {
 
 // Nor will it wait for a missing file, so the problem is shown and the next poll tries again.
 fn Watch.read_feed(edit self, path: Path, now: Duration) {
+  if now < @no_poll_until { return }
   batch = @feed.poll(path, now) catch e {
-    @app.feed_problem = "Can't read the feed: {e}"
+    match e {
+      io.Error(reason) => @app.feed_problem = "Can't read the feed: {reason}"
+
+      // The screen is seldom drawn while that lasts, so it can't wait for the silence to add up.
+      feed.Hung(_) => {
+        @app.feed_problem = "Can't read the feed: its disk isn't answering"
+        @app.lose_signal()
+        @no_poll_until = now + hung_poll_interval
+      }
+    }
+
     return
   }
 
