@@ -6,7 +6,7 @@ import ./plan { Plan }
 import ./profile { Depth, Profile, waterline }
 import ./reading { Dbar, Reading, Seconds }
 import ./schedule { Outcome, Schedule, continues }
-import ./track { Band, Track, has_stayed, is_trusted }
+import ./track { Band, Track, has_stayed, is_left, is_trusted }
 
 // What the operator is told about the next stop.
 pub type Call =
@@ -61,18 +61,19 @@ pub spec fn is_proposed(schedule: Schedule, plan: Plan, profile: Profile) -> Boo
     }
 }
 
-// There's a next stop, and the frame has stayed near it, under water, for the whole settling time.
+// Near the stop, and under water.
+spec fn band_at(plan: Plan, depth: Depth) -> Band {
+  Band {
+    shallow: Dbar.units(max(depth * 1000 - plan.band.units, 1000)),
+    deep: Dbar.units(depth * 1000 + plan.band.units),
+  }
+}
+
+// There's a next stop, and the frame has stayed in its band for the whole settling time.
 pub spec fn is_settled(cast: Cast) -> Bool {
   cast.ascent is some(ascent)
     and ascent.stops.get(ascent.outcomes.size) is some(stop)
-    and has_stayed(
-      cast.track.history,
-      Band {
-        shallow: Dbar.units(max(stop.depth * 1000 - cast.plan.band.units, 1000)),
-        deep: Dbar.units(stop.depth * 1000 + cast.plan.band.units),
-      },
-      cast.plan.settling_time,
-    )
+    and has_stayed(cast.track.history, band_at(cast.plan, stop.depth), cast.plan.settling_time)
 }
 
 pub fn Cast.new(take plan: Plan) -> Cast {
@@ -164,6 +165,26 @@ pub fn Cast.band_around(self, depth: Depth) -> Band {
 // Returns none unless there's a next stop. `is_live` says whether the latest reading is recent.
 pub fn Cast.call(self, is_live: Bool) -> Call? {
   claim (result == Call.ready) == (is_live and is_settled(self))
+  claim (result is not none) == has_next_stop(self)
+
+  // The winch is sent the right way and the right distance, and the countdown is exact.
+  claim if result is some(call)
+      and @ascent is some(ascent)
+      and ascent.stops.get(ascent.outcomes.size) is some(stop) {
+    if is_live and @track.history.last() is some(latest) {
+      band = band_at(@plan, stop.depth)
+      if latest.pressure > band.deep {
+        call is :haul(distance) and latest.pressure.units - distance.units == stop.depth * 1000
+      } else if latest.pressure < band.shallow {
+        call is :lower(distance) and latest.pressure.units + distance.units == stop.depth * 1000
+      } else {
+        call is :ready
+          or (call is :settling(left) and is_left(@track.history, band, @plan.settling_time, left))
+      }
+    } else {
+      call is :no_signal
+    }
+  }
 
   stop = try (try @ascent).next()
   latest = @track.latest() else return :no_signal

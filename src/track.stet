@@ -54,6 +54,16 @@ pub spec fn has_stayed(history: [Reading], band: Band, time: Seconds) -> Bool {
   }
 }
 
+// The frame is in the band, and its stay is exactly `left` short of `time`.
+pub spec fn is_left(history: [Reading], band: Band, time: Seconds, left: Seconds) -> Bool {
+  any start in 0..history.size {
+    is_stay(history, start, band)
+      and not is_stay(history, start - 1, band)
+      and history[history.size - 1].time.units - history[start].time.units
+        == time.units - left.units
+  }
+}
+
 // The latest reading ends a run that's at least a second long, so it's no glitch.
 pub spec fn is_trusted(history: [Reading]) -> Bool {
   has_stayed(history, Band { shallow: -20, deep: 12_000 }, 1)
@@ -115,6 +125,9 @@ pub fn Track.speed(self) -> F64? {
 pub fn Track.time_left(self, band: Band, time: Time) -> Seconds? {
   require time <= @memory
   claim (result == 0) == has_stayed(@history, band, time)
+  claim (result is not none)
+    == (@history.last() is some(last) and band.shallow <= last.pressure <= band.deep)
+  claim if result is some(left) and left != 0 { is_left(@history, band, time, left) }
 
   latest = try @recent.last()
   last_outside = @recent.find_last_where(each => not (band.shallow <= each.pressure <= band.deep))
