@@ -20,7 +20,12 @@ pub type Feed {
   drained_at: Duration? = none,
 }
 
-pub fn Feed.new() -> Feed { Feed {} }
+pub fn Feed.new() -> Feed {
+  // So what's in the file at the start isn't live.
+  claim result.offset == 0 and result.drained_at is none
+
+  Feed {}
+}
 
 // `written_after` is a time at which these lines weren't yet in the file. It's none for a backlog,
 // whose age isn't known.
@@ -42,6 +47,10 @@ fn read_piece(path: Path, offset: Size) -> (Size, List<u8>) {
 
 // Returns the whole lines that have been added since the last poll.
 pub fn Feed.poll(edit self, path: Path, now: Duration) -> Batch {
+  // Lines are dated from the poll before this one, so they're never taken for newer than they are.
+  claim if succeeds and result.written_after is some(time) { old @drained_at == time }
+  claim if succeeds { @drained_at is none or @drained_at == now } else { self == old self }
+
   offset = @offset
   (start, bytes) = tasks.limit_waits(
     max_read_time,

@@ -23,7 +23,7 @@ test "a file that's started again is read from its top" {
   var feed = Feed.new()
   write("1,10,,,\n2,11,,,\n")
   _ = feed.poll("feed.csv", 1s)
-  write("0,12,,,\n")
+  write(each("0,12,,,\n", "0,12.000000,,,\n"))
   expect feed.poll("feed.csv", 2s) == Batch { lines: [line_at(0, 12)], written_after: none }
 }
 
@@ -34,6 +34,35 @@ test "a line too long for one poll doesn't hold up the rest, and no backlog coun
   write("x".repeat(max_poll_bytes) + "\n1,10,,,\n")
   expect feed.poll("feed.csv", 2s) == Batch { lines: [:damaged], written_after: none }
   expect feed.poll("feed.csv", 3s) == Batch { lines: [line_at(1, 10)], written_after: none }
+}
+
+test "a line that's cut by the end of a backlog's piece is given whole" {
+  var feed = Feed.new()
+  write("#".repeat(max_poll_bytes - 9) + "\n1,10,,,200\n")
+  expect feed.poll("feed.csv", 1s).lines.is_empty()
+  expect feed.poll("feed.csv", 2s).lines
+    == [:reading(Reading { time: 1, pressure: 10, oxygen: 200 })]
+}
+
+type Growth = Int where 0 <= it <= 30
+
+test "however the file grows, a line is given as soon as it's whole, and only then" (
+  growths: List<Growth>,
+) {
+  ending = each("\n", "\r\n")
+  var text = ""
+  for second in 0..4 * growths.size { text.add("{second},10,,,{ending}") }
+
+  var feed = Feed.new(), size = 0, given = List<Line>()
+  for second, growth in growths {
+    size += growth
+    write(text[..size])
+    batch = feed.poll("feed.csv", 1s * second)
+    given += batch.lines
+    whole = text[..size].count("\n")
+    expect given == List.filled_by(whole, at => line_at(reading.Seconds.units(at * 1000), 10))
+    expect batch.written_after == if second == 0 { none } else { 1s * (second - 1) }
+  }
 }
 
 test "a missing file is a failure" {

@@ -72,6 +72,10 @@ test "a mistake in the plan is reported before the screen opens" with scenarios 
 
 const watch_command = "watch plan feed.csv cast"
 
+fn add_lines(lines: Str) {
+  write_file("feed.csv", "{read_file("feed.csv") else ""}{lines}")
+}
+
 // Adds a reading to the feed for each pressure, a second apart on the instrument's clock.
 fn add_readings(pressures: [Int]) {
   var text = read_file("feed.csv") else ""
@@ -95,6 +99,17 @@ fn sheet_rows() -> List<Text> {
   (read_file("cast/bottles.csv") else "").lines()[1..].map(line => Text(line))
 }
 
+test "a roll out of the band takes ready back at once, however much follows it" with scenarios {
+  scenarios.run(main, autostart: false, () => {
+    program = start_ascent()
+    var lines = "8,20.001,,,\n"
+    for millisecond in 1..1000 { lines.add("8.{millisecond.zero_pad(3)},19.5,,,\n") }
+    add_lines(lines)
+    scenarios.wait(200ms)
+    expect screen(program).contains("s to settle")
+  })
+}
+
 test "a feed with a line every 2 seconds stays live, and one of garbage doesn't" with scenarios {
   scenarios.run(main, autostart: false, () => {
     program = start_ascent()
@@ -104,7 +119,7 @@ test "a feed with a line every 2 seconds stays live, and one of garbage doesn't"
     }
 
     for _ in 0..3 {
-      write_file("feed.csv", ((read_file("feed.csv") else "").bytes) + "noise\n")
+      add_lines("noise\n")
       scenarios.wait(500ms)
     }
 

@@ -57,6 +57,10 @@ pub fn Watch.show(edit self, feed_path: Path, folder: Path) {
 
 // Nor will it wait for a missing file, so the problem is shown and the next poll tries again.
 fn Watch.read_feed(edit self, path: Path, now: Duration) {
+  // The cast gets all that the feed gave, and nothing else.
+  claim before App.receive(_, batch) { last Feed.poll returned given and given == batch }
+  claim after Feed.poll(_, _, _) returned _ { App.receive called }
+
   if now < @no_poll_until { return }
   batch = @feed.poll(path, now) catch e {
     match e {
