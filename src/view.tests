@@ -35,9 +35,10 @@ fn Desk.move_through(edit self, pressures: [Pressure]) -> Text {
   @screen()
 }
 
-fn lowered_to(deepest: Int) -> Desk {
-  wishes = plan.parse("bottles 3\nsettle 4\noxygen-min x2\nthermocline\nbottom\nsurface")
-  var desk = Desk { app: App.new(Cast.new(wishes)) }
+const usual_plan = "bottles 3\nsettle 4\noxygen-min x2\nthermocline\nbottom\nsurface"
+
+fn lowered_to(deepest: Int, plan_text: Str = usual_plan) -> Desk {
+  var desk = Desk { app: App.new(Cast.new(plan.parse(plan_text))) }
   _ = desk.move_through(List.filled_by(deepest + 1, depth => Dbar.units(depth * 1000)))
   desk
 }
@@ -142,10 +143,36 @@ test "saying no records nothing" {
   expect has_row(desk.press(each(" n", "sn", "    n")), "1 48 bottom next")
 }
 
+test "the plot marks each stop with its bottle, and prefers one that's still to come" {
+  var desk = ascending()
+  expect desk.screen().contains("◂1") and desk.screen().contains("◂2")
+  expect desk.press("sysy").contains("◂3") and not desk.screen().contains("◂2")
+}
+
+test "the zoom goes in and back out" {
+  var desk = lowered_to(200)
+  whole = desk.screen()
+  expect desk.press("z") != whole and desk.press("z") == whole
+}
+
+test "the arrow shows which way the frame is going" {
+  var desk = lowered_to(50)
+  expect desk.screen().contains("▼ 1.00/s")
+  expect desk.move_through([49, 48, 47, 46, 45, 44, 43, 42]).contains("▲ 1.00/s")
+}
+
+test "no other message hides a failed save" {
+  var desk = ascending()
+  (desk.app.save_problem, desk.app.feed_problem) = ("Not saved", "Can't read the feed")
+  expect desk.move_through([900]).contains("Not saved")
+}
+
 test "ready is taken back when the feed falls silent" {
   var desk = ascending()
   expect desk.move_through([48, 48, 48, 48, 48]).contains(ready)
-  desk.wait(3100ms)
+  desk.wait(3s)
+  expect desk.screen().contains(ready)
+  desk.wait(1ms)
   expect desk.screen().contains("No signal") and not desk.screen().contains(ready)
   expect has_row(desk.press(" y"), "1 48 bottom unknown !")
 }
@@ -177,4 +204,91 @@ test "no keys, readings or window size break the screen" (is_ascending: Bool, st
   }
 
   _ = desk.screen()
+}
+
+// A model of what the operator sees on the way up, written from SPEC.md and NOTES.md.
+
+type Level = Int where 3 <= it <= 13
+type Reply = yes | no | escape
+type Action = scan(Level) | hold | silence | garbage | close(Reply) | skip(Reply) | go_up
+type Actions = List<Action> where it.size <= 20
+
+const model_stops = [11, 8, 8, 5]
+
+// `run` has a pressure for each second on the instrument's clock, since the last gap or jump.
+// `closed` is the last column of each row that has one.
+type Model { run: List<Int> = [11, 12, 13], silent_seconds: Int = 0, closed: List<Text> = [] }
+
+fn Model.see(edit self, level: Int) {
+  if @silent_seconds > 0 or (level - @run[@run.size - 1]).abs() > 6 { @run.clear() }
+  @run.push(level)
+  @silent_seconds = 0
+}
+
+fn Model.is_ready(self) -> Bool {
+  stop = model_stops.get(@closed.size) else return false
+  @silent_seconds <= 3
+    and @run.size >= 3
+    and @run.last_items(3).all(level => (level - stop).abs() <= 2)
+}
+
+fn Desk.reply(edit self, reply: Reply) {
+  _ = match reply {
+    :yes => @press("y")
+    :no => @press("n")
+    :escape => @press("\x1b")
+  }
+}
+
+fn Desk.act(edit self, edit model: Model, action: Action) {
+  (next, latest) = (model_stops.get(model.closed.size), model.run[model.run.size - 1])
+  match action {
+    :scan(level) => @follow(edit model, [level])
+    :hold => @follow(edit model, [next else 3; 3])
+    :silence | :garbage => {
+      @wait(2s)
+      if action is :garbage {
+        @app.receive(Batch { lines: [:damaged], written_after: @now })
+      }
+
+      model.silent_seconds += 2
+    }
+    :close(reply) => {
+      expect @press(" ").contains("wasn't ready") == (next is not none and not model.is_ready())
+      @reply(reply)
+      if model.is_ready() {
+        model.closed.push("{latest}.0 ✓")
+      } else if next is not none and reply is :yes {
+        is_known = model.silent_seconds <= 3 and model.run.size >= 2
+        model.closed.push(if is_known { "{latest}.0 !" } else { "unknown !" })
+      }
+    }
+    :skip(reply) => {
+      expect @press("s").contains("Skip this stop?") == (next is not none)
+      @reply(reply)
+      if next is not none and reply is :yes { model.closed.push("skipped") }
+    }
+    :go_up => _ = @press("uy")
+  }
+}
+
+fn Desk.follow(edit self, edit model: Model, levels: [Int]) {
+  _ = @move_through(levels.map(level => Pressure(Dbar.units(level * 1000))))
+  for level in levels { model.see(level) }
+}
+
+test "the screen agrees with the model all the way up" (actions: Actions) {
+  var desk = lowered_to(13, "bottles 4\nsettle 2\n8 x2\n5\n11"), model = Model {}
+  _ = desk.press("uy")
+  for action in actions {
+    desk.act(edit model, action)
+    screen = desk.screen()
+    expect screen.contains(ready) == model.is_ready()
+    for at, stop in model_stops {
+      is_next = at == model.closed.size
+      status = model.closed.get(at) else if is_next { "next" } else { "" }
+      expect has_row(screen, "{at + 1} {stop} {stop} dbar {status}".trim())
+      expect screen.contains("Bottle {at + 1} at {stop} dbar") == is_next
+    }
+  }
 }
