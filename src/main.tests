@@ -70,6 +70,17 @@ test "a mistake in the plan is reported before the screen opens" with scenarios 
   })
 }
 
+test "a practice cast can use any plan, and prints its sheet at the end" with scenarios {
+  scenarios.run(main, autostart: false, () => {
+    write_file("plan", "bottles 2\n7")
+    program = start_command("practice --plan plan --seed 1", has_terminal: true)
+    expect shows(program, "1 of 1")
+    program.type_text("uysyq")
+    expect program.wait_for_exit(1s) == 0
+    expect program.stdout().contains("1,7 dbar,7,skipped,,,,,\n2,,,spare")
+  })
+}
+
 const watch_command = "watch plan feed.csv cast"
 
 fn add_lines(lines: Str) {
@@ -178,6 +189,7 @@ test "the descent outlasts a restart, whatever the feed holds by then" with scen
   scenarios.run(main, autostart: false, () => {
     first = start_ascent()
     descent = saved_record().profile
+    expect saved_record().plan == plan.parse(small_plan)
     expect descent.bins.map(bin => Int(bin.depth)) == [4, 8, 12, 16, 20]
     first.signal(:kill)
     expect first.wait_for_exit(1s) is not none

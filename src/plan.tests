@@ -32,6 +32,27 @@ test "a mistake is reported with its line" {
   }
 }
 
+test "no setting can be given twice" {
+  line = each("band 3", "settle 9")
+  expect parse("{line}\n{line}") fails Invalid { line_number: 2, problem: :set_twice }
+}
+
+test "the band is 2 dbar and the wait is 30 seconds, unless the plan says otherwise" (
+  bottles: BottleCount,
+  band: Pressure,
+  settling_time: Time,
+) {
+  requests: List<Request> = [Request { feature: :surface }]
+  expect parse("bottles {bottles}\nsurface")
+    == Plan { bottles, band: 2, settling_time: 30, requests }
+  if band > 0 and settling_time > 0 {
+    expect parse("settle {settling_time}\nsurface\nband {band}\nbottles {bottles}")
+      == Plan { bottles, band, settling_time, requests }
+  }
+}
+
+test "a byte-order mark is passed over" { expect parse("\u{feff}bottles 6\nsurface").bottles == 6 }
+
 test "a plan needs bottles and requests" {
   expect parse("surface") fails Invalid { problem: :no_bottle_count, .. }
   expect parse("bottles 6") fails Invalid { problem: :no_requests, .. }

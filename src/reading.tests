@@ -39,6 +39,16 @@ test "a failed sensor loses only its own value" {
     == :reading(Reading { time: 1, pressure: 2, temperature: 3, salinity: 4 })
 }
 
+test "each column's limits count, and nothing beyond them does" {
+  expect parse_line("0,-20,-5,0,-10")
+    == :reading(Reading { time: 0, pressure: -20, temperature: -5, salinity: 0, oxygen: -10 })
+  expect parse_line("0,12000,50,50,1000")
+    == :reading(Reading { time: 0, pressure: 12_000, temperature: 50, salinity: 50, oxygen: 1000 })
+  expect parse_line(each("0,1,-5.0001,-0.0001,-10.0001", "0,1,50.0001,50.0001,1000.0001"))
+    == :reading(Reading { time: 0, pressure: 1 })
+  expect parse_line(each("0,-20.001,,,", "0,12000.001,,,")) == :damaged
+}
+
 test "a reading that's written out reads back the same" (time: Time, pressure: Pressure) {
   expect parse_line("{time},{pressure},,,") == :reading(Reading { time, pressure })
 }
