@@ -81,11 +81,27 @@ pub fn Profile.add(edit self, reading: Reading, previous: Pressure) {
 }
 
 // How far down the profile goes.
-pub fn Profile.depth(self) -> Depth? { @bins.last()?.depth }
+pub fn Profile.depth(self) -> Depth? {
+  claim (result is none) == @bins.is_empty()
+  claim if result is some(depth) {
+    depth * 1000 <= @deepest.units + 500 and every bin in @bins { bin.depth <= depth }
+  }
+
+  @bins.last()?.depth
+}
+
+// To within the last place.
+spec fn is_mean(value: Int, sum: Sum) -> Bool { (value * sum.count - sum.total).abs() < sum.count }
 
 // One sensor's averages from shallow to deep, leaving out the depths where it gave nothing.
 pub fn Profile.series(self, sensor: Sensor) -> List<Point> {
   claim every point in result { @depth() is some(deepest) and point.depth <= deepest }
+  claim result.size == @bins.count(bin => bin.sums[Int(sensor)].count > 0)
+  claim every point in result {
+    any bin in @bins {
+      bin.depth == point.depth and is_mean(point.value, bin.sums[Int(sensor)])
+    }
+  }
 
   @bins.filter_map(bin => {
     sum = bin.sums[Int(sensor)]
