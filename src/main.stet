@@ -76,7 +76,8 @@ fn run_watch(plan_path: Path, feed_path: Path, folder: Path) -> ui.Ending {
   claim before archive.load(_) { reserve returned _ }
   claim before load_plan(_) { archive.load returned none }
 
-  // It ends well only after a last save has.
+  // However the screen ends, there's a last save, and the run ends well only if that does.
+  claim after Watch.new(_) returned _ { save_or_print called }
   claim if succeeds { save_or_print returned _ }
 
   _lock = reserve(folder)

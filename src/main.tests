@@ -254,6 +254,58 @@ test "a record that can't be saved by the end is printed" with scenarios {
   })
 }
 
+test "a sheet that can't be written is reported, and doesn't hold up the record" with scenarios {
+  scenarios.run(main, autostart: false, () => {
+    write_file("cast/bottles.csv/in-the-way", "")
+    program = start_ascent()
+    program.type_text(" ")
+    expect shows(program, "18.0 ✓") and shows(program, "Not saved")
+    expect saved_record().ascent.outcomes.size == 1
+  })
+}
+
+test "however the program is told to stop, it saves what it still owes" with scenarios {
+  scenarios.run(main, autostart: false, () => {
+    program = start_ascent()
+    scenarios.set_disk_fault(:full)
+    program.type_text(" ")
+    expect shows(program, "Not saved")
+
+    scenarios.set_disk_fault(:ok)
+    exit_code = each(0, 129, 130, 143)
+    match exit_code {
+      0 => program.type_text("q")
+      129 => program.signal(:hup)
+      130 => program.type_text("\x03")
+      else => program.signal(:term)
+    }
+
+    expect program.wait_for_exit(1s) == exit_code and sheet_rows()[0].contains(",settled,")
+  })
+}
+
+test "of two copies that start together, just one gets the folder" with scenarios {
+  scenarios.run(main, autostart: false, () => {
+    write_file("plan", small_plan)
+    copies = simulate(only: [], () => {
+      started = [
+        start_command(watch_command, has_terminal: true),
+        start_command(watch_command, has_terminal: true),
+      ]
+      expect becomes_true(
+        1m,
+        () => started.all(
+          program => program.exit_code() is not none or screen(program).contains("DESCENT")
+        ),
+      )
+      started
+    })
+
+    expect copies.count(program => program.stderr().contains("another sampler")) == 1
+    expect copies.count(program => screen(program).contains("DESCENT")) == 1
+  })
+}
+
 test "a second copy can't use the same folder" with scenarios {
   scenarios.run(main, autostart: false, () => {
     _ = start_ascent()

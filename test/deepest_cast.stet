@@ -45,8 +45,8 @@ fn wait_for(terminal: net.Conn, edit screen: tui.Pane, text: Str) {
   }
 }
 
-fn main() {
-  write_inputs()
+// Starts the program, and quits it once `operate` has returned.
+fn run_program<E>(operate: fn(net.Conn, edit tui.Pane) fails E) {
   program = settings.program("PROGRAM") else panic("PROGRAM isn't set")
   options = exec.Start {
     input: :terminal,
@@ -60,19 +60,31 @@ fn main() {
     exec.start("{program} watch deep.plan feed.csv cast", options) else panic("it didn't start")
   terminal = Exec.stream(child, :input) else panic("it has no terminal")
   var screen = tui.Pane.new(80, 24, 0)
-
-  wait_for(terminal, edit screen, "12000.0 dbar")
-  terminal.add("uy".bytes)
-  wait_for(terminal, edit screen, "Bottle 1 at 11998 dbar")
-  hold_at_bottom()
-  wait_for(terminal, edit screen, "Close it")
-  terminal.add(" ".bytes)
-  wait_for(terminal, edit screen, "Bottle 2 at 800 dbar")
+  operate(terminal, edit screen)
   terminal.add("q".bytes)
 
   // It can't end while the terminal's buffer is full.
   while tasks.limit_waits(60s, () => terminal.next()) is not none {}
   if not exec.wait_for_end(child) is :exited(0) { panic("it didn't end cleanly") }
+}
+
+fn main() {
+  write_inputs()
+  run_program((terminal, edit screen) => {
+    wait_for(terminal, edit screen, "12000.0 dbar")
+    terminal.add("uy".bytes)
+    wait_for(terminal, edit screen, "Bottle 1 at 11998 dbar")
+    hold_at_bottom()
+    wait_for(terminal, edit screen, "Close it")
+    terminal.add(" ".bytes)
+    wait_for(terminal, edit screen, "Bottle 2 at 800 dbar")
+  })
+
+  // A second run reads the largest record, and saves it again as it was.
+  record = io.read_text("cast/cast.json")
+  io.remove("cast/bottles.csv")
+  run_program((terminal, edit screen) => wait_for(terminal, edit screen, "Bottle 2 at 800 dbar"))
+  if io.read_text("cast/cast.json") != record { panic("resuming changed the record") }
 
   sheet = io.read_text("cast/bottles.csv")
   if sheet.lines().size != 100
