@@ -101,6 +101,8 @@ pub fn App.is_live(self, now: Duration) -> Bool {
 
 // The ascent's schedule, or on the way down, the one that it would have.
 pub fn App.schedule(self) -> read Schedule {
+  claim result == (@cast.ascent else @cast.proposal())
+
   if @cast.ascent is some(ascent) { ascent } else { @proposal }
 }
 

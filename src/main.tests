@@ -170,7 +170,9 @@ test "a bottle that's shown as closed outlasts a crash, and the ascent carries o
     expect shows(second, "10.0 dbar") and shows(second, "Resumed") and shows(second, "No signal")
     add_readings([11])
     expect shows(second, "Close it")
-    second.type_text(" q")
+    second.type_text(" ")
+    expect shows(second, "Bottle 2 settled")
+    second.type_text("q")
 
     expect second.wait_for_exit(1s) == 0
     expect sheet_rows() == [
