@@ -277,7 +277,7 @@ fn Desk.follow(edit self, edit model: Model, levels: [Int]) {
   for level in levels { model.see(level) }
 }
 
-test "the screen agrees with the model all the way up" (actions: Actions) {
+fn expect_as_modeled(actions: [Action]) {
   var desk = lowered_to(13, "bottles 4\nsettle 2\n8 x2\n5\n11"), model = Model {}
   _ = desk.press("uy")
   for action in actions {
@@ -291,4 +291,26 @@ test "the screen agrees with the model all the way up" (actions: Actions) {
       expect screen.contains("Bottle {at + 1} at {stop} dbar") == is_next
     }
   }
+}
+
+test "the screen agrees with the model, whatever happens" (actions: Actions) {
+  expect_as_modeled(actions)
+}
+
+// A quick run's few generated lists seldom get past the second bottle.
+test "and all the way to the last bottle and beyond" {
+  last: Action = each(Action.close(:yes), Action.skip(:yes))
+  expect_as_modeled([
+    :hold,
+    :close(:no),
+    :close(:escape),
+    :close(:yes),
+    :skip(:yes),
+    :hold,
+    :garbage,
+    :silence,
+    last,
+    :close(:yes),
+    :skip(:yes),
+  ])
 }
