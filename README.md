@@ -50,22 +50,48 @@ with `x2` to ask for two bottles.
 
 **The folder** gets `bottles.csv`, which says what each bottle was meant for and what it sampled, and
 `cast.json`, which also has the profile. Both are saved after each bottle. If the program stops, run
-the same command to carry on. Each cast needs its own folder and feed.
+the same command to carry on. Each cast needs its own folder and feed. Keep the folder on a local
+disk, since the screen stands still during a save.
 
 ## What's proved
+**The stops**
 - Each bottle has at most one stop, and the stops run from deep to shallow. Once the ascent has
-  begun, no stop changes, and nor does anything that was recorded for a bottle.
+  begun, no key or reading changes a stop, or anything that was recorded for a bottle.
+- The ascent takes the stops that were on offer when it began, and those are always up to date with
+  the profile. Each is at the depth where its request's feature was located.
 - A request whose feature was found goes short only if more important requests hold all of the other
-  bottles. None gets more than it asked for. Finding the features is only tested.
+  bottles. None gets more than it asked for.
+- No stop is deeper than the profile, or outside its request's range. The surface, the bottom and
+  fixed depths are where the table above says. Which depth is a layer's, or the mixed layer's base,
+  is only tested, against a plain model and on made-up profiles. No real cast has been tried.
+
+**The calls**
 - A bottle is ready exactly when the feed is live and an unbroken run of readings has kept the frame
   in the stop's band for the full settling time. Only then is it recorded as settled, with the latest
-  reading. Telling whether the feed is live is only tested.
-- Once the operator has begun the ascent, nothing alters the profile. Before that, a reading can't
-  enter it unless it's deeper than both the reading before it and every reading already there.
+  reading. Until then, the distance to the stop and the time left to settle are exact.
+- Only a reading makes the feed live, and for no more than 3 seconds. Every reading that's taken from
+  the feed counts. Reading the file and its lines, and passing in the right time, are only tested.
+- A bottle that's closed unsettled gets the reading from when Space was pressed, or none if that was
+  old or may have been a glitch.
 
-The rest is only tested: reading the feed and the plan, averaging the profile, the screen and its
-keys, and saving and resuming. When a record is resumed, its stops are checked against the rules on
-order and priority. The layers have been tried on made-up profiles, and not on real casts.
+**The profile**
+- Once the operator has begun the ascent, nothing alters the profile.
+- Before that, a reading enters it exactly when it's under water, ends a second of unbroken readings,
+  and is deeper than both the reading before it and every reading already there. It's added to its own
+  decibar, and each point of the profile is the mean of a decibar.
+
+**The record**
+- After a save has succeeded, the plan, the profile, the stops and every outcome so far have been
+  written, and resuming from what was written gives them all back.
+- There's one more save when the screen closes, and the program fails if that does. A record that
+  can't be read is never taken for a new cast, and a practice cast writes no file.
+- It's only tested that each bottle is saved at once, in the right file, and outlasts a kill, a power
+  cut or a failing disk.
+
+The proofs stop short of the screen. What's drawn, and which key does what, are only tested, partly
+against a plain model. So are reading the plan, writing the bottle sheet, and locking the folder. When
+a record is resumed, its stops are checked then against the rules on order and priority, but its
+features aren't located again. Nothing is proved about a call that panics.
 
 ## Where things are
 | In src/ | |
