@@ -1,6 +1,7 @@
 // A practice cast, whose readings come from a simulated ship that can run faster than real time.
 import extra/term_ui as ui
 import ./app { App }
+import ./cast { keeps_ascent }
 import ./feed { Batch }
 import ./profile { Depth }
 import ./reading { Line }
@@ -13,6 +14,7 @@ type Pace = Int where 1 <= it <= max_pace
 const max_pace = 64
 
 pub type Practice { pub readonly app: App, ship: Ship, pace: Pace = 16 }
+  claim every method { keeps_ascent(old @app.cast, @app.cast) }
 
 pub fn Practice.new(take app: App, seed: Int) -> Practice { Practice { app, ship: Ship.new(seed) } }
 
