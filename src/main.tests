@@ -347,7 +347,7 @@ test "a crash, a power cut or a bad disk at any point loses no bottle that was s
     with scenarios {
   scenarios.run(main, autostart: false, () => {
     first = start_ascent()
-    before = saved_record()
+    (before, drawn) = (saved_record(), first.terminal_output().size)
     simulate(() => {
       first.type_text(" ")
       scenarios.wait(200ms)
@@ -366,11 +366,16 @@ test "a crash, a power cut or a bad disk at any point loses no bottle that was s
     after = saved_record()
     sample = Reading { time: 7, pressure: 18, temperature: 10, salinity: 35, oxygen: 200 }
     closed = after.ascent.outcomes
-    expect closed == [Outcome.settled(sample), :unsettled(sample)][..closed.size]
+    is_as_planned = closed == [Outcome.settled(sample), :unsettled(sample)][..closed.size]
+
+    // A fault may hit a read of the feed. A bottle that's closed with no signal has no reading.
+    expect is_as_planned
+      or (first.terminal_output()[drawn..].contains("no signal")
+        and (closed == [:unsettled(none)] or closed == [:settled(sample), :unsettled(none)]))
     expect after.profile == before.profile and after.ascent.stops == before.ascent.stops
     expect sheet_rows().count(row => row.contains("settled")) == closed.size
     if not shown.contains("Not saved") {
-      expect closed.size >= shown.count("18.0 ✓") + shown.count("18.0 !")
+      expect closed.size >= shown.count("18.0 ✓") + shown.count("18.0 !") + shown.count("unknown !")
     }
   })
 }
