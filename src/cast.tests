@@ -31,6 +31,11 @@ test "a spike in the pressure doesn't hide the rest of the descent" {
   expect temperatures(cast) == [(10, 20), (13, 18)]
 }
 
+test "nor does one that lasts for two readings" {
+  cast = cast_after([(9, 20), (10, 20), (3000, 30), (3000.5, 30), (13, 30), (14, 18)])
+  expect temperatures(cast) == [(10, 20), (14, 18)]
+}
+
 test "a frame that's rising after a jump isn't in new water" {
   cast = cast_after([(9, 20), (10, 20), (50, 30), (49, 30), (51, 18)])
   expect temperatures(cast) == [(10, 20), (51, 18)]
