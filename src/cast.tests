@@ -41,6 +41,33 @@ test "a frame that's rising after a jump isn't in new water" {
   expect temperatures(cast) == [(10, 20), (51, 18)]
 }
 
+// A frame that sinks a decibar a second to 60 dbar, and waits there for 40 seconds.
+fn true_pressure(milliseconds: Int) -> Pressure { Dbar.units(min(milliseconds, 60_000)) }
+
+// For a while, the pressure is wrong by `error` dbar, which is more than a frame can move by then.
+data Glitch { second: GlitchStart, seconds: GlitchLength, error: GlitchError, is_too_deep: Bool }
+
+type GlitchStart = Int where 3 <= it <= 90
+type GlitchLength = Int where 1 <= it <= 10
+type GlitchError = Int where 70 <= it <= 11_000
+
+test "a glitch in the pressure adds no false water, and hides none that comes later" (
+  glitch: Glitch,
+) {
+  interval = each(250, 1000, 2000)
+  (start, end) = (glitch.second * 1000, (glitch.second + glitch.seconds) * 1000)
+  var cast = Cast.new(plan.example)
+  for now in 0..=100_000 by interval {
+    truth = Reading { time: Seconds.units(now), pressure: true_pressure(now), temperature: 10 }
+    error = if glitch.is_too_deep { glitch.error } else { -glitch.error }
+    wrong = Dbar.units(max(truth.pressure.units + error * 1000, 0) + now % 7)
+    cast.add(if start <= now < end { Reading { ..truth, pressure: wrong } } else { truth })
+
+    expect cast.profile.deepest <= max(truth.pressure, 1)
+    if end + 4000 <= now <= 60_000 { expect cast.profile.deepest == truth.pressure }
+  }
+}
+
 // Gives the cast one reading, a second after the last.
 fn Cast.move_to(edit self, pressure: Pressure) {
   time = if @track.latest() is some(latest) { latest.time + 1 } else { 0 }
