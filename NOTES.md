@@ -28,6 +28,9 @@ Readings
 - A run of readings is broken by a gap of over 2 s, a time that doesn't advance, or a jump of more
   than 1 dbar plus 5 dbar a second. A break restarts the settling time, and the profile takes nothing
   until the new run is 1 s long.
+- Nor does it take a reading that the frame can't have sunk to, at that same speed, since the last
+  one that was believed. That's measured from the end of the profile, if it's deeper. There's no such
+  limit at the start of a feed, or when the instrument's clock has gone back.
 - A line without a valid time and pressure (-20 to 12,000 dbar) is counted as damaged, and passed
   over. A sensor's value is left out by itself if it's outside -5 to 50 °C, 0 to 50 PSU or -10 to
   1,000 µmol/kg. Sea-Bird's bad-value flag isn't valid in any column.

@@ -77,8 +77,9 @@ disk, since the screen stands still during a save.
 **The profile**
 - Once the operator has begun the ascent, nothing alters the profile.
 - Before that, a reading enters it exactly when it's under water, ends a second of unbroken readings,
-  and is deeper than both the reading before it and every reading already there. It's added to its own
-  decibar, and each point of the profile is the mean of a decibar.
+  is no deeper than the frame can have sunk by then, and is deeper than both the reading before it
+  and every reading already there. It's added to its own decibar, and each point of the profile is the
+  mean of a decibar.
 
 **The record**
 - After a save has succeeded, the plan, the profile, the stops and every outcome so far have been

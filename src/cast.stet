@@ -6,7 +6,7 @@ import ./plan { Plan }
 import ./profile { Depth, Profile, waterline }
 import ./reading { Dbar, Reading, Seconds }
 import ./schedule { Outcome, Schedule, continues }
-import ./track { Band, Track, has_stayed, is_left, is_trusted }
+import ./track { Band, Track, has_stayed, is_left, is_trusted, max_step }
 
 // What the operator is told about the next stop.
 pub type Call =
@@ -20,6 +20,8 @@ pub type Cast {
   pub readonly plan: Plan,
   pub readonly track: Track,
   pub readonly profile: Profile = Profile.new(),
+  // The latest reading that was both trusted and within the frame's reach.
+  believed: Reading? = none,
   // This is none during the descent.
   pub readonly ascent: Schedule? = none,
 }
@@ -30,7 +32,7 @@ pub type Cast {
 
   // Only a reading moves the frame or adds to the profile.
   claim every method except [add] {
-    @track.history == old @track.history and @profile == old @profile
+    @track.history == old @track.history and @profile == old @profile and @believed == old @believed
   }
 
   // There's no other way to record a bottle as settled.
@@ -78,7 +80,7 @@ pub spec fn is_settled(cast: Cast) -> Bool {
 
 pub fn Cast.new(take plan: Plan) -> Cast {
   claim result.plan == plan and result.profile.bins.is_empty() and result.ascent is none
-  claim result.track.history.size == 0
+  claim result.track.history.size == 0 and result.believed is none
 
   Cast { track: Track.new(plan.settling_time), plan }
 }
@@ -115,9 +117,14 @@ pub fn Cast.add(edit self, reading: Reading) {
     @profile.bins == old @profile.bins
   }
 
+  spec is_possible = (old self).is_within_reach(reading)
+  claim @believed
+    == if is_trusted(@track.history) and is_possible { reading } else { old @believed }
+
   // Nor does one that may be a glitch. Every other reading of the descent does, and is counted.
   claim if @ascent is none
       and is_trusted(@track.history)
+      and is_possible
       and reading.pressure > old @profile.deepest
       and (old @track.history).last() is some(previous)
       and reading.pressure > previous.pressure {
@@ -130,9 +137,34 @@ pub fn Cast.add(edit self, reading: Reading) {
 
   latest = @track.latest()
   @track.add(reading)
-  if @ascent is none and latest is some(previous) and @track.trusted() is not none {
-    @profile.add(reading, previous.pressure)
-  }
+  if @track.trusted() is none or not @is_within_reach(reading) { return }
+
+  @believed = reading
+  if @ascent is none and latest is some(previous) { @profile.add(reading, previous.pressure) }
+}
+
+// A glitch can be steady for long enough to be trusted, and one that entered the profile would hide
+// all the water above it. This measures from the profile's end if that's deeper, so that a glitch
+// toward the surface can't put the real frame out of reach.
+fn Cast.is_within_reach(self, reading: Reading) -> Bool {
+  // That's 1 dbar and 5 dbar a second. A clock that has started again says nothing about it.
+  claim result
+    == if @believed is some(known) and reading.time > known.time {
+      reading.pressure.units - max(known.pressure.units, @profile.deepest.units)
+        <= 1000 + 5 * (reading.time.units - known.time.units)
+    } else {
+      true
+    }
+
+  known = @believed else return true
+  reading.time <= known.time
+    or reading.pressure - max(known.pressure, @profile.deepest)
+      <= max_step(reading.time - known.time)
+}
+
+// The latest readings agree with each other, but the frame can't have sunk so far.
+pub fn Cast.is_out_of_reach(self) -> Bool {
+  @track.trusted() is some(latest) and @believed != latest
 }
 
 // The schedule that the ascent would have, if it began now.

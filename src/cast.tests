@@ -37,8 +37,24 @@ test "nor does one that lasts for two readings" {
 }
 
 test "a frame that's rising after a jump isn't in new water" {
-  cast = cast_after([(9, 20), (10, 20), (50, 30), (49, 30), (51, 18)])
-  expect temperatures(cast) == [(10, 20), (51, 18)]
+  cast = cast_after([(9, 20), (10, 20), (20, 30), (19, 30), (21, 18)])
+  expect temperatures(cast) == [(10, 20), (21, 18)]
+}
+
+// The feed breaks off at 2 s and 10 dbar, and comes back with a second of readings that ends here.
+fn deepest_after_break(time: reading.Time, pressure: Pressure) -> Pressure {
+  var cast = cast_after([(8, 20), (9, 20), (10, 20)])
+  cast.add(Reading { time: time - 1, pressure: pressure - 1 })
+  cast.add(Reading { time, pressure })
+  cast.profile.deepest
+}
+
+test "the profile carries on after a break in the feed, as far down as a frame can have sunk" {
+  expect deepest_after_break(102, 511) == 511 and deepest_after_break(102, 511.001) == 10
+}
+
+test "or at any depth, if the instrument's clock has started again" {
+  expect deepest_after_break(1, 900) == 900
 }
 
 // A frame that sinks a decibar a second to 60 dbar, and waits there for 40 seconds.
@@ -151,7 +167,7 @@ test "going deeper after the ascent has begun changes neither the profile nor th
 
 type Interval = Int where -1 <= it <= 5  // in half seconds
 type Shift = Int where -8 <= it <= 8     // in half decibars
-type Step = scan(Interval, Shift) | hover | spike | go_up | close | skip
+type Step = scan(Interval, Shift) | hover | spike | glitch | go_up | close | skip
 
 // Returns the readings at the end of `all` that have no gap or jump among them.
 fn model_run(all: [Reading]) -> [Reading] {
@@ -177,19 +193,30 @@ fn model_is_ready(all: [Reading], depth: Int) -> Bool {
   false
 }
 
-fn model_is_kept(all: [Reading], kept: [Reading]) -> Bool {
+fn model_is_believed(all: [Reading], believed: [Reading], kept: [Reading]) -> Bool {
   run = model_run(all)
   latest = run[run.size - 1]
-  latest.time - run[0].time >= 1
-    and latest.pressure > run[run.size - 2].pressure
+  if latest.time - run[0].time < 1 { return false }
+
+  known = believed.last() else return true
+  milliseconds = (latest.time - known.time).units
+  milliseconds <= 0
+    or (kept + [known, Reading { time: 0, pressure: 1 }]).any(
+      from => (latest.pressure - from.pressure).units <= 1000 + 5 * milliseconds
+    )
+}
+
+fn model_is_kept(all: [Reading], kept: [Reading]) -> Bool {
+  latest = all[all.size - 1]
+  latest.pressure > all[all.size - 2].pressure
     and latest.pressure > 1
     and kept.all(earlier => earlier.pressure < latest.pressure)
 }
 
 test "a cast agrees with the model, whatever the frame and the operator do" (steps: List<Step>) {
   var cast = Cast.new(plan.parse("bottles 3\nsettle 3\n8 x2\n11\n9"))
-  var all = List<Reading>(), kept = List<Reading>(), stops: List<Int>? = none
-  var half_seconds = 100, half_dbar = 18
+  var all = List<Reading>(), believed = List<Reading>(), kept = List<Reading>()
+  var stops: List<Int>? = none, half_seconds = 100, half_dbar = 18
 
   // The profile starts out reaching 10 dbar, so 11 is the only request that may not be found.
   for step in [Step.hover, :scan(2, 2), :scan(2, -2)] + steps {
@@ -197,6 +224,7 @@ test "a cast agrees with the model, whatever the frame and the operator do" (ste
       :scan(interval, shift) => [(interval, shift)]
       :hover => [(2, 0), (2, 0), (1, 0)]
       :spike => [(1, 400), (1, -400)]
+      :glitch => [(1, 30), (2, 1), (1, -31)]
       :go_up | :close | :skip => []
     }
 
@@ -210,6 +238,8 @@ test "a cast agrees with the model, whatever the frame and the operator do" (ste
 
       cast.add(reading)
       all.push(reading)
+      if not model_is_believed(all, believed, kept) { continue }
+      believed.push(reading)
       if stops is none and model_is_kept(all, kept) { kept.push(reading) }
     }
 

@@ -79,8 +79,12 @@ fn follows(earlier: Reading, later: Reading) -> Bool {
   claim result == is_unbroken(earlier, later)
 
   interval = later.time - earlier.time
-  step = (later.pressure - earlier.pressure).abs()
-  0 < interval <= max_gap and step <= max_noise + Dbar.units(interval.units * max_dbar_per_second)
+  0 < interval <= max_gap and (later.pressure - earlier.pressure).abs() <= max_step(interval)
+}
+
+// The most that the pressure can really change in this time.
+pub fn max_step(interval: Seconds) -> Dbar {
+  max_noise + Dbar.units(interval.units * max_dbar_per_second)
 }
 
 pub fn Track.add(edit self, reading: Reading) {

@@ -81,6 +81,12 @@ fn status_line(app: App) {
   }
 
   if app.cast.ascent is some(ascent) { return sample_line(ascent, app.selected) }
+  if app.cast.is_out_of_reach() {
+    return ui.label(
+      "The frame can't have sunk so fast, so these readings are left out.",
+      style: look.caution,
+    )
+  }
 
   is_rising = app.cast.track.trusted() is some(latest)
     and app.cast.profile.deepest - latest.pressure > largest_roll

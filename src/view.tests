@@ -104,7 +104,10 @@ test "an operator who forgets to begin the ascent is reminded" {
 test "the operator is told why readings aren't being used" {
   var desk = lowered_to(50)
   expect desk.move_through([900]).contains("no gap, jump")
-  expect not desk.move_through([51, 52]).contains("no gap, jump")
+  expect desk.move_through([901]).contains("can't have sunk")
+
+  screen = desk.move_through([51, 52])
+  expect not screen.contains("no gap, jump") and not screen.contains("can't have sunk")
 }
 
 test "the countdown goes from hauling to settling to ready" {
