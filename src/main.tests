@@ -155,6 +155,26 @@ test "ready is taken back if the feed is on a share that hangs" with scenarios {
   })
 }
 
+test "the screen goes on if the folder's disk hangs, and the save is made once it answers"
+    with scenarios {
+  scenarios.run(main, autostart: false, () => {
+    program = start_ascent()
+    scenarios.set_disk_fault(:stalled("cast"))
+    program.type_text(" ")
+    expect shows(program, "Not saved") and not screen(program).contains("Close it")
+
+    add_readings([14, 10, 10, 10])
+    expect shows(program, "Close it")
+    program.type_text(" ")
+    expect shows(program, "10.0 ✓")
+    expect consistently(20s, () => screen(program).contains("Not saved"))
+
+    scenarios.set_disk_fault(:ok)
+    expect becomes_true(2s, () => not screen(program).contains("Not saved"))
+    expect sheet_rows().count(row => row.contains(",settled,")) == 2
+  })
+}
+
 test "a bottle that's shown as closed outlasts a crash, and the ascent carries on" with scenarios {
   scenarios.run(main, autostart: false, () => {
     first = start_ascent()
