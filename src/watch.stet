@@ -46,6 +46,9 @@ pub fn Watch.new(take app: App) -> Watch {
 }
 
 pub fn Watch.show(edit self, feed_path: Path, folder: Path) {
+  // The screen stands still during any call on a file, and only a poll has a time limit.
+  claim never uses files except [Feed.poll]
+
   if ui.every("poll", poll_interval) { @read_feed(feed_path, ui.elapsed()) }
   view.show(edit @app, "live")
 
