@@ -62,7 +62,8 @@ Bottles
 Saving
 - A resumed ascent uses the plan that it began with, and doesn't read the plan file. A record that
   can't be read stops the program from starting, and is left as it is.
-- A save that fails is shown and tried again each second. If it still fails at the end, the bottle
-  sheet is printed and the exit code is 1.
+- The screen goes on during a save, and says "Not saved" until the folder has all that it shows. A
+  save that fails is tried again each second. If it still fails at the end, or the disk hasn't
+  answered after another 30 s, the bottle sheet is printed and the exit code is 1.
 - Only one copy of the program can use a folder at a time.
 - A practice cast saves nothing, and prints its bottle sheet at the end.

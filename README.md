@@ -50,8 +50,9 @@ with `x2` to ask for two bottles.
 
 **The folder** gets `bottles.csv`, which says what each bottle was meant for and what it sampled, and
 `cast.json`, which also has the profile. Both are saved after each bottle. If the program stops, run
-the same command to carry on. Each cast needs its own folder and feed. Keep the folder on a local
-disk, since the screen stands still during a save.
+the same command to carry on. Each cast needs its own folder and feed. A bottle is safe once the
+screen no longer says "Not saved". Keep the folder on a local disk, since one that hangs just as a
+saved file is being renamed still stops the screen.
 
 ## What's proved
 **The stops**
@@ -82,10 +83,9 @@ disk, since the screen stands still during a save.
   mean of a decibar.
 
 **The record**
-- After a save has succeeded, the plan, the profile, the stops and every outcome so far have been
-  written, and resuming from what was written gives them all back.
-- There's one more save when the screen closes, and the program fails if that does. A record that
-  can't be read is never taken for a new cast, and a practice cast writes no file.
+- When the screen closes, either the plan, the profile, the stops and every outcome have been
+  written, or the program fails. Resuming from what was written gives them all back.
+- A record that can't be read is never taken for a new cast, and a practice cast writes no file.
 - It's only tested that each bottle is saved at once, in the right file, and outlasts a kill, a power
   cut or a failing disk.
 
@@ -100,6 +100,6 @@ features aren't located again. Nothing is proved about a call that panics.
 | reading, feed, plan | The inputs |
 | track, profile, features | The frame's movement, the descent, and its layers |
 | allocation, schedule, cast | The bottles, and the rules of the ascent |
-| archive, sheet | What's saved |
+| saver, archive, sheet | What's saved |
 | app, view, plot, tables, countdown, look | The screen |
 | main, watch, practice, ship | The two commands, and the simulated ship |

@@ -16,6 +16,8 @@ pub type Question =
   // This holds the reading from when the key was pressed, since the frame moves on meanwhile.
   | close_unsettled(Reading?)
 
+pub type SaveStatus = saved | saving | failed(Text)
+
 pub type App {
   pub readonly cast: Cast,
   // The cast's proposal, which is kept because it's too slow to work out for every frame.
@@ -24,7 +26,7 @@ pub type App {
   // The latest reading was written after this time.
   heard_at: Duration? = none,
   pub feed_problem: Text? = none,
-  pub save_problem: Text? = none,
+  pub save_status: SaveStatus = :saved,
   // The cast was taken up from a record, and the operator hasn't added to that yet.
   pub readonly is_just_resumed: Bool,
   pub is_close_up: Bool = false,

@@ -5,19 +5,23 @@
 import cli
 import io
 import screen_io { ScreenIo }
+import system
+import tasks
 import terminal
 import extra/term_ui as ui
 import ./app { App }
 import ./archive
-import ./cast { Cast }
+import ./cast { Cast, is_record_of }
 import ./plan { Plan }
 import ./practice { Practice }
+import ./saver { Ledger, Saves }
 import ./sheet
 import ./watch { Watch }
 
-// Nothing else writes to the folder, so the rules of `Watch.save` cover every save.
+// Nothing else writes to the folder, or says that a record has been saved.
 claim never uses files except [files.read, reserve, archive.save]
-claim never uses archive.save except [Watch.save]
+claim never uses archive.save except [saver.keep_saving]
+claim never uses Saves.succeed except [saver.keep_saving]
 
 // Draws a live depth profile, and calls the stops for the sample bottles.
 type Command =
@@ -76,9 +80,7 @@ fn run_watch(plan_path: Path, feed_path: Path, folder: Path) -> ui.Ending {
   claim before archive.load(_) { reserve returned _ }
   claim before load_plan(_) { archive.load returned none }
 
-  // However the screen ends, there's a last save, and the run ends well only if that does.
-  claim after Watch.new(_) returned _ { save_or_print called }
-  claim if succeeds { save_or_print returned _ }
+  claim if succeeds { show_and_save returned _ }
 
   _lock = reserve(folder)
   resumed = archive.load(folder) catch e {
@@ -86,23 +88,39 @@ fn run_watch(plan_path: Path, feed_path: Path, folder: Path) -> ui.Ending {
   }
 
   var state = Watch.new(App.new(resumed else Cast.new(load_plan(plan_path))))
+  with Saves = Ledger.new() {
+    tasks.cancel_when(() => show_and_save(edit state, feed_path), () => saver.keep_saving(folder))
+  }
+}
+
+fn show_and_save(edit state: Watch, feed_path: Path) -> ui.Ending {
+  // However the screen ends, there's a last save, and the run ends well only if that does.
+  claim save_or_print called
+  claim if succeeds { save_or_print returned _ }
+
   ending = run_on_screen(edit state, (edit draft, edit provider) => with ui.View = edit provider {
-    draft.show(feed_path, folder)
+    draft.show(feed_path)
   }) catch failure {
-    save_or_print(edit state, folder)
+    save_or_print(state.app)
     fail failure
   }
 
-  save_or_print(edit state, folder)
+  save_or_print(state.app)
   ending
 }
 
-fn save_or_print(edit state: Watch, folder: Path) {
-  claim if succeeds { Watch.save returned _ } else { print_sheet called }
+fn save_or_print(ended: App) {
+  claim if fails { print_sheet called }
+  claim if succeeds and ended.cast.ascent is not none {
+    any saver.finish(record) returned _ { is_record_of(record, ended.cast) }
+  }
 
-  state.save(folder) catch e {
-    print_sheet(state.app)
-    fail Failure { message: "can't save the record, so the bottle sheet is printed above: {e}" }
+  saver.finish(ended.cast.to_record() else return) catch e {
+    print_sheet(ended)
+    reason = system.unquoted_line(e.reason)
+    fail Failure {
+      message: "can't save the record, so the bottle sheet is printed above: {reason}",
+    }
   }
 }
 

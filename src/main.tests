@@ -276,6 +276,25 @@ test "a record that can't be saved by the end is printed" with scenarios {
   })
 }
 
+test "a hung disk is waited for at the end, and if it doesn't answer, the record is printed"
+    with scenarios {
+  scenarios.run(main, autostart: false, () => {
+    program = start_ascent()
+    scenarios.set_disk_fault(:stalled("cast"))
+    program.type_text("sysyq")
+    expect program.wait_for_exit(25s) is none and program.stderr().contains("waiting up to 30s")
+
+    if each(true, false) {
+      scenarios.set_disk_fault(:ok)
+      expect program.wait_for_exit(1s) == 0
+      expect saved_record().ascent.outcomes == [:skipped, :skipped]
+    } else {
+      expect program.wait_for_exit(10s) == 1 and program.stderr().contains("isn't answering")
+      expect program.stdout().contains("1,bottom,18,skipped,,,,,\n2,10 dbar,10,skipped")
+    }
+  })
+}
+
 test "a sheet that can't be written is reported, and doesn't hold up the record" with scenarios {
   scenarios.run(main, autostart: false, () => {
     write_file("cast/bottles.csv/in-the-way", "")

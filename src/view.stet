@@ -62,9 +62,13 @@ fn keys(edit app: App, now: Duration) {
 }
 
 fn status_line(app: App) {
-  if (app.save_problem else app.feed_problem) is some(problem) {
-    return ui.label(problem, style: look.alarm)
+  match app.save_status {
+    :failed(problem) => return ui.label("Not saved: {problem}", style: look.alarm)
+    :saving => return ui.label("Not saved yet", style: look.caution)
+    :saved => {}
   }
+
+  if app.feed_problem is some(problem) { return ui.label(problem, style: look.alarm) }
 
   if app.is_just_resumed {
     return ui.label(

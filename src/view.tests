@@ -166,7 +166,8 @@ test "the arrow shows which way the frame is going" {
 
 test "no other message hides a failed save" {
   var desk = ascending()
-  (desk.app.save_problem, desk.app.feed_problem) = ("Not saved", "Can't read the feed")
+  desk.app.save_status = each(app.SaveStatus.failed("the disk is full"), app.SaveStatus.saving)
+  desk.app.feed_problem = "Can't read the feed"
   expect desk.move_through([900]).contains("Not saved")
 }
 

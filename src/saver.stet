@@ -1,0 +1,103 @@
+// Saves the record in a task of its own, so that a slow disk can't hold up the screen. There's one
+// save at a time, so an older record never lands on a newer one.
+import cores
+import tasks
+import ./app { SaveStatus }
+import ./archive
+import ./cast { Record }
+
+// A save that's still going when the screen closes gets this much longer.
+const time_to_finish = 30s
+
+// Woken when a save is asked for, and when one ends.
+const changed = tasks.Notify.new()
+
+pub shared port Saves = Ledger { ask, begin, succeed, give_up, is_idle, has_saved, status }
+
+pub type Ledger {
+  // The record to save next. Each has all that the earlier ones had, so it takes their place.
+  waiting: Record? = none,
+  is_writing: Bool = false,
+  // The record that this run last saved.
+  saved: Record? = none,
+  // Why the latest save failed.
+  problem: Text? = none,
+}
+  claim every method except [succeed] { @saved == old @saved }
+
+pub fn Ledger.new() -> Ledger {
+  claim result.saved is none
+
+  Ledger {}
+}
+
+pub fn Ledger.ask(edit self, record: Record) {
+  claim @has_saved(record) or @waiting == record
+
+  if @has_saved(record) { return }
+  @waiting = record
+  changed.wake_all()
+}
+
+fn Ledger.begin(edit self) -> Record? {
+  @is_writing = @waiting is not none
+  @waiting.take()
+}
+
+fn Ledger.succeed(edit self, take record: Record) {
+  claim @saved == record
+
+  if @waiting == record { @waiting = none }
+  (@is_writing, @saved, @problem) = (false, record, none)
+  changed.wake_all()
+}
+
+fn Ledger.give_up(edit self, take problem: Text) {
+  (@is_writing, @problem) = (false, problem)
+  changed.wake_all()
+}
+
+fn Ledger.is_idle(self) -> Bool { @waiting is none and not @is_writing }
+
+fn Ledger.has_saved(self, record: Record) -> Bool {
+  claim result == (@saved == record)
+
+  @saved == record
+}
+
+pub fn Ledger.status(self) -> SaveStatus {
+  if @problem is some(problem) { :failed(problem) } else if @is_idle() { :saved } else { :saving }
+}
+
+// Makes the saves that are asked for, until it's canceled.
+pub fn keep_saving(folder: Path) {
+  claim before Saves.succeed(record) { archive.save(folder, record) returned _ }
+
+  while changed.wait_for_item(() => Saves.begin()) is :ok(record) {
+    // Under the limits in package.stet, the rename that ends a save still blocks the core.
+    cores.without_blocking(() => archive.save(folder, record)) catch e {
+      Saves.give_up("{e}")
+      continue
+    }
+
+    Saves.succeed(record)
+  }
+}
+
+pub data Unsaved { reason: Text }
+
+// Tries once more if the folder doesn't have this record yet, and waits for that.
+pub fn finish(record: Record) {
+  claim if succeeds { Saves.has_saved(record) returned true }
+
+  Saves.ask(record)
+  if not changed.wait_until(1s, () => Saves.is_idle()) {
+    Log.line("sampler: waiting up to {time_to_finish} for the folder's disk")
+    _ = changed.wait_until(time_to_finish, () => Saves.is_idle())
+  }
+
+  if Saves.has_saved(record) { return }
+  fail Unsaved {
+    reason: if Saves.status() is :failed(problem) { problem } else { "its disk isn't answering" },
+  }
+}
