@@ -27,6 +27,15 @@ test "a file that's started again is read from its top" {
   expect feed.poll("feed.csv", 2s) == Batch { lines: [line_at(0, 12)], written_after: none }
 }
 
+test "and so is one that's replaced by a longer one" {
+  var feed = Feed.new()
+  write("1,0,,,\n")
+  _ = feed.poll("feed.csv", 1s)
+  write("1,10,,,\n2,11,,,\n")
+  expect feed.poll("feed.csv", 2s)
+    == Batch { lines: [line_at(1, 10), line_at(2, 11)], written_after: none }
+}
+
 test "a line too long for one poll doesn't hold up the rest, and no backlog counts as new" {
   var feed = Feed.new()
   write("")
