@@ -74,6 +74,42 @@ test "however the file grows, a line is given as soon as it's whole, and only th
   }
 }
 
+type LineCount = Int where 0 <= it <= 300
+type Change = add(LineCount) | replace(LineCount) | remove
+
+test "whatever happens to the file, each of its lines is given, and only added ones are new" (
+  changes: List<Change>,
+) {
+  var feed = Feed.new(), text = "", next_second = 0
+  var has_read_any = false, polled_at: Duration? = none
+  for second, change in changes.first_items(12) {
+    if change is not :add(_) {
+      text = ""
+
+      // Until a line has been read, a new file can't be told from one that has grown.
+      if has_read_any { polled_at = none }
+      has_read_any = false
+    }
+
+    (:add(count) | :replace(count)) = change else {
+      _ = Fs.files.swap_remove("feed.csv")
+      expect feed.poll("feed.csv", 1s * second) fails io.Error { reason: :missing, .. }
+      continue
+    }
+
+    var lines = List<Line>()
+    for _ in 0..count {
+      text.add("{next_second},10,,,\n")
+      lines.push(line_at(reading.Seconds.units(next_second * 1000), 10))
+      next_second += 1
+    }
+
+    write(text)
+    expect feed.poll("feed.csv", 1s * second) == Batch { lines, written_after: polled_at }
+    (has_read_any, polled_at) = (not text.is_empty(), 1s * second)
+  }
+}
+
 test "a missing file is a failure" {
   var feed = Feed.new()
   expect feed.poll("feed.csv", 1s) fails io.Error { reason: :missing, .. }
