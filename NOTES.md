@@ -36,8 +36,9 @@ Readings
   1,000 µmol/kg. Sea-Bird's bad-value flag isn't valid in any column.
 - The feed is live for 3 s after a reading is added to it. What was in the file at the start builds
   the profile and counts toward settling, but isn't live.
-- A feed that's missing is waited for. One that gets shorter is read again from its top, as more of
-  the same cast. If a read of it takes over 1 s, it stops being live at once, and is tried again.
+- A feed that's missing is waited for. One that gets shorter, or whose last 4 KB that were read have
+  changed, is read again from its top, as more of the same cast. If a read of it takes over 1 s, it
+  stops being live at once, and is tried again.
 - Nothing at 1 dbar or less enters the profile, and no band reaches above 1 dbar.
 
 Features

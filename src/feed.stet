@@ -11,11 +11,16 @@ const max_poll_bytes = 1 << 20
 // only this long.
 const max_read_time = 1s
 
+// This much of what was last read is read again each time, to see that it's still the same file.
+const max_tail_bytes = 4096
+
 pub data Hung {}
 
 pub type Feed {
   // Where the next line starts.
   offset: Size = 0,
+  // The bytes just before `offset`.
+  tail: List<u8> = [],
   // When a poll last reached the end of the file.
   drained_at: Duration? = none,
 }
@@ -32,13 +37,16 @@ pub fn Feed.new() -> Feed {
 pub data Batch { lines: List<Line>, written_after: Duration? }
 
 // Returns a piece of the file from `offset` on, and where it starts. That's the top, if the deck
-// unit's software has started the file again.
-fn read_piece(path: Path, offset: Size) -> (Size, List<u8>) {
+// unit's software has started the file again, or another has taken its place.
+fn read_piece(path: Path, offset: Size, tail: [u8]) -> (Size, List<u8>) {
   file = io.open(path)
   stat = file.stat()
   if stat.kind is not :file { fail file.error(:not_file) }
 
-  start = if stat.size < offset { 0 } else { offset }
+  is_same = offset <= stat.size
+    and file.read_exact(offset - tail.size, tail.size) is some(found)
+    and found == tail
+  start = if is_same { offset } else { 0 }
   var piece = List.filled(min(stat.size - start, max_poll_bytes), u8(0))
   size = file.read_at(start, edit piece)
   piece.truncate(size)
@@ -51,10 +59,10 @@ pub fn Feed.poll(edit self, path: Path, now: Duration) -> Batch {
   claim if succeeds and result.written_after is some(time) { old @drained_at == time }
   claim if succeeds { @drained_at is none or @drained_at == now } else { self == old self }
 
-  offset = @offset
+  (offset, tail) = (@offset, @tail)
   (start, bytes) = tasks.limit_waits(
     max_read_time,
-    () => cores.without_blocking(() => read_piece(path, offset)),
+    () => cores.without_blocking(() => read_piece(path, offset, tail)),
   ) catch cores.Interrupted(_) {
     fail Hung {}
   }
@@ -75,6 +83,7 @@ pub fn Feed.poll(edit self, path: Path, now: Duration) -> Batch {
   }
 
   @offset += used
+  @tail = (@tail + bytes[..used].last_items(max_tail_bytes)).last_items(max_tail_bytes)
   lines = bytes[..used].split('\n').map(line => reading.parse_line(line))
   Batch { lines: lines.filter(line => line is not :comment), written_after }
 }
