@@ -171,6 +171,27 @@ test "no other message hides a failed save" {
   expect desk.move_through([900]).contains("Not saved")
 }
 
+// The first bottle was closed at 51 dbar and the second was skipped, before a restart.
+fn resumed() -> Desk {
+  var desk = ascending()
+  _ = desk.press(" ysy")
+  record = desk.app.cast.to_record() else panic("the ascent has begun")
+  Desk { app: App.new(Cast.resume(record)) }
+}
+
+const up = "\x1b[A"
+
+test "what's in a bottle can be seen after a restart" {
+  var desk = resumed()
+  expect has_row(desk.press(up.repeat(2)), "Bottle 1 unsettled at 51.0 dbar T 12.000")
+}
+
+test "and so can the reason why readings aren't being used" {
+  var desk = resumed()
+  expect desk.move_through([48, 900]).contains("no gap, jump")
+  expect desk.move_through([48, 48]).contains("Resumed")
+}
+
 test "ready is taken back when the feed falls silent" {
   var desk = ascending()
   expect desk.move_through([48, 48, 48, 48, 48]).contains(ready)
