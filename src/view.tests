@@ -186,7 +186,18 @@ test "what's in a bottle can be seen after a restart" {
   expect has_row(desk.press(up.repeat(2)), "Bottle 1 unsettled at 51.0 dbar T 12.000")
 }
 
-test "and so can the reason why readings aren't being used" {
+test "no message hides the bottle that's selected" {
+  var desk = if each(true, false) { resumed() } else { ascending() }
+  if not desk.app.is_just_resumed { _ = desk.press(" ysy") }
+  desk.app.save_status = each(app.SaveStatus.saved, :saving, :failed("the disk is full"))
+  if each(true, false) { desk.app.feed_problem = "Can't read the feed" }
+  _ = desk.move_through([48, each(48, 900)])
+
+  expect has_row(desk.press(up), "Bottle 2 skipped")
+  expect has_row(desk.press(up), "Bottle 1 unsettled at 51.0 dbar T 12.000")
+}
+
+test "a restart doesn't hide the reason why readings aren't being used" {
   var desk = resumed()
   expect desk.move_through([48, 900]).contains("no gap, jump")
   expect desk.move_through([48, 48]).contains("Resumed")
