@@ -263,6 +263,7 @@ test "a full disk is reported, and the save is tried again" with scenarios {
     expect shows(program, "Not saved")
 
     scenarios.set_disk_fault(:ok)
+    expect becomes_true(2s, () => not screen(program).contains("Not saved"))
     expect shows(program, "Bottle 1 skipped") and sheet_rows()[0] == "1,bottom,18,skipped,,,,,"
   })
 }

@@ -44,6 +44,7 @@ pub fn show(edit app: App, source: Str) {
     })
   })
 
+  if app.cast.ascent is some(ascent) { sample_line(ascent, app.selected) }
   status_line(app)
   keys(edit app, now)
   ui.key_help()
@@ -70,13 +71,6 @@ fn status_line(app: App) {
 
   if app.feed_problem is some(problem) { return ui.label(problem, style: look.alarm) }
 
-  if app.is_just_resumed {
-    return ui.label(
-      "Resumed the ascent in this folder. A new cast needs a new folder.",
-      style: look.caution,
-    )
-  }
-
   if app.cast.track.latest() is not none and app.cast.track.trusted() is none {
     return ui.label(
       "Waiting for a second of readings with no gap, jump or repeated time.",
@@ -84,7 +78,14 @@ fn status_line(app: App) {
     )
   }
 
-  if app.cast.ascent is some(ascent) { return sample_line(ascent, app.selected) }
+  if app.is_just_resumed {
+    return ui.label(
+      "Resumed the ascent in this folder. A new cast needs a new folder.",
+      style: look.caution,
+    )
+  }
+
+  if app.cast.ascent is not none { return ui.label("") }
   if app.cast.is_out_of_reach() {
     return ui.label(
       "The frame can't have sunk so fast, so these readings are left out.",
