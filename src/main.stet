@@ -96,7 +96,9 @@ fn run_watch(plan_path: Path, feed_path: Path, folder: Path) -> ui.Ending {
 fn show_and_save(edit state: Watch, feed_path: Path) -> ui.Ending {
   // However the screen ends, there's a last save, and the run ends well only if that does.
   claim save_or_print called
-  claim if succeeds { save_or_print returned _ }
+  claim if succeeds {
+    any save_or_print(ended) returned _ { identical(ended, state.app) }
+  }
 
   ending = run_on_screen(edit state, (edit draft, edit provider) => with ui.View = edit provider {
     draft.show(feed_path)
