@@ -137,7 +137,7 @@ test "a bottle that's closed early is unsettled, even if the frame settles befor
 
 test "a glitch isn't recorded as what a bottle sampled" {
   var desk = ascending()
-  _ = desk.move_through([900])
+  for _ in 0..each(1, 2, 10) { _ = desk.move_through([900]) }
   expect has_row(desk.press(" y"), "1 48 bottom unknown !")
 }
 
