@@ -58,7 +58,8 @@ Bottles
   wait serves them all.
 - A skipped or spare bottle gets no other stop.
 - A bottle that wasn't ready when Space was pressed is recorded as unsettled, with the reading from
-  that moment. It has no reading if the feed wasn't live, or its run was under 1 s long.
+  that moment. It has no reading if the feed wasn't live, its run was under 1 s long, or the frame
+  can't have sunk so far.
 
 Saving
 - A resumed ascent uses the plan that it began with, and doesn't read the plan file. A record that

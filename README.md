@@ -73,7 +73,7 @@ saved file is being renamed still stops the screen.
 - Only a reading makes the feed live, and for no more than 3 seconds. Every reading that's taken from
   the feed counts. Reading the file and its lines, and passing in the right time, are only tested.
 - A bottle that's closed unsettled gets the reading from when Space was pressed, or none if that was
-  old or may have been a glitch.
+  old, came within a second of a break in the readings, or was deeper than the frame can have sunk.
 
 **The profile**
 - Once the operator has begun the ascent, nothing alters the profile.

@@ -122,15 +122,17 @@ pub fn App.close_bottle(edit self, now: Duration) {
     @cast.ascent == old @cast.ascent
       and @question is some(:close_unsettled(sample))
       and sample
-        == if @is_live(now) and is_trusted(@cast.track.history) {
-          @cast.track.history.last()
-        } else {
-          none
-        }
+        == if @is_live(now)
+            and is_trusted(@cast.track.history)
+            and @cast.believed == @cast.track.history.last() {
+              @cast.track.history.last()
+            } else {
+              none
+            }
   }
 
   if @cast.close_if_ready(@is_live(now)) { return @move_on() }
-  @question = :close_unsettled(if @is_live(now) { @cast.track.trusted() } else { none })
+  @question = :close_unsettled(if @is_live(now) { @cast.sample() } else { none })
 }
 
 pub fn App.answer(edit self, is_yes: Bool) {

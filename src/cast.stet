@@ -21,7 +21,7 @@ pub type Cast {
   pub readonly track: Track,
   pub readonly profile: Profile = Profile.new(),
   // The latest reading that was both trusted and within the frame's reach.
-  believed: Reading? = none,
+  pub readonly believed: Reading? = none,
   // This is none during the descent.
   pub readonly ascent: Schedule? = none,
 }
@@ -162,9 +162,9 @@ fn Cast.is_within_reach(self, reading: Reading) -> Bool {
       <= max_step(reading.time - known.time)
 }
 
-// The latest readings agree with each other, but the frame can't have sunk so far.
-pub fn Cast.is_out_of_reach(self) -> Bool {
-  @track.trusted() is some(latest) and @believed != latest
+// The latest reading, unless it follows a break too closely or is out of the frame's reach.
+pub fn Cast.sample(self) -> Reading? {
+  if @track.trusted() == @believed { @believed } else { none }
 }
 
 // The schedule that the ascent would have, if it began now.

@@ -78,6 +78,13 @@ fn status_line(app: App) {
     )
   }
 
+  if app.cast.track.trusted() is not none and app.cast.sample() is none {
+    return ui.label(
+      "The frame can't have sunk so fast, so the pressure may be wrong.",
+      style: look.caution,
+    )
+  }
+
   if app.is_just_resumed {
     return ui.label(
       "Resumed the ascent in this folder. A new cast needs a new folder.",
@@ -86,12 +93,6 @@ fn status_line(app: App) {
   }
 
   if app.cast.ascent is not none { return ui.label("") }
-  if app.cast.is_out_of_reach() {
-    return ui.label(
-      "The frame can't have sunk so fast, so these readings are left out.",
-      style: look.caution,
-    )
-  }
 
   is_rising = app.cast.track.trusted() is some(latest)
     and app.cast.profile.deepest - latest.pressure > largest_roll
