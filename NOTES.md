@@ -11,7 +11,24 @@
   Metres would need the ship's latitude.
 - **Is there a soak?** The first trip through each depth is the one that's kept. If the frame is
   lowered to soak and brought back up, start the feed after that, or the top of the profile comes
-  from the soak.
+  from the soak. A salinity that's still rising as the pump starts then draws `halocline` and
+  `salinity-min` to the top 12 dbar or so. A key that starts the profile again would avoid that.
+- **Is a feed that starts again still the same cast?** It's taken to be, since the deck unit may be
+  restarted on the way down. So if the last station's file is still there when the program starts,
+  its profile and stops stay until the program is restarted. And if both are restarted on the way
+  down, the profile has only what's in the new file. The program could ask, and save the descent.
+- **Should the operator be able to throw out bad pressures?** A false depth still enters the profile
+  if it opens the feed, or lasts until the frame could have sunk there. It hides the water above it,
+  and `bottom` may then be below the seabed. The cure is to take those lines out of the feed and
+  restart, before the ascent. A false pressure that's too shallow is believed after a second.
+- **Should a second Space be ignored for a moment?** Two bottles at one depth are ready together, so
+  a key that's pressed twice or held down records both, and that can't be undone.
+- **Is an extreme at the end of the data a layer?** It's taken as one. If the oxygen sensor fails
+  above the minimum, `oxygen-min` goes to where it failed. It could be "not found" instead.
+- **Should the feed's header be checked?** It's passed over, since its names vary. If temperature and
+  salinity are in each other's columns, nothing says so.
+- **Can lines reach the file late?** A line is taken to be as new as its arrival. If the deck unit's
+  software or a share runs steadily behind, READY is that far behind too.
 
 ## What must always hold
 1. Each bottle is assigned once, and what was recorded for it never changes.

@@ -81,13 +81,15 @@ saved file is being renamed still stops the screen.
   is no deeper than the frame can have sunk by then, and is deeper than both the reading before it
   and every reading already there. It's added to its own decibar, and each point of the profile is the
   mean of a decibar.
+- That doesn't keep out every false pressure. One that opens the feed or lasts long enough gets in,
+  and can put the bottom stop deeper than the frame has been.
 
 **The record**
 - When the screen closes, either the plan, the profile, the stops and every outcome have been
   written, or the program fails. Resuming from what was written gives them all back.
 - A record that can't be read is never taken for a new cast, and a practice cast writes no file.
-- It's only tested that each bottle is saved at once, in the right file, and outlasts a kill, a power
-  cut or a failing disk.
+- It's only tested that each bottle is saved at once and in the right file, that the screen says "Not
+  saved" until then, and that it outlasts a kill, a power cut or a failing disk.
 
 The proofs stop short of the screen. What's drawn, and which key does what, are only tested, partly
 against a plain model. So are reading the plan, writing the bottle sheet, and locking the folder. When
