@@ -1,5 +1,7 @@
 import ./allocation { Demand }
 import ./plan { Request }
+import ./reading { Dbar, Quantity, Seconds }
+import ./schedule { Outcome }
 
 test "every bottle has a row, with what was measured and not what was planned" {
   var ascent = Schedule.new(
@@ -27,4 +29,26 @@ test "every bottle has a row, with what was measured and not what was planned" {
     "5,oxygen-min,400,pending,,,,,",
     "6,,,spare,,,,,",
   ]
+}
+
+// The row of a plan's only bottle.
+fn row_for(outcome: Outcome) -> Text {
+  var ascent = Schedule.new([Demand { request: Request { feature: :surface }, depth: 5 }], 1)
+  ascent.record(outcome)
+  Text(write(ascent).lines()[1])
+}
+
+test "polar water and a frame on deck keep their minus signs" {
+  sample = Reading { time: 243, pressure: -0.25, temperature: -0.5, salinity: 34, oxygen: 300 }
+  expect row_for(:unsettled(sample))
+    == "1,surface,5,unsettled,243.000,-0.250,-0.5000,34.0000,300.0000"
+}
+
+test "any sample can be read back from its row exactly" (sample: Reading) {
+  row = row_for(each(Outcome.settled(sample), :unsettled(sample)))
+  [_, _, _, _, time, pressure, temperature, salinity, oxygen] =
+    row.split(',').list() else panic("a row has nine cells")
+  expect Seconds.read(time) == sample.time and Dbar.read(pressure) == sample.pressure
+  expect Quantity.read(temperature) == sample.temperature
+  expect Quantity.read(salinity) == sample.salinity and Quantity.read(oxygen) == sample.oxygen
 }
