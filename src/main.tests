@@ -419,3 +419,16 @@ test "a crash, a power cut or a bad disk at any point loses no bottle that was s
     }
   })
 }
+
+test "a feed with the name of a saved file is refused, and left as it is" with scenarios {
+  scenarios.run(main, autostart: false, () => {
+    feed = each("out/bottles.csv", "elsewhere/cast.json")
+    write_file("plan", small_plan)
+    write_file(feed, "0,4,,,\n1,8,,,\n")
+    program = start_command("watch plan {feed} out", has_terminal: true)
+    if shows(program, "8.0 dbar") { program.type_text("uyq") }
+
+    exit_code = program.wait_for_exit(1s)
+    expect read_file(feed) == "0,4,,,\n1,8,,,\n" and exit_code == 1
+  })
+}
