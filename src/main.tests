@@ -1,4 +1,6 @@
 // These tests run the real main on a simulated machine, where waiting takes no time.
+import file_details
+import io
 import json
 import extra/tui
 import server/scenarios {
@@ -430,5 +432,56 @@ test "a feed with the name of a saved file is refused, and left as it is" with s
 
     exit_code = program.wait_for_exit(1s)
     expect read_file(feed) == "0,4,,,\n1,8,,,\n" and exit_code == 1
+  })
+}
+
+// The names are found by running a cast, so a file that's added later is covered too.
+fn names_saved_under() -> List<Text> {
+  program = start_ascent()
+  program.type_text(" q")
+  expect program.wait_for_exit(1s) == 0
+  io.list_names("cast")
+}
+
+fn all_files() -> (Map<Text, List<u8>>, Map<Text, Bool>) {
+  scenarios.main_host().edit_disk(disk => (disk.files, disk.folders))
+}
+
+fn expect_refused(command: Str) {
+  before = all_files()
+  program = start_command(command, has_terminal: true)
+  expect program.wait_for_exit(2s) == 1 and all_files() == before
+  expect program.stderr().lines() is [line] and line.contains("can't use the feed")
+}
+
+test "no name that's saved under can be the feed's, wherever that is" with scenarios {
+  scenarios.run(main, autostart: false, () => {
+    folder = each("cast", "new")
+    for name in names_saved_under() {
+      for place in ["", "./", "cast/", "new/", "cast/../elsewhere/"] {
+        expect_refused("watch plan {place}{name} {folder}")
+      }
+    }
+  })
+}
+
+test "nor can the feed be a saved file under another name" with scenarios {
+  scenarios.run(main, autostart: false, () => {
+    for at, name in names_saved_under() {
+      file_details.make_symlink_below(io.Folder.open_to_edit("."), "link-{at}.csv", "cast/{name}")
+      expect_refused("watch plan link-{at}.csv cast")
+    }
+  })
+}
+
+test "a feed may be in the folder, with a name that's only like a saved one" with scenarios {
+  scenarios.run(main, autostart: false, () => {
+    feed = each("out/old-bottles.csv", "out/cast.json.csv", "bottles.csv/feed.csv")
+    write_file("plan", small_plan)
+    write_file(feed, "0,4,,,\n1,8,,,\n")
+    program = start_command("watch plan {feed} out", has_terminal: true)
+    expect shows(program, "8.0 dbar")
+    program.type_text("uyq")
+    expect program.wait_for_exit(1s) == 0 and read_file(feed) == "0,4,,,\n1,8,,,\n"
   })
 }
