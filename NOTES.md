@@ -39,6 +39,7 @@
 5. A reading taken while the roll reverses the descent never enters the profile.
 6. No request gets a bottle while a more important one, whose feature was found, goes short.
 7. Stopping and starting the program doesn't lose the record of a closed bottle.
+8. Nothing is saved over the feed.
 
 ## Other rules
 Readings
@@ -84,5 +85,7 @@ Saving
 - The screen goes on during a save, and says "Not saved" until the folder has all that it shows. A
   save that fails is tried again each second. If it still fails at the end, or the disk hasn't
   answered after another 30 s, the bottle sheet is printed and the exit code is 1.
+- A feed that's a link to one of the folder's saved files is refused too, if that file is there and
+  the feed's disk answers within 1 s.
 - Only one copy of the program can use a folder at a time.
 - A practice cast saves nothing, and prints its bottle sheet at the end.

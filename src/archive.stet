@@ -1,8 +1,33 @@
 // A cast's folder. Nothing is saved on the way down, since the feed itself holds the descent.
+import cores
 import io
 import json
+import tasks
 import ./cast { Cast, Record, is_record_of }
+import ./feed
 import ./sheet
+
+// All that `save` writes.
+const saved_names: List<Text> = ["cast.json", "bottles.csv"]
+
+// Returns the saved name that the feed has, wherever it is, or that it's a link to in this folder.
+pub fn name_clash(folder: Path, feed_path: Path) -> Text? {
+  saved_names.first_where(name => feed_path.name()?.bytes == name.bytes)
+    else linked_name(folder, feed_path)
+}
+
+// A feed that can't be reached mustn't stop a cast from being resumed. The screen reports it.
+fn linked_name(folder: Path, feed_path: Path) -> Text? {
+  tasks.limit_waits(feed.max_read_time, () => cores.without_blocking(() => {
+    for name in saved_names {
+      if io.is_same_file(feed_path, "{folder}/{name}") { return some(copy name) }
+    }
+
+    none
+  })) catch _ {
+    none
+  }
+}
 
 // Returns none if no ascent has begun in this folder.
 pub fn load(folder: Path) -> Cast? {

@@ -9,7 +9,7 @@ const max_poll_bytes = 1 << 20
 
 // The screen stands still during a read, and may be saying READY. So a share that has hung gets
 // only this long.
-const max_read_time = 1s
+pub const max_read_time = 1s
 
 // This much of what was last read is read again each time, to see that it's still the same file.
 const max_tail_bytes = 4096

@@ -76,11 +76,18 @@ fn reserve(folder: Path) -> io.Lock {
 }
 
 fn run_watch(plan_path: Path, feed_path: Path, folder: Path) -> ui.Ending {
+  // Nothing is written unless the feed is safe from it.
+  claim before reserve(_) { archive.name_clash(folder, feed_path) returned none }
+
   // A new cast is begun only in a folder that's locked and has no record.
   claim before archive.load(_) { reserve returned _ }
   claim before load_plan(_) { archive.load returned none }
 
   claim if succeeds { show_and_save returned _ }
+
+  if archive.name_clash(folder, feed_path) is some(name) {
+    fail Failure { message: "can't use the feed: the program saves a file of its own as {name}" }
+  }
 
   _lock = reserve(folder)
   resumed = archive.load(folder) catch e {

@@ -485,3 +485,16 @@ test "a feed may be in the folder, with a name that's only like a saved one" wit
     expect program.wait_for_exit(1s) == 0 and read_file(feed) == "0,4,,,\n1,8,,,\n"
   })
 }
+
+test "a feed on a share that hangs doesn't stop a cast from being resumed" with scenarios {
+  scenarios.run(main, autostart: false, () => {
+    first = start_ascent()
+    first.type_text("q")
+    expect first.wait_for_exit(1s) == 0
+
+    scenarios.set_disk_fault(:stalled("feed.csv"))
+    second = start_command(watch_command, has_terminal: true)
+    expect becomes_true(10s, () => screen(second).contains("isn't answering"))
+    expect screen(second).contains("ASCENT")
+  })
+}
