@@ -146,6 +146,31 @@ test "saying no records nothing" {
   expect has_row(desk.press(each(" n", "sn", "    n")), "1 48 bottom next")
 }
 
+// The first of three bottles at 50 dbar is ready.
+fn at_triple_stop() -> Desk {
+  var desk = lowered_to(52, "bottles 3\nsettle 2\n50 x3")
+  _ = desk.press("uy")
+  expect desk.move_through([50, 50, 50]).contains(ready)
+  desk
+}
+
+fn Desk.press_after(edit self, time: Duration, keys: Str) -> Text {
+  @wait(time)
+  @press(keys)
+}
+
+test "a Space within a second of the last is ignored, whether or not that one counted" {
+  var desk = at_triple_stop()
+  expect not desk.press(" ").contains("Space ignored")
+  for gap in [500ms, 700ms] {
+    screen = desk.press_after(gap, " ")
+    expect screen.count("50.0 ✓") == 1 and screen.contains("Space ignored")
+  }
+
+  screen = desk.press_after(1300ms, " ")
+  expect screen.count("50.0 ✓") == 2 and not screen.contains("Space ignored")
+}
+
 test "the plot marks each stop with its bottle, and prefers one that's still to come" {
   var desk = ascending()
   expect desk.screen().contains("◂1") and desk.screen().contains("◂2")
