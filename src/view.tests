@@ -171,6 +171,52 @@ test "a Space within a second of the last is ignored, whether or not that one co
   expect screen.count("50.0 ✓") == 2 and not screen.contains("Space ignored")
 }
 
+// The edge of the second gets cases of its own, since drawn gaps would seldom hit it.
+table Gap | time: Duration {
+  bounce  | 30ms
+  repeat  | 500ms
+  almost  | 999ms
+  second  | 1s
+  leisure | 2500ms
+}
+
+data Press { gap: Gap, is_answered: Bool }
+
+type Presses = List<Press> where it.size <= 8
+
+test "only a Space that follows a second without one records or asks anything" (presses: Presses) {
+  var desk = lowered_to(52, "bottles 8\nsettle 2\n50 x8")
+  _ = desk.press("uy")
+  is_ready = each(true, false)
+  _ = desk.move_through([if is_ready { 50 } else { 55 }; 3])
+  latest = desk.app.cast.track.latest() else panic("the frame has been seen")
+
+  var closed = 0, is_asking = false
+  for at, press in presses {
+    desk.wait(press.gap.time)
+    desk.app.receive(Batch {
+      lines: [
+        :reading(Reading { ..latest, time: latest.time + reading.Seconds.units((at + 1) * 1000) }),
+      ],
+      written_after: desk.now,
+    })
+
+    screen = desk.press(" ")
+    counts = at == 0 or press.gap.time >= 1s
+    if counts and is_ready { closed += 1 }
+    if counts and not is_ready { is_asking = true }
+    expect screen.contains("wasn't ready") == is_asking
+
+    if press.is_answered {
+      _ = desk.press("y")
+      if replace(edit is_asking, false) { closed += 1 }
+    }
+
+    expect desk.app.schedule().outcomes.size == closed
+    expect screen.contains("Space ignored") == not counts
+  }
+}
+
 test "the plot marks each stop with its bottle, and prefers one that's still to come" {
   var desk = ascending()
   expect desk.screen().contains("◂1") and desk.screen().contains("◂2")
