@@ -21,8 +21,6 @@
   if it opens the feed, or lasts until the frame could have sunk there. It hides the water above it,
   and `bottom` may then be below the seabed. The cure is to take those lines out of the feed and
   restart, before the ascent. A false pressure that's too shallow is believed after a second.
-- **Should a second Space be ignored for a moment?** Two bottles at one depth are ready together, so
-  a key that's pressed twice or held down records both, and that can't be undone.
 - **Is an extreme at the end of the data a layer?** It's taken as one. If the oxygen sensor fails
   above the minimum, `oxygen-min` goes to where it failed. It could be "not found" instead.
 - **Should the feed's header be checked?** It's passed over, since its names vary. If temperature and
@@ -40,6 +38,7 @@
 6. No request gets a bottle while a more important one, whose feature was found, goes short.
 7. Stopping and starting the program doesn't lose the record of a closed bottle.
 8. Nothing is saved over the feed.
+9. A held or bounced Space records one bottle at most.
 
 ## Other rules
 Readings
@@ -78,6 +77,8 @@ Bottles
 - A bottle that wasn't ready when Space was pressed is recorded as unsettled, with the reading from
   that moment. It has no reading if the feed wasn't live, its run was under 1 s long, or the frame
   can't have sunk so far.
+- The second after a Space is real time, even in practice. Every Space starts it again, even one that
+  was ignored, or came during a question or the descent. "Space ignored" shows for 2 s.
 
 Saving
 - A resumed ascent uses the plan that it began with, and doesn't read the plan file. A record that

@@ -14,7 +14,7 @@ whenever the screen says READY.
 | Key | |
 |-|-|
 | `u` | End the descent, and fix the stops |
-| Space | Record that the next bottle has been closed. If it wasn't ready, this asks first |
+| Space | Record that the next bottle has been closed. If it wasn't ready, this asks first. A Space within a second of the last is ignored |
 | `s` | Skip the next stop |
 | `z` | Zoom in on the frame, or back out |
 | ↑ ↓ | Scroll the table, and see what's in a bottle |
@@ -73,6 +73,7 @@ saved file is being renamed still stops the screen.
   reading. Until then, the distance to the stop and the time left to settle are exact.
 - Only a reading makes the feed live, and for no more than 3 seconds. Every reading that's taken from
   the feed counts. Reading the file and its lines, and passing in the right time, are only tested.
+- A Space that comes less than a second after another records nothing and asks nothing.
 - A bottle that's closed unsettled gets the reading from when Space was pressed, or none if that was
   old, came within a second of a break in the readings, or was deeper than the frame can have sunk.
 

@@ -9,6 +9,9 @@ import ./track { is_trusted }
 // After this long with no new reading, nobody knows where the frame is.
 const max_silence = 3s
 
+// A Space that follows another sooner than this may be a key that bounced or is held down.
+const min_space_gap = 1s
+
 // What can't be undone is asked about first.
 pub type Question =
   | begin_ascent
@@ -33,15 +36,20 @@ pub type App {
   // A row of the table of requests or bottles.
   pub selected: Size = 0,
   pub readonly question: Question? = none,
+  // When the latest Space came, whether or not it counted.
+  pub readonly space_at: Duration? = none,
+  pub readonly is_space_ignored: Bool = false,
 }
   // The proposal is never out of date.
   claim if @cast.ascent is none { @proposal == @cast.proposal() }
   claim every method { keeps_ascent(old @cast, @cast) }
 
-  // Nothing is recorded unless the operator says so, and only `close_bottle` records one as
+  // Nothing is recorded unless the operator says so, and only `press_space` records one as
   // settled.
-  claim every method except [close_bottle, answer] { @cast.ascent == old @cast.ascent }
-  claim every method except [close_bottle] { settled_count(@cast) == settled_count(old @cast) }
+  claim every method except [press_space, answer] { @cast.ascent == old @cast.ascent }
+  claim every method except [press_space] { settled_count(@cast) == settled_count(old @cast) }
+
+  claim every method except [press_space] { @space_at == old @space_at }
 
   // Only the feed says where the frame is, and nothing else makes it live.
   claim every method except [receive] {
@@ -112,10 +120,16 @@ pub fn App.ask_to_ascend(edit self) { @question = :begin_ascent }
 
 pub fn App.ask_to_skip(edit self) { @question = :skip_stop }
 
-pub fn App.close_bottle(edit self, now: Duration) {
+// Every Space comes here, even when there's no bottle to close, since the next may be its bounce.
+pub fn App.press_space(edit self, now: Duration) {
+  claim @space_at == now
+  claim @is_space_ignored == (old @space_at is some(previous) and now - previous < 1s)
+
   // A bottle that's ready is recorded at once. Otherwise the operator is asked, and the reading
   // that's offered is the latest, unless that's old or may be a glitch.
-  claim if @is_live(now) and is_settled(old @cast) {
+  claim if @is_space_ignored or old @question is not none or not has_next_stop(old @cast) {
+    @cast.ascent == old @cast.ascent and @question == old @question
+  } else if @is_live(now) and is_settled(old @cast) {
     @cast.track.history.last() is some(latest)
       and recorded(@cast) == recorded(old @cast) + [Outcome.settled(latest)]
   } else {
@@ -130,6 +144,10 @@ pub fn App.close_bottle(edit self, now: Duration) {
               none
             }
   }
+
+  @is_space_ignored = @space_at is some(previous) and now - previous < min_space_gap
+  @space_at = now
+  if @is_space_ignored or @question is not none or @cast.ascent?.next() is none { return }
 
   if @cast.close_if_ready(@is_live(now)) { return @move_on() }
   @question = :close_unsettled(if @is_live(now) { @cast.sample() } else { none })

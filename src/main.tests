@@ -167,6 +167,7 @@ test "the screen goes on if the folder's disk hangs, and the save is made once i
 
     add_readings([14, 10, 10, 10])
     expect shows(program, "Close it")
+    scenarios.wait(1s)
     program.type_text(" ")
     expect shows(program, "10.0 ✓")
     expect consistently(20s, () => screen(program).contains("Not saved"))
@@ -240,6 +241,7 @@ test "each kind of outcome is saved as soon as it's shown" with scenarios {
       program.type_text(keys)
       expect shows(program, "Bottle {at + 1} {row.split(',').list()[3]}")
       expect sheet_rows()[at] == row and saved_record().ascent.outcomes.size == at + 1
+      scenarios.wait(1s)
     }
   })
 }
@@ -392,7 +394,7 @@ test "a crash, a power cut or a bad disk at any point loses no bottle that was s
     (before, drawn) = (saved_record(), first.terminal_output().size)
     simulate(() => {
       first.type_text(" ")
-      scenarios.wait(200ms)
+      scenarios.wait(1200ms)
       first.type_text(" y")
       scenarios.wait(200ms)
     })

@@ -9,9 +9,9 @@ test "an operator who follows the calls fills every bottle within its band" {
   practice.app.answer(true)
   descent = copy practice.app.cast.profile
 
-  for _ in 0..400 {
-    practice.scan(0s)
-    if practice.app.cast.call(true) == Call.ready { practice.app.close_bottle(0s) }
+  for second in 0..400 {
+    practice.scan(1s * second)
+    if practice.app.cast.call(true) == Call.ready { practice.app.press_space(1s * second) }
   }
 
   ascent = practice.app.schedule()

@@ -15,6 +15,8 @@ const side_columns = 37
 // A frame that's higher than this above its deepest point is being hauled in.
 const largest_roll: Dbar = 10
 
+const time_to_read_notice = 2s
+
 // `source` says where the readings come from.
 pub fn show(edit app: App, source: Str) {
   claim keeps_ascent(old app.cast, app.cast) and app.cast.plan == old app.cast.plan
@@ -48,18 +50,24 @@ pub fn show(edit app: App, source: Str) {
   status_line(app)
   keys(edit app, now)
   ui.key_help()
-  if app.question is some(question) { ask(edit app, question) }
+  space_notice(app, now)
+  if app.question is some(question) { ask(edit app, question, now) }
 }
 
 fn keys(edit app: App, now: Duration) {
-  if app.cast.ascent?.next() is not none {
-    if ui.is_pressed(:char(' '), help: "closed") { app.close_bottle(now) }
-    if ui.is_pressed(:char('s'), help: "skip") { app.ask_to_skip() }
-  }
-
+  has_stop = app.cast.ascent?.next() is not none
+  if ui.is_pressed(:char(' '), help: if has_stop { "closed" } else { "" }) { app.press_space(now) }
+  if has_stop and ui.is_pressed(:char('s'), help: "skip") { app.ask_to_skip() }
   if app.cast.ascent is none and ui.is_pressed(:char('u'), help: "go up") { app.ask_to_ascend() }
   if ui.is_pressed(:char('z'), help: "zoom") { app.is_close_up = not app.is_close_up }
   if ui.is_pressed(:char('q'), help: "quit") { ui.quit() }
+}
+
+// This has a corner to itself, since a bounce comes just as the status line says "Not saved yet".
+fn space_notice(app: App, now: Duration) {
+  if app.is_space_ignored and app.space_at is some(time) and now - time < time_to_read_notice {
+    ui.overlay(:bottom_right, () => ui.label("Space ignored", style: look.caution))
+  }
 }
 
 fn status_line(app: App) {
@@ -117,7 +125,7 @@ fn sample_line(ascent: Schedule, selected: Size) {
   ui.label(line, style: look.outcome(outcome))
 }
 
-fn ask(edit app: App, question: Question) {
+fn ask(edit app: App, question: Question, now: Duration) {
   schedule = app.schedule()
   (bottle, deepest) = (schedule.next_bottle(), app.cast.profile.depth() else 0)
   (title, detail): (Text, Text) = match question {
@@ -134,6 +142,7 @@ fn ask(edit app: App, question: Question) {
     ui.text(detail)
     if ui.is_pressed(:char('y'), help: "yes") { app.answer(true) }
     if ui.is_pressed(:char('n'), help: "no") or ui.is_pressed(:escape) { app.answer(false) }
+    if ui.is_pressed(:char(' ')) { app.press_space(now) }
     ui.key_help()
   })
 }

@@ -124,7 +124,7 @@ test "the countdown goes from hauling to settling to ready" {
   closed = desk.press(" ")
   expect has_row(closed, "2 30 oxygen-min 30.4 ✓")
   expect has_row(closed, "Bottle 2 settled at 30.4 dbar T 12.000 S -- O₂ 20.8")
-  expect has_row(desk.press(" "), "2 settled, 0 unsettled")
+  expect has_row(desk.press_after(1s, " "), "2 settled, 0 unsettled")
     and has_row(desk.screen(), "1 skipped, 0 spare")
 }
 
@@ -169,6 +169,20 @@ test "a Space within a second of the last is ignored, whether or not that one co
 
   screen = desk.press_after(1300ms, " ")
   expect screen.count("50.0 ✓") == 2 and not screen.contains("Space ignored")
+}
+
+test "the notice of an ignored Space soon goes, and hides no warning" {
+  var desk = at_triple_stop()
+  desk.app.save_status = :saving
+  screen = desk.press("  ")
+  expect screen.contains("Space ignored") and screen.contains("Not saved")
+  expect not desk.press_after(2s, "").contains("Space ignored")
+}
+
+test "a Space that's held from before the ascent closes nothing" {
+  var desk = lowered_to(50, "bottles 1\nsettle 2\n50")
+  _ = desk.move_through([50])
+  expect desk.press(" uy ").contains(ready)
 }
 
 // The edge of the second gets cases of its own, since drawn gaps would seldom hit it.
@@ -324,7 +338,12 @@ const model_stops = [11, 8, 8, 5]
 
 // `run` has a pressure for each second on the instrument's clock, since the last gap or jump.
 // `closed` is the last column of each row that has one.
-type Model { run: List<Int> = [11, 12, 13], silent_seconds: Int = 0, closed: List<Text> = [] }
+type Model {
+  run: List<Int> = [11, 12, 13],
+  silent_seconds: Int = 0,
+  closed: List<Text> = [],
+  space_at: Duration? = none,
+}
 
 fn Model.see(edit self, level: Int) {
   if @silent_seconds > 0 or (level - @run[@run.size - 1]).abs() > 6 { @run.clear() }
@@ -361,8 +380,13 @@ fn Desk.act(edit self, edit model: Model, action: Action) {
       model.silent_seconds += 2
     }
     :close(reply) => {
-      expect @press(" ").contains("wasn't ready") == (next is not none and not model.is_ready())
+      // Time passes only in whole seconds here.
+      counts = replace(edit model.space_at, @now) != @now
+      expect @press(" ").contains("wasn't ready")
+        == (counts and next is not none and not model.is_ready())
       @reply(reply)
+      if not counts { return }
+
       if model.is_ready() {
         model.closed.push("{latest}.0 ✓")
       } else if next is not none and reply is :yes {
@@ -410,7 +434,10 @@ test "and all the way to the last bottle and beyond" {
   expect_as_modeled([
     :hold,
     :close(:no),
+    :close(:yes),
+    :scan(11),
     :close(:escape),
+    :scan(11),
     :close(:yes),
     :skip(:yes),
     :hold,
