@@ -500,3 +500,36 @@ test "a feed on a share that hangs doesn't stop a cast from being resumed" with 
     expect screen(second).contains("ASCENT")
   })
 }
+
+test "a held Space records one bottle, even if the screen stands still between its repeats"
+    with scenarios {
+  scenarios.run(main, autostart: false, () => {
+    write_file("plan", "bottles 3\nsettle 2\nbottom x3\n")
+    add_readings([0, 4, 8, 12, 16, 20])
+    program = start_command(watch_command, has_terminal: true)
+    expect shows(program, "20.0 dbar")
+    program.type_text("uy")
+    add_readings([18, 18])
+    expect shows(program, "Close it")
+
+    program.type_text(" ")
+    scenarios.wait(350ms)
+    scenarios.set_disk_fault(:stalled("feed.csv"))
+    scenarios.wait(150ms)
+    for _ in 0..each(20, 40) {
+      program.type_text(" ")
+      scenarios.wait(30ms)
+    }
+
+    scenarios.set_disk_fault(:ok)
+    expect shows(program, "Space ignored")
+    expect screen(program).count("18.0 ✓") == 1 and not screen(program).contains("wasn't ready")
+
+    // A Space that's meant still counts.
+    scenarios.wait(2s)
+    add_readings([18])
+    scenarios.wait(300ms)
+    program.type_text(" ")
+    expect shows(program, "Bottle 2 settled")
+  })
+}
