@@ -79,6 +79,7 @@ Bottles
   can't have sunk so far.
 - The second after a Space is real time, even in practice. Every Space starts it again, even one that
   was ignored, or came during a question or the descent. "Space ignored" shows for 2 s.
+- A Space that waited while the screen stood still is ignored if it may have come within that second.
 
 Saving
 - A resumed ascent uses the plan that it began with, and doesn't read the plan file. A record that

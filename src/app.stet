@@ -36,6 +36,8 @@ pub type App {
   // A row of the table of requests or bottles.
   pub selected: Size = 0,
   pub readonly question: Question? = none,
+  // A key that comes now may have waited this long, while the screen stood still.
+  pub key_delay: Duration = 0s,
   // When the latest Space came, whether or not it counted.
   pub readonly space_at: Duration? = none,
   pub readonly is_space_ignored: Bool = false,
@@ -123,7 +125,7 @@ pub fn App.ask_to_skip(edit self) { @question = :skip_stop }
 // Every Space comes here, even when there's no bottle to close, since the next may be its bounce.
 pub fn App.press_space(edit self, now: Duration) {
   claim @space_at == now
-  claim @is_space_ignored == (old @space_at is some(previous) and now - previous < 1s)
+  claim @is_space_ignored == (old @space_at is some(previous) and now - @key_delay - previous < 1s)
 
   // A bottle that's ready is recorded at once. Otherwise the operator is asked, and the reading
   // that's offered is the latest, unless that's old or may be a glitch.
@@ -145,7 +147,7 @@ pub fn App.press_space(edit self, now: Duration) {
             }
   }
 
-  @is_space_ignored = @space_at is some(previous) and now - previous < min_space_gap
+  @is_space_ignored = @space_at is some(previous) and now - @key_delay - previous < min_space_gap
   @space_at = now
   if @is_space_ignored or @question is not none or @cast.ascent?.next() is none { return }
 

@@ -13,7 +13,17 @@ const save_retry_interval = 1s
 // This is longer than a read may take, or reads that hang would leave no time for the keys.
 const hung_poll_interval = 2s
 
-pub type Watch { pub readonly app: App, feed: Feed = Feed.new(), no_poll_until: Duration = 0s }
+// Each poll shows the screen, so after a longer gap than this, it has been standing still.
+const max_show_gap = 250ms
+
+pub type Watch {
+  pub readonly app: App,
+  feed: Feed = Feed.new(),
+  no_poll_until: Duration = 0s,
+  shown_at: Duration = 0s,
+  // When the screen last came back from standing still.
+  woke_at: Duration = 0s,
+}
   claim every method { keeps_ascent(old @app.cast, @app.cast) }
 
 pub fn Watch.new(take app: App) -> Watch {
@@ -26,6 +36,7 @@ pub fn Watch.show(edit self, feed_path: Path) {
   // The screen stands still during any call on a file, and only a poll has a time limit.
   claim never uses files except [Feed.poll]
 
+  @time_keys(ui.elapsed())
   if ui.every("poll", poll_interval) { @read_feed(feed_path, ui.elapsed()) }
 
   // This comes before the view, so that nothing is drawn as saved before it is.
@@ -35,6 +46,16 @@ pub fn Watch.show(edit self, feed_path: Path) {
 
   @app.save_status = Saves.status()
   view.show(edit @app, "live")
+}
+
+// Keys queue up while the screen stands still, so a held one can seem to have been let go.
+fn Watch.time_keys(edit self, now: Duration) {
+  gap = now - replace(edit @shown_at, now)
+  if gap > max_show_gap {
+    (@app.key_delay, @woke_at) = (gap, now)
+  } else if now - @woke_at >= poll_interval {
+    @app.key_delay = 0s
+  }
 }
 
 // The frame won't wait for a missing file, so the problem is shown and the next poll tries again.
