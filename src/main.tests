@@ -533,3 +533,75 @@ test "a held Space records one bottle, even if the screen stands still between i
     expect shows(program, "Bottle 2 settled")
   })
 }
+
+const soak_plan = "bottles 2\nsalinity-min\nbottom\n"
+
+// Adds a reading each second at each whole decibar, including both ends. The salinity is 20 if the
+// pump is off, and otherwise it's lowest at 60 dbar.
+fn travel(from: Int, to: Int, is_pump_on: Bool = true) {
+  var text = read_file("feed.csv") else ""
+  for step in 0..=(to - from).abs() {
+    depth = from + step * (to - from).sign()
+    salinity = if not is_pump_on { 20 } else if 58 <= depth <= 62 { 34 } else { 35 }
+    text.add("{text.count("\n")},{depth},10,{salinity},200\n")
+  }
+
+  write_file("feed.csv", text)
+}
+
+// Whether the screen soon has all of these, however their words are spaced.
+fn shows_all(program: HostProcess, rows: [Str]) -> Bool {
+  becomes_true(2s, () => {
+    words = " {screen(program).words().list().join(" ")} "
+    rows.all(row => words.contains(" {row} "))
+  })
+}
+
+fn start_soaked() -> HostProcess {
+  write_file("plan", soak_plan)
+  travel(2, 12, is_pump_on: false)
+  travel(11, 2, is_pump_on: false)
+  program = start_command(watch_command, has_terminal: true)
+  expect shows_all(program, ["10 kept, 10 set aside"])
+  program
+}
+
+fn confirm_restart(program: HostProcess) {
+  program.type_text("r")
+  expect shows(program, "Start the profile again?")
+  program.type_text("y")
+  expect shows_all(program, ["0 kept, 0 set aside", "salinity-min not found", "bottom not found"])
+}
+
+const after_soak: [Str; 3] = ["98 kept, 0 set aside", "salinity-min 60", "bottom 98"]
+
+test "a soak has no part in the stops once the profile is started again" with scenarios {
+  scenarios.run(main, autostart: false, () => {
+    program = start_soaked()
+    confirm_restart(program)
+    travel(3, 100)
+    expect shows_all(program, after_soak)
+  })
+}
+
+test "but it's kept if the operator says no" with scenarios {
+  scenarios.run(main, autostart: false, () => {
+    program = start_soaked()
+    program.type_text(each("rn", "r\x1b"))
+    travel(3, 100)
+    expect shows_all(program, ["98 kept, 20 set aside", "salinity-min 8"])
+  })
+}
+
+test "a false depth that opens the feed can be thrown out" with scenarios {
+  scenarios.run(main, autostart: false, () => {
+    write_file("plan", soak_plan)
+    travel(3000, 3002)
+    travel(2, 10)
+    program = start_command(watch_command, has_terminal: true)
+    expect shows_all(program, ["bottom 3000"])
+    confirm_restart(program)
+    travel(11, 50)
+    expect shows_all(program, ["40 kept, 0 set aside", "bottom 48"])
+  })
+}
