@@ -169,6 +169,7 @@ test "a Space within a second of the last is ignored, whether or not that one co
 
   screen = desk.press_after(1300ms, " ")
   expect screen.count("50.0 ✓") == 2 and not screen.contains("Space ignored")
+  expect desk.press("r") == screen and desk.press("y") == screen
 }
 
 test "the notice of an ignored Space soon goes, and hides no warning" {
@@ -447,4 +448,58 @@ test "and all the way to the last bottle and beyond" {
     :close(:yes),
     :skip(:yes),
   ])
+}
+
+// A model of what the operator sees on the way down, written from README.md and NOTES.md.
+
+type Shift = Int where -5 <= it <= 5
+type Turn = sink(Shift) | restart(Reply) | go_up
+type Turns = List<Turn> where it.size <= 20
+
+test "the profile has just the readings from the last confirmed r to the ascent" (turns: Turns) {
+  var desk = lowered_to(3, "bottles 1\nbottom"), depth = 3
+  var kept: List<Int> = [2, 3], set_aside = 0, is_ascending = false
+  for turn in turns {
+    match turn {
+      :sink(shift) => {
+        previous = depth
+        depth = max(depth + shift, 0)
+        _ = desk.move_through([Dbar.units(depth * 1000)])
+        if is_ascending or depth <= 1 { continue }
+        if depth > previous and kept.all(earlier => earlier < depth) {
+          kept.push(depth)
+        } else {
+          set_aside += 1
+        }
+      }
+      :restart(reply) => {
+        expect desk.press("r").contains("Start the profile again?") == not is_ascending
+        desk.reply(reply)
+        if reply is :yes and not is_ascending { (kept, set_aside) = ([], 0) }
+      }
+      :go_up => {
+        _ = desk.press("uy")
+        is_ascending = true
+      }
+    }
+
+    screen = desk.screen()
+    expect screen.contains(" {kept.size} kept, {set_aside} set aside")
+    expect desk.app.cast.profile.bins.map(bin => Int(bin.depth)) == kept
+    deepest = kept.last() else 0
+    expect has_row(screen, if deepest >= 7 { "bottom {deepest - 2} " } else { "bottom not found" })
+  }
+}
+
+test "r is offered only on the way down" {
+  var desk = lowered_to(50)
+  expect has_row(desk.screen(), "r start again") and not desk.press("uy").contains("start again")
+}
+
+test "a glitch is still kept out after r" {
+  var desk = lowered_to(10)
+  _ = desk.move_through([900, 901])
+  _ = desk.press("ry")
+  expect desk.move_through([902, 903]).contains(" 0 kept")
+  expect desk.move_through([11, 12]).contains(" 1 kept")
 }
