@@ -39,6 +39,8 @@
 7. Stopping and starting the program doesn't lose the record of a closed bottle.
 8. Nothing is saved over the feed.
 9. A held or bounced Space records one bottle at most.
+10. Nothing but a confirmed `r` takes readings out of the profile, and nothing does once the ascent
+    has begun.
 
 ## Other rules
 Readings
@@ -56,6 +58,8 @@ Readings
 - A feed that's missing is waited for. One that gets shorter, or whose last 4 KB that were read have
   changed, is read again from its top, as more of the same cast. If a read of it takes over 1 s, it
   stops being live at once, and is tried again.
+- `r` doesn't break the run or lift the limit on sinking, so the very next reading can enter the
+  profile, and a glitch can't. It leaves the count of damaged lines as it is.
 - Nothing at 1 dbar or less enters the profile, and no band reaches above 1 dbar.
 
 Features

@@ -13,6 +13,7 @@ whenever the screen says READY.
 
 | Key | |
 |-|-|
+| `r` | Start the profile again, as after a soak. It's only offered on the way down |
 | `u` | End the descent, and fix the stops |
 | Space | Record that the next bottle has been closed. If it wasn't ready, this asks first. A Space within a second of the last is ignored |
 | `s` | Skip the next stop |

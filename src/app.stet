@@ -2,6 +2,7 @@
 // caller says what time it is.
 import ./cast { Cast, has_next_stop, is_settled, keeps_ascent, recorded, settled_count }
 import ./feed { Batch }
+import ./profile { Profile, keeps_readings }
 import ./reading { Line, Reading }
 import ./schedule { Outcome, Schedule }
 import ./track { is_trusted }
@@ -14,6 +15,7 @@ const min_space_gap = 1s
 
 // What can't be undone is asked about first.
 pub type Question =
+  | restart_profile
   | begin_ascent
   | skip_stop
   // This holds the reading from when the key was pressed, since the frame moves on meanwhile.
@@ -50,6 +52,9 @@ pub type App {
   // settled.
   claim every method except [press_space, answer] { @cast.ascent == old @cast.ascent }
   claim every method except [press_space] { settled_count(@cast) == settled_count(old @cast) }
+
+  // Nor does anything leave the profile unless the operator says so.
+  claim every method except [answer] { keeps_readings(old @cast.profile, @cast.profile) }
 
   claim every method except [press_space] { @space_at == old @space_at }
 
@@ -118,6 +123,8 @@ pub fn App.schedule(self) -> read Schedule {
   if @cast.ascent is some(ascent) { ascent } else { @proposal }
 }
 
+pub fn App.ask_to_restart(edit self) { @question = :restart_profile }
+
 pub fn App.ask_to_ascend(edit self) { @question = :begin_ascent }
 
 pub fn App.ask_to_skip(edit self) { @question = :skip_stop }
@@ -162,12 +169,19 @@ pub fn App.answer(edit self, is_yes: Bool) {
   // What the operator confirms is what's recorded.
   claim if is_yes and has_next_stop(old @cast) and old @question is some(asked) {
     match asked {
-      :begin_ascent => @cast.ascent == old @cast.ascent
+      :restart_profile | :begin_ascent => @cast.ascent == old @cast.ascent
       :skip_stop => recorded(@cast) == recorded(old @cast) + [Outcome.skipped]
       :close_unsettled(sample) =>
         recorded(@cast) == recorded(old @cast) + [Outcome.unsettled(sample)]
     }
   }
+
+  claim @cast.profile
+    == if is_yes and old @question is some(:restart_profile) and old @cast.ascent is none {
+      Profile.new()
+    } else {
+      old @cast.profile
+    }
 
   // The ascent fixes the stops that were on the screen.
   claim if is_yes and old @question is some(:begin_ascent) { @cast.ascent == (old self).schedule() }
@@ -176,6 +190,10 @@ pub fn App.answer(edit self, is_yes: Bool) {
   if not is_yes { return }
 
   match question {
+    :restart_profile => {
+      @cast.restart_profile()
+      @proposal = @cast.proposal()
+    }
     :begin_ascent => @cast.begin_ascent()
     :skip_stop => @cast.skip_stop()
     :close_unsettled(sample) => @cast.close_unsettled(sample)

@@ -3,7 +3,7 @@ import json { Json }
 import ./allocation { Demand, is_fair }
 import ./features
 import ./plan { Plan }
-import ./profile { Depth, Profile, waterline }
+import ./profile { Depth, Profile, keeps_readings, waterline }
 import ./reading { Dbar, Reading, Seconds }
 import ./schedule { Outcome, Schedule, continues }
 import ./track { Band, Track, has_stayed, is_left, is_trusted, max_step }
@@ -32,8 +32,10 @@ pub type Cast {
 
   // Only a reading moves the frame or adds to the profile.
   claim every method except [add] {
-    @track.history == old @track.history and @profile == old @profile and @believed == old @believed
+    @track.history == old @track.history and @believed == old @believed
   }
+  claim every method except [add, restart_profile] { @profile == old @profile }
+  claim every method except [restart_profile] { keeps_readings(old @profile, @profile) }
 
   // There's no other way to record a bottle as settled.
   claim every method except [close_if_ready] { settled_count(self) == settled_count(old self) }
@@ -165,6 +167,16 @@ fn Cast.is_within_reach(self, reading: Reading) -> Bool {
 // The latest reading, unless it follows a break too closely or is out of the frame's reach.
 pub fn Cast.sample(self) -> Reading? {
   if @track.trusted() == @believed { @believed } else { none }
+}
+
+// The frame's track is kept, so the next reading is judged by those before it as usual.
+pub fn Cast.restart_profile(edit self) {
+  claim @ascent == old @ascent
+  claim if @ascent is none {
+    @profile.bins.is_empty() and @profile.kept == @profile.set_aside == 0
+  }
+
+  if @ascent is none { @profile = Profile.new() }
 }
 
 // The schedule that the ascent would have, if it began now.

@@ -33,6 +33,16 @@ pub Profile is Json
 
 pub fn Profile.new() -> Profile { Profile {} }
 
+// No reading has been taken out: each decibar is still there, with at least as many.
+pub spec fn keeps_readings(before: Profile, after: Profile) -> Bool {
+  after.kept >= before.kept
+    and after.bins.size >= before.bins.size
+    and every i, bin in before.bins {
+      after.bins[i].depth == bin.depth
+        and every at in 0..3 { after.bins[i].sums[at].count >= bin.sums[at].count }
+    }
+}
+
 // Each of the reading's values has been added to its own sensor's sum.
 spec fn gains(before: Bin, after: Bin, reading: Reading) -> Bool {
   every at, value in [reading.temperature, reading.salinity, reading.oxygen] {
@@ -44,6 +54,7 @@ spec fn gains(before: Bin, after: Bin, reading: Reading) -> Bool {
 // When the ship rolls, the frame rises into its own wake. So a reading is kept only if the frame is
 // sinking, and has come to water that it hasn't stirred yet.
 pub fn Profile.add(edit self, reading: Reading, previous: Pressure) {
+  claim keeps_readings(old self, self)
   claim if reading.pressure > previous and reading.pressure > old @deepest {
     @deepest == reading.pressure and @kept == old @kept + 1
   } else {

@@ -58,7 +58,11 @@ fn keys(edit app: App, now: Duration) {
   has_stop = app.cast.ascent?.next() is not none
   if ui.is_pressed(:char(' '), help: if has_stop { "closed" } else { "" }) { app.press_space(now) }
   if has_stop and ui.is_pressed(:char('s'), help: "skip") { app.ask_to_skip() }
-  if app.cast.ascent is none and ui.is_pressed(:char('u'), help: "go up") { app.ask_to_ascend() }
+  if app.cast.ascent is none {
+    if ui.is_pressed(:char('u'), help: "go up") { app.ask_to_ascend() }
+    if ui.is_pressed(:char('r'), help: "start again") { app.ask_to_restart() }
+  }
+
   if ui.is_pressed(:char('z'), help: "zoom") { app.is_close_up = not app.is_close_up }
   if ui.is_pressed(:char('q'), help: "quit") { ui.quit() }
 }
@@ -129,6 +133,10 @@ fn ask(edit app: App, question: Question, now: Duration) {
   schedule = app.schedule()
   (bottle, deepest) = (schedule.next_bottle(), app.cast.profile.depth() else 0)
   (title, detail): (Text, Text) = match question {
+    :restart_profile => (
+      "Start the profile again?",
+      "This throws out the {app.cast.profile.kept.with_noun("reading", "readings")} kept so far, and the layers that were found.",
+    )
     :begin_ascent => (
       "Begin the ascent?",
       "This ends the profile at {deepest} dbar, and fixes the stops for {schedule.stops.size} of the {schedule.bottles} bottles.",
