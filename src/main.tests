@@ -605,3 +605,49 @@ test "a false depth that opens the feed can be thrown out" with scenarios {
     expect shows_all(program, ["40 kept, 0 set aside", "bottom 48"])
   })
 }
+
+type Unread = just_written | backlog | hung_disk
+
+test "r also throws out the readings that the feed has, and that haven't been read" with scenarios {
+  scenarios.run(main, autostart: false, () => {
+    program = start_soaked()
+    unread = each(Unread.all)
+    if unread is :backlog { add_lines("#".repeat(1_500_000) + "\n") }
+    if unread is :hung_disk { scenarios.set_disk_fault(:stalled("feed.csv")) }
+    travel(3, 12, is_pump_on: false)
+    travel(11, 2, is_pump_on: false)
+    program.type_text("ry")
+    scenarios.wait(5s)
+    if unread is :hung_disk { scenarios.set_disk_fault(:ok) }
+    scenarios.wait(3s)
+    expect shows_all(program, ["0 kept, 0 set aside"])
+
+    travel(3, 100)
+    expect shows_all(program, after_soak)
+  })
+}
+
+test "nor do they come back if the feed is emptied and then written again" with scenarios {
+  scenarios.run(main, autostart: false, () => {
+    program = start_soaked()
+    confirm_restart(program)
+    soak = read_file("feed.csv") else panic("it has the soak")
+    write_file("feed.csv", "")
+    scenarios.wait(1s)
+    write_file("feed.csv", soak)
+    travel(3, 100)
+    expect shows_all(program, after_soak)
+  })
+}
+
+test "a feed that's missing at r has nothing more to throw out" with scenarios {
+  scenarios.run(main, autostart: false, () => {
+    program = start_soaked()
+    soak = read_file("feed.csv") else panic("it has the soak")
+    scenarios.remove_file("feed.csv")
+    confirm_restart(program)
+    if each(true, false) { write_file("feed.csv", soak) } else { travel(2, 2) }
+    travel(3, 100)
+    expect shows_all(program, after_soak)
+  })
+}
