@@ -1,6 +1,10 @@
 # Notes
 
 ## Open questions
+- **What if the feed can't be read just when `r` is confirmed?** If its disk has hung or fails, nobody
+  knows which of its unread lines came first. So all that it has when it's next read is left out,
+  unless it has been replaced, and that can lose real water. If the file is just missing, only what
+  had been read is left out.
 - **Where do the readings come from?** SPEC.md names no instrument. The program follows a text file
   that the deck unit's software adds lines to, and has a simulated ship for practice.
 - **Who closes the bottles?** The program calls the stops, and commands neither the winch nor the
@@ -60,6 +64,8 @@ Readings
   stops being live at once, and is tried again.
 - `r` doesn't break the run or lift the limit on sinking, so the very next reading can enter the
   profile, and a glitch can't. It leaves the count of damaged lines as it is.
+- A reading is from before `r` if its whole line was in the feed when `r` was confirmed, even if it
+  hadn't been read yet. It stays out if the feed is emptied and the same lines are written again.
 - Nothing at 1 dbar or less enters the profile, and no band reaches above 1 dbar.
 
 Features

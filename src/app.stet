@@ -81,6 +81,11 @@ pub fn App.receive(edit self, batch: Batch) {
   claim @cast.track.history == old @cast.track.history + readings_in(batch.lines)
   claim @cast.ascent == old @cast.ascent and @question == old @question
 
+  // Only those from after the latest `r` are offered to the profile.
+  claim before Cast.add(_, reading) {
+    any at in batch.earlier..batch.lines.size { batch.lines[at] == :reading(reading) }
+  }
+
   // A line that isn't a reading is no sign of where the frame is.
   claim @heard_at
     == if batch.lines.any(line => line is :reading(_)) {
@@ -90,14 +95,14 @@ pub fn App.receive(edit self, batch: Batch) {
     }
 
   kept = @cast.profile.kept
-  for line in batch.lines {
+  for at, line in batch.lines {
     // The count of kept readings shows whether the proposal has to be worked out again.
     invariant @cast.profile.kept > kept
       or (@cast.profile.kept == kept and @cast.profile.bins == old @cast.profile.bins)
 
     match line {
       :reading(reading) => {
-        @cast.add(reading)
+        if at < batch.earlier { @cast.pass_over(reading) } else { @cast.add(reading) }
         @heard_at = batch.written_after
       }
       :damaged => @damaged_lines += 1

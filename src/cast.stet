@@ -16,12 +16,16 @@ pub type Call =
   | settling(Seconds)  // It has to stay in the band for this much longer.
   | ready
 
+// The latest of the times that the operator has started the profile again.
+pub data Restart { count: Size }
+
 pub type Cast {
   pub readonly plan: Plan,
   pub readonly track: Track,
   pub readonly profile: Profile = Profile.new(),
   // The latest reading that was both trusted and within the frame's reach.
   pub readonly believed: Reading? = none,
+  pub readonly restart: Restart? = none,
   // This is none during the descent.
   pub readonly ascent: Schedule? = none,
 }
@@ -31,10 +35,10 @@ pub type Cast {
   claim every method { keeps_ascent(old self, self) }
 
   // Only a reading moves the frame or adds to the profile.
-  claim every method except [add] {
-    @track.history == old @track.history and @believed == old @believed
-  }
+  claim every method except [add, pass_over] { @track.history == old @track.history }
+  claim every method except [add] { @believed == old @believed }
   claim every method except [add, restart_profile] { @profile == old @profile }
+  claim every method except [restart_profile] { @restart == old @restart }
   claim every method except [restart_profile] { keeps_readings(old @profile, @profile) }
 
   // There's no other way to record a bottle as settled.
@@ -145,10 +149,17 @@ pub fn Cast.add(edit self, reading: Reading) {
   if @ascent is none and latest is some(previous) { @profile.add(reading, previous.pressure) }
 }
 
+// A reading from before the profile was started again only says where the frame has been.
+pub fn Cast.pass_over(edit self, reading: Reading) {
+  claim @track.history == old @track.history + [reading] and @ascent == old @ascent
+
+  @track.add(reading)
+}
+
 // A glitch can be steady for long enough to be trusted, and one that entered the profile would hide
 // all the water above it. This measures from the profile's end if that's deeper, so that a glitch
 // toward the surface can't put the real frame out of reach.
-fn Cast.is_within_reach(self, reading: Reading) -> Bool {
+pub fn Cast.is_within_reach(self, reading: Reading) -> Bool {
   // That's 1 dbar and 5 dbar a second. A clock that has started again says nothing about it.
   claim result
     == if @believed is some(known) and reading.time > known.time {
@@ -173,10 +184,14 @@ pub fn Cast.sample(self) -> Reading? {
 pub fn Cast.restart_profile(edit self) {
   claim @ascent == old @ascent
   claim if @ascent is none {
-    @profile.bins.is_empty() and @profile.kept == @profile.set_aside == 0
+    @profile.bins.is_empty()
+      and @profile.kept == @profile.set_aside == 0
+      and @restart != old @restart
   }
 
-  if @ascent is none { @profile = Profile.new() }
+  if @ascent is not none { return }
+  @profile = Profile.new()
+  @restart = Restart { count: (@restart?.count else 0) + 1 }
 }
 
 // The schedule that the ascent would have, if it began now.

@@ -16,41 +16,81 @@ const max_tail_bytes = 4096
 
 pub data Hung {}
 
+// `tail` is the bytes just before `offset`, by which the file is known again.
+pub data Place { offset: Size = 0, tail: List<u8> = [] } where tail.size <= offset
+
+// Where the feed ended when the profile was last started again. It's open if the file couldn't be
+// read just then, and may have gone on past `place`. It then moves to the end that's next seen.
+pub data Cut { place: Place = Place {}, is_open: Bool = false }
+
 pub type Feed {
   // Where the next line starts.
-  offset: Size = 0,
-  // The bytes just before `offset`.
-  tail: List<u8> = [],
+  next: Place = Place {},
   // When a poll last reached the end of the file.
   drained_at: Duration? = none,
+  pub readonly cut: Cut = Cut {},
+  // How much of the file at hand is before the cut. It's none until that has been looked up.
+  earlier_bytes: Size? = none,
 }
 
 pub fn Feed.new() -> Feed {
   // So what's in the file at the start isn't live.
-  claim result.offset == 0 and result.drained_at is none
+  claim result.next.offset == 0 and result.drained_at is none
 
   Feed {}
 }
 
-// `written_after` is a time at which these lines weren't yet in the file. It's none for a backlog,
-// whose age isn't known.
-pub data Batch { lines: List<Line>, written_after: Duration? }
+pub data Batch {
+  lines: List<Line>,
+  // A time at which these lines weren't yet in the file. It's none for a backlog, whose age isn't
+  // known.
+  written_after: Duration?,
+  // This many of the first lines are from before the cut.
+  earlier: Size = 0,
+}
 
-// Returns a piece of the file from `offset` on, and where it starts. That's the top, if the deck
-// unit's software has started the file again, or another has taken its place.
-fn read_piece(path: Path, offset: Size, tail: [u8]) -> (Size, List<u8>) {
-  file = io.open(path)
-  stat = file.stat()
-  if stat.kind is not :file { fail file.error(:not_file) }
+// Passes the file and its size to `read`, and gives up if that takes too long.
+fn with_file<T: Owned>(path: Path, read: concurrent fn(io.File, Size) -> T fails io.Error) -> T {
+  tasks.limit_waits(max_read_time, () => cores.without_blocking(() => {
+    file = io.open(path)
+    stat = file.stat()
+    if stat.kind is not :file { fail file.error(:not_file) }
+    read(file, stat.size)
+  })) catch cores.Interrupted(_) {
+    fail Hung {}
+  }
+}
 
-  is_same = offset <= stat.size
-    and file.read_exact(offset - tail.size, tail.size) is some(found)
-    and found == tail
-  start = if is_same { offset } else { 0 }
-  var piece = List.filled(min(stat.size - start, max_poll_bytes), u8(0))
-  size = file.read_at(start, edit piece)
-  piece.truncate(size)
-  (start, piece)
+// It doesn't if the deck unit's software has started the file again, or another has taken its
+// place.
+fn has_place(file: io.File, size: Size, place: Place) -> Bool {
+  place.offset <= size
+    and file.read_exact(place.offset - place.tail.size, place.tail.size) is some(found)
+    and found == place.tail
+}
+
+fn end_of(file: io.File, size: Size) -> Place {
+  start = max(size - max_tail_bytes, 0)
+  tail = file.read_exact(start, size - start) else fail file.error(:changed)
+  Place { offset: size, tail }
+}
+
+// `cut_at` is where the cut is in this file, if that had to be looked up and it's there.
+data Piece { start: Size, bytes: List<u8>, cut_at: Place? }
+
+// Reads on from the next line, or from the top if it's no longer the same file.
+fn Feed.read_piece(self, file: io.File, size: Size) -> Piece {
+  start = if has_place(file, size, @next) { @next.offset } else { 0 }
+  var bytes = List.filled(min(size - start, max_poll_bytes), u8(0))
+  count = file.read_at(start, edit bytes)
+  bytes.truncate(count)
+
+  var cut_at: Place? = none
+  if (start == 0 or @earlier_bytes is none) and has_place(file, size, @cut.place) {
+    cut_at = if @cut.is_open { end_of(file, size) } else { @cut.place }
+  }
+
+  Piece { start, bytes, cut_at }
 }
 
 // Returns the whole lines that have been added since the last poll.
@@ -59,15 +99,12 @@ pub fn Feed.poll(edit self, path: Path, now: Duration) -> Batch {
   claim if succeeds and result.written_after is some(time) { old @drained_at == time }
   claim if succeeds { @drained_at is none or @drained_at == now } else { self == old self }
 
-  (offset, tail) = (@offset, @tail)
-  (start, bytes) = tasks.limit_waits(
-    max_read_time,
-    () => cores.without_blocking(() => read_piece(path, offset, tail)),
-  ) catch cores.Interrupted(_) {
-    fail Hung {}
-  }
+  Piece { start, bytes, cut_at } = with_file(path, (file, size) => @read_piece(file, size))
+  if start != @next.offset { (@next, @drained_at) = (Place {}, none) }
 
-  if start != offset { self = Feed {} }
+  // The cut outlasts a file that doesn't have it, since the one that does may be put back.
+  earlier_bytes = cut_at?.offset else if start == 0 { 0 } else { @earlier_bytes else 0 }
+  (@cut, @earlier_bytes) = (Cut { place: cut_at else @cut.place }, earlier_bytes)
 
   is_backlog = bytes.size == max_poll_bytes
   written_after = if is_backlog { none } else { @drained_at }
@@ -82,8 +119,29 @@ pub fn Feed.poll(edit self, path: Path, now: Duration) -> Batch {
     0
   }
 
-  @offset += used
-  @tail = (@tail + bytes[..used].last_items(max_tail_bytes)).last_items(max_tail_bytes)
-  lines = bytes[..used].split('\n').map(line => reading.parse_line(line))
-  Batch { lines: lines.filter(line => line is not :comment), written_after }
+  tail = (@next.tail + bytes[..used].last_items(max_tail_bytes)).last_items(max_tail_bytes)
+  @next = Place { offset: start + used, tail }
+
+  // A line is earlier if it was whole by the cut.
+  split = (bytes.first_items(max(earlier_bytes - start, 0)).find_last('\n') else -1) + 1
+  earlier = parse_lines(bytes[..split])
+  Batch { earlier: earlier.size, lines: earlier + parse_lines(bytes[split..used]), written_after }
+}
+
+fn parse_lines(bytes: [u8]) -> List<Line> {
+  bytes.split('\n').map(line => reading.parse_line(line)).filter(line => line is not :comment)
+}
+
+// From now on, all that the file has so far counts as earlier, even if it hasn't been read yet.
+pub fn Feed.cut_at_end(edit self, path: Path) {
+  @cut = Cut { place: with_file(path, (file, size) => end_of(file, size)) } catch e {
+    // The old cut may be ahead of the lines that have been read.
+    is_past_cut = @earlier_bytes is some(size) and @next.offset > size
+    Cut {
+      place: if is_past_cut { @next } else { @cut.place },
+      is_open: e is not io.Error(io.Error { reason: :missing, .. }),
+    }
+  }
+
+  @earlier_bytes = none
 }

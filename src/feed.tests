@@ -114,3 +114,58 @@ test "a missing file is a failure" {
   var feed = Feed.new()
   expect feed.poll("feed.csv", 1s) fails io.Error { reason: :missing, .. }
 }
+
+type Event = grow(Growth) | poll | cut | replace
+
+test "a line is earlier just if it was whole in the file at the latest cut" (events: List<Event>) {
+  var feed = Feed.new(), files = 1, size = 0, cut_size = 0, given_size = 0
+  for event in events.first_items(30) + [Event.poll] {
+    match event {
+      :grow(growth) => size += growth
+      :replace => (files, size, cut_size, given_size) = (files + 1, 0, 0, 0)
+      :poll | :cut => {}
+    }
+
+    // Each line has 12 bytes, and begins with its file's own letter.
+    text = "{Char(u8(files) + 'A')}-damaged--\n".repeat(size / 12 + 1)[..size]
+    write(text)
+    if event is :cut {
+      feed.cut_at_end("feed.csv")
+      cut_size = size
+    } else if event is :poll {
+      batch = feed.poll("feed.csv", 0s)
+      expect batch.lines.size == size / 12 - given_size / 12
+      expect batch.earlier == max(cut_size / 12 - given_size / 12, 0)
+      given_size = size
+    }
+  }
+}
+
+test "a cut holds through a backlog, even if the file is missing when it's cut again" {
+  var feed = Feed.new()
+  text = "1,10,,,\n" + "#".repeat(max_poll_bytes - 9) + "\n2,11,,,\n"
+  write(text)
+  feed.cut_at_end("feed.csv")
+  expect feed.poll("feed.csv", 1s).earlier == 1
+
+  _ = Fs.files.swap_remove("feed.csv")
+  feed.cut_at_end("feed.csv")
+  write(text + "3,12,,,\n")
+  expect feed.poll("feed.csv", 2s)
+    == Batch { lines: [line_at(2, 11), line_at(3, 12)], written_after: none, earlier: 1 }
+}
+
+test "a file that can't be read when it's cut is cut at its next end, unless it's replaced" {
+  var feed = Feed.new()
+  write("1,10,,,\n")
+  _ = feed.poll("feed.csv", 1s)
+  Fs.denied = ["feed.csv"]
+  feed.cut_at_end("feed.csv")
+
+  Fs.denied = []
+  (text, earlier) = each(("1,10,,,\n2,11,,,\n", 1), ("7,10,,,\n8,11,,,\n", 0))
+  write(text)
+  expect feed.poll("feed.csv", 2s).earlier == earlier
+  write("{text}9,12,,,\n")
+  expect feed.poll("feed.csv", 3s) == Batch { lines: [line_at(9, 12)], written_after: 2s }
+}

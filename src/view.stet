@@ -90,7 +90,7 @@ fn status_line(app: App) {
     )
   }
 
-  if app.cast.track.trusted() is not none and app.cast.sample() is none {
+  if app.cast.track.trusted() is some(trusted) and not app.cast.is_within_reach(trusted) {
     return ui.label(
       "The frame can't have sunk so fast, so the pressure may be wrong.",
       style: look.caution,

@@ -33,8 +33,11 @@ pub fn Watch.new(take app: App) -> Watch {
 }
 
 pub fn Watch.show(edit self, feed_path: Path) {
-  // The screen stands still during any call on a file, and only a poll has a time limit.
-  claim never uses files except [Feed.poll]
+  // The screen stands still during any call on a file, and only these have a time limit.
+  claim never uses files except [Feed.poll, Feed.cut_at_end]
+
+  // The feed is cut whenever the operator starts the profile again, and only then.
+  claim (Feed.cut_at_end called) == (@app.cast.restart != old @app.cast.restart)
 
   @time_keys(ui.elapsed())
   if ui.every("poll", poll_interval) { @read_feed(feed_path, ui.elapsed()) }
@@ -45,7 +48,9 @@ pub fn Watch.show(edit self, feed_path: Path) {
   }
 
   @app.save_status = Saves.status()
+  restart = @app.cast.restart
   view.show(edit @app, "live")
+  if @app.cast.restart != restart { @feed.cut_at_end(feed_path) }
 }
 
 // Keys queue up while the screen stands still, so a held one can seem to have been let go.
