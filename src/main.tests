@@ -651,3 +651,37 @@ test "a feed that's missing at r has nothing more to throw out" with scenarios {
     expect shows_all(program, after_soak)
   })
 }
+
+fn start_again(program: HostProcess) -> HostProcess {
+  program.signal(:kill)
+  expect program.wait_for_exit(1s) is not none
+  start_command(watch_command, has_terminal: true)
+}
+
+test "a soak stays out of the profile when the program is started again" with scenarios {
+  scenarios.run(main, autostart: false, () => {
+    first = start_soaked()
+    confirm_restart(first)
+    travel(3, 40)
+    expect shows_all(first, ["38 kept,"])
+
+    second = start_again(first)
+    expect shows_all(second, ["38 kept, 0 set aside"])
+    travel(41, 100)
+    expect shows_all(second, after_soak)
+  })
+}
+
+test "but a feed that was replaced meanwhile is read whole" with scenarios {
+  scenarios.run(main, autostart: false, () => {
+    first = start_soaked()
+    confirm_restart(first)
+    travel(3, 40)
+    first.signal(:kill)
+    expect first.wait_for_exit(1s) is not none
+
+    write_file("feed.csv", "")
+    travel(2, 70)
+    expect shows_all(start_command(watch_command, has_terminal: true), ["68 kept,", "bottom 68"])
+  })
+}
