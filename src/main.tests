@@ -685,3 +685,59 @@ test "but a feed that was replaced meanwhile is read whole" with scenarios {
     expect shows_all(start_command(watch_command, has_terminal: true), ["68 kept,", "bottom 68"])
   })
 }
+
+type Jump = Int where -40 <= it <= 40
+type Event = sink | rise | jump(Jump) | noise | restart | stop
+type Events = List<Event> where it.size <= 6
+
+// A jump's readings agree with each other, so only the limit on sinking can keep them out.
+fn Event.moves(self) -> List<Int> {
+  match self {
+    :sink => [4, 4]
+    :rise => [-3]
+    :jump(distance) => [distance, 1]
+    :noise | :restart | :stop => []
+  }
+}
+
+// Two copies follow one feed and get the same keys, but only one is ever stopped.
+fn expect_stops_to_change_nothing(events: [Event]) {
+  write_file("plan", soak_plan)
+  add_readings([40, 44])
+  var stopped = start_command(watch_command, has_terminal: true), depth = 44
+  steady = start_command("watch plan feed.csv steady", has_terminal: true)
+  for event in events + [Event.stop, :sink] {
+    for move in event.moves() {
+      depth = max(depth + move, 0)
+      add_readings([depth])
+    }
+
+    if event is :noise { add_lines("noise\n") }
+    if event is :stop { stopped = start_again(stopped) }
+    scenarios.wait(300ms)
+    if event is :restart {
+      for program in [stopped, steady] { confirm_restart(program) }
+    }
+  }
+
+  expect screen(stopped) == screen(steady)
+}
+
+test "stopping the program changes nothing, whenever r was pressed" (before: Events, after: Events)
+    with scenarios {
+  scenarios.run(main, autostart: false, () => {
+    expect_stops_to_change_nothing(before + [Event.restart] + after)
+  })
+}
+
+// A quick run's few generated lists seldom have a glitch next to an r.
+test "even if that was during a glitch, or just after one" with scenarios {
+  scenarios.run(main, autostart: false, () => {
+    cases: List<List<Event>> = [
+      [:jump(40), :restart, :rise, :sink],
+      [:jump(-40), :jump(40), :noise, :restart, :sink],
+      [:jump(-40), :restart, :jump(40), :restart, :sink],
+    ]
+    expect_stops_to_change_nothing(each(cases))
+  })
+}
