@@ -45,6 +45,8 @@
 9. A held or bounced Space records one bottle at most.
 10. Nothing but a confirmed `r` takes readings out of the profile, and nothing does once the ascent
     has begun.
+11. After a confirmed `r`, no earlier reading has any part in the profile or the stops, even if the
+    program is started again.
 
 ## Other rules
 Readings
@@ -92,11 +94,13 @@ Bottles
 - A Space that waited while the screen stood still is ignored if it may have come within that second.
 
 Saving
-- A resumed ascent uses the plan that it began with, and doesn't read the plan file. A record that
-  can't be read stops the program from starting, and is left as it is.
+- A resumed ascent uses the plan that it began with, and doesn't read the plan file. A record or a
+  saved `r` that can't be read stops the program from starting, and is left as it is.
+- A descent is rebuilt from the feed, without the readings from before the latest `r`. If the feed no
+  longer has the 4 KB that it ended with then, it has been replaced, and is read whole.
 - The screen goes on during a save, and says "Not saved" until the folder has all that it shows. A
   save that fails is tried again each second. If it still fails at the end, or the disk hasn't
-  answered after another 30 s, the bottle sheet is printed and the exit code is 1.
+  answered after another 30 s, any bottle sheet is printed and the exit code is 1.
 - A feed that's a link to one of the folder's saved files is refused too, if that file is there and
   the feed's disk answers within 1 s.
 - Only one copy of the program can use a folder at a time.

@@ -50,10 +50,10 @@ with `x2` to ask for two bottles.
 | `600 dbar`, or just `600` | That depth |
 
 **The folder** gets `bottles.csv`, which says what each bottle was meant for and what it sampled, and
-`cast.json`, which also has the profile. Both are saved after each bottle. If the program stops, run
-the same command to carry on. Each cast needs its own folder and feed. A feed that has the name of
-one of those files is refused, wherever it is. A bottle is safe once the
-screen no longer says "Not saved". Keep the folder on a local disk, since one that hangs just as a
+`cast.json`, which also has the profile. Both are saved after each bottle. If you start the profile
+again, `restart.json` says where in the feed that was. A feed with one of those three names is refused,
+wherever it is. If the program stops, run the same command to carry on. Each cast needs its own folder
+and feed. A bottle or an `r` is safe once the screen no longer says "Not saved". Keep the folder on a local disk, since one that hangs just as a
 saved file is being renamed still stops the screen.
 
 ## What's proved

@@ -1,14 +1,22 @@
-// A cast's folder. Nothing is saved on the way down, since the feed itself holds the descent.
+// A cast's folder. The feed itself holds the descent, so all that's saved on the way down is where
+// the operator says that it begins.
 import cores
 import io
-import json
+import json { Json }
 import tasks
-import ./cast { Cast, Record, is_record_of }
-import ./feed
+import ./cast { Cast, Record, Restart, is_record_of }
+import ./feed { Cut }
 import ./sheet
 
+// All that's needed to rebuild a profile that was started again.
+pub data Bookmark { restart: Restart, cut: Cut }
+
+pub Bookmark is Json { is_saved = true }
+
+pub type Progress = descent(Bookmark) | ascent(Record)
+
 // All that `save` writes.
-const saved_names: List<Text> = ["cast.json", "bottles.csv"]
+const saved_names: List<Text> = ["cast.json", "bottles.csv", "restart.json"]
 
 // Returns the saved name that the feed has, wherever it is, or that it's a link to in this folder.
 pub fn name_clash(folder: Path, feed_path: Path) -> Text? {
@@ -47,12 +55,37 @@ pub fn load(folder: Path) -> Cast? {
   Cast.resume(json.decode_saved<Record>(saved))
 }
 
-// The sheet comes second, since it can be made again from the record.
-pub fn save(folder: Path, record: Record) {
-  claim if succeeds {
-    any io.save(_, saved, durable) returned _ { durable and json.spells(saved, record) }
+// Returns none if the profile has never been started again in this folder.
+pub fn load_bookmark(folder: Path) -> Bookmark? {
+  // One that can't be read is never passed over, which would bring a false start back.
+  claim if succeeds and result is none { io.read failed io.Error { reason: :missing, .. } }
+  claim every io.read(_, _) returned saved {
+    every bookmark: Bookmark {
+      if json.spells(saved, bookmark) { succeeds and result == bookmark }
+    }
   }
 
-  io.save("{folder}/cast.json", json.encode(record))
-  io.save("{folder}/bottles.csv", sheet.write(record.ascent))
+  saved = io.read("{folder}/restart.json") catch io.Error { reason: :missing, .. } { return none }
+  json.decode_saved<Bookmark>(saved)
+}
+
+pub fn save(folder: Path, progress: Progress) {
+  claim if succeeds {
+    any io.save(_, saved, durable) returned _ {
+      durable and match progress {
+        :descent(bookmark) => json.spells(saved, bookmark)
+        :ascent(record) => json.spells(saved, record)
+      }
+    }
+  }
+
+  match progress {
+    :descent(bookmark) => io.save("{folder}/restart.json", json.encode(bookmark))
+
+    // The sheet comes second, since it can be made again from the record.
+    :ascent(record) => {
+      io.save("{folder}/cast.json", json.encode(record))
+      io.save("{folder}/bottles.csv", sheet.write(record.ascent))
+    }
+  }
 }

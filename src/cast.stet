@@ -17,7 +17,9 @@ pub type Call =
   | ready
 
 // The latest of the times that the operator has started the profile again.
-pub data Restart { count: Size }
+// `believed` is kept since it depended on the profile that was thrown out, so the feed alone can't
+// give it again.
+pub data Restart { count: Size, believed: Reading? }
 
 pub type Cast {
   pub readonly plan: Plan,
@@ -35,8 +37,9 @@ pub type Cast {
   claim every method { keeps_ascent(old self, self) }
 
   // Only a reading moves the frame or adds to the profile.
-  claim every method except [add, pass_over] { @track.history == old @track.history }
-  claim every method except [add] { @believed == old @believed }
+  claim every method except [add, pass_over] {
+    @track.history == old @track.history and @believed == old @believed
+  }
   claim every method except [add, restart_profile] { @profile == old @profile }
   claim every method except [restart_profile] { @restart == old @restart }
   claim every method except [restart_profile] { keeps_readings(old @profile, @profile) }
@@ -84,11 +87,12 @@ pub spec fn is_settled(cast: Cast) -> Bool {
     and has_stayed(cast.track.history, band_at(cast.plan, stop.depth), cast.plan.settling_time)
 }
 
-pub fn Cast.new(take plan: Plan) -> Cast {
+// `restart` is from an earlier run of the program.
+pub fn Cast.new(take plan: Plan, restart: Restart? = none) -> Cast {
   claim result.plan == plan and result.profile.bins.is_empty() and result.ascent is none
-  claim result.track.history.size == 0 and result.believed is none
+  claim result.track.history.size == 0 and result.believed is none and result.restart == restart
 
-  Cast { track: Track.new(plan.settling_time), plan }
+  Cast { track: Track.new(plan.settling_time), plan, restart }
 }
 
 // All that's needed to carry on with an ascent.
@@ -152,8 +156,10 @@ pub fn Cast.add(edit self, reading: Reading) {
 // A reading from before the profile was started again only says where the frame has been.
 pub fn Cast.pass_over(edit self, reading: Reading) {
   claim @track.history == old @track.history + [reading] and @ascent == old @ascent
+  claim @believed == @restart?.believed
 
   @track.add(reading)
+  @believed = @restart?.believed
 }
 
 // A glitch can be steady for long enough to be trusted, and one that entered the profile would hide
@@ -191,7 +197,7 @@ pub fn Cast.restart_profile(edit self) {
 
   if @ascent is not none { return }
   @profile = Profile.new()
-  @restart = Restart { count: (@restart?.count else 0) + 1 }
+  @restart = Restart { count: (@restart?.count else 0) + 1, believed: @believed }
 }
 
 // The schedule that the ascent would have, if it began now.

@@ -33,11 +33,12 @@ pub type Feed {
   earlier_bytes: Size? = none,
 }
 
-pub fn Feed.new() -> Feed {
+pub fn Feed.new(take cut: Cut = Cut {}) -> Feed {
   // So what's in the file at the start isn't live.
   claim result.next.offset == 0 and result.drained_at is none
+  claim result.cut == cut
 
-  Feed {}
+  Feed { cut }
 }
 
 pub data Batch {

@@ -10,8 +10,9 @@ import tasks
 import terminal
 import extra/term_ui as ui
 import ./app { App }
-import ./archive
-import ./cast { Cast, is_record_of }
+import ./archive { Progress }
+import ./cast { Cast }
+import ./feed { Cut }
 import ./plan { Plan }
 import ./practice { Practice }
 import ./saver { Ledger, Saves }
@@ -79,10 +80,7 @@ fn run_watch(plan_path: Path, feed_path: Path, folder: Path) -> ui.Ending {
   // Nothing is written unless the feed is safe from it.
   claim before reserve(_) { archive.name_clash(folder, feed_path) returned none }
 
-  // A new cast is begun only in a folder that's locked and has no record.
-  claim before archive.load(_) { reserve returned _ }
-  claim before load_plan(_) { archive.load returned none }
-
+  claim before open_cast(_, _) { reserve returned _ }
   claim if succeeds { show_and_save returned _ }
 
   if archive.name_clash(folder, feed_path) is some(name) {
@@ -90,43 +88,61 @@ fn run_watch(plan_path: Path, feed_path: Path, folder: Path) -> ui.Ending {
   }
 
   _lock = reserve(folder)
-  resumed = archive.load(folder) catch e {
-    fail Failure { message: "can't resume the folder's cast: {e}" }
-  }
-
-  var state = Watch.new(App.new(resumed else Cast.new(load_plan(plan_path))))
+  var state = open_cast(plan_path, folder)
   with Saves = Ledger.new() {
     tasks.cancel_when(() => show_and_save(edit state, feed_path), () => saver.keep_saving(folder))
   }
+}
+
+// Takes up the folder's ascent, or else begins a descent where the operator last said.
+fn open_cast(plan_path: Path, folder: Path) -> Watch {
+  // A new cast is begun only in a folder that has no record.
+  claim before load_plan(_) { archive.load returned none }
+  claim if succeeds and result.app.cast.ascent is none {
+    any archive.load_bookmark(_) returned saved {
+      result.progress() == saved.map(bookmark => Progress.descent(bookmark))
+    }
+  }
+
+  bookmark = {
+    if archive.load(folder) is some(resumed) { return Watch.new(App.new(resumed)) }
+    archive.load_bookmark(folder)
+  } catch e {
+    fail Failure { message: "can't resume the folder's cast: {e}" }
+  }
+
+  Watch.new(App.new(Cast.new(load_plan(plan_path), bookmark?.restart)), bookmark?.cut else Cut {})
 }
 
 fn show_and_save(edit state: Watch, feed_path: Path) -> ui.Ending {
   // However the screen ends, there's a last save, and the run ends well only if that does.
   claim save_or_print called
   claim if succeeds {
-    any save_or_print(ended) returned _ { identical(ended, state.app) }
+    any save_or_print(ended) returned _ { identical(ended, state) }
   }
 
   ending = run_on_screen(edit state, (edit draft, edit provider) => with ui.View = edit provider {
     draft.show(feed_path)
   }) catch failure {
-    save_or_print(state.app)
+    save_or_print(state)
     fail failure
   }
 
-  save_or_print(state.app)
+  save_or_print(state)
   ending
 }
 
-fn save_or_print(ended: App) {
+fn save_or_print(ended: Watch) {
   claim if fails { print_sheet called }
-  claim if succeeds and ended.cast.ascent is not none {
-    any saver.finish(record) returned _ { is_record_of(record, ended.cast) }
-  }
+  claim if succeeds and ended.progress() is some(progress) { saver.finish(progress) returned _ }
 
-  saver.finish(ended.cast.to_record() else return) catch e {
-    print_sheet(ended)
+  saver.finish(ended.progress() else return) catch e {
+    print_sheet(ended.app)
     reason = system.unquoted_line(e.reason)
+    if ended.app.cast.ascent is none {
+      fail Failure { message: "can't save that the profile was started again: {reason}" }
+    }
+
     fail Failure {
       message: "can't save the record, so the bottle sheet is printed above: {reason}",
     }

@@ -378,8 +378,12 @@ test "a record whose stops are out of order is refused, and left alone" with sce
 test "nor is a record that can't be read taken for a new cast" with scenarios {
   scenarios.run(main, autostart: false, () => {
     write_file("plan", small_plan)
-    (path, contents) =
-      each(("cast/cast.json", ""), ("cast/cast.json", "\{"), ("cast/cast.json/inside", ""))
+    (path, contents) = each(
+      ("cast/cast.json", ""),
+      ("cast/cast.json", "\{"),
+      ("cast/cast.json/inside", ""),
+      ("cast/restart.json", "\{"),
+    )
     write_file(path, contents)
     result = run_command(watch_command)
     expect result.exit_code == 1 and result.stderr.contains("can't resume")
@@ -439,8 +443,9 @@ test "a feed with the name of a saved file is refused, and left as it is" with s
 
 // The names are found by running a cast, so a file that's added later is covered too.
 fn names_saved_under() -> List<Text> {
-  program = start_ascent()
-  program.type_text(" q")
+  program = start_soaked()
+  confirm_restart(program)
+  program.type_text("uyq")
   expect program.wait_for_exit(1s) == 0
   io.list_names("cast")
 }
@@ -553,7 +558,7 @@ fn travel(from: Int, to: Int, is_pump_on: Bool = true) {
 fn shows_all(program: HostProcess, rows: [Str]) -> Bool {
   becomes_true(2s, () => {
     words = " {screen(program).words().list().join(" ")} "
-    rows.all(row => words.contains(" {row} "))
+    rows.all(row => words.contains(" {row} ") or words.contains(" {row}, "))
   })
 }
 
@@ -570,6 +575,7 @@ fn confirm_restart(program: HostProcess) {
   program.type_text("r")
   expect shows(program, "Start the profile again?")
   program.type_text("y")
+  expect becomes_true(2s, () => not screen(program).contains("Start the profile again?"))
   expect shows_all(program, ["0 kept, 0 set aside", "salinity-min not found", "bottom not found"])
 }
 
@@ -663,7 +669,7 @@ test "a soak stays out of the profile when the program is started again" with sc
     first = start_soaked()
     confirm_restart(first)
     travel(3, 40)
-    expect shows_all(first, ["38 kept,"])
+    expect shows_all(first, ["38 kept"])
 
     second = start_again(first)
     expect shows_all(second, ["38 kept, 0 set aside"])
@@ -682,7 +688,7 @@ test "but a feed that was replaced meanwhile is read whole" with scenarios {
 
     write_file("feed.csv", "")
     travel(2, 70)
-    expect shows_all(start_command(watch_command, has_terminal: true), ["68 kept,", "bottom 68"])
+    expect shows_all(start_command(watch_command, has_terminal: true), ["68 kept", "bottom 68"])
   })
 }
 
@@ -739,5 +745,81 @@ test "even if that was during a glitch, or just after one" with scenarios {
       [:jump(-40), :restart, :jump(40), :restart, :sink],
     ]
     expect_stops_to_change_nothing(each(cases))
+  })
+}
+
+test "an r that can't be saved is reported, and tried again until the end" with scenarios {
+  scenarios.run(main, autostart: false, () => {
+    program = start_soaked()
+    scenarios.set_disk_fault(each(scenarios.DiskFault.full, :stalled("cast")))
+    confirm_restart(program)
+    travel(3, 100)
+    expect consistently(3s, () => screen(program).contains("Not saved"))
+
+    if each(true, false) {
+      scenarios.set_disk_fault(:ok)
+      expect becomes_true(2s, () => not screen(program).contains("Not saved"))
+      expect shows_all(start_again(program), after_soak)
+    } else {
+      program.type_text("q")
+      expect program.wait_for_exit(40s) == 1 and program.stdout().count("bottle,") == 0
+      expect program.stderr().contains("can't save that the profile was started again")
+    }
+  })
+}
+
+test "an r is saved even if the operator quits at once, and the feed's disk has hung"
+    with scenarios {
+  scenarios.run(main, autostart: false, () => {
+    first = start_soaked()
+    is_hung = each(true, false)
+    if is_hung { scenarios.set_disk_fault(:stalled("feed.csv")) }
+    travel(3, 12, is_pump_on: false)
+    travel(11, 2, is_pump_on: false)
+    first.type_text("ryq")
+    scenarios.wait(3s)
+    if is_hung { scenarios.set_disk_fault(:ok) }
+    expect first.wait_for_exit(1s) == 0
+
+    second = start_command(watch_command, has_terminal: true)
+    expect shows_all(second, ["2.0 dbar", "0 kept, 0 set aside"])
+    travel(3, 100)
+    expect shows_all(second, after_soak) and not screen(second).contains("Not saved")
+    expect shows_all(start_again(second), after_soak)
+  })
+}
+
+test "a crash, a power cut or a bad disk at any point loses no r that was shown as saved"
+    with scenarios {
+  scenarios.run(main, autostart: false, () => {
+    first = start_soaked()
+    simulate(() => {
+      first.type_text("ry")
+      scenarios.wait(300ms)
+    })
+
+    shown = screen(first)
+    scenarios.power_loss()
+    second = start_command(watch_command, has_terminal: true)
+    expect shows(second, "2.0 dbar")
+    is_restarted = shows_all(second, ["0 kept, 0 set aside"])
+    expect is_restarted or shows_all(second, ["10 kept, 10 set aside"])
+    if shown.contains(" 0 kept") and not shown.contains("Not saved") { expect is_restarted }
+  })
+}
+
+test "an ascent that's resumed has the profile from after r" with scenarios {
+  scenarios.run(main, autostart: false, () => {
+    first = start_soaked()
+    confirm_restart(first)
+    travel(3, 100)
+    expect shows_all(first, after_soak)
+    first.type_text("uy")
+    expect shows(first, "ASCENT")
+    expect shows_all(start_again(first), [
+      "98 kept, 0 set aside",
+      "1 98 bottom",
+      "2 60 salinity-min",
+    ])
   })
 }

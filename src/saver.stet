@@ -3,8 +3,7 @@
 import cores
 import tasks
 import ./app { SaveStatus }
-import ./archive
-import ./cast { Record }
+import ./archive { Progress }
 
 // A save that's still going when the screen closes gets this much longer.
 const time_to_finish = 30s
@@ -15,11 +14,11 @@ const changed = tasks.Notify.new()
 pub shared port Saves = Ledger { ask, begin, succeed, give_up, is_idle, has_saved, status }
 
 pub type Ledger {
-  // The record to save next. Each has all that the earlier ones had, so it takes their place.
-  waiting: Record? = none,
+  // What to save next. It makes all that was asked for before it needless, so it takes its place.
+  waiting: Progress? = none,
   is_writing: Bool = false,
-  // The record that this run last saved.
-  saved: Record? = none,
+  // What this run last saved.
+  saved: Progress? = none,
   // Why the latest save failed.
   problem: Text? = none,
 }
@@ -31,24 +30,24 @@ pub fn Ledger.new() -> Ledger {
   Ledger {}
 }
 
-pub fn Ledger.ask(edit self, record: Record) {
-  claim @has_saved(record) or @waiting == record
+pub fn Ledger.ask(edit self, progress: Progress) {
+  claim @has_saved(progress) or @waiting == progress
 
-  if @has_saved(record) { return }
-  @waiting = record
+  if @has_saved(progress) { return }
+  @waiting = progress
   changed.wake_all()
 }
 
-fn Ledger.begin(edit self) -> Record? {
+fn Ledger.begin(edit self) -> Progress? {
   @is_writing = @waiting is not none
   @waiting.take()
 }
 
-fn Ledger.succeed(edit self, take record: Record) {
-  claim @saved == record
+fn Ledger.succeed(edit self, take progress: Progress) {
+  claim @saved == progress
 
-  if @waiting == record { @waiting = none }
-  (@is_writing, @saved, @problem) = (false, record, none)
+  if @waiting == progress { @waiting = none }
+  (@is_writing, @saved, @problem) = (false, progress, none)
   changed.wake_all()
 }
 
@@ -59,10 +58,10 @@ fn Ledger.give_up(edit self, take problem: Text) {
 
 fn Ledger.is_idle(self) -> Bool { @waiting is none and not @is_writing }
 
-fn Ledger.has_saved(self, record: Record) -> Bool {
-  claim result == (@saved == record)
+fn Ledger.has_saved(self, progress: Progress) -> Bool {
+  claim result == (@saved == progress)
 
-  @saved == record
+  @saved == progress
 }
 
 pub fn Ledger.status(self) -> SaveStatus {
@@ -71,32 +70,32 @@ pub fn Ledger.status(self) -> SaveStatus {
 
 // Makes the saves that are asked for, until it's canceled.
 pub fn keep_saving(folder: Path) {
-  claim before Saves.succeed(record) { archive.save(folder, record) returned _ }
+  claim before Saves.succeed(progress) { archive.save(folder, progress) returned _ }
 
-  while changed.wait_for_item(() => Saves.begin()) is :ok(record) {
+  while changed.wait_for_item(() => Saves.begin()) is :ok(progress) {
     // Under the limits in package.stet, the rename that ends a save still blocks the core.
-    cores.without_blocking(() => archive.save(folder, record)) catch e {
+    cores.without_blocking(() => archive.save(folder, progress)) catch e {
       Saves.give_up("{e}")
       continue
     }
 
-    Saves.succeed(record)
+    Saves.succeed(progress)
   }
 }
 
 pub data Unsaved { reason: Text }
 
-// Tries once more if the folder doesn't have this record yet, and waits for that.
-pub fn finish(record: Record) {
-  claim if succeeds { Saves.has_saved(record) returned true }
+// Tries once more if the folder doesn't have this yet, and waits for that.
+pub fn finish(progress: Progress) {
+  claim if succeeds { Saves.has_saved(progress) returned true }
 
-  Saves.ask(record)
+  Saves.ask(progress)
   if not changed.wait_until(1s, () => Saves.is_idle()) {
     Log.line("sampler: waiting up to {time_to_finish} for the folder's disk")
     _ = changed.wait_until(time_to_finish, () => Saves.is_idle())
   }
 
-  if Saves.has_saved(record) { return }
+  if Saves.has_saved(progress) { return }
   fail Unsaved {
     reason: if Saves.status() is :failed(problem) { problem } else { "its disk isn't answering" },
   }

@@ -2,8 +2,9 @@
 import io
 import extra/term_ui as ui
 import ./app { App }
-import ./cast { keeps_ascent }
-import ./feed { Feed }
+import ./archive { Bookmark, Progress }
+import ./cast { is_record_of, keeps_ascent }
+import ./feed { Cut, Feed }
 import ./saver { Saves }
 import ./view
 
@@ -18,7 +19,7 @@ const max_show_gap = 250ms
 
 pub type Watch {
   pub readonly app: App,
-  feed: Feed = Feed.new(),
+  feed: Feed,
   no_poll_until: Duration = 0s,
   shown_at: Duration = 0s,
   // When the screen last came back from standing still.
@@ -26,10 +27,24 @@ pub type Watch {
 }
   claim every method { keeps_ascent(old @app.cast, @app.cast) }
 
-pub fn Watch.new(take app: App) -> Watch {
-  claim identical(result.app, app)
+pub fn Watch.new(take app: App, take cut: Cut = Cut {}) -> Watch {
+  claim identical(result.app, app) and result.feed.cut == cut
 
-  Watch { app }
+  Watch { app, feed: Feed.new(cut) }
+}
+
+// What the folder should have. That's nothing until the operator has confirmed `r` or `u`.
+pub fn Watch.progress(self) -> Progress? {
+  claim match result {
+    some(:ascent(record)) => is_record_of(record, @app.cast)
+    some(:descent(bookmark)) => @app.cast.ascent is none
+      and bookmark.restart == @app.cast.restart
+      and bookmark.cut == @feed.cut
+    none => @app.cast.ascent is none and @app.cast.restart is none
+  }
+
+  if @app.cast.to_record() is some(record) { return :ascent(record) }
+  :descent(Bookmark { restart: try @app.cast.restart, cut: @feed.cut })
 }
 
 pub fn Watch.show(edit self, feed_path: Path) {
@@ -43,8 +58,8 @@ pub fn Watch.show(edit self, feed_path: Path) {
   if ui.every("poll", poll_interval) { @read_feed(feed_path, ui.elapsed()) }
 
   // This comes before the view, so that nothing is drawn as saved before it is.
-  if ui.has_changed("progress", "{@progress()}") or ui.every("retry", save_retry_interval) {
-    if @app.cast.to_record() is some(record) { Saves.ask(record) }
+  if ui.has_changed("progress", @version()) or ui.every("retry", save_retry_interval) {
+    if @progress() is some(progress) { Saves.ask(progress) }
   }
 
   @app.save_status = Saves.status()
@@ -89,7 +104,8 @@ fn Watch.read_feed(edit self, path: Path, now: Duration) {
   @app.receive(batch)
 }
 
-// The record changes only by beginning and by gaining outcomes, so this counts its changes.
-fn Watch.progress(self) -> Int {
-  if @app.cast.ascent is some(ascent) { 1 + ascent.outcomes.size } else { 0 }
+// Changes whenever `progress` does, and is far cheaper to work out.
+fn Watch.version(self) -> Text {
+  if @app.cast.ascent is some(ascent) { return "{ascent.outcomes.size} outcomes" }
+  "{@app.cast.restart?.count else 0} restarts, open: {@feed.cut.is_open}"
 }
