@@ -823,3 +823,38 @@ test "an ascent that's resumed has the profile from after r" with scenarios {
     ])
   })
 }
+
+const new_feed_notice = "The feed started again. If this is a new cast, press r."
+
+// The last station's file is still there at first, and is then replaced.
+fn start_at_next_station() -> HostProcess {
+  write_file("plan", soak_plan)
+  travel(2, 100)
+  program = start_command(watch_command, has_terminal: true)
+  expect shows_all(program, ["bottom 98"]) and not screen(program).contains(new_feed_notice)
+
+  write_file("feed.csv", "")
+  travel(2, 10)
+  expect shows(program, new_feed_notice) and not screen(program).contains("coming up")
+  program
+}
+
+test "a feed that starts again is pointed out, and r makes it a new cast" with scenarios {
+  scenarios.run(main, autostart: false, () => {
+    program = start_at_next_station()
+    confirm_restart(program)
+    travel(11, 30)
+    expect shows_all(program, ["bottom 28"]) and not screen(program).contains(new_feed_notice)
+    expect shows_all(start_again(program), ["20 kept, 0 set aside", "bottom 28"])
+  })
+}
+
+test "without r it's the same cast, and the notice stays until the profile grows" with scenarios {
+  scenarios.run(main, autostart: false, () => {
+    program = start_at_next_station()
+    travel(11, 100)
+    expect shows_all(program, ["100.0 dbar", "98 kept", new_feed_notice])
+    travel(101, 101)
+    expect shows_all(program, ["99 kept"]) and not screen(program).contains(new_feed_notice)
+  })
+}
