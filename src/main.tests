@@ -858,3 +858,47 @@ test "without r it's the same cast, and the notice stays until the profile grows
     expect shows_all(program, ["99 kept"]) and not screen(program).contains(new_feed_notice)
   })
 }
+
+type Move = deeper | replace_feed | restart(Bool) | go_up(Bool)
+type Moves = List<Move> where it.size <= 8
+
+test "the notice is shown just while the profile is all from before the feed started again" (
+  moves: Moves,
+) with scenarios {
+  scenarios.run(main, autostart: false, () => {
+    write_file("plan", soak_plan)
+    travel(2, 30)
+    program = start_command(watch_command, has_terminal: true)
+    expect shows_all(program, ["28 kept"])
+
+    var depth = 30, deepest: Int? = 30, is_ascending = false, is_shown = false
+    for at, move in [Move.replace_feed] + moves {
+      match move {
+        :deeper => {
+          travel(depth + 1, depth + 15)
+          depth += 15
+          if not is_ascending and depth > (deepest else 0) { (deepest, is_shown) = (depth, false) }
+        }
+
+        // The frame is at the surface, so nothing enters the profile yet.
+        :replace_feed => {
+          write_file("feed.csv", "# file {at}\n")
+          add_readings([1, 1])
+          (depth, is_shown) = (1, not is_ascending and deepest is not none)
+        }
+        :restart(is_yes) => {
+          program.type_text(if is_yes { "ry" } else { "rn" })
+          if is_yes { (deepest, is_shown) = (none, false) }
+        }
+        :go_up(is_yes) => {
+          program.type_text(if is_yes { "uy" } else { "un" })
+          if is_yes { (is_ascending, is_shown) = (true, false) }
+        }
+      }
+
+      scenarios.wait(300ms)
+      expect screen(program).contains(new_feed_notice) == is_shown
+      expect not screen(program).contains("coming up")
+    }
+  })
+}
