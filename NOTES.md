@@ -68,6 +68,9 @@ Readings
   profile, and a glitch can't. It leaves the count of damaged lines as it is.
 - A reading is from before `r` if its whole line was in the feed when `r` was confirmed, even if it
   hadn't been read yet. It stays out if the feed is emptied and the same lines are written again.
+- If the feed starts again on the way down, and the profile isn't empty, the status line suggests `r`
+  in place of `u`, until a reading enters the profile or either key is confirmed. A clock that goes
+  back within one file doesn't count as that.
 - Nothing at 1 dbar or less enters the profile, and no band reaches above 1 dbar.
 
 Features

@@ -34,6 +34,9 @@ pub type App {
   pub save_status: SaveStatus = :saved,
   // The cast was taken up from a record, and the operator hasn't added to that yet.
   pub readonly is_just_resumed: Bool,
+  // The feed has started again since the profile last grew, so that may be another cast's. It means
+  // nothing during the ascent.
+  pub readonly may_be_new_cast: Bool = false,
   pub is_close_up: Bool = false,
   // A row of the table of requests or bottles.
   pub selected: Size = 0,
@@ -94,6 +97,8 @@ pub fn App.receive(edit self, batch: Batch) {
       old @heard_at
     }
 
+  if batch.starts_again and not @cast.profile.bins.is_empty() { @may_be_new_cast = true }
+
   kept = @cast.profile.kept
   for at, line in batch.lines {
     // The count of kept readings shows whether the proposal has to be worked out again.
@@ -110,7 +115,7 @@ pub fn App.receive(edit self, batch: Batch) {
     }
   }
 
-  if @cast.profile.kept != kept { @proposal = @cast.proposal() }
+  if @cast.profile.kept != kept { (@proposal, @may_be_new_cast) = (@cast.proposal(), false) }
 }
 
 pub fn App.lose_signal(edit self) { @heard_at = none }
@@ -197,7 +202,7 @@ pub fn App.answer(edit self, is_yes: Bool) {
   match question {
     :restart_profile => {
       @cast.restart_profile()
-      @proposal = @cast.proposal()
+      (@proposal, @may_be_new_cast) = (@cast.proposal(), false)
     }
     :begin_ascent => @cast.begin_ascent()
     :skip_stop => @cast.skip_stop()

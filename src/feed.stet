@@ -48,6 +48,8 @@ pub data Batch {
   written_after: Duration?,
   // This many of the first lines are from before the cut.
   earlier: Size = 0,
+  // The file that was being read has been replaced, and these lines are from its top.
+  starts_again: Bool = false,
 }
 
 // Passes the file and its size to `read`, and gives up if that takes too long.
@@ -101,7 +103,8 @@ pub fn Feed.poll(edit self, path: Path, now: Duration) -> Batch {
   claim if succeeds { @drained_at is none or @drained_at == now } else { self == old self }
 
   Piece { start, bytes, cut_at } = with_file(path, (file, size) => @read_piece(file, size))
-  if start != @next.offset { (@next, @drained_at) = (Place {}, none) }
+  starts_again = start != @next.offset
+  if starts_again { (@next, @drained_at) = (Place {}, none) }
 
   // The cut outlasts a file that doesn't have it, since the one that does may be put back.
   earlier_bytes = cut_at?.offset else if start == 0 { 0 } else { @earlier_bytes else 0 }
@@ -126,7 +129,12 @@ pub fn Feed.poll(edit self, path: Path, now: Duration) -> Batch {
   // A line is earlier if it was whole by the cut.
   split = (bytes.first_items(max(earlier_bytes - start, 0)).find_last('\n') else -1) + 1
   earlier = parse_lines(bytes[..split])
-  Batch { earlier: earlier.size, lines: earlier + parse_lines(bytes[split..used]), written_after }
+  Batch {
+    earlier: earlier.size,
+    lines: earlier + parse_lines(bytes[split..used]),
+    written_after,
+    starts_again,
+  }
 }
 
 fn parse_lines(bytes: [u8]) -> List<Line> {

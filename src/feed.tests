@@ -24,7 +24,8 @@ test "a file that's started again is read from its top" {
   write("1,10,,,\n2,11,,,\n")
   _ = feed.poll("feed.csv", 1s)
   write(each("0,12,,,\n", "0,12.000000,,,\n"))
-  expect feed.poll("feed.csv", 2s) == Batch { lines: [line_at(0, 12)], written_after: none }
+  expect feed.poll("feed.csv", 2s)
+    == Batch { lines: [line_at(0, 12)], written_after: none, starts_again: true }
 }
 
 test "and so is one that's replaced by a longer one" {
@@ -33,7 +34,7 @@ test "and so is one that's replaced by a longer one" {
   _ = feed.poll("feed.csv", 1s)
   write("1,10,,,\n2,11,,,\n")
   expect feed.poll("feed.csv", 2s)
-    == Batch { lines: [line_at(1, 10), line_at(2, 11)], written_after: none }
+    == Batch { lines: [line_at(1, 10), line_at(2, 11)], written_after: none, starts_again: true }
 }
 
 test "a line too long for one poll doesn't hold up the rest, and no backlog counts as new" {
@@ -81,13 +82,13 @@ test "whatever happens to the file, each of its lines is given, and only added o
   changes: List<Change>,
 ) {
   var feed = Feed.new(), text = "", next_second = 0
-  var has_read_any = false, polled_at: Duration? = none
+  var has_read_any = false, starts_again = false, polled_at: Duration? = none
   for second, change in changes.first_items(12) {
     if change is not :add(_) {
       text = ""
 
       // Until a line has been read, a new file can't be told from one that has grown.
-      if has_read_any { polled_at = none }
+      if has_read_any { (starts_again, polled_at) = (true, none) }
       has_read_any = false
     }
 
@@ -105,8 +106,9 @@ test "whatever happens to the file, each of its lines is given, and only added o
     }
 
     write(text)
-    expect feed.poll("feed.csv", 1s * second) == Batch { lines, written_after: polled_at }
-    (has_read_any, polled_at) = (not text.is_empty(), 1s * second)
+    expect feed.poll("feed.csv", 1s * second)
+      == Batch { lines, written_after: polled_at, starts_again }
+    (has_read_any, starts_again, polled_at) = (not text.is_empty(), false, 1s * second)
   }
 }
 

@@ -106,6 +106,10 @@ fn status_line(app: App) {
 
   if app.cast.ascent is not none { return ui.label("") }
 
+  if app.may_be_new_cast {
+    return ui.label("The feed started again. If this is a new cast, press r.", style: look.caution)
+  }
+
   is_rising = app.cast.track.trusted() is some(latest)
     and app.cast.profile.deepest - latest.pressure > largest_roll
   ui.label(
