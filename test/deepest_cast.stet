@@ -1,5 +1,5 @@
 // Runs the built program, PROGRAM, on a real terminal and the largest cast: 12,000 dbar at 24
-// readings a second, with 99 bottles.
+// readings a second, with 99 bottles, after a false start that's just as long.
 import exec
 import io
 import net
@@ -70,8 +70,18 @@ fn run_program<E>(operate: fn(net.Conn, edit tui.Pane) fails E) {
 
 fn main() {
   write_inputs()
+
+  // The first run throws out all of the feed, most likely before it has read it all.
   run_program((terminal, edit screen) => {
+    wait_for(terminal, edit screen, "DESCENT")
+    terminal.add("ry".bytes)
     wait_for(terminal, edit screen, "12000.0 dbar")
+    wait_for(terminal, edit screen, " 0 kept, 0 set aside")
+  })
+
+  io.append_lines("feed.csv", io.read("feed.csv"))
+  run_program((terminal, edit screen) => {
+    wait_for(terminal, edit screen, "287,976 kept, 0 set aside")
     terminal.add("uy".bytes)
     wait_for(terminal, edit screen, "Bottle 1 at 11998 dbar")
     hold_at_bottom()
@@ -80,7 +90,7 @@ fn main() {
     wait_for(terminal, edit screen, "Bottle 2 at 800 dbar")
   })
 
-  // A second run reads the largest record, and saves it again as it was.
+  // A last run reads the largest record, and saves it again as it was.
   record = io.read_text("cast/cast.json")
   io.remove("cast/bottles.csv")
   run_program((terminal, edit screen) => wait_for(terminal, edit screen, "Bottle 2 at 800 dbar"))
