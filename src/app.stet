@@ -84,9 +84,13 @@ pub fn App.receive(edit self, batch: Batch) {
   claim @cast.track.history == old @cast.track.history + readings_in(batch.lines)
   claim @cast.ascent == old @cast.ascent and @question == old @question
 
-  // Only those from after the latest `r` are offered to the profile.
+  // Those from after the latest `r` are offered to the profile, and no others.
   claim before Cast.add(_, reading) {
     any at in batch.earlier..batch.lines.size { batch.lines[at] == :reading(reading) }
+  }
+
+  claim before Cast.pass_over(_, reading) {
+    any at, line in batch.lines { at < batch.earlier and line == :reading(reading) }
   }
 
   // A line that isn't a reading is no sign of where the frame is.
