@@ -5,32 +5,8 @@
   knows which of its unread lines came first. So all that it has when it's next read is left out,
   unless it has been replaced, and that can lose real water. If the file is just missing, only what
   had been read is left out.
-- **Where do the readings come from?** SPEC.md names no instrument. The program follows a text file
-  that the deck unit's software adds lines to, and has a simulated ship for practice.
-- **Who closes the bottles?** The program calls the stops, and commands neither the winch nor the
-  frame. The operator closes a bottle on the deck unit, and presses a key to record it.
-- **When does the ascent begin?** When the operator says so. The winch may haul in during a descent,
-  as it does after a soak, and a wrong guess would end the profile for good.
-- **Metres or decibars?** Every depth is a pressure in decibars, each of which is about a metre.
-  Metres would need the ship's latitude.
-- **Is there a soak?** The first trip through each depth is the one that's kept. If the frame is
-  lowered to soak and brought back up, start the feed after that, or the top of the profile comes
-  from the soak. A salinity that's still rising as the pump starts then draws `halocline` and
-  `salinity-min` to the top 12 dbar or so. A key that starts the profile again would avoid that.
-- **Is a feed that starts again still the same cast?** It's taken to be, since the deck unit may be
-  restarted on the way down. So if the last station's file is still there when the program starts,
-  its profile and stops stay until the program is restarted. And if both are restarted on the way
-  down, the profile has only what's in the new file. The program could ask, and save the descent.
-- **Should the operator be able to throw out bad pressures?** A false depth still enters the profile
-  if it opens the feed, or lasts until the frame could have sunk there. It hides the water above it,
-  and `bottom` may then be below the seabed. The cure is to take those lines out of the feed and
-  restart, before the ascent. A false pressure that's too shallow is believed after a second.
-- **Is an extreme at the end of the data a layer?** It's taken as one. If the oxygen sensor fails
-  above the minimum, `oxygen-min` goes to where it failed. It could be "not found" instead.
-- **Should the feed's header be checked?** It's passed over, since its names vary. If temperature and
-  salinity are in each other's columns, nothing says so.
-- **Can lines reach the file late?** A line is taken to be as new as its arrival. If the deck unit's
-  software or a share runs steadily behind, READY is that far behind too.
+- **Should the descent be saved?** It's rebuilt from the feed. So if both the deck unit's file and the
+  program are started again on the way down, the profile has only what's in the new file.
 
 ## What must always hold
 1. Each bottle is assigned once, and what was recorded for it never changes.
@@ -55,7 +31,8 @@ Readings
   until the new run is 1 s long.
 - Nor does it take a reading that the frame can't have sunk to, at that same speed, since the last
   one that was believed. That's measured from the end of the profile, if it's deeper. There's no such
-  limit at the start of a feed, or when the instrument's clock has gone back.
+  limit at the start of a feed, or when the instrument's clock has gone back. A false pressure that's
+  too shallow is believed after a second.
 - A line without a valid time and pressure (-20 to 12,000 dbar) is counted as damaged, and passed
   over. A sensor's value is left out by itself if it's outside -5 to 50 °C, 0 to 50 PSU or -10 to
   1,000 µmol/kg. Sea-Bird's bad-value flag isn't valid in any column.

@@ -49,12 +49,27 @@ with `x2` to ask for two bottles.
 | `bottom` | 2 dbar above the deepest point of the cast |
 | `600 dbar`, or just `600` | That depth |
 
+**The start.** The readings can't say where a cast begins, so you do. Press `r` and `y` when the frame
+is back at the surface after its soak, or if the profile holds a false depth or the last station's
+cast. A feed that starts again is otherwise taken as more of the same cast.
+
 **The folder** gets `bottles.csv`, which says what each bottle was meant for and what it sampled, and
-`cast.json`, which also has the profile. Both are saved after each bottle. If you start the profile
-again, `restart.json` says where in the feed that was. A feed with one of those three names is refused,
-wherever it is. If the program stops, run the same command to carry on. Each cast needs its own folder
-and feed. A bottle or an `r` is safe once the screen no longer says "Not saved". Keep the folder on a local disk, since one that hangs just as a
-saved file is being renamed still stops the screen.
+`cast.json`, which also has the profile. Both are saved after each bottle. After an `r`, it also gets
+`restart.json`, which says where in the feed the profile begins. A feed with one of those three names
+is refused, wherever it is. If the program stops, run the same command to carry on. Each cast needs
+its own folder. A bottle or an `r` is safe once the screen no longer says "Not saved".
+
+## Limits
+- A false pressure partway down enters the profile if it lasts until the frame could have sunk there.
+  It hides the water above it, and can put `bottom` below the seabed. `r` throws it out only along
+  with the rest of the profile.
+- If a sensor fails, an extreme may be found where it failed.
+- The feed's header isn't read, so nothing notices if two columns are swapped.
+- A line is taken to be as new as its arrival. If the feed runs late, READY is that far behind too.
+- A disk that hangs just as a saved file is being renamed stops the screen, so keep the folder on a
+  local one.
+- A folder that's deleted during a cast isn't made again. The screen says "Not saved", and the bottle
+  sheet is printed at the end.
 
 ## What's proved
 **The stops**
@@ -74,25 +89,32 @@ saved file is being renamed still stops the screen.
   reading. Until then, the distance to the stop and the time left to settle are exact.
 - Only a reading makes the feed live, and for no more than 3 seconds. Every reading that's taken from
   the feed counts. Reading the file and its lines, and passing in the right time, are only tested.
-- A Space that comes less than a second after another records nothing and asks nothing.
+- A Space that comes less than a second after another records nothing and asks nothing. Passing in
+  every Space with its time, and allowing for a screen that stood still, are only tested.
 - A bottle that's closed unsettled gets the reading from when Space was pressed, or none if that was
   old, came within a second of a break in the readings, or was deeper than the frame can have sunk.
 
 **The profile**
 - Once the operator has begun the ascent, nothing alters the profile.
-- Before that, a reading enters it exactly when it's under water, ends a second of unbroken readings,
-  is no deeper than the frame can have sunk by then, and is deeper than both the reading before it
-  and every reading already there. It's added to its own decibar, and each point of the profile is the
-  mean of a decibar.
+- Before that, a confirmed `r` empties it and its counts, and nothing else takes a reading out.
+- A reading that the feed gives as from before `r` never enters it. Telling which those are, and
+  noticing that a feed has been replaced, are only tested.
+- Any other enters it exactly when it's under water, ends a second of unbroken readings, is no deeper
+  than the frame can have sunk by then, and is deeper than both the reading before it and every
+  reading already there. It's added to its own decibar, and each point of the profile is the mean of a
+  decibar.
 - That doesn't keep out every false pressure. One that opens the feed or lasts long enough gets in,
   and can put the bottom stop deeper than the frame has been.
 
 **The record**
 - When the screen closes, either the plan, the profile, the stops and every outcome have been
-  written, or the program fails. Resuming from what was written gives them all back.
-- A record that can't be read is never taken for a new cast, and a practice cast writes no file.
-- It's only tested that each bottle is saved at once and in the right file, that the screen says "Not
-  saved" until then, and that it outlasts a kill, a power cut or a failing disk.
+  written, or the program fails. Resuming from what was written gives them all back. On the way
+  down, the same goes for the latest `r` and its place in the feed.
+- A record or a saved `r` that can't be read is never taken for a new cast, and a practice cast writes
+  no file.
+- It's only tested that each bottle and each `r` is saved at once and in the right file, that the
+  screen says "Not saved" until then, and that it outlasts a kill, a power cut or a failing disk. So is
+  which feeds are refused.
 
 The proofs stop short of the screen. What's drawn, and which key does what, are only tested, partly
 against a plain model. So are reading the plan, writing the bottle sheet, and locking the folder. When
