@@ -487,7 +487,8 @@ test "the profile has just the readings from the last confirmed r to the ascent"
     expect screen.contains(" {kept.size} kept, {set_aside} set aside")
     expect desk.app.cast.profile.bins.map(bin => Int(bin.depth)) == kept
     deepest = kept.last() else 0
-    expect has_row(screen, if deepest >= 7 { "bottom {deepest - 2} " } else { "bottom not found" })
+    found = if is_ascending { "1 {deepest - 2} bottom next" } else { "bottom {deepest - 2} 1 of 1" }
+    expect has_row(screen, if deepest >= 7 { found } else { "bottom not found" })
   }
 }
 
