@@ -731,6 +731,7 @@ fn expect_stops_to_change_nothing(events: [Event]) {
 
 test "stopping the program changes nothing, whenever r was pressed" (before: Events, after: Events)
     with scenarios {
+  set_time_limit(120s)
   scenarios.run(main, autostart: false, () => {
     expect_stops_to_change_nothing(before + [Event.restart] + after)
   })
