@@ -1,28 +1,31 @@
 # Notes
 
 ## Open questions
-- **What if the feed can't be read just when `r` is confirmed?** If its disk has hung or fails, nobody
-  knows which of its unread lines came first. So all that it has when it's next read is left out,
-  unless it has been replaced, and that can lose real water. If the file is just missing, only what
-  had been read is left out.
-- **Should the descent be saved?** It's rebuilt from the feed. So if both the deck unit's file and the
-  program are started again on the way down, the profile has only what's in the new file.
+- **Should a bottle that was closed above its stop limit the added stops to where it really was?** The
+  limit is its stop, as the ticket says. So if the bottle for 80 dbar is closed unsettled at 30, a stop
+  can still be added at 70, which takes that sample back down.
 
 ## What must always hold
-1. Each bottle is assigned once, and what was recorded for it never changes.
+1. A bottle gets one stop at most. Its number, request and depth never change, and nor do its recorded
+   status and reading. A misfire's mark is never taken off.
 2. The remaining stops always run from deep to shallow.
-3. A bottle is called ready only after the frame has stayed within its depth band for the full
+3. A bottle is called ready only after the frame has stayed within its own depth band for the full
    settling time.
 4. Readings from the ascent never alter the descent profile.
 5. A reading taken while the roll reverses the descent never enters the profile.
-6. No request gets a bottle while a more important one, whose feature was found, goes short.
-7. Stopping and starting the program doesn't lose the record of a closed bottle.
+6. Of the bottles that aren't in reserve, no request gets one at `u` while a more important one, whose
+   feature was found, goes short. After that, the operator decides who gets a spare.
+7. Stopping and starting the program doesn't lose the record of a closed bottle, an added stop or a
+   misfire.
 8. Nothing is saved over the feed.
 9. A held or bounced Space records one bottle at most.
 10. Nothing but a confirmed `r` takes readings out of the profile, and nothing does once the ascent
     has begun.
 11. After a confirmed `r`, no earlier reading has any part in the profile or the stops, even if the
     program is started again.
+12. No stop is ever added deeper than the profile, or than the stop of a closed bottle. "Closed" means
+    recorded as settled or unsettled, even if it misfired.
+13. Only a bottle that misfired is replaced, and none is replaced twice.
 
 ## Other rules
 Readings
@@ -63,15 +66,27 @@ Bottles
   edges, and the settling time is 30 s on the instrument's clock.
 - A request takes what's left if it can't have all that it wants, and one that isn't found takes none.
   Requests at the same depth don't share a bottle.
-- Bottles are numbered from the deepest stop. At one depth the more important comes first, and one
-  wait serves them all.
-- A skipped or spare bottle gets no other stop.
+- `reserve` may come before or after `bottles`. One that's too large is reported at its own line.
+- At `u`, bottles are numbered from the deepest stop. At one depth the more important comes first, and
+  one wait serves them all.
+- A bottle that the requests didn't need is spare too. A skipped one gets no other stop, and doesn't
+  limit the depth of an added one.
 - A bottle that wasn't ready when Space was pressed is recorded as unsettled, with the reading from
   that moment. It has no reading if the feed wasn't live, its run was under 1 s long, or the frame
   can't have sunk so far.
 - The second after a Space is real time, even in practice. Every Space starts it again, even one that
   was ignored, or came during a question or the descent. "Space ignored" shows for 2 s.
 - A Space that waited while the screen stood still is ignored if it may have come within that second.
+
+Added stops and misfires
+- All that's typed for a depth counts, except Space. So `6.5` is refused, and isn't taken for 65.
+- A refusal ends the question. Its reason has a line of its own, until the next `a` or `x`, or until a
+  bottle is recorded or skipped.
+- Adding a stop or marking a misfire leaves the same row of the table selected.
+- A misfired bottle still counts as settled or unsettled in the closing summary.
+- A bottle whose replacement was skipped has still been replaced, so `x` offers no other. `a` can add
+  a stop at that depth.
+- The practice winch goes no deeper than 1,000 dbar, even for a stop that's added below that.
 
 Saving
 - A resumed ascent uses the plan that it began with, and doesn't read the plan file. A record or a

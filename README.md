@@ -63,6 +63,11 @@ its own folder. A bottle or an `r` is safe once the screen no longer says "Not s
 - A false pressure partway down enters the profile if it lasts until the frame could have sunk there.
   It hides the water above it, and can put `bottom` below the seabed. `r` throws it out only along
   with the rest of the profile.
+- If the feed's disk hangs or fails just when `r` is confirmed, all that the feed has when it's next
+  read is left out, unless it has been replaced. That can lose real water. If the file is just
+  missing, only what had been read is left out.
+- The descent isn't saved, but rebuilt from the feed. If both the deck unit's file and the program are
+  started again on the way down, the profile has only what's in the new file.
 - If a sensor fails, an extreme may be found where it failed.
 - The feed's header isn't read, so nothing notices if two columns are swapped.
 - A line is taken to be as new as its arrival. If the feed runs late, READY is that far behind too.
