@@ -27,6 +27,7 @@ whenever the screen says READY.
     tmp/main watch plans/example.plan feed.csv station-12
 
 The program commands neither the winch nor the bottles. You close each bottle on the deck unit.
+Fire it by the number that the screen gives, since bottles may close out of their numbers' order.
 
 **The feed** is a file that the deck unit's software keeps adding to, with a line at least every 2
 seconds. A line has the time in seconds, the pressure, the temperature in °C, the practical salinity

@@ -5,7 +5,7 @@ import ./features
 import ./plan { Plan }
 import ./profile { Depth, Profile, keeps_readings, waterline }
 import ./reading { Dbar, Reading, Seconds }
-import ./schedule { Outcome, Schedule, continues }
+import ./schedule { Outcome, Schedule, continues, planned }
 import ./track { Band, Track, has_stayed, is_left, is_trusted, max_step }
 
 // What the operator is told about the next stop.
@@ -64,7 +64,7 @@ pub spec fn keeps_ascent(before: Cast, after: Cast) -> Bool {
 pub spec fn is_proposed(schedule: Schedule, plan: Plan, profile: Profile) -> Bool {
   schedule.outcomes.size == 0
     and schedule.bottles == plan.bottles
-    and is_fair(schedule.stops, schedule.demands, plan.bottles)
+    and is_fair(planned(schedule.stops), schedule.demands, plan.bottles)
     and schedule.demands.size == plan.requests.size
     and every i, request in plan.requests {
       schedule.demands[i].request == request

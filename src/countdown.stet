@@ -4,7 +4,7 @@ import extra/tui { Frame, Style }
 import ./cast { Call, Cast }
 import ./look
 import ./reading { Dbar, approximate }
-import ./schedule { Schedule }
+import ./schedule { Bottle, Schedule }
 
 // The winch driver needs this much warning of a stop.
 const slow_down_distance: Dbar = 10
@@ -17,14 +17,14 @@ data Notice { figure: Text, unit: Text, advice: Text, style: Style }
 
 pub fn show(cast: Cast, ascent: Schedule, is_live: Bool) {
   (some(stop), some(call)) = (ascent.next(), cast.call(is_live)) else return summary(ascent)
-  ui.panel("Bottle {ascent.next_bottle()} at {stop.depth} dbar", padding: (1, 0), () => {
-    notice = describe(call, cast.track.speed())
+  ui.panel("Bottle {stop.bottle} at {stop.depth} dbar", padding: (1, 0), () => {
+    notice = describe(call, stop.bottle, cast.track.speed())
     ui.canvas(height: :fixed(3), (edit screen) => draw_large(edit screen, notice))
     ui.label(notice.advice, style: notice.style)
   })
 }
 
-fn describe(call: Call, speed: F64?) -> Notice {
+fn describe(call: Call, bottle: Bottle, speed: F64?) -> Notice {
   match call {
     :no_signal => Notice {
       figure: "---",
@@ -55,7 +55,7 @@ fn describe(call: Call, speed: F64?) -> Notice {
     :ready => Notice {
       figure: "READY",
       unit: "",
-      advice: "Close it, then press Space",
+      advice: "Close bottle {bottle}, then press Space",
       style: look.good,
     }
   }

@@ -104,7 +104,7 @@ fn start_ascent() -> HostProcess {
   expect shows(program, "20.0 dbar")
   program.type_text("uy")
   add_readings([18, 18])
-  expect shows(program, "Close it")
+  expect shows(program, "Close bottle")
   program
 }
 
@@ -128,7 +128,7 @@ test "a feed with a line every 2 seconds stays live, and one of garbage doesn't"
     program = start_ascent()
     for _ in 0..3 {
       add_readings([18])
-      expect consistently(2s, () => screen(program).contains("Close it"))
+      expect consistently(2s, () => screen(program).contains("Close bottle"))
     }
 
     for _ in 0..3 {
@@ -144,7 +144,7 @@ test "ready is taken back if the feed is on a share that hangs" with scenarios {
   scenarios.run(main, autostart: false, () => {
     program = start_ascent()
     scenarios.set_disk_fault(:stalled("feed.csv"))
-    expect shows(program, "isn't answering") and not screen(program).contains("Close it")
+    expect shows(program, "isn't answering") and not screen(program).contains("Close bottle")
 
     // The keys still work meanwhile.
     program.type_text(" y")
@@ -153,7 +153,7 @@ test "ready is taken back if the feed is on a share that hangs" with scenarios {
     scenarios.set_disk_fault(:ok)
     scenarios.wait(2s)
     add_readings([14, 10, 10, 10])
-    expect shows(program, "Close it")
+    expect shows(program, "Close bottle")
   })
 }
 
@@ -163,10 +163,10 @@ test "the screen goes on if the folder's disk hangs, and the save is made once i
     program = start_ascent()
     scenarios.set_disk_fault(:stalled("cast"))
     program.type_text(" ")
-    expect shows(program, "Not saved") and not screen(program).contains("Close it")
+    expect shows(program, "Not saved") and not screen(program).contains("Close bottle")
 
     add_readings([14, 10, 10, 10])
-    expect shows(program, "Close it")
+    expect shows(program, "Close bottle")
     scenarios.wait(1s)
     program.type_text(" ")
     expect shows(program, "10.0 ✓")
@@ -192,7 +192,7 @@ test "a bottle that's shown as closed outlasts a crash, and the ascent carries o
     second = start_command(watch_command, has_terminal: true)
     expect shows(second, "10.0 dbar") and shows(second, "Resumed") and shows(second, "No signal")
     add_readings([11])
-    expect shows(second, "Close it")
+    expect shows(second, "Close bottle")
     second.type_text(" ")
     expect shows(second, "Bottle 2 settled")
     second.type_text("q")
@@ -366,7 +366,7 @@ test "a record whose stops are out of order is refused, and left alone" with sce
     program.type_text("q")
     expect program.wait_for_exit(1s) == 0
 
-    (deep, shallow) = (`{"depth":18,"demand":0}`, `{"depth":10,"demand":1}`)
+    (deep, shallow) = (`{"bottle":1,"depth":18,"demand":0}`, `{"bottle":2,"depth":10,"demand":1}`)
     edited = (read_file("cast/cast.json") else "").replace("{deep},{shallow}", "{shallow},{deep}")
     write_file("cast/cast.json", edited)
     result = run_command(watch_command)
@@ -515,7 +515,7 @@ test "a held Space records one bottle, even if the screen stands still between i
     expect shows(program, "20.0 dbar")
     program.type_text("uy")
     add_readings([18, 18])
-    expect shows(program, "Close it")
+    expect shows(program, "Close bottle")
 
     program.type_text(" ")
     scenarios.wait(350ms)
@@ -902,4 +902,29 @@ test "the notice is shown just while the profile is all from before the feed sta
       expect not screen(program).contains("coming up")
     }
   })
+}
+
+// Saved before stops had numbers of their own. The plan was `bottles 3`, `80`, `50`, the descent
+// reached 100 dbar, and bottle 1 was closed.
+const old_record: [u8] = embed "../test/cast_v1.json"
+
+test "a folder that the last version saved resumes with its record as it was" with scenarios {
+  scenarios.run(main, autostart: false, () => {
+    write_file("cast/cast.json", old_record)
+    program = start_command(watch_command, has_terminal: true)
+    expect shows_all(program, ["98 kept", "1 80 80 dbar 80.0 ✓", "2 50 50 dbar next"])
+    program.type_text("q")
+    expect program.wait_for_exit(1s) == 0
+    expect sheet_rows() == [
+      "1,80 dbar,80,settled,146.000,80.000,10.0000,35.0000,200.0000",
+      "2,50 dbar,50,pending,,,,,",
+      "3,,,spare,,,,,",
+    ]
+  })
+}
+
+test "but not if its stops are out of order" {
+  (deep, shallow) = (`{"depth":80,"demand":0}`, `{"depth":50,"demand":1}`)
+  edited = old_record.replace("{deep},{shallow}", "{shallow},{deep}")
+  expect json.decode_saved<Record>(edited) fails json.Error { .. }
 }

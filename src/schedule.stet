@@ -1,7 +1,8 @@
 // The stops of the ascent, and what has happened at each.
 import json { Json }
-import ./allocation { Demand, Stop, is_deep_to_shallow, is_fair }
+import ./allocation { Demand, Share, is_deep_to_shallow, is_fair }
 import ./plan { BottleCount }
+import ./profile { Depth }
 import ./reading { Reading }
 
 pub type Outcome =
@@ -10,8 +11,13 @@ pub type Outcome =
   | unsettled(Reading?)
   | skipped
 
-// Bottle `n` has stop `n - 1` and outcome `n - 1`, so it can't have two of either. The stops beyond
-// the last outcome are the ones that remain, and the bottles beyond the last stop are spare.
+// The number on a bottle, and on its flasks.
+pub type Bottle = Int where 1 <= it <= 99
+
+// Where one bottle is to be closed. `demand` is a position in the list of demands.
+pub data Stop { bottle: Bottle, depth: Depth, demand: Size }
+
+// The stops are in the order that they're taken, and those beyond the last outcome remain.
 pub type Schedule {
   pub readonly bottles: BottleCount,
   pub readonly demands: List<Demand>,
@@ -20,12 +26,53 @@ pub type Schedule {
 }
   claim @outcomes.size <= @stops.size <= @bottles
   // allow(slow-guard): there are at most 99 stops.
+  claim has_lowest_bottles(@stops)
+  // allow(slow-guard): as above.
+  claim is_deep_to_shallow(planned(@stops))
+  // allow(slow-guard): as above.
+  claim is_fair(planned(@stops), @demands, @bottles)
+  claim every method { continues(old self, self) }
+
+pub Schedule is Json {
+  version = 2
+  fn upgrade(take old: ScheduleV1) -> Schedule {
+    claim never panics
+
+    Schedule {
+      bottles: old.bottles,
+      demands: old.demands,
+      stops: numbered(old.stops),
+      outcomes: old.outcomes,
+    }
+  }
+}
+
+// A Schedule as it was saved while bottles always closed in their numbers' order.
+type ScheduleV1 {
+  bottles: BottleCount,
+  demands: List<Demand>,
+  stops: List<Share>,
+  outcomes: List<Outcome> = [],
+}
+  claim @outcomes.size <= @stops.size <= @bottles
+  // allow(slow-guard): there are at most 99 stops.
   claim is_deep_to_shallow(@stops)
   // allow(slow-guard): as above.
   claim is_fair(@stops, @demands, @bottles)
-  claim every method { continues(old self, self) }
 
-pub Schedule is Json
+pub ScheduleV1 is Json
+
+// No bottle has two stops, and each spare has a higher number than any bottle that has one.
+spec fn has_lowest_bottles(stops: [Stop]) -> Bool {
+  every i, stop in stops {
+    stop.bottle <= stops.size and every j in 0..i { stops[j].bottle != stop.bottle }
+  }
+}
+
+// What the plan's requests were given when the ascent began.
+pub spec fn planned(stops: [Stop]) -> [Share] {
+  stops.map(stop => Share { depth: stop.depth, demand: stop.demand })
+}
 
 // No bottle has been given another stop, and nothing that was recorded has changed.
 pub spec fn continues(earlier: Schedule, later: Schedule) -> Bool {
@@ -39,13 +86,23 @@ pub spec fn continues(earlier: Schedule, later: Schedule) -> Bool {
 pub fn Schedule.new(take demands: List<Demand>, bottles: BottleCount) -> Schedule {
   claim result.demands == demands and result.bottles == bottles and result.outcomes.is_empty()
 
-  stops = allocation.assign(demands, bottles)
+  stops = numbered(allocation.assign(demands, bottles))
   Schedule { bottles, demands, stops }
 }
 
-pub fn Schedule.next(self) -> Stop? { @stops.get(@outcomes.size) }
+fn numbered(shares: [Share]) -> List<Stop> {
+  proved require shares.size <= 99
+  claim result.size == shares.size and planned(result) == shares
+  claim every at, stop in result { stop.bottle == at + 1 }
 
-pub fn Schedule.next_bottle(self) -> Int { @outcomes.size + 1 }
+  List.filled_by(shares.size, at => Stop {
+    bottle: at + 1,
+    depth: shares[at].depth,
+    demand: shares[at].demand,
+  })
+}
+
+pub fn Schedule.next(self) -> Stop? { @stops.get(@outcomes.size) }
 
 // Records what happened at the next stop.
 pub fn Schedule.record(edit self, outcome: Outcome) {

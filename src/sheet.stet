@@ -10,21 +10,30 @@ const headings: List<Text> = [
 pub fn write(ascent: Schedule) -> Text {
   var sheet = csv.Writer.for_programs(',', :lf)
   sheet.write_row(headings)
-  for index in 0..ascent.bottles {
-    var row: List<Text> = ["{index + 1}"]
-    outcome = ascent.outcomes.get(index)
-    if ascent.stops.get(index) is some(stop) {
-      row += [ascent.request_name(stop), "{stop.depth}", outcome?.label() else "pending"]
+  for bottle in 1..=ascent.bottles {
+    var row: List<Text> = ["{bottle}"]
+    if ascent.stops.find_where(stop => stop.bottle == bottle) is some(at) {
+      row += stop_cells(ascent, at)
     } else {
       row += ["", "", "spare"]
     }
 
-    if outcome?.reading() is some(sample) { row += sample_cells(sample) }
     row.grow_to(headings.size, "")
     sheet.write_row(row)
   }
 
   sheet.take_text()
+}
+
+fn stop_cells(ascent: Schedule, at: Size) -> List<Text> {
+  (stop, outcome) = (ascent.stops[at], ascent.outcomes.get(at))
+  var cells: List<Text> = [
+    ascent.request_name(stop),
+    "{stop.depth}",
+    outcome?.label() else "pending",
+  ]
+  if outcome?.reading() is some(sample) { cells += sample_cells(sample) }
+  cells
 }
 
 fn sample_cells(sample: Reading) -> List<Text> {

@@ -74,7 +74,7 @@ fn bottle_row(schedule: Schedule, index: Size) -> Row {
   }
 
   Row {
-    cells: ["{index + 1}", "{stop.depth}", schedule.request_name(stop), status],
+    cells: ["{stop.bottle}", "{stop.depth}", schedule.request_name(stop), status],
     style: look.outcome(schedule.outcomes.get(index)),
   }
 }

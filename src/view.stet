@@ -122,7 +122,7 @@ fn status_line(app: App) {
 fn sample_line(ascent: Schedule, selected: Size) {
   index = min(selected, ascent.outcomes.size - 1)
   outcome = ascent.outcomes.get(index) else return ui.label("")
-  var line = "Bottle {index + 1} {outcome.label()}"
+  var line = "Bottle {ascent.stops[index].bottle} {outcome.label()}"
   if outcome.reading() is some(sample) {
     line.add(" at {look.pressure(sample.pressure)} dbar")
     for sensor in Sensor.all {
@@ -135,7 +135,7 @@ fn sample_line(ascent: Schedule, selected: Size) {
 
 fn ask(edit app: App, question: Question, now: Duration) {
   schedule = app.schedule()
-  (bottle, deepest) = (schedule.next_bottle(), app.cast.profile.depth() else 0)
+  (bottle, deepest) = (schedule.next()?.bottle else 0, app.cast.profile.depth() else 0)
   (title, detail): (Text, Text) = match question {
     :restart_profile => (
       "Start the profile again?",
@@ -163,7 +163,7 @@ fn ask(edit app: App, question: Question, now: Duration) {
 fn marks(schedule: Schedule) -> List<plot.Mark> {
   var all = List.filled_by(schedule.stops.size, index => plot.Mark {
     depth: schedule.stops[index].depth,
-    label: "{index + 1}",
+    label: "{schedule.stops[index].bottle}",
     style: look.outcome(schedule.outcomes.get(index)),
   })
 

@@ -85,7 +85,7 @@ fn main() {
     terminal.add("uy".bytes)
     wait_for(terminal, edit screen, "Bottle 1 at 11998 dbar")
     hold_at_bottom()
-    wait_for(terminal, edit screen, "Close it")
+    wait_for(terminal, edit screen, "Close bottle 1, then press Space")
     terminal.add(" ".bytes)
     wait_for(terminal, edit screen, "Bottle 2 at 800 dbar")
   })
