@@ -38,7 +38,8 @@ and the oxygen in µmol/kg. Any of the last three may be empty.
 
 **The plan** gives the number of bottles, the depth band and the settling time, and then the requests
 with the most important first. [plans/example.plan](plans/example.plan) shows the form. End a request
-with `x2` to ask for two bottles.
+with `x2` to ask for two bottles. `reserve 2` keeps the two highest bottles spare, and the requests
+share the rest.
 
 | Request | Where it is |
 |-|-|

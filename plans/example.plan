@@ -1,4 +1,5 @@
 bottles 12   # how many are on the frame
+reserve 2    # how many of those are kept spare, for the way up
 band 2       # a stop's band reaches this many dbar above and below it
 settle 30    # seconds in the band before a bottle is ready
 

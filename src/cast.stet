@@ -59,12 +59,13 @@ pub spec fn keeps_ascent(before: Cast, after: Cast) -> Bool {
   }
 }
 
-// No bottle has been used, and they're all shared by priority among the plan's requests, each at
-// the depth where its feature is located in the profile.
+// No bottle has been used, and the highest are kept as the reserve. The rest are shared by priority
+// among the plan's requests, each at the depth where its feature is located in the profile.
 pub spec fn is_proposed(schedule: Schedule, plan: Plan, profile: Profile) -> Bool {
   schedule.outcomes.size == 0
     and schedule.bottles == plan.bottles
-    and is_fair(planned(schedule.stops), schedule.demands, plan.bottles)
+    and (every stop in schedule.stops { stop.bottle <= plan.bottles - plan.reserve })
+    and is_fair(planned(schedule.stops), schedule.demands, plan.bottles - plan.reserve)
     and schedule.demands.size == plan.requests.size
     and every i, request in plan.requests {
       schedule.demands[i].request == request
@@ -211,7 +212,7 @@ pub fn Cast.proposal(self) -> Schedule {
     depth: features.locate(request.feature, @profile),
   })
 
-  Schedule.new(demands, @plan.bottles)
+  Schedule.new(demands, @plan.bottles, @plan.reserve)
 }
 
 pub fn Cast.begin_ascent(edit self) {

@@ -76,9 +76,7 @@ fn summary(ascent: Schedule) {
   unsettled = ascent.outcomes.count(outcome => outcome is :unsettled(_))
   ui.panel("No more stops", padding: (1, 0), () => {
     ui.label("{settled} settled, {unsettled} unsettled")
-    ui.label(
-      "{ascent.stops.size - settled - unsettled} skipped, {ascent.bottles - ascent.stops.size} spare"
-    )
+    ui.label("{ascent.stops.size - settled - unsettled} skipped, {ascent.spares()} spare")
     ui.label("Bring the frame aboard", style: look.good)
   })
 }

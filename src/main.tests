@@ -72,6 +72,19 @@ test "a mistake in the plan is reported before the screen opens" with scenarios 
   })
 }
 
+test "so is a bad reserve" with scenarios {
+  scenarios.run(main, autostart: false, () => {
+    (lines, problem) = each(
+      ("reserve 5", "line 2: the reserve goes from 0 to one less than the number of bottles"),
+      ("reserve -1", "line 2: the reserve goes from 0 to one less than the number of bottles"),
+      ("reserve 2\nreserve 2", "line 3: that was already set"),
+    )
+    write_file("plan", "bottles 5\n{lines}\n80\n50\n20\n10\n")
+    result = run_command("watch plan feed.csv cast")
+    expect result.exit_code == 1 and result.stderr == "sampler: can't use the plan: {problem}\n"
+  })
+}
+
 test "a practice cast can use any plan, and prints its sheet at the end" with scenarios {
   scenarios.run(main, autostart: false, () => {
     write_file("plan", "bottles 2\n7")

@@ -6,19 +6,24 @@ import ./reading { Dbar, Pressure, Seconds, Time }
 // The largest frames hold 36.
 pub type BottleCount = Int where 1 <= it <= 99
 
+pub type Reserve = Int where 0 <= it <= 98
+
 pub data Request { feature: Feature, wanted: BottleCount = 1 }
 
 pub data Plan {
   bottles: BottleCount,
+  // This many of them are kept from the requests, as spares.
+  reserve: Reserve = 0,
   // How far the frame may stray above or below a stop.
   band: Pressure = 2,
   settling_time: Time = 30,
   // The most important is first.
   requests: List<Request>,
-} where band > 0 and settling_time > 0
+} where reserve < bottles and band > 0 and settling_time > 0
 
 pub table Problem   | message: LogLine {
   bad_count         | "a count of bottles goes from 1 to 99"
+  bad_reserve       | "the reserve goes from 0 to one less than the number of bottles"
   bad_band          | "the band is a number of dbar above 0, such as 2"
   bad_settling_time | "the settling time is a number of seconds above 0, such as 30"
   bad_range         | "a range goes from shallow to deep in whole dbar, such as 300-1500"
@@ -42,6 +47,8 @@ pub Invalid is Shown {
 
 data Draft {
   bottles: BottleCount? = none,
+  // With its line number, since it can't be checked until the bottles are known.
+  reserve: (Reserve, Int)? = none,
   band: Pressure? = none,
   settling_time: Time? = none,
   requests: List<Request> = [],
@@ -50,25 +57,32 @@ data Draft {
 pub fn parse(text: Str) -> Plan {
   var draft = Draft {}
   for index, line in text.trim_prefix("\u{feff}").lines() {
-    draft.add(line.cut('#').0.words().list()) catch problem {
+    draft.add(line.cut('#').0.words().list(), index + 1) catch problem {
       fail Invalid { line_number: index + 1, problem }
     }
   }
 
   bottles = draft.bottles else fail Invalid { line_number: none, problem: :no_bottle_count }
+  if draft.reserve is some((reserve, line_number)) and reserve >= bottles {
+    fail Invalid { line_number, problem: :bad_reserve }
+  }
+
   if draft.requests.is_empty() { fail Invalid { line_number: none, problem: :no_requests } }
   usual = Plan { bottles, requests: draft.requests }
   Plan {
     ..usual,
+    reserve: draft.reserve?.0 else usual.reserve,
     band: draft.band else usual.band,
     settling_time: draft.settling_time else usual.settling_time,
   }
 }
 
-fn Draft.add(edit self, words: [Str]) {
+fn Draft.add(edit self, words: [Str], line_number: Int) {
   match words {
     [] => {}
     ["bottles", count] => set_once(edit @bottles, parse_count(count))
+    ["reserve", count] =>
+      set_once(edit @reserve, (parse_reserve(count) else fail Problem.bad_reserve, line_number))
     ["band", dbar] => set_once(edit @band, parse_band(dbar) else fail Problem.bad_band)
     ["settle", seconds] =>
       set_once(edit @settling_time, parse_time(seconds) else fail Problem.bad_settling_time)
@@ -84,6 +98,8 @@ fn set_once<T>(edit setting: T?, take value: T) {
 fn parse_count(word: Str) -> BottleCount {
   BottleCount.of(word.to_int() else fail Problem.bad_count) else fail Problem.bad_count
 }
+
+fn parse_reserve(word: Str) -> Reserve? { Reserve.of(try word.to_int()) }
 
 fn parse_band(word: Str) -> Pressure? {
   dbar = try Dbar.read(word)

@@ -21,6 +21,10 @@ test "a mistake is reported with its line" {
     ("bottom x0", :bad_count),
     ("bottom x100", :bad_count),
     ("thermocline 200-100", :bad_range),
+    ("reserve 6", :bad_reserve),
+    ("reserve 99", :bad_reserve),
+    ("reserve -1", :bad_reserve),
+    ("reserve two", :bad_reserve),
     ("band 0", :bad_band),
     ("settle 0", :bad_settling_time),
     ("bottles 12", :set_twice),
@@ -33,7 +37,7 @@ test "a mistake is reported with its line" {
 }
 
 test "no setting can be given twice" {
-  line = each("band 3", "settle 9")
+  line = each("reserve 0", "band 3", "settle 9")
   expect parse("{line}\n{line}") fails Invalid { line_number: 2, problem: :set_twice }
 }
 
@@ -48,6 +52,18 @@ test "the band is 2 dbar and the wait is 30 seconds, unless the plan says otherw
   if band > 0 and settling_time > 0 {
     expect parse("settle {settling_time}\nsurface\nband {band}\nbottles {bottles}")
       == Plan { bottles, band, settling_time, requests }
+  }
+}
+
+test "the reserve is 0 unless the plan says otherwise, and leaves a bottle wherever it's set" (
+  bottles: BottleCount,
+) {
+  expect parse("bottles {bottles}\nsurface").reserve == 0
+  reserve = each(0, bottles - 1)
+  expect parse("reserve {reserve}\nbottles {bottles}\nsurface").reserve == reserve
+  expect parse("reserve {bottles}\nbottles {bottles}\nsurface") fails Invalid {
+    line_number: 1,
+    problem: :bad_reserve,
   }
 }
 

@@ -1,7 +1,7 @@
 import ./cast { Call, Cast }
 import ./plan
 
-test "an operator who follows the calls fills every bottle within its band" {
+test "an operator who follows the calls fills every bottle but the reserve within its band" {
   var practice = Practice.new(App.new(Cast.new(plan.example)), each(1, 2))
   practice.pace = max_pace
   for _ in 0..170 { practice.scan(0s) }
@@ -15,7 +15,9 @@ test "an operator who follows the calls fills every bottle within its band" {
   }
 
   ascent = practice.app.schedule()
-  expect ascent.outcomes.size == 12 and practice.app.cast.profile == descent
+  expect ascent.outcomes.size == 10
+    and ascent.spares() == 2
+    and practice.app.cast.profile == descent
   for index, stop in ascent.stops {
     expect ascent.outcomes[index] is :settled(sample)
       and (sample.pressure.units - stop.depth * 1000).abs() <= 2000

@@ -1,7 +1,7 @@
 // The stops of the ascent, and what has happened at each.
 import json { Json }
 import ./allocation { Demand, Share, is_deep_to_shallow, is_fair }
-import ./plan { BottleCount }
+import ./plan { BottleCount, Reserve }
 import ./profile { Depth }
 import ./reading { Reading }
 
@@ -20,6 +20,7 @@ pub data Stop { bottle: Bottle, depth: Depth, demand: Size }
 // The stops are in the order that they're taken, and those beyond the last outcome remain.
 pub type Schedule {
   pub readonly bottles: BottleCount,
+  pub readonly reserve: Reserve = 0,
   pub readonly demands: List<Demand>,
   pub readonly stops: List<Stop>,
   pub readonly outcomes: List<Outcome> = [],
@@ -30,7 +31,7 @@ pub type Schedule {
   // allow(slow-guard): as above.
   claim is_deep_to_shallow(planned(@stops))
   // allow(slow-guard): as above.
-  claim is_fair(planned(@stops), @demands, @bottles)
+  claim is_fair(planned(@stops), @demands, @bottles - @reserve)
   claim every method { continues(old self, self) }
 
 pub Schedule is Json {
@@ -77,17 +78,24 @@ pub spec fn planned(stops: [Stop]) -> [Share] {
 // No bottle has been given another stop, and nothing that was recorded has changed.
 pub spec fn continues(earlier: Schedule, later: Schedule) -> Bool {
   later.bottles == earlier.bottles
+    and later.reserve == earlier.reserve
     and later.demands == earlier.demands
     and later.stops == earlier.stops
     and later.outcomes.size >= earlier.outcomes.size
     and later.outcomes[..earlier.outcomes.size] == earlier.outcomes
 }
 
-pub fn Schedule.new(take demands: List<Demand>, bottles: BottleCount) -> Schedule {
-  claim result.demands == demands and result.bottles == bottles and result.outcomes.is_empty()
+pub fn Schedule.new(
+  take demands: List<Demand>,
+  bottles: BottleCount,
+  reserve: Reserve = 0,
+) -> Schedule {
+  require reserve < bottles
+  claim result.demands == demands and result.bottles == bottles and result.reserve == reserve
+  claim result.outcomes.is_empty() and result.stops.size <= bottles - reserve
 
-  stops = numbered(allocation.assign(demands, bottles))
-  Schedule { bottles, demands, stops }
+  stops = numbered(allocation.assign(demands, bottles - reserve))
+  Schedule { bottles, reserve, demands, stops }
 }
 
 fn numbered(shares: [Share]) -> List<Stop> {
@@ -103,6 +111,8 @@ fn numbered(shares: [Share]) -> List<Stop> {
 }
 
 pub fn Schedule.next(self) -> Stop? { @stops.get(@outcomes.size) }
+
+pub fn Schedule.spares(self) -> Int { @bottles - @stops.size }
 
 // Records what happened at the next stop.
 pub fn Schedule.record(edit self, outcome: Outcome) {

@@ -40,6 +40,7 @@ pub fn show(edit app: App, source: Str) {
       if app.cast.ascent is some(ascent) {
         countdown.show(app.cast, ascent, app.is_live(now))
         app.selected = tables.bottles(ascent, app.selected)
+        ui.label("{ascent.spares().with_noun("spare", "spares")} left", align: :right)
       } else {
         app.selected = tables.requests(app.schedule(), app.selected)
       }

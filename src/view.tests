@@ -504,3 +504,30 @@ test "a glitch is still kept out after r" {
   expect desk.move_through([902, 903]).contains(" 0 kept")
   expect desk.move_through([11, 12]).contains(" 1 kept")
 }
+
+// Spares, on a frame that goes down to 100 dbar and comes up at 1 dbar a second.
+
+const reserve_plan = "bottles 5\nreserve 2\n80\n50\n20\n10"
+
+fn with_spares() -> Desk {
+  var desk = lowered_to(100, reserve_plan)
+  _ = desk.press("uy")
+  desk
+}
+
+// Whether the screen has each of these rows, in this order.
+fn has_rows(screen: Str, rows: [Str]) -> Bool {
+  places = rows.filter_map(row => screen.lines().find_where(line => has_row(line, row)))
+  places.size == rows.size and places.is_sorted()
+}
+
+test "the reserve is kept from the requests, and the screen counts the spares" {
+  var desk = with_spares()
+  expect has_rows(desk.screen(), [
+    "1 80 80 dbar next",
+    "2 50 50 dbar",
+    "3 20 20 dbar",
+    "10 10 dbar no bottle",
+    "2 spares left",
+  ])
+}
