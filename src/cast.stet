@@ -5,7 +5,7 @@ import ./features
 import ./plan { Plan }
 import ./profile { Depth, Profile, keeps_readings, waterline }
 import ./reading { Dbar, Reading, Seconds }
-import ./schedule { Outcome, Schedule, continues, planned }
+import ./schedule { Outcome, Schedule, Stop, continues, is_safe_depth, planned }
 import ./track { Band, Track, has_stayed, is_left, is_trusted, max_step }
 
 // What the operator is told about the next stop.
@@ -47,6 +47,10 @@ pub type Cast {
   // There's no other way to record a bottle as settled.
   claim every method except [close_if_ready] { settled_count(self) == settled_count(old self) }
 
+  // Nor is there another way to add a stop, and none is added below the profile or a sample.
+  claim every method except [begin_ascent, add_stop] { stops_of(self) == stops_of(old self) }
+  claim every method { adds_safely(old self, self) }
+
   // However an ascent begins, its stops are those for the profile that it ends.
   claim every method {
     if old @ascent is none and @ascent is some(ascent) { is_proposed(ascent, @plan, @profile) }
@@ -59,12 +63,21 @@ pub spec fn keeps_ascent(before: Cast, after: Cast) -> Bool {
   }
 }
 
+pub spec fn adds_safely(before: Cast, after: Cast) -> Bool {
+  if before.ascent is some(earlier) {
+    every stop in stops_of(after) {
+      earlier.stops.has(stop) or is_safe_depth(earlier, stop.depth, before.profile.depth() else 0)
+    }
+  }
+}
+
 // No bottle has been used, and the highest are kept as the reserve. The rest are shared by priority
 // among the plan's requests, each at the depth where its feature is located in the profile.
 pub spec fn is_proposed(schedule: Schedule, plan: Plan, profile: Profile) -> Bool {
   schedule.outcomes.size == 0
     and schedule.bottles == plan.bottles
     and (every stop in schedule.stops { stop.bottle <= plan.bottles - plan.reserve })
+    and planned(schedule.stops).size == schedule.stops.size
     and is_fair(planned(schedule.stops), schedule.demands, plan.bottles - plan.reserve)
     and schedule.demands.size == plan.requests.size
     and every i, request in plan.requests {
@@ -301,6 +314,15 @@ pub fn Cast.skip_stop(edit self) {
 
 fn record_next(edit ascent: Schedule?, outcome: Outcome) {
   if edit ascent is some(begun) and begun.next() is not none { begun.record(outcome) }
+}
+
+// Gives a spare bottle a stop, or fails with the reason why it can't.
+pub fn Cast.add_stop(edit self, depth: Depth) {
+  if edit @ascent is some(ascent) { ascent.add(depth, @profile.depth() else 0) }
+}
+
+pub spec fn stops_of(cast: Cast) -> [Stop] {
+  if cast.ascent is some(ascent) { ascent.stops } else { [] }
 }
 
 pub spec fn recorded(cast: Cast) -> [Outcome] {

@@ -163,11 +163,47 @@ test "going deeper after the ascent has begun changes neither the profile nor th
   expect cast.profile == before.profile and cast.ascent == before.ascent
 }
 
+fn Cast.route(self) -> List<(Int, Int)> {
+  if @ascent is some(ascent) {
+    ascent.stops.map(stop => (Int(stop.bottle), Int(stop.depth)))
+  } else {
+    []
+  }
+}
+
+test "an added stop gets the lowest spare, and comes after the others at its depth" {
+  var cast = ascending("bottles 6\nreserve 2\n15\n10")
+  for depth in [10, 20, 1, 10] { cast.add_stop(depth) }
+  expect cast.route() == [(4, 20), (1, 15), (2, 10), (3, 10), (6, 10), (5, 1)]
+  expect cast.add_stop(5) fails :no_spare
+}
+
+test "no stop is added below the profile, even once the frame has been there" {
+  var cast = ascending("bottles 2\n15")
+  _ = cast.calls_at([22, 24, 26])
+  expect cast.add_stop(21) fails :outside_profile
+
+  var empty = Cast.new(plan.example)
+  empty.begin_ascent()
+  expect empty.add_stop(1) fails :outside_profile
+}
+
+test "a closed bottle limits the depth of an added stop, and a skipped one doesn't" {
+  var cast = ascending("bottles 4\n15\n10\n5")
+  cast.close_unsettled(none)
+  cast.skip_stop()
+  cast.skip_stop()
+  expect cast.add_stop(16) fails :below_closed(Stop { bottle: 1, .. })
+  cast.add_stop(15)
+  expect cast.route() == [(1, 15), (2, 10), (3, 5), (4, 15)] and cast.call(true) == Call.haul(5)
+}
+
 // A model of the rules, written from SPEC.md and NOTES.md, which keeps every reading.
 
 type Interval = Int where -1 <= it <= 5  // in half seconds
 type Shift = Int where -8 <= it <= 8     // in half decibars
-type Step = scan(Interval, Shift) | hover | spike | glitch | go_up | close | skip
+type Step = scan(Interval, Shift) | hover | spike | glitch | go_up | close | skip | add(AddedDepth)
+type AddedDepth = Int where 6 <= it <= 13
 
 // Returns the readings at the end of `all` that have no gap or jump among them.
 fn model_run(all: [Reading]) -> [Reading] {
@@ -214,9 +250,10 @@ fn model_is_kept(all: [Reading], kept: [Reading]) -> Bool {
 }
 
 test "a cast agrees with the model, whatever the frame and the operator do" (steps: List<Step>) {
-  var cast = Cast.new(plan.parse("bottles 3\nsettle 3\n8 x2\n11\n9"))
+  var cast = Cast.new(plan.parse("bottles 5\nreserve 2\nsettle 3\n8 x2\n11\n9"))
   var all = List<Reading>(), believed = List<Reading>(), kept = List<Reading>()
   var stops: List<Int>? = none, half_seconds = 100, half_dbar = 18
+  var spares = 2, closed = List<Int>()
 
   // The profile starts out reaching 10 dbar, so 11 is the only request that may not be found.
   for step in [Step.hover, :scan(2, 2), :scan(2, -2)] + steps {
@@ -225,7 +262,7 @@ test "a cast agrees with the model, whatever the frame and the operator do" (ste
       :hover => [(2, 0), (2, 0), (1, 0)]
       :spike => [(1, 400), (1, -400)]
       :glitch => [(1, 30), (2, 1), (1, -31)]
-      :go_up | :close | :skip => []
+      :go_up | :close | :skip | :add(_) => []
     }
 
     for (interval, shift) in scans {
@@ -251,6 +288,17 @@ test "a cast agrees with the model, whatever the frame and the operator do" (ste
       }
     }
 
+    if step is :add(depth) {
+      cast.add_stop(depth) catch _ {}
+      if edit stops is some(left)
+          and spares > 0
+          and kept.any(reading => reading.pressure.units + 500 >= depth * 1000)
+          and closed.all(earlier => depth <= earlier) {
+        left = (left + [depth]).sorted().reversed()
+        spares -= 1
+      }
+    }
+
     is_ready = stops?.first() is some(depth) and model_is_ready(all, depth)
     expect (cast.call(true) == Call.ready) == is_ready
     if step is :close { expect cast.close_if_ready(true) == is_ready }
@@ -258,7 +306,8 @@ test "a cast agrees with the model, whatever the frame and the operator do" (ste
     if (step is :skip or (step is :close and is_ready))
         and edit stops is some(left)
         and not left.is_empty() {
-      _ = left.remove(0)
+      depth = left.remove(0)
+      if step is :close { closed.push(depth) }
     }
 
     expect cast.profile.kept == kept.size

@@ -14,8 +14,12 @@ pub type Outcome =
 // The number on a bottle, and on its flasks.
 pub type Bottle = Int where 1 <= it <= 99
 
-// Where one bottle is to be closed. `demand` is a position in the list of demands.
-pub data Stop { bottle: Bottle, depth: Depth, demand: Size }
+// Where one bottle is to be closed. `demand` is a position in the list of demands, and an extra
+// stop has none.
+pub data Stop { bottle: Bottle, depth: Depth, demand: Size? = none }
+
+// Why a stop can't be added.
+pub type Refusal = no_spare | outside_profile | below_closed(Stop)
 
 // The stops are in the order that they're taken, and those beyond the last outcome remain.
 pub type Schedule {
@@ -29,10 +33,11 @@ pub type Schedule {
   // allow(slow-guard): there are at most 99 stops.
   claim has_lowest_bottles(@stops)
   // allow(slow-guard): as above.
-  claim is_deep_to_shallow(planned(@stops))
+  claim is_in_order(@stops, @outcomes)
   // allow(slow-guard): as above.
   claim is_fair(planned(@stops), @demands, @bottles - @reserve)
   claim every method { continues(old self, self) }
+  claim every method except [add] { @stops == old @stops }
 
 pub Schedule is Json {
   version = 2
@@ -70,9 +75,21 @@ spec fn has_lowest_bottles(stops: [Stop]) -> Bool {
   }
 }
 
+// The stops run from deep to shallow, except that a skipped one holds no sample to take back down.
+spec fn is_in_order(stops: [Stop], outcomes: [Outcome]) -> Bool {
+  every i in 0..stops.size {
+    outcomes.get(i) is some(:skipped)
+      or every j in i..stops.size { stops[i].depth >= stops[j].depth }
+  }
+}
+
 // What the plan's requests were given when the ascent began.
 pub spec fn planned(stops: [Stop]) -> [Share] {
-  stops.map(stop => Share { depth: stop.depth, demand: stop.demand })
+  stops.filter_map(stop => if stop.demand is some(demand) {
+    Share { depth: stop.depth, demand }
+  } else {
+    none
+  })
 }
 
 // No bottle has been given another stop, and nothing that was recorded has changed.
@@ -80,9 +97,27 @@ pub spec fn continues(earlier: Schedule, later: Schedule) -> Bool {
   later.bottles == earlier.bottles
     and later.reserve == earlier.reserve
     and later.demands == earlier.demands
-    and later.stops == earlier.stops
+    and (every stop in earlier.stops { later.stops.has(stop) })
     and later.outcomes.size >= earlier.outcomes.size
     and later.outcomes[..earlier.outcomes.size] == earlier.outcomes
+    and every at in 0..earlier.outcomes.size { later.stops[at] == earlier.stops[at] }
+}
+
+// It's within the profile, and no sample would be taken back down to it.
+pub spec fn is_safe_depth(schedule: Schedule, depth: Int, deepest: Int) -> Bool {
+  depth <= deepest and every at, outcome in schedule.outcomes {
+    outcome is :skipped or depth <= schedule.stops[at].depth
+  }
+}
+
+// The only change is one more stop, which comes after all that remain at its depth or below.
+pub spec fn gains(earlier: Schedule, later: Schedule, new: Stop) -> Bool {
+  later.outcomes == earlier.outcomes and any at in earlier.outcomes.size..=earlier.stops.size {
+    later.stops == earlier.stops[..at] + [new] + earlier.stops[at..]
+      and every other in earlier.outcomes.size..earlier.stops.size {
+        (other < at) == (earlier.stops[other].depth >= new.depth)
+      }
+  }
 }
 
 pub fn Schedule.new(
@@ -122,7 +157,39 @@ pub fn Schedule.record(edit self, outcome: Outcome) {
   @outcomes.push(outcome)
 }
 
-pub fn Schedule.request_name(self, stop: Stop) -> Text { @demands[stop.demand].request.name() }
+// The stop of the bottle that was closed last. No other closed bottle's is shallower.
+pub fn Schedule.last_closed(self) -> Stop? {
+  @stops[try @outcomes.find_last_where(outcome => outcome is not :skipped)]
+}
+
+// Returns none if a stop may be added at this depth. `deepest` is how far down the profile goes.
+pub fn Schedule.refusal(self, depth: Depth, deepest: Int) -> Refusal? {
+  claim (result is none) == (@stops.size < @bottles and is_safe_depth(self, depth, deepest))
+
+  if @spares() == 0 { return :no_spare }
+  if depth > deepest { return :outside_profile }
+  if @last_closed() is some(closed) and depth > closed.depth { return :below_closed(closed) }
+  none
+}
+
+// Gives the lowest-numbered spare a stop, or fails with the reason why it can't.
+pub fn Schedule.add(edit self, depth: Depth, deepest: Int) {
+  claim succeeds == ((old self).refusal(depth, deepest) is none)
+  claim if succeeds {
+    gains(old self, self, Stop { bottle: old @stops.size + 1, depth })
+  } else {
+    self == old self
+  }
+
+  if @refusal(depth, deepest) is some(reason) { fail reason }
+  ahead = @stops[@outcomes.size..].find_where(stop => stop.depth < depth)
+    else @stops.size - @outcomes.size
+  @stops.insert(@outcomes.size + ahead, Stop { bottle: @stops.size + 1, depth })
+}
+
+pub fn Schedule.request_name(self, stop: Stop) -> Text {
+  if stop.demand is some(demand) { @demands[demand].request.name() } else { "extra" }
+}
 
 pub fn Schedule.given_to(self, demand: Int) -> Int { @stops.count(stop => stop.demand == demand) }
 
