@@ -17,6 +17,7 @@ whenever the screen says READY.
 | `u` | End the descent, and fix the stops |
 | Space | Record that the next bottle has been closed. If it wasn't ready, this asks first. A Space within a second of the last is ignored |
 | `s` | Skip the next stop |
+| `a` | Add a stop for a spare bottle, on the way up. Type its depth, and press Enter, or Escape to cancel |
 | `z` | Zoom in on the frame, or back out |
 | ↑ ↓ | Scroll the table, and see what's in a bottle |
 | `+` `-` | Change the speed of a practice cast |
@@ -54,6 +55,12 @@ share the rest.
 **The start.** The readings can't say where a cast begins, so you do. Press `r` and `y` when the frame
 is back at the surface after its soak, or if the profile holds a false depth or the last station's
 cast. A feed that starts again is otherwise taken as more of the same cast.
+
+**An added stop** goes to the lowest-numbered spare, with the request `extra`. A skipped bottle isn't
+spare. Its depth is a whole number from 1 to the profile's deepest decibar, and can't be deeper than
+the stop of a closed bottle. It's called in its place by depth, after any that remain at that depth,
+and time that the frame has already spent in its band counts. The table lists the stops in the order
+that they're taken.
 
 **The folder** gets `bottles.csv`, which says what each bottle was meant for and what it sampled, and
 `cast.json`, which also has the profile. Both are saved after each bottle. After an `r`, it also gets

@@ -1,10 +1,11 @@
 // The state of the interface, and what the operator can do to it. There are no ports here, so the
 // caller says what time it is.
-import ./cast { Cast, has_next_stop, is_settled, keeps_ascent, recorded, settled_count }
+import ./cast { Cast, has_next_stop, is_settled, keeps_ascent, recorded, settled_count, stops_of }
 import ./feed { Batch }
-import ./profile { Profile, keeps_readings }
+import ./plan
+import ./profile { Depth, Profile, keeps_readings }
 import ./reading { Line, Reading }
-import ./schedule { Outcome, Schedule }
+import ./schedule { Outcome, Refusal, Schedule }
 import ./track { is_trusted }
 
 // After this long with no new reading, nobody knows where the frame is.
@@ -20,6 +21,7 @@ pub type Question =
   | skip_stop
   // This holds the reading from when the key was pressed, since the frame moves on meanwhile.
   | close_unsettled(Reading?)
+  | add_stop
 
 pub type SaveStatus = saved | saving | failed(Text)
 
@@ -41,6 +43,10 @@ pub type App {
   // A row of the table of requests or bottles.
   pub selected: Size = 0,
   pub readonly question: Question? = none,
+  // What has been typed at the question that asks for a depth.
+  pub typed_depth: Text = "",
+  // Why the operator didn't just get the stop that they asked for.
+  pub readonly refusal: Refusal? = none,
   // A key that comes now may have waited this long, while the screen stood still.
   pub key_delay: Duration = 0s,
   // When the latest Space came, whether or not it counted.
@@ -53,8 +59,9 @@ pub type App {
 
   // Nothing is recorded unless the operator says so, and only `press_space` records one as
   // settled.
-  claim every method except [press_space, answer] { @cast.ascent == old @cast.ascent }
+  claim every method except [press_space, answer, add_stop] { @cast.ascent == old @cast.ascent }
   claim every method except [press_space] { settled_count(@cast) == settled_count(old @cast) }
+  claim every method except [answer, add_stop] { stops_of(@cast) == stops_of(old @cast) }
 
   // Nor does anything leave the profile unless the operator says so.
   claim every method except [answer] { keeps_readings(old @cast.profile, @cast.profile) }
@@ -143,6 +150,11 @@ pub fn App.ask_to_ascend(edit self) { @question = :begin_ascent }
 
 pub fn App.ask_to_skip(edit self) { @question = :skip_stop }
 
+pub fn App.ask_to_add(edit self) {
+  @refusal = if @schedule().spares() == 0 { :no_spare } else { none }
+  if @refusal is none { (@question, @typed_depth) = (:add_stop, "") }
+}
+
 // Every Space comes here, even when there's no bottle to close, since the next may be its bounce.
 pub fn App.press_space(edit self, now: Duration) {
   claim @space_at == now
@@ -187,6 +199,7 @@ pub fn App.answer(edit self, is_yes: Bool) {
       :skip_stop => recorded(@cast) == recorded(old @cast) + [Outcome.skipped]
       :close_unsettled(sample) =>
         recorded(@cast) == recorded(old @cast) + [Outcome.unsettled(sample)]
+      :add_stop => recorded(@cast) == recorded(old @cast)
     }
   }
 
@@ -211,12 +224,29 @@ pub fn App.answer(edit self, is_yes: Bool) {
     :begin_ascent => @cast.begin_ascent()
     :skip_stop => @cast.skip_stop()
     :close_unsettled(sample) => @cast.close_unsettled(sample)
+    :add_stop => {
+      depth = plan.parse_depth(@typed_depth.trim()) else {
+        @refusal = :outside_profile
+        return
+      }
+
+      return @add_stop(depth)
+    }
   }
 
   @move_on()
 }
 
+fn App.add_stop(edit self, depth: Depth) {
+  @cast.add_stop(depth) catch reason {
+    @refusal = reason
+    return
+  }
+
+  @is_just_resumed = false
+}
+
 fn App.move_on(edit self) {
   @selected = @schedule().outcomes.size
-  @is_just_resumed = false
+  (@is_just_resumed, @refusal) = (false, none)
 }

@@ -933,6 +933,13 @@ test "a folder that the last version saved resumes with its record as it was" wi
       "2,50 dbar,50,pending,,,,,",
       "3,,,spare,,,,,",
     ]
+
+    travel(80, 70)
+    again = start_command(watch_command, has_terminal: true)
+    expect shows(again, "Resumed")
+    again.type_text("a60\r")
+    expect shows_all(again, ["3 60 extra next"]) and not screen(again).contains("Resumed")
+    expect saved_record().ascent.stops.map(stop => Int(stop.bottle)) == [1, 3, 2]
   })
 }
 
@@ -940,4 +947,60 @@ test "but not if its stops are out of order" {
   (deep, shallow) = (`{"depth":80,"demand":0}`, `{"depth":50,"demand":1}`)
   edited = old_record.replace("{deep},{shallow}", "{shallow},{deep}")
   expect json.decode_saved<Record>(edited) fails json.Error { .. }
+}
+
+// Comes up at 1 dbar a second, and holds at `to` until it has been in that band for 30 seconds.
+fn settle(from: Int, to: Int) {
+  travel(from - 1, to)
+  for _ in 0..28 { travel(to, to) }
+}
+
+// Goes down to 100 dbar with two bottles in reserve, and closes this many on the way up.
+fn start_with_spares(closed: Int) -> HostProcess {
+  write_file("plan", "bottles 5\nreserve 2\n80\n50\n20\n10\n")
+  travel(2, 100)
+  program = start_command(watch_command, has_terminal: true)
+  expect shows(program, "98 kept")
+  program.type_text("uy")
+  depths = [100, 80, 50]
+  for bottle in 1..=closed {
+    settle(depths[bottle - 1], depths[bottle])
+    close_bottle(program, bottle)
+  }
+
+  program
+}
+
+fn close_bottle(program: HostProcess, bottle: Int) {
+  expect shows(program, "Close bottle {bottle}, then press Space")
+  program.type_text(" ")
+  expect shows(program, "Bottle {bottle} settled")
+  scenarios.wait(1s)
+}
+
+test "an added stop is saved at once, and outlasts a kill" with scenarios {
+  scenarios.run(main, autostart: false, () => {
+    first = start_with_spares(1)
+    first.type_text("a65\r")
+    rows = ["4 65 extra next", "2 50 50 dbar", "3 20 20 dbar", "1 spare left"]
+    expect shows_all(first, rows) and sheet_rows()[3] == "4,extra,65,pending,,,,,"
+    (record, sheet) = (saved_record(), sheet_rows())
+
+    second = start_again(first)
+    expect shows_all(second, rows)
+    settle(80, 65)
+    expect shows(second, "Close bottle 4, then press Space")
+    scenarios.wait(1s)
+    expect saved_record() == record and sheet_rows() == sheet
+  })
+}
+
+test "a practice cast can add a stop too" with scenarios {
+  scenarios.run(main, autostart: false, () => {
+    write_file("plan", "bottles 2\n7")
+    program = start_command("practice --plan plan --seed 1", has_terminal: true)
+    expect shows(program, "1 of 1")
+    program.type_text("uya6\rq")
+    expect program.wait_for_exit(1s) == 0 and program.stdout().contains("\n2,extra,6,pending,")
+  })
 }

@@ -111,7 +111,7 @@ fn parse_time(word: Str) -> Time? {
   if seconds > 0 { Time.of(seconds) } else { none }
 }
 
-fn parse_depth(word: Str) -> Depth? { Depth.of(try word.to_int()) }
+pub fn parse_depth(word: Str) -> Depth? { Depth.of(try word.to_int()) }
 
 fn parse_request(words: [Str]) -> Request {
   if words.last() is some(last) and last.strip_prefix("x") is some(count) {

@@ -6,8 +6,9 @@ import ./cast { keeps_ascent }
 import ./countdown
 import ./look
 import ./plot
+import ./profile { Depth }
 import ./reading { Dbar, Sensor }
-import ./schedule { Schedule }
+import ./schedule { Refusal, Schedule }
 import ./tables
 
 const side_columns = 37
@@ -48,6 +49,7 @@ pub fn show(edit app: App, source: Str) {
   })
 
   if app.cast.ascent is some(ascent) { sample_line(ascent, app.selected) }
+  if app.refusal is some(refusal) { refusal_line(refusal, app.cast.profile.depth()) }
   status_line(app)
   keys(edit app, now)
   ui.key_help()
@@ -62,6 +64,8 @@ fn keys(edit app: App, now: Duration) {
   if app.cast.ascent is none {
     if ui.is_pressed(:char('u'), help: "go up") { app.ask_to_ascend() }
     if ui.is_pressed(:char('r'), help: "start again") { app.ask_to_restart() }
+  } else {
+    if ui.is_pressed(:char('a'), help: "add stop") { app.ask_to_add() }
   }
 
   if ui.is_pressed(:char('z'), help: "zoom") { app.is_close_up = not app.is_close_up }
@@ -73,6 +77,22 @@ fn space_notice(app: App, now: Duration) {
   if app.is_space_ignored and app.space_at is some(time) and now - time < time_to_read_notice {
     ui.overlay(:bottom_right, () => ui.label("Space ignored", style: look.caution))
   }
+}
+
+// This isn't on the status line, where it would hide "Not saved", or be hidden by it.
+fn refusal_line(refusal: Refusal, deepest: Depth?) {
+  reason: Text = match refusal {
+    :no_spare => "there's no spare bottle"
+    :outside_profile => if deepest is some(depth) {
+      "the depth has to be a whole number from 1 to {depth} dbar"
+    } else {
+      "the profile is empty"
+    }
+    :below_closed(closed) =>
+      "it would take bottle {closed.bottle} back down from {closed.depth} dbar"
+  }
+
+  ui.label("Can't add a stop: {reason}.", style: look.caution)
 }
 
 fn status_line(app: App) {
@@ -149,6 +169,7 @@ fn ask(edit app: App, question: Question, now: Duration) {
     :skip_stop => ("Skip this stop?", "Bottle {bottle} will stay open, and won't get another stop.")
     :close_unsettled(_) =>
       ("Bottle {bottle} wasn't ready", "Did you close it anyway? It will be recorded as unsettled.")
+    :add_stop => return ask_for_depth(edit app, now)
   }
 
   ui.dialog("question", title, gap: 1, () => {
@@ -157,6 +178,22 @@ fn ask(edit app: App, question: Question, now: Duration) {
     if ui.is_pressed(:char('n'), help: "no") or ui.is_pressed(:escape) { app.answer(false) }
     if ui.is_pressed(:char(' ')) { app.press_space(now) }
     ui.key_help()
+  })
+}
+
+fn ask_for_depth(edit app: App, now: Duration) {
+  // The input would take Space, and the next one could then be the same press.
+  ui.intercept_keys(event => {
+    if event is not :key(:char(' '), :plain) { return false }
+    app.press_space(now)
+    true
+  })
+
+  ui.dialog("depth", "Add a stop", gap: 1, () => {
+    ui.text("At what depth, in whole dbar?")
+    if ui.text_input("depth", edit app.typed_depth) { app.answer(true) }
+    if ui.is_pressed(:escape) { app.answer(false) }
+    ui.label("enter add  esc cancel", style: look.muted)
   })
 }
 

@@ -531,3 +531,131 @@ test "the reserve is kept from the requests, and the screen counts the spares" {
     "2 spares left",
   ])
 }
+
+// Comes up to the next stop, and holds there until its bottle is ready.
+fn Desk.settle(edit self) -> Text {
+  stop = @app.schedule().next() else panic("a stop remains")
+  for _ in 0..200 {
+    if @app.cast.call(true) == cast.Call.ready { break }
+    now_at = @app.cast.track.latest()?.pressure else panic("the frame has been seen")
+    _ = @move_through([Dbar.units(max(now_at.units - 1000, stop.depth * 1000))])
+  }
+
+  @screen()
+}
+
+// Closes this many bottles, each when it's ready.
+fn after_closing(count: Int) -> Desk {
+  var desk = with_spares()
+  for _ in 0..count {
+    expect desk.settle().contains(ready)
+    _ = desk.press(" ")
+  }
+
+  desk
+}
+
+test "a does nothing on the way down, and isn't offered" {
+  var desk = lowered_to(100, reserve_plan)
+  screen = desk.screen()
+  expect desk.press("a") == screen and not screen.contains("add stop")
+  expect has_row(desk.press("uy"), "a add stop")
+}
+
+test "an added stop is called in its place, by its own bottle's number" {
+  var desk = after_closing(1)
+  screen = desk.press("a65\r")
+  expect has_rows(screen, [
+    "Bottle 4 at 65 dbar",
+    "1 80 80 dbar 80.0 ✓",
+    "4 65 extra next",
+    "2 50 50 dbar",
+    "3 20 20 dbar",
+    "1 spare left",
+  ])
+
+  expect screen.contains("◂4") and desk.press("s").contains("Bottle 4 will stay open")
+  expect desk.press_after(1s, "n ").contains("Bottle 4 wasn't ready")
+  _ = desk.press("n")
+  expect desk.settle().contains("Close bottle 4, then press Space")
+  expect has_rows(desk.press(" "), ["4 65 extra 65.0 ✓", "Bottle 4 settled at 65.0 dbar"])
+}
+
+test "Backspace corrects the depth, and Escape cancels it" {
+  var desk = with_spares()
+  before = desk.screen()
+  expect desk.press("a65").contains("65") and desk.press("\x1b") == before
+  expect has_row(desk.press("a79\x7f0\r"), "4 70 extra")
+}
+
+test "a depth that isn't a whole decibar of the profile is refused" {
+  var desk = with_spares()
+  before = copy desk.app.cast.ascent
+  screen = desk.press("a{each("0", "101", "", "6.5", "-5", "1o", "9".repeat(30))}\r")
+  expect screen.contains("has to be a whole number from 1 to 100 dbar")
+  expect desk.app.cast.ascent == before
+
+  taken = desk.press("a100\r")
+  expect has_rows(taken, ["4 100 extra next", "1 80 80 dbar"]) and not taken.contains("Can't")
+}
+
+test "so is one below a closed bottle's stop, though that stop's own wait serves it" {
+  var desk = after_closing(1)
+  expect has_rows(desk.press("a81\r"), ["2 spares left", "take bottle 1 back down from 80 dbar"])
+  expect desk.press("a80\r").contains("Close bottle 4")
+}
+
+test "a skipped bottle isn't spare, and doesn't limit the depth" {
+  var desk = with_spares()
+  expect has_rows(desk.press("sya90\r"), [
+    "1 80 80 dbar skipped",
+    "4 90 extra next",
+    "2 50 50 dbar",
+  ])
+}
+
+// Bottle 1 is closed, and the frame has reached 50 dbar and held there for 10 seconds more.
+fn holding_at_50() -> Desk {
+  var desk = after_closing(1)
+  _ = desk.move_through(List.filled_by(40, second => Dbar.units(max(79 - second, 50) * 1000)))
+  expect desk.app.cast.call(true) == cast.Call.settling(18)
+  desk
+}
+
+test "time that was already spent in an added stop's band counts" {
+  var desk = holding_at_50()
+  expect desk.press("a51\r").contains("Bottle 4 at 51 dbar")
+  expect desk.app.cast.call(true) == cast.Call.settling(17)
+  expect has_rows(desk.press("a50\r"), [
+    "4 51 extra next", "2 50 50 dbar", "5 50 extra", "3 20 20 dbar",
+  ])
+
+  screen = desk.press("a")
+  expect screen.contains("there's no spare") and not screen.contains("Add a stop")
+}
+
+test "but not time in another stop's" {
+  var desk = holding_at_50()
+  screen = desk.press("a53\r")
+  expect screen.contains("Bottle 4 at 53 dbar") and screen.contains("╺━┛ dbar too shallow")
+  expect desk.app.cast.call(true) == cast.Call.lower(3)
+}
+
+test "a stop can be added after the last" {
+  var desk = after_closing(3)
+  expect desk.screen().contains("No more stops")
+  expect desk.press("a1\r").contains("Bottle 4 at 1 dbar")
+}
+
+test "Space records nothing while a depth is asked for, and nor does its bounce" {
+  var desk = with_spares()
+  _ = desk.settle()
+  expect has_rows(desk.press("a6 5\r "), ["1 80 80 dbar next", "4 65 extra", "Space ignored"])
+}
+
+test "a refusal hides no warning, and goes when the next bottle is recorded" {
+  var desk = with_spares()
+  desk.app.save_status = :saving
+  expect has_rows(desk.press("a0\r"), ["Can't add a stop", "Not saved"])
+  expect not desk.press("sy").contains("Can't add a stop")
+}
