@@ -18,6 +18,7 @@ whenever the screen says READY.
 | Space | Record that the next bottle has been closed. If it wasn't ready, this asks first. A Space within a second of the last is ignored |
 | `s` | Skip the next stop |
 | `a` | Add a stop for a spare bottle, on the way up. Type its depth, and press Enter, or Escape to cancel |
+| `x` | Mark a misfire: the selected bottle if that's closed, and otherwise the one closed last |
 | `z` | Zoom in on the frame, or back out |
 | ↑ ↓ | Scroll the table, and see what's in a bottle |
 | `+` `-` | Change the speed of a practice cast |
@@ -61,6 +62,9 @@ spare. Its depth is a whole number from 1 to the profile's deepest decibar, and 
 the stop of a closed bottle. It's called in its place by depth, after any that remain at that depth,
 and time that the frame has already spent in its band counts. The table lists the stops in the order
 that they're taken.
+
+**A misfire** is marked for good. The bottle's status and readings stay as recorded, and the sheet has
+`yes` under `misfired`.
 
 **The folder** gets `bottles.csv`, which says what each bottle was meant for and what it sampled, and
 `cast.json`, which also has the profile. Both are saved after each bottle. After an `r`, it also gets

@@ -1,11 +1,13 @@
 // The state of the interface, and what the operator can do to it. There are no ports here, so the
 // caller says what time it is.
-import ./cast { Cast, has_next_stop, is_settled, keeps_ascent, recorded, settled_count, stops_of }
+import ./cast {
+  Cast, has_next_stop, is_settled, keeps_ascent, misfires, recorded, settled_count, stops_of,
+}
 import ./feed { Batch }
 import ./plan
 import ./profile { Depth, Profile, keeps_readings }
 import ./reading { Line, Reading }
-import ./schedule { Outcome, Refusal, Schedule }
+import ./schedule { Outcome, Refusal, Schedule, Stop }
 import ./track { is_trusted }
 
 // After this long with no new reading, nobody knows where the frame is.
@@ -22,6 +24,7 @@ pub type Question =
   // This holds the reading from when the key was pressed, since the frame moves on meanwhile.
   | close_unsettled(Reading?)
   | add_stop
+  | misfire(Stop)
 
 pub type SaveStatus = saved | saving | failed(Text)
 
@@ -62,6 +65,7 @@ pub type App {
   claim every method except [press_space, answer, add_stop] { @cast.ascent == old @cast.ascent }
   claim every method except [press_space] { settled_count(@cast) == settled_count(old @cast) }
   claim every method except [answer, add_stop] { stops_of(@cast) == stops_of(old @cast) }
+  claim every method except [answer] { misfires(@cast) == misfires(old @cast) }
 
   // Nor does anything leave the profile unless the operator says so.
   claim every method except [answer] { keeps_readings(old @cast.profile, @cast.profile) }
@@ -155,6 +159,13 @@ pub fn App.ask_to_add(edit self) {
   if @refusal is none { (@question, @typed_depth) = (:add_stop, "") }
 }
 
+// It's about the selected bottle if that's closed, and otherwise the one that was closed last.
+pub fn App.ask_about_misfire(edit self) {
+  stop = @schedule().closed_at(@selected) else @schedule().last_closed() else return
+  @refusal = none
+  if not @schedule().has_misfired(stop) { @question = :misfire(stop) }
+}
+
 // Every Space comes here, even when there's no bottle to close, since the next may be its bounce.
 pub fn App.press_space(edit self, now: Duration) {
   claim @space_at == now
@@ -199,7 +210,7 @@ pub fn App.answer(edit self, is_yes: Bool) {
       :skip_stop => recorded(@cast) == recorded(old @cast) + [Outcome.skipped]
       :close_unsettled(sample) =>
         recorded(@cast) == recorded(old @cast) + [Outcome.unsettled(sample)]
-      :add_stop => recorded(@cast) == recorded(old @cast)
+      :add_stop | :misfire(_) => recorded(@cast) == recorded(old @cast)
     }
   }
 
@@ -231,6 +242,13 @@ pub fn App.answer(edit self, is_yes: Bool) {
       }
 
       return @add_stop(depth)
+    }
+
+    // The selection stays, so that another `x` is about the same bottle.
+    :misfire(stop) => {
+      @cast.mark_misfire(stop.bottle)
+      @is_just_resumed = false
+      return
     }
   }
 

@@ -5,7 +5,7 @@ import ./features
 import ./plan { Plan }
 import ./profile { Depth, Profile, keeps_readings, waterline }
 import ./reading { Dbar, Reading, Seconds }
-import ./schedule { Outcome, Schedule, Stop, continues, is_safe_depth, planned }
+import ./schedule { Bottle, Outcome, Schedule, Stop, continues, is_safe_depth, planned }
 import ./track { Band, Track, has_stayed, is_left, is_trusted, max_step }
 
 // What the operator is told about the next stop.
@@ -50,6 +50,8 @@ pub type Cast {
   // Nor is there another way to add a stop, and none is added below the profile or a sample.
   claim every method except [begin_ascent, add_stop] { stops_of(self) == stops_of(old self) }
   claim every method { adds_safely(old self, self) }
+
+  claim every method except [mark_misfire] { misfires(self) == misfires(old self) }
 
   // However an ascent begins, its stops are those for the profile that it ends.
   claim every method {
@@ -319,6 +321,14 @@ fn record_next(edit ascent: Schedule?, outcome: Outcome) {
 // Gives a spare bottle a stop, or fails with the reason why it can't.
 pub fn Cast.add_stop(edit self, depth: Depth) {
   if edit @ascent is some(ascent) { ascent.add(depth, @profile.depth() else 0) }
+}
+
+pub fn Cast.mark_misfire(edit self, bottle: Bottle) {
+  if edit @ascent is some(ascent) { ascent.mark_misfire(bottle) }
+}
+
+pub spec fn misfires(cast: Cast) -> [Bottle] {
+  if cast.ascent is some(ascent) { ascent.misfired } else { [] }
 }
 
 pub spec fn stops_of(cast: Cast) -> [Stop] {

@@ -77,6 +77,7 @@ fn summary(ascent: Schedule) {
   ui.panel("No more stops", padding: (1, 0), () => {
     ui.label("{settled} settled, {unsettled} unsettled")
     ui.label("{ascent.stops.size - settled - unsettled} skipped, {ascent.spares()} spare")
+    ui.label("{ascent.misfired.size} misfired")
     ui.label("Bring the frame aboard", style: look.good)
   })
 }

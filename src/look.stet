@@ -1,7 +1,7 @@
 // The colors and the ways of writing numbers that all parts of the screen share.
 import extra/tui { Color, Style }
 import ./reading { Dbar, Quantity, Sensor, Value, approximate }
-import ./schedule { Outcome }
+import ./schedule { Outcome, Schedule }
 
 pub const muted = Style { dim: true }
 pub const good = Style { color: :green, bold: true }
@@ -15,11 +15,15 @@ pub table color(sensor: Sensor) -> Color {
 }
 
 // A bottle that's still to be closed has no outcome.
-pub table outcome(happened: Outcome?) -> Style {
+table outcome(happened: Outcome?) -> Style {
   none                => Style {}
   some(:settled(_))   => Style { color: :green }
   some(:unsettled(_)) => caution
   some(:skipped)      => muted
+}
+
+pub fn stop(schedule: Schedule, at: Size) -> Style {
+  if schedule.has_misfired(schedule.stops[at]) { alarm } else { outcome(schedule.outcomes.get(at)) }
 }
 
 pub fn pressure(dbar: Dbar) -> Text { approximate(dbar).to_fixed(1) }

@@ -92,7 +92,7 @@ test "a practice cast can use any plan, and prints its sheet at the end" with sc
     expect shows(program, "1 of 1")
     program.type_text("uysyq")
     expect program.wait_for_exit(1s) == 0
-    expect program.stdout().contains("1,7 dbar,7,skipped,,,,,\n2,,,spare")
+    expect program.stdout().contains("1,7 dbar,7,skipped,,,,,,,\n2,,,spare")
   })
 }
 
@@ -212,9 +212,9 @@ test "a bottle that's shown as closed outlasts a crash, and the ascent carries o
 
     expect second.wait_for_exit(1s) == 0
     expect sheet_rows() == [
-      "1,bottom,18,settled,7.000,18.000,10.0000,35.0000,200.0000",
-      "2,10 dbar,10,settled,12.000,11.000,10.0000,35.0000,200.0000",
-      "3,surface,5,pending,,,,,",
+      "1,bottom,18,settled,7.000,18.000,10.0000,35.0000,200.0000,,",
+      "2,10 dbar,10,settled,12.000,11.000,10.0000,35.0000,200.0000,,",
+      "3,surface,5,pending,,,,,,,",
     ]
   })
 }
@@ -245,11 +245,11 @@ test "the descent outlasts a restart, whatever the feed holds by then" with scen
 test "each kind of outcome is saved as soon as it's shown" with scenarios {
   scenarios.run(main, autostart: false, () => {
     program = start_ascent()
-    expect sheet_rows()[0] == "1,bottom,18,pending,,,,,"
+    expect sheet_rows()[0] == "1,bottom,18,pending,,,,,,,"
     for at, (keys, row) in [
-      (" ", "1,bottom,18,settled,7.000,18.000,10.0000,35.0000,200.0000"),
-      (" y", "2,10 dbar,10,unsettled,7.000,18.000,10.0000,35.0000,200.0000"),
-      ("sy", "3,surface,5,skipped,,,,,"),
+      (" ", "1,bottom,18,settled,7.000,18.000,10.0000,35.0000,200.0000,,"),
+      (" y", "2,10 dbar,10,unsettled,7.000,18.000,10.0000,35.0000,200.0000,,"),
+      ("sy", "3,surface,5,skipped,,,,,,,"),
     ] {
       program.type_text(keys)
       expect shows(program, "Bottle {at + 1} {row.split(',').list()[3]}")
@@ -268,7 +268,7 @@ test "a sheet that a crash left behind its record is written again" with scenari
     write_file("cast/bottles.csv", stale)
 
     expect shows(start_command(watch_command, has_terminal: true), "Resumed")
-    expect becomes_true(2s, () => sheet_rows()[0] == "1,bottom,18,skipped,,,,,")
+    expect becomes_true(2s, () => sheet_rows()[0] == "1,bottom,18,skipped,,,,,,,")
   })
 }
 
@@ -281,7 +281,7 @@ test "a full disk is reported, and the save is tried again" with scenarios {
 
     scenarios.set_disk_fault(:ok)
     expect becomes_true(2s, () => not screen(program).contains("Not saved"))
-    expect shows(program, "Bottle 1 skipped") and sheet_rows()[0] == "1,bottom,18,skipped,,,,,"
+    expect shows(program, "Bottle 1 skipped") and sheet_rows()[0] == "1,bottom,18,skipped,,,,,,,"
   })
 }
 
@@ -308,7 +308,7 @@ test "a hung disk is waited for at the end, and if it doesn't answer, the record
       expect saved_record().ascent.outcomes == [:skipped, :skipped]
     } else {
       expect program.wait_for_exit(10s) == 1 and program.stderr().contains("isn't answering")
-      expect program.stdout().contains("1,bottom,18,skipped,,,,,\n2,10 dbar,10,skipped")
+      expect program.stdout().contains("1,bottom,18,skipped,,,,,,,\n2,10 dbar,10,skipped")
     }
   })
 }
@@ -929,9 +929,9 @@ test "a folder that the last version saved resumes with its record as it was" wi
     program.type_text("q")
     expect program.wait_for_exit(1s) == 0
     expect sheet_rows() == [
-      "1,80 dbar,80,settled,146.000,80.000,10.0000,35.0000,200.0000",
-      "2,50 dbar,50,pending,,,,,",
-      "3,,,spare,,,,,",
+      "1,80 dbar,80,settled,146.000,80.000,10.0000,35.0000,200.0000,,",
+      "2,50 dbar,50,pending,,,,,,,",
+      "3,,,spare,,,,,,,",
     ]
 
     travel(80, 70)
@@ -983,7 +983,7 @@ test "an added stop is saved at once, and outlasts a kill" with scenarios {
     first = start_with_spares(1)
     first.type_text("a65\r")
     rows = ["4 65 extra next", "2 50 50 dbar", "3 20 20 dbar", "1 spare left"]
-    expect shows_all(first, rows) and sheet_rows()[3] == "4,extra,65,pending,,,,,"
+    expect shows_all(first, rows) and sheet_rows()[3] == "4,extra,65,pending,,,,,,,"
     (record, sheet) = (saved_record(), sheet_rows())
 
     second = start_again(first)
@@ -1002,5 +1002,16 @@ test "a practice cast can add a stop too" with scenarios {
     expect shows(program, "1 of 1")
     program.type_text("uya6\rq")
     expect program.wait_for_exit(1s) == 0 and program.stdout().contains("\n2,extra,6,pending,")
+  })
+}
+
+test "a mark is saved at once, and outlasts a kill" with scenarios {
+  scenarios.run(main, autostart: false, () => {
+    first = start_with_spares(2)
+    before = sheet_rows()
+    first.type_text("\x1b[A\x1b[Axy")
+    rows = ["1 80 80 dbar misfired", "2 spares left"]
+    expect shows_all(first, rows) and shows_all(start_again(first), rows)
+    expect sheet_rows() == [before[0].trim_suffix(",") + "yes,"] + before[1..]
   })
 }

@@ -28,6 +28,7 @@ pub type Schedule {
   pub readonly demands: List<Demand>,
   pub readonly stops: List<Stop>,
   pub readonly outcomes: List<Outcome> = [],
+  pub readonly misfired: List<Bottle> = [],
 }
   claim @outcomes.size <= @stops.size <= @bottles
   // allow(slow-guard): there are at most 99 stops.
@@ -36,8 +37,11 @@ pub type Schedule {
   claim is_in_order(@stops, @outcomes)
   // allow(slow-guard): as above.
   claim is_fair(planned(@stops), @demands, @bottles - @reserve)
+  // allow(slow-guard): as above.
+  claim every bottle in @misfired { is_closed(@stops, @outcomes, bottle) }
   claim every method { continues(old self, self) }
   claim every method except [add] { @stops == old @stops }
+  claim every method except [mark_misfire] { @misfired == old @misfired }
 
 pub Schedule is Json {
   version = 2
@@ -83,6 +87,11 @@ spec fn is_in_order(stops: [Stop], outcomes: [Outcome]) -> Bool {
   }
 }
 
+// It's recorded as settled or unsettled, even if it misfired.
+pub spec fn is_closed(stops: [Stop], outcomes: [Outcome], bottle: Int) -> Bool {
+  any at, outcome in outcomes { outcome is not :skipped and stops.get(at)?.bottle == bottle }
+}
+
 // What the plan's requests were given when the ascent began.
 pub spec fn planned(stops: [Stop]) -> [Share] {
   stops.filter_map(stop => if stop.demand is some(demand) {
@@ -98,6 +107,7 @@ pub spec fn continues(earlier: Schedule, later: Schedule) -> Bool {
     and later.reserve == earlier.reserve
     and later.demands == earlier.demands
     and (every stop in earlier.stops { later.stops.has(stop) })
+    and (every bottle in earlier.misfired { later.misfired.has(bottle) })
     and later.outcomes.size >= earlier.outcomes.size
     and later.outcomes[..earlier.outcomes.size] == earlier.outcomes
     and every at in 0..earlier.outcomes.size { later.stops[at] == earlier.stops[at] }
@@ -112,12 +122,14 @@ pub spec fn is_safe_depth(schedule: Schedule, depth: Int, deepest: Int) -> Bool 
 
 // The only change is one more stop, which comes after all that remain at its depth or below.
 pub spec fn gains(earlier: Schedule, later: Schedule, new: Stop) -> Bool {
-  later.outcomes == earlier.outcomes and any at in earlier.outcomes.size..=earlier.stops.size {
-    later.stops == earlier.stops[..at] + [new] + earlier.stops[at..]
-      and every other in earlier.outcomes.size..earlier.stops.size {
-        (other < at) == (earlier.stops[other].depth >= new.depth)
-      }
-  }
+  later.outcomes == earlier.outcomes
+    and later.misfired == earlier.misfired
+    and any at in earlier.outcomes.size..=earlier.stops.size {
+      later.stops == earlier.stops[..at] + [new] + earlier.stops[at..]
+        and every other in earlier.outcomes.size..earlier.stops.size {
+          (other < at) == (earlier.stops[other].depth >= new.depth)
+        }
+    }
 }
 
 pub fn Schedule.new(
@@ -157,6 +169,11 @@ pub fn Schedule.record(edit self, outcome: Outcome) {
   @outcomes.push(outcome)
 }
 
+// The stop at this position, if its bottle has been closed.
+pub fn Schedule.closed_at(self, at: Size) -> Stop? {
+  if (try @outcomes.get(at)) is :skipped { none } else { @stops[at] }
+}
+
 // The stop of the bottle that was closed last. No other closed bottle's is shallower.
 pub fn Schedule.last_closed(self) -> Stop? {
   @stops[try @outcomes.find_last_where(outcome => outcome is not :skipped)]
@@ -185,6 +202,18 @@ pub fn Schedule.add(edit self, depth: Depth, deepest: Int) {
   ahead = @stops[@outcomes.size..].find_where(stop => stop.depth < depth)
     else @stops.size - @outcomes.size
   @stops.insert(@outcomes.size + ahead, Stop { bottle: @stops.size + 1, depth })
+}
+
+pub fn Schedule.has_misfired(self, stop: Stop) -> Bool { @misfired.has(stop.bottle) }
+
+pub fn Schedule.mark_misfire(edit self, bottle: Bottle) {
+  require any at in 0..@outcomes.size { @closed_at(at)?.bottle == bottle }
+  claim @outcomes == old @outcomes
+  claim every each: Bottle {
+    @misfired.has(each) == (each == bottle or (old @misfired).has(each))
+  }
+
+  _ = @misfired.push_unique(bottle)
 }
 
 pub fn Schedule.request_name(self, stop: Stop) -> Text {

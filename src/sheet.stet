@@ -5,6 +5,7 @@ import ./schedule { Schedule }
 
 const headings: List<Text> = [
   "bottle", "request", "target", "status", "time", "pressure", "temperature", "salinity", "oxygen",
+  "misfired", "replaces",
 ]
 
 pub fn write(ascent: Schedule) -> Text {
@@ -32,7 +33,13 @@ fn stop_cells(ascent: Schedule, at: Size) -> List<Text> {
     "{stop.depth}",
     outcome?.label() else "pending",
   ]
-  if outcome?.reading() is some(sample) { cells += sample_cells(sample) }
+  cells += if outcome?.reading() is some(sample) {
+    sample_cells(sample)
+  } else {
+    List.filled(2 + Sensor.all.size, "")
+  }
+
+  cells.push(if ascent.has_misfired(stop) { "yes" } else { "" })
   cells
 }
 

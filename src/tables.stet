@@ -66,6 +66,7 @@ pub fn bottles(schedule: Schedule, selected: Size) -> Size {
 fn bottle_row(schedule: Schedule, index: Size) -> Row {
   stop = schedule.stops[index]
   status: Text = match schedule.outcomes.get(index) {
+    some(_) if schedule.has_misfired(stop) => "misfired"
     some(:settled(sample)) => "{look.pressure(sample.pressure)} ✓"
     some(:unsettled(some(sample))) => "{look.pressure(sample.pressure)} !"
     some(:unsettled(none)) => "unknown !"
@@ -75,6 +76,6 @@ fn bottle_row(schedule: Schedule, index: Size) -> Row {
 
   Row {
     cells: ["{stop.bottle}", "{stop.depth}", schedule.request_name(stop), status],
-    style: look.outcome(schedule.outcomes.get(index)),
+    style: look.stop(schedule, index),
   }
 }

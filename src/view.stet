@@ -66,6 +66,8 @@ fn keys(edit app: App, now: Duration) {
     if ui.is_pressed(:char('r'), help: "start again") { app.ask_to_restart() }
   } else {
     if ui.is_pressed(:char('a'), help: "add stop") { app.ask_to_add() }
+    has_closed = app.schedule().last_closed() is not none
+    if has_closed and ui.is_pressed(:char('x'), help: "misfire") { app.ask_about_misfire() }
   }
 
   if ui.is_pressed(:char('z'), help: "zoom") { app.is_close_up = not app.is_close_up }
@@ -143,7 +145,8 @@ fn status_line(app: App) {
 fn sample_line(ascent: Schedule, selected: Size) {
   index = min(selected, ascent.outcomes.size - 1)
   outcome = ascent.outcomes.get(index) else return ui.label("")
-  var line = "Bottle {ascent.stops[index].bottle} {outcome.label()}"
+  stop = ascent.stops[index]
+  var line = "Bottle {stop.bottle} {outcome.label()}"
   if outcome.reading() is some(sample) {
     line.add(" at {look.pressure(sample.pressure)} dbar")
     for sensor in Sensor.all {
@@ -151,7 +154,8 @@ fn sample_line(ascent: Schedule, selected: Size) {
     }
   }
 
-  ui.label(line, style: look.outcome(outcome))
+  if ascent.has_misfired(stop) { line.add("   misfired") }
+  ui.label(line, style: look.stop(ascent, index))
 }
 
 fn ask(edit app: App, question: Question, now: Duration) {
@@ -169,6 +173,10 @@ fn ask(edit app: App, question: Question, now: Duration) {
     :skip_stop => ("Skip this stop?", "Bottle {bottle} will stay open, and won't get another stop.")
     :close_unsettled(_) =>
       ("Bottle {bottle} wasn't ready", "Did you close it anyway? It will be recorded as unsettled.")
+    :misfire(stop) => (
+      "Did bottle {stop.bottle} misfire?",
+      "It will be marked for good. Its status and readings stay as they were recorded.",
+    )
     :add_stop => return ask_for_depth(edit app, now)
   }
 
@@ -202,7 +210,7 @@ fn marks(schedule: Schedule) -> List<plot.Mark> {
   var all = List.filled_by(schedule.stops.size, index => plot.Mark {
     depth: schedule.stops[index].depth,
     label: "{schedule.stops[index].bottle}",
-    style: look.outcome(schedule.outcomes.get(index)),
+    style: look.stop(schedule, index),
   })
 
   all.rotate_left(schedule.outcomes.size)

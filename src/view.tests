@@ -555,10 +555,11 @@ fn after_closing(count: Int) -> Desk {
   desk
 }
 
-test "a does nothing on the way down, and isn't offered" {
+test "a and x do nothing on the way down, and aren't offered" {
   var desk = lowered_to(100, reserve_plan)
   screen = desk.screen()
-  expect desk.press("a") == screen and not screen.contains("add stop")
+  expect desk.press(each("a", "x")) == screen
+  expect not screen.contains("add stop") and not screen.contains("misfire")
   expect has_row(desk.press("uy"), "a add stop")
 }
 
@@ -658,4 +659,43 @@ test "a refusal hides no warning, and goes when the next bottle is recorded" {
   desk.app.save_status = :saving
   expect has_rows(desk.press("a0\r"), ["Can't add a stop", "Not saved"])
   expect not desk.press("sy").contains("Can't add a stop")
+}
+
+test "x does nothing until a bottle has been closed" {
+  var desk = with_spares()
+  screen = desk.press(each("", "sy"))
+  expect desk.press("x") == screen and not screen.contains("misfire")
+  expect has_row(desk.press(" y"), "x misfire")
+}
+
+test "x is about the selected bottle if that's closed, and otherwise the one closed last" {
+  var desk = after_closing(2)
+  _ = desk.press("sy")
+
+  // The selection goes up from the request with no bottle, and past the skipped bottle.
+  for bottle in [2, 2, 2, 1] {
+    expect desk.press("x").contains("Did bottle {bottle} misfire?")
+    _ = desk.press("n{up}")
+  }
+}
+
+test "a misfire is marked only once it's confirmed, and keeps what was recorded" {
+  var desk = after_closing(2)
+  before = desk.screen()
+  expect desk.press(each("xn", "x\x1b")) == before
+
+  screen = desk.press("xyn")
+  expect has_rows(screen, [
+    "1 80 80 dbar 80.0 ✓",
+    "2 50 50 dbar misfired",
+    "3 20 20 dbar next",
+    "2 spares left",
+    "Bottle 2 settled at 50.0 dbar T 12.000 S -- O₂ 60.0 misfired",
+  ])
+
+  expect has_rows(desk.press("sy"), [
+    "2 settled, 0 unsettled",
+    "1 skipped, 2 spare",
+    "│ 1 misfired",
+  ])
 }
