@@ -64,13 +64,16 @@ and time that the frame has already spent in its band counts. The table lists th
 that they're taken.
 
 **A misfire** is marked for good. The bottle's status and readings stay as recorded, and the sheet has
-`yes` under `misfired`.
+`yes` under `misfired`. You're then offered a spare to replace it. That adds a stop by the rules above,
+with the same request and depth, and its row has the failed bottle's number under `replaces`. For a
+bottle that's already marked, `x` offers just the replacement. None is replaced twice, but a
+replacement can itself misfire and be replaced.
 
 **The folder** gets `bottles.csv`, which says what each bottle was meant for and what it sampled, and
-`cast.json`, which also has the profile. Both are saved after each bottle. After an `r`, it also gets
+`cast.json`, which also has the profile. Both are saved after each bottle, added stop and misfire. After an `r`, it also gets
 `restart.json`, which says where in the feed the profile begins. A feed with one of those three names
 is refused, wherever it is. If the program stops, run the same command to carry on. Each cast needs
-its own folder. A bottle or an `r` is safe once the screen no longer says "Not saved".
+its own folder. Each of these is safe once the screen no longer says "Not saved".
 
 ## Limits
 - A false pressure partway down enters the profile if it lasts until the frame could have sunk there.

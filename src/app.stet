@@ -5,9 +5,9 @@ import ./cast {
 }
 import ./feed { Batch }
 import ./plan
-import ./profile { Depth, Profile, keeps_readings }
+import ./profile { Profile, keeps_readings }
 import ./reading { Line, Reading }
-import ./schedule { Outcome, Refusal, Schedule, Stop }
+import ./schedule { Addition, Bottle, Outcome, Refusal, Schedule, Stop }
 import ./track { is_trusted }
 
 // After this long with no new reading, nobody knows where the frame is.
@@ -25,6 +25,10 @@ pub type Question =
   | close_unsettled(Reading?)
   | add_stop
   | misfire(Stop)
+  | replace(Stop)
+
+// A stop that the operator didn't get, and the bottle that it would have replaced.
+pub data Refused { reason: Refusal, replaces: Bottle? = none }
 
 pub type SaveStatus = saved | saving | failed(Text)
 
@@ -48,8 +52,7 @@ pub type App {
   pub readonly question: Question? = none,
   // What has been typed at the question that asks for a depth.
   pub typed_depth: Text = "",
-  // Why the operator didn't just get the stop that they asked for.
-  pub readonly refusal: Refusal? = none,
+  pub readonly refused: Refused? = none,
   // A key that comes now may have waited this long, while the screen stood still.
   pub key_delay: Duration = 0s,
   // When the latest Space came, whether or not it counted.
@@ -155,15 +158,23 @@ pub fn App.ask_to_ascend(edit self) { @question = :begin_ascent }
 pub fn App.ask_to_skip(edit self) { @question = :skip_stop }
 
 pub fn App.ask_to_add(edit self) {
-  @refusal = if @schedule().spares() == 0 { :no_spare } else { none }
-  if @refusal is none { (@question, @typed_depth) = (:add_stop, "") }
+  @refused = if @schedule().spares() == 0 { Refused { reason: :no_spare } } else { none }
+  if @refused is none { (@question, @typed_depth) = (:add_stop, "") }
 }
 
 // It's about the selected bottle if that's closed, and otherwise the one that was closed last.
 pub fn App.ask_about_misfire(edit self) {
   stop = @schedule().closed_at(@selected) else @schedule().last_closed() else return
-  @refusal = none
-  if not @schedule().has_misfired(stop) { @question = :misfire(stop) }
+  @refused = none
+  if @schedule().has_misfired(stop) { @offer_to_replace(stop) } else { @question = :misfire(stop) }
+}
+
+fn App.offer_to_replace(edit self, failed: Stop) {
+  if @cast.refusal(:replacement(failed)) is some(reason) {
+    @refused = Refused { reason, replaces: failed.bottle }
+  } else {
+    @question = :replace(failed)
+  }
 }
 
 // Every Space comes here, even when there's no bottle to close, since the next may be its bounce.
@@ -200,7 +211,11 @@ pub fn App.press_space(edit self, now: Duration) {
 }
 
 pub fn App.answer(edit self, is_yes: Bool) {
+  // Only a misfire leads to another question.
   claim @question is none
+    or (is_yes
+      and old @question is some(:misfire(failed))
+      and @question == Question.replace(failed))
   claim if not is_yes or old @question is none { @cast.ascent == old @cast.ascent }
 
   // What the operator confirms is what's recorded.
@@ -210,7 +225,7 @@ pub fn App.answer(edit self, is_yes: Bool) {
       :skip_stop => recorded(@cast) == recorded(old @cast) + [Outcome.skipped]
       :close_unsettled(sample) =>
         recorded(@cast) == recorded(old @cast) + [Outcome.unsettled(sample)]
-      :add_stop | :misfire(_) => recorded(@cast) == recorded(old @cast)
+      :add_stop | :misfire(_) | :replace(_) => recorded(@cast) == recorded(old @cast)
     }
   }
 
@@ -237,27 +252,29 @@ pub fn App.answer(edit self, is_yes: Bool) {
     :close_unsettled(sample) => @cast.close_unsettled(sample)
     :add_stop => {
       depth = plan.parse_depth(@typed_depth.trim()) else {
-        @refusal = :outside_profile
+        @refused = Refused { reason: :outside_profile }
         return
       }
 
-      return @add_stop(depth)
+      return @add_stop(:extra(depth))
     }
 
     // The selection stays, so that another `x` is about the same bottle.
     :misfire(stop) => {
       @cast.mark_misfire(stop.bottle)
       @is_just_resumed = false
-      return
+      return @offer_to_replace(stop)
     }
+    :replace(failed) => return @add_stop(:replacement(failed))
   }
 
   @move_on()
 }
 
-fn App.add_stop(edit self, depth: Depth) {
-  @cast.add_stop(depth) catch reason {
-    @refusal = reason
+fn App.add_stop(edit self, addition: Addition) {
+  @cast.add_stop(addition) catch reason {
+    replaces = if addition is :replacement(failed) { failed.bottle } else { none }
+    @refused = Refused { reason, replaces }
     return
   }
 
@@ -266,5 +283,5 @@ fn App.add_stop(edit self, depth: Depth) {
 
 fn App.move_on(edit self) {
   @selected = @schedule().outcomes.size
-  (@is_just_resumed, @refusal) = (false, none)
+  (@is_just_resumed, @refused) = (false, none)
 }

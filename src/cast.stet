@@ -5,7 +5,9 @@ import ./features
 import ./plan { Plan }
 import ./profile { Depth, Profile, keeps_readings, waterline }
 import ./reading { Dbar, Reading, Seconds }
-import ./schedule { Bottle, Outcome, Schedule, Stop, continues, is_safe_depth, planned }
+import ./schedule {
+  Addition, Bottle, Outcome, Refusal, Schedule, Stop, continues, is_safe_depth, planned,
+}
 import ./track { Band, Track, has_stayed, is_left, is_trusted, max_step }
 
 // What the operator is told about the next stop.
@@ -318,9 +320,13 @@ fn record_next(edit ascent: Schedule?, outcome: Outcome) {
   if edit ascent is some(begun) and begun.next() is not none { begun.record(outcome) }
 }
 
+pub fn Cast.refusal(self, addition: Addition) -> Refusal? {
+  (try @ascent).refusal(addition, @profile.depth() else 0)
+}
+
 // Gives a spare bottle a stop, or fails with the reason why it can't.
-pub fn Cast.add_stop(edit self, depth: Depth) {
-  if edit @ascent is some(ascent) { ascent.add(depth, @profile.depth() else 0) }
+pub fn Cast.add_stop(edit self, addition: Addition) {
+  if edit @ascent is some(ascent) { ascent.add(addition, @profile.depth() else 0) }
 }
 
 pub fn Cast.mark_misfire(edit self, bottle: Bottle) {

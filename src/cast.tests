@@ -173,19 +173,19 @@ fn Cast.route(self) -> List<(Int, Int)> {
 
 test "an added stop gets the lowest spare, and comes after the others at its depth" {
   var cast = ascending("bottles 6\nreserve 2\n15\n10")
-  for depth in [10, 20, 1, 10] { cast.add_stop(depth) }
+  for depth in [10, 20, 1, 10] { cast.add_stop(:extra(depth)) }
   expect cast.route() == [(4, 20), (1, 15), (2, 10), (3, 10), (6, 10), (5, 1)]
-  expect cast.add_stop(5) fails :no_spare
+  expect cast.add_stop(:extra(5)) fails :no_spare
 }
 
 test "no stop is added below the profile, even once the frame has been there" {
   var cast = ascending("bottles 2\n15")
   _ = cast.calls_at([22, 24, 26])
-  expect cast.add_stop(21) fails :outside_profile
+  expect cast.add_stop(:extra(21)) fails :outside_profile
 
   var empty = Cast.new(plan.example)
   empty.begin_ascent()
-  expect empty.add_stop(1) fails :outside_profile
+  expect empty.add_stop(:extra(1)) fails :outside_profile
 }
 
 test "a closed bottle limits the depth of an added stop, and a skipped one doesn't" {
@@ -193,8 +193,8 @@ test "a closed bottle limits the depth of an added stop, and a skipped one doesn
   cast.close_unsettled(none)
   cast.skip_stop()
   cast.skip_stop()
-  expect cast.add_stop(16) fails :below_closed(Stop { bottle: 1, .. })
-  cast.add_stop(15)
+  expect cast.add_stop(:extra(16)) fails :below_closed(Stop { bottle: 1, .. })
+  cast.add_stop(:extra(15))
   expect cast.route() == [(1, 15), (2, 10), (3, 5), (4, 15)] and cast.call(true) == Call.haul(5)
 }
 
@@ -289,7 +289,7 @@ test "a cast agrees with the model, whatever the frame and the operator do" (ste
     }
 
     if step is :add(depth) {
-      cast.add_stop(depth) catch _ {}
+      cast.add_stop(:extra(depth)) catch _ {}
       if edit stops is some(left)
           and spares > 0
           and kept.any(reading => reading.pressure.units + 500 >= depth * 1000)

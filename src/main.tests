@@ -1005,13 +1005,79 @@ test "a practice cast can add a stop too" with scenarios {
   })
 }
 
-test "a mark is saved at once, and outlasts a kill" with scenarios {
+test "a mark stands though the bottle can't be replaced, and outlasts a kill" with scenarios {
   scenarios.run(main, autostart: false, () => {
     first = start_with_spares(2)
     before = sheet_rows()
     first.type_text("\x1b[A\x1b[Axy")
+    expect shows(first, "Can't replace bottle 1: it would take bottle 2 back down from 50 dbar.")
     rows = ["1 80 80 dbar misfired", "2 spares left"]
     expect shows_all(first, rows) and shows_all(start_again(first), rows)
     expect sheet_rows() == [before[0].trim_suffix(",") + "yes,"] + before[1..]
+  })
+}
+
+test "a replacement can itself misfire and be replaced" with scenarios {
+  scenarios.run(main, autostart: false, () => {
+    program = start_with_spares(2)
+    travel(50, 50)
+    scenarios.wait(200ms)
+    program.type_text("xyy")
+    close_bottle(program, 4)
+    program.type_text("xyy")
+    expect shows(program, "Close bottle 5")
+    expect sheet_rows() == [
+      "1,80 dbar,80,settled,146.000,80.000,10.0000,35.0000,200.0000,,",
+      "2,50 dbar,50,settled,204.000,50.000,10.0000,35.0000,200.0000,yes,",
+      "3,20 dbar,20,pending,,,,,,,",
+      "4,50 dbar,50,settled,205.000,50.000,10.0000,35.0000,200.0000,yes,2",
+      "5,50 dbar,50,pending,,,,,,,4",
+    ]
+  })
+}
+
+test "each mark and added stop says Not saved until it's safe" with scenarios {
+  scenarios.run(main, autostart: false, () => {
+    program = start_with_spares(1)
+
+    // The mark is saved while the next question is still open.
+    for (keys, bottle, ending) in [
+      ("xy", 1, ",yes,"),
+      ("y", 4, ",1"),
+      ("a65\r", 5, "pending,,,,,,,"),
+    ] {
+      scenarios.set_disk_fault(:stalled("cast"))
+      program.type_text(keys)
+      scenarios.wait(50ms)
+      expect consistently(3s, () => screen(program).contains("Not saved"))
+
+      scenarios.set_disk_fault(:ok)
+      expect becomes_true(2s, () => not screen(program).contains("Not saved"))
+      expect sheet_rows()[bottle - 1].ends_with(ending)
+    }
+  })
+}
+
+test "a crash, a power cut or a bad disk at any point loses no mark or stop that was shown as saved"
+    with scenarios {
+  scenarios.run(main, autostart: false, () => {
+    first = start_with_spares(1)
+    before = saved_record().ascent
+    simulate(() => {
+      first.type_text("xyy")
+      scenarios.wait(300ms)
+    })
+
+    shown = screen(first)
+    scenarios.power_loss()
+    expect shows(start_command(watch_command, has_terminal: true), "Resumed")
+
+    after = saved_record().ascent
+    expect after.outcomes == before.outcomes
+    expect after.stops.filter(stop => stop.replaces is none) == before.stops
+    if not shown.contains("Not saved") {
+      if shown.contains("misfired") { expect after.misfired == [1] }
+      if shown.contains("1 spare left") { expect after.next()?.replaces == 1 }
+    }
   })
 }

@@ -14,12 +14,20 @@ pub type Outcome =
 // The number on a bottle, and on its flasks.
 pub type Bottle = Int where 1 <= it <= 99
 
-// Where one bottle is to be closed. `demand` is a position in the list of demands, and an extra
-// stop has none.
-pub data Stop { bottle: Bottle, depth: Depth, demand: Size? = none }
+// Where one bottle is to be closed.
+pub data Stop {
+  bottle: Bottle,
+  depth: Depth,
+  // A position in the list of demands. An extra stop has none.
+  demand: Size? = none,
+  replaces: Bottle? = none,
+}
+
+// What the operator wants a spare bottle for. A replacement has the stop of the one that misfired.
+pub type Addition = extra(Depth) | replacement(Stop)
 
 // Why a stop can't be added.
-pub type Refusal = no_spare | outside_profile | below_closed(Stop)
+pub type Refusal = no_spare | outside_profile | below_closed(Stop) | replaced_by(Bottle)
 
 // The stops are in the order that they're taken, and those beyond the last outcome remain.
 pub type Schedule {
@@ -39,6 +47,11 @@ pub type Schedule {
   claim is_fair(planned(@stops), @demands, @bottles - @reserve)
   // allow(slow-guard): as above.
   claim every bottle in @misfired { is_closed(@stops, @outcomes, bottle) }
+  // allow(slow-guard): as above.
+  claim replaces_once(@stops, @misfired)
+  claim every stop in @stops {
+    if stop.demand is some(demand) { demand < @demands.size }
+  }
   claim every method { continues(old self, self) }
   claim every method except [add] { @stops == old @stops }
   claim every method except [mark_misfire] { @misfired == old @misfired }
@@ -92,9 +105,18 @@ pub spec fn is_closed(stops: [Stop], outcomes: [Outcome], bottle: Int) -> Bool {
   any at, outcome in outcomes { outcome is not :skipped and stops.get(at)?.bottle == bottle }
 }
 
+// Only a bottle that misfired is replaced, and none is replaced twice.
+spec fn replaces_once(stops: [Stop], misfired: [Bottle]) -> Bool {
+  every i, stop in stops {
+    if stop.replaces is some(failed) {
+      misfired.has(failed) and every j in 0..i { stops[j].replaces != failed }
+    }
+  }
+}
+
 // What the plan's requests were given when the ascent began.
 pub spec fn planned(stops: [Stop]) -> [Share] {
-  stops.filter_map(stop => if stop.demand is some(demand) {
+  stops.filter_map(stop => if stop.replaces is none and stop.demand is some(demand) {
     Share { depth: stop.depth, demand }
   } else {
     none
@@ -120,16 +142,38 @@ pub spec fn is_safe_depth(schedule: Schedule, depth: Int, deepest: Int) -> Bool 
   }
 }
 
-// The only change is one more stop, which comes after all that remain at its depth or below.
-pub spec fn gains(earlier: Schedule, later: Schedule, new: Stop) -> Bool {
+// There's a spare, the depth is safe, and no bottle would be replaced twice.
+pub spec fn may_add(schedule: Schedule, addition: Addition, deepest: Int) -> Bool {
+  schedule.stops.size < schedule.bottles and match addition {
+    :extra(depth) => is_safe_depth(schedule, depth, deepest)
+    :replacement(failed) => is_safe_depth(schedule, failed.depth, deepest)
+      and every stop in schedule.stops { stop.replaces != failed.bottle }
+  }
+}
+
+// The only change is the stop that was asked for. It has the lowest-numbered spare, and comes after
+// all that remain at its depth or below.
+pub spec fn gains(earlier: Schedule, later: Schedule, addition: Addition) -> Bool {
   later.outcomes == earlier.outcomes
     and later.misfired == earlier.misfired
-    and any at in earlier.outcomes.size..=earlier.stops.size {
+    and later.stops.size == earlier.stops.size + 1
+    and any at in earlier.outcomes.size..later.stops.size {
+      new = later.stops[at]
       later.stops == earlier.stops[..at] + [new] + earlier.stops[at..]
+        and new.bottle == later.stops.size
+        and is_as_asked(new, addition)
         and every other in earlier.outcomes.size..earlier.stops.size {
           (other < at) == (earlier.stops[other].depth >= new.depth)
         }
     }
+}
+
+spec fn is_as_asked(stop: Stop, addition: Addition) -> Bool {
+  match addition {
+    :extra(depth) => stop.depth == depth and stop.demand is none and stop.replaces is none
+    :replacement(failed) =>
+      stop.depth == failed.depth and stop.demand == failed.demand and stop.replaces == failed.bottle
+  }
 }
 
 pub fn Schedule.new(
@@ -179,10 +223,16 @@ pub fn Schedule.last_closed(self) -> Stop? {
   @stops[try @outcomes.find_last_where(outcome => outcome is not :skipped)]
 }
 
-// Returns none if a stop may be added at this depth. `deepest` is how far down the profile goes.
-pub fn Schedule.refusal(self, depth: Depth, deepest: Int) -> Refusal? {
-  claim (result is none) == (@stops.size < @bottles and is_safe_depth(self, depth, deepest))
+// Returns none if the stop may be added. `deepest` is how far down the profile goes.
+pub fn Schedule.refusal(self, addition: Addition, deepest: Int) -> Refusal? {
+  claim (result is none) == may_add(self, addition, deepest)
 
+  if addition is :replacement(failed)
+      and @stops.first_where(stop => stop.replaces == failed.bottle) is some(other) {
+    return :replaced_by(other.bottle)
+  }
+
+  depth = addition.depth()
   if @spares() == 0 { return :no_spare }
   if depth > deepest { return :outside_profile }
   if @last_closed() is some(closed) and depth > closed.depth { return :below_closed(closed) }
@@ -190,18 +240,28 @@ pub fn Schedule.refusal(self, depth: Depth, deepest: Int) -> Refusal? {
 }
 
 // Gives the lowest-numbered spare a stop, or fails with the reason why it can't.
-pub fn Schedule.add(edit self, depth: Depth, deepest: Int) {
-  claim succeeds == ((old self).refusal(depth, deepest) is none)
-  claim if succeeds {
-    gains(old self, self, Stop { bottle: old @stops.size + 1, depth })
-  } else {
-    self == old self
+pub fn Schedule.add(edit self, addition: Addition, deepest: Int) {
+  require if addition is :replacement(failed) { @stops.has(failed) and @has_misfired(failed) }
+  claim succeeds == may_add(old self, addition, deepest)
+  claim if succeeds { gains(old self, self, addition) } else { self == old self }
+
+  if @refusal(addition, deepest) is some(reason) { fail reason }
+  bottle = @stops.size + 1
+  new = match addition {
+    :extra(depth) => Stop { bottle, depth }
+    :replacement(failed) => Stop { ..failed, bottle, replaces: failed.bottle }
   }
 
-  if @refusal(depth, deepest) is some(reason) { fail reason }
-  ahead = @stops[@outcomes.size..].find_where(stop => stop.depth < depth)
-    else @stops.size - @outcomes.size
-  @stops.insert(@outcomes.size + ahead, Stop { bottle: @stops.size + 1, depth })
+  remaining = @stops[@outcomes.size..]
+  ahead = remaining.find_where(stop => stop.depth < new.depth) else remaining.size
+  @stops.insert(@outcomes.size + ahead, new)
+}
+
+fn Addition.depth(self) -> Depth {
+  match self {
+    :extra(depth) => depth
+    :replacement(failed) => failed.depth
+  }
 }
 
 pub fn Schedule.has_misfired(self, stop: Stop) -> Bool { @misfired.has(stop.bottle) }

@@ -40,6 +40,7 @@ fn stop_cells(ascent: Schedule, at: Size) -> List<Text> {
   }
 
   cells.push(if ascent.has_misfired(stop) { "yes" } else { "" })
+  cells.push(if stop.replaces is some(failed) { "{failed}" } else { "" })
   cells
 }
 

@@ -33,7 +33,7 @@ test "every bottle has a row, with what was measured and not what was planned" {
 
 test "rows stay in the bottles' order, and a misfire keeps its status" {
   var ascent = Schedule.new([Demand { request: Request { feature: :surface }, depth: 5 }], 2)
-  ascent.add(60, 100)
+  ascent.add(:extra(60), 100)
   ascent.record(:unsettled(none))
   ascent.mark_misfire(2)
   expect write(ascent).lines()[1..]

@@ -1,14 +1,14 @@
 // What the screen shows, and what each key does.
 import extra/term_ui as ui
 import extra/tui { Run, Style }
-import ./app { App, Question }
+import ./app { App, Question, Refused }
 import ./cast { keeps_ascent }
 import ./countdown
 import ./look
 import ./plot
 import ./profile { Depth }
 import ./reading { Dbar, Sensor }
-import ./schedule { Refusal, Schedule }
+import ./schedule { Schedule }
 import ./tables
 
 const side_columns = 37
@@ -49,7 +49,7 @@ pub fn show(edit app: App, source: Str) {
   })
 
   if app.cast.ascent is some(ascent) { sample_line(ascent, app.selected) }
-  if app.refusal is some(refusal) { refusal_line(refusal, app.cast.profile.depth()) }
+  if app.refused is some(refused) { refusal_line(refused, app.cast.profile.depth()) }
   status_line(app)
   keys(edit app, now)
   ui.key_help()
@@ -82,8 +82,8 @@ fn space_notice(app: App, now: Duration) {
 }
 
 // This isn't on the status line, where it would hide "Not saved", or be hidden by it.
-fn refusal_line(refusal: Refusal, deepest: Depth?) {
-  reason: Text = match refusal {
+fn refusal_line(refused: Refused, deepest: Depth?) {
+  reason: Text = match refused.reason {
     :no_spare => "there's no spare bottle"
     :outside_profile => if deepest is some(depth) {
       "the depth has to be a whole number from 1 to {depth} dbar"
@@ -92,9 +92,16 @@ fn refusal_line(refusal: Refusal, deepest: Depth?) {
     }
     :below_closed(closed) =>
       "it would take bottle {closed.bottle} back down from {closed.depth} dbar"
+    :replaced_by(bottle) => "bottle {bottle} already replaces it"
   }
 
-  ui.label("Can't add a stop: {reason}.", style: look.caution)
+  wish: Text = if refused.replaces is some(bottle) {
+    "replace bottle {bottle}"
+  } else {
+    "add a stop"
+  }
+
+  ui.label("Can't {wish}: {reason}.", style: look.caution)
 }
 
 fn status_line(app: App) {
@@ -176,6 +183,10 @@ fn ask(edit app: App, question: Question, now: Duration) {
     :misfire(stop) => (
       "Did bottle {stop.bottle} misfire?",
       "It will be marked for good. Its status and readings stay as they were recorded.",
+    )
+    :replace(failed) => (
+      "Replace it with bottle {schedule.stops.size + 1}?",
+      "Bottle {failed.bottle} misfired. This adds a stop at {failed.depth} dbar, with its request.",
     )
     :add_stop => return ask_for_depth(edit app, now)
   }

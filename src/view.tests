@@ -699,3 +699,45 @@ test "a misfire is marked only once it's confirmed, and keeps what was recorded"
     "│ 1 misfired",
   ])
 }
+
+test "a misfire can be replaced later, but only once" {
+  var desk = after_closing(2)
+  expect desk.press("xy").contains("Replace it with bottle 4?")
+  _ = desk.press(each("n", "\x1b"))
+
+  offer = desk.press("x")
+  expect offer.contains("Replace it with bottle 4?") and not offer.contains("misfire?")
+  expect has_rows(desk.press("y"), ["Close bottle 4", "4 50 50 dbar next", "1 spare left"])
+
+  before = copy desk.app.cast.ascent
+  expect desk.press("xy").contains("Can't replace bottle 2: bottle 4 already replaces it.")
+  expect desk.app.cast.ascent == before
+}
+
+test "the selection stays on a misfire, so another x can't mark its neighbor" {
+  var desk = at_triple_stop()
+  _ = desk.press(" ")
+  _ = desk.press_after(1s, " {up}{up}")
+  expect desk.press("xy").contains("Can't replace bottle 1: there's no spare bottle.")
+  expect desk.press("xy").contains("Can't replace bottle 1") and desk.app.schedule().misfired == [1]
+}
+
+test "an extra stop's replacement is extra too, and readings arrive while it's offered" {
+  var desk = with_spares()
+  _ = desk.press("a90\r y")
+  _ = desk.press("xy")
+  expect desk.move_through([95, 90]).contains("90.0 dbar")
+  expect has_rows(desk.press_after(1s, " y"), [
+    "4 90 extra misfired",
+    "5 90 extra next",
+    "0 spares left",
+  ])
+}
+
+test "Space records nothing while a misfire is asked about" {
+  var desk = after_closing(1)
+  expect desk.settle().contains(ready)
+  _ = desk.press("x y")
+  expect desk.press_after(1s, " ").contains("Replace it")
+  expect has_rows(desk.press("n "), ["2 50 50 dbar next", "Space ignored"])
+}
