@@ -1,8 +1,10 @@
 // A Session runs the view with no terminal.
+import json
 import ./cast { Cast }
 import ./feed { Batch }
 import ./plan
 import ./reading { Dbar, Line, Pressure, Reading }
+import ./sheet
 
 // An operator at the screen, with a feed that brings one reading each second.
 type Desk { app: App, session: ui.Session = ui.Session.new((80, 24)), now: Duration = 0s }
@@ -740,4 +742,165 @@ test "Space records nothing while a misfire is asked about" {
   _ = desk.press("x y")
   expect desk.press_after(1s, " ").contains("Replace it")
   expect has_rows(desk.press("n "), ["2 50 50 dbar next", "Space ignored"])
+}
+
+// A model of the spares, written from the ticket. It keeps a row for each bottle that has a stop,
+// and works out afresh which is next.
+
+type TypedDepth = Int where 0 <= it <= 14
+type Place = Int where 0 <= it <= 6
+
+type Order =
+  | close
+  | close_early
+  | skip
+  | add(TypedDepth)
+  | misfire(row: Place, is_marked: Bool, is_replaced: Bool)
+  | resume
+
+type Orders = List<Order> where it.size <= 16
+
+data Row {
+  request: Text,
+  depth: Int,
+  status: Text = "pending",
+  is_misfired: Bool = false,
+  replaces: Int? = none,
+}
+
+// Bottle `n` has row `n - 1`. `taken` has the bottles that were closed or skipped, in order.
+type Log { rows: List<Row>, taken: List<Int> = [] }
+
+fn Log.route(self) -> List<Int> {
+  remaining = List.filled_by(@rows.size, at => at + 1).filter(bottle => not @taken.has(bottle))
+  @taken + remaining.sorted_by(bottle => -@rows[bottle - 1].depth)
+}
+
+fn Log.next(self) -> Int? { @route().get(@taken.size) }
+
+fn Log.is_closed(self, bottle: Int) -> Bool { @rows[bottle - 1].status.ends_with("settled") }
+
+fn Log.finish(edit self, status: Str) {
+  bottle = @next() else return
+  @rows[bottle - 1].status = status
+  @taken.push(bottle)
+}
+
+// There are 7 bottles, and the profile reaches 13 dbar.
+fn Log.add(edit self, row: Row) -> Bool {
+  is_allowed = @rows.size < 7
+    and 1 <= row.depth <= 13
+    and @taken.all(bottle => not @is_closed(bottle) or row.depth <= @rows[bottle - 1].depth)
+    and (row.replaces is none or @rows.all(other => other.replaces != row.replaces))
+  if is_allowed { @rows.push(row) }
+  is_allowed
+}
+
+fn Desk.report_misfire(edit self, edit log: Log, row: Place, is_marked: Bool, is_replaced: Bool) {
+  _ = @press(up.repeat(7) + "\x1b[B".repeat(row))
+  selected = log.route()[min(row, log.rows.size - 1)]
+  screen = @press("x")
+  bottle = (log.taken + [selected]).last_where(each => log.is_closed(each)) else {
+    expect not screen.contains("misfire")
+    return
+  }
+
+  failed = copy log.rows[bottle - 1]
+  expect screen.contains("Did bottle {bottle} misfire?") == not failed.is_misfired
+  if not failed.is_misfired {
+    _ = @press(if is_marked { "y" } else { "n" })
+    if not is_marked { return }
+    log.rows[bottle - 1].is_misfired = true
+  }
+
+  var replaced = copy log
+  is_allowed = replaced.add(Row { request: failed.request, depth: failed.depth, replaces: bottle })
+  expect @screen().contains("Replace it with bottle {log.rows.size + 1}?") == is_allowed
+  expect @screen().contains("Can't replace bottle {bottle}:") == not is_allowed
+  _ = @press(if is_replaced { "y" } else { "n" })
+  if is_replaced { log = replaced }
+}
+
+fn Desk.obey(edit self, edit log: Log, order: Order) {
+  match order {
+    :close => {
+      depth = log.rows[(log.next() else return) - 1].depth
+      _ = @move_through([Dbar.units(depth * 1000); 3])
+      _ = @press(" ")
+      log.finish("settled")
+    }
+    :close_early => {
+      _ = @move_through([20])
+      _ = @press(" y")
+      log.finish("unsettled")
+    }
+    :skip => {
+      _ = @press("sy")
+      log.finish("skipped")
+    }
+    :add(depth) => {
+      is_added = log.add(Row { request: "extra", depth })
+      expect @press("a{depth}\r").contains("Can't add a stop") == not is_added
+    }
+    :misfire(row, is_marked, is_replaced) => @report_misfire(edit log, row, is_marked, is_replaced)
+    :resume => {
+      saved = json.encode(@app.cast.to_record() else panic("the ascent has begun"))
+      @app = App.new(Cast.resume(json.decode_saved<cast.Record>(saved)))
+    }
+  }
+}
+
+fn expect_as_logged(orders: [Order]) {
+  var desk = lowered_to(13, "bottles 7\nreserve 2\nsettle 2\n8 x2\n11")
+  var log = Log { rows: [11, 8, 8].map(depth => Row { request: "{depth} dbar", depth }) }
+  _ = desk.press("uy")
+  for order in orders {
+    desk.obey(edit log, order)
+    screen = desk.screen()
+    table_rows = log.route().map(bottle => {
+      row = log.rows[bottle - 1]
+      " {bottle} {row.depth} {row.request}"
+    })
+
+    expect has_rows(screen, table_rows.map(row => row[..]))
+    expect screen.contains("No more stops") == (log.next() is none)
+    expect screen.contains(" {(7 - log.rows.size).with_noun("spare", "spares")} left")
+
+    written = sheet.write(desk.app.schedule())
+    for at, row in log.rows {
+      line = written.lines()[at + 1]
+      expect line.starts_with("{at + 1},{row.request},{row.depth},{row.status},")
+      expect line.ends_with(
+        ",{if row.is_misfired { "yes" } else { "" }},{row.replaces.map(bottle => "{bottle}") else ""}"
+      )
+    }
+  }
+}
+
+test "the table and the sheet agree with the model, whatever is done with the spares" (
+  orders: Orders,
+) {
+  expect_as_logged(orders)
+}
+
+// A quick run's few generated lists seldom use up the spares.
+test "and until there are none left" {
+  expect_as_logged([
+    :skip,
+    :add(13),
+    :close_early,
+    :misfire(0, true, true),
+    :skip,
+    :misfire(1, true, true),
+    :resume,
+    :close,
+    :close,
+    :misfire(3, true, true),
+    :add(9),
+    :add(1),
+    :misfire(4, true, true),
+    :add(1),
+    :close,
+    :close,
+  ])
 }
