@@ -1,5 +1,6 @@
 // Runs the built program, PROGRAM, on a real terminal and the largest cast: 12,000 dbar at 24
-// readings a second, with 99 bottles, after a false start that's just as long.
+// readings a second, with 99 bottles, after a false start that's just as long. Then it takes
+// that descent again, with all but one of the bottles given their stops on the way up.
 import exec
 import io
 import net
@@ -68,6 +69,28 @@ fn run_program<E>(operate: fn(net.Conn, edit tui.Pane) fails E) {
   if not exec.wait_for_end(child) is :exited(0) { panic("it didn't end cleanly") }
 }
 
+fn use_every_spare() {
+  io.remove("cast/cast.json")
+  io.save("deep.plan", "bottles 99\nreserve 98\nbottom\n")
+  run_program((terminal, edit screen) => {
+    wait_for(terminal, edit screen, "287,976 kept")
+    terminal.add("uy".bytes)
+    for depth in 11_904..=12_000 {
+      terminal.add("a{depth}\r".bytes)
+      wait_for(terminal, edit screen, " {12_001 - depth} spare")
+    }
+
+    terminal.add(" yxyy".bytes)
+    wait_for(terminal, edit screen, "Bottle 99 at 12000 dbar")
+  })
+
+  run_program((terminal, edit screen) => wait_for(terminal, edit screen, "0 spares left"))
+  sheet = io.read_text("cast/bottles.csv")
+  if not sheet.ends_with(",yes,\n99,extra,12000,pending,,,,,,,98\n") {
+    panic("the sheet is wrong: {sheet}")
+  }
+}
+
 fn main() {
   write_inputs()
 
@@ -101,4 +124,6 @@ fn main() {
       or not sheet.contains("\n1,bottom,11998,settled,12031.000,11998.000,") {
     panic("the sheet is wrong: {sheet}")
   }
+
+  use_every_spare()
 }
