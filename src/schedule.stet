@@ -189,16 +189,34 @@ pub fn Schedule.new(
   Schedule { bottles, reserve, demands, stops }
 }
 
+type Numbers = List<Bottle> where it.size == 99 and every at, bottle in it { bottle == at + 1 }
+
+const all_bottles: Numbers = List.filled_by(99, at => at + 1)
+
+// `upgrade` calls this, so it has no loop and no guard. With either, the prover can't show that a
+// saved record reads back.
 fn numbered(shares: [Share]) -> List<Stop> {
   proved require shares.size <= 99
   claim result.size == shares.size and planned(result) == shares
   claim every at, stop in result { stop.bottle == at + 1 }
 
-  List.filled_by(shares.size, at => Stop {
-    bottle: at + 1,
-    depth: shares[at].depth,
-    demand: shares[at].demand,
-  })
+  proof numbers_in_order(shares, all_bottles)
+  all_bottles.filter_map(bottle => planned_stop(shares, bottle))
+}
+
+fn planned_stop(shares: [Share], bottle: Bottle) -> Stop? {
+  share = try shares.get(bottle - 1)
+  Stop { bottle, depth: share.depth, demand: share.demand }
+}
+
+proof fn numbers_in_order(shares: [Share], bottles: [Bottle]) {
+  require shares.size <= 99, every at, bottle in bottles { bottle == at + 1 }
+
+  spec stops = bottles.filter_map(bottle => planned_stop(shares, bottle))
+  claim stops.size == min(shares.size, bottles.size) and planned(stops) == shares[..stops.size]
+  claim every at, stop in stops { stop.bottle == at + 1 }
+
+  if bottles.size > 0 { numbers_in_order(shares, bottles[..bottles.size - 1]) }
 }
 
 pub fn Schedule.next(self) -> Stop? { @stops.get(@outcomes.size) }
