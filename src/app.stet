@@ -1,7 +1,8 @@
 // The state of the interface, and what the operator can do to it. There are no ports here, so the
 // caller says what time it is.
 import ./cast {
-  Cast, has_next_stop, is_settled, keeps_ascent, misfires, recorded, settled_count, stops_of,
+  Cast, adds_safely, has_next_stop, is_added_if_allowed, is_settled, keeps_ascent, misfires,
+  recorded, settled_count, stops_of,
 }
 import ./feed { Batch }
 import ./plan
@@ -61,7 +62,9 @@ pub type App {
 }
   // The proposal is never out of date.
   claim if @cast.ascent is none { @proposal == @cast.proposal() }
-  claim every method { keeps_ascent(old @cast, @cast) }
+  claim every method {
+    keeps_ascent(old @cast, @cast) and adds_safely(old @cast, @cast)
+  }
 
   // Nothing is recorded unless the operator says so, and only `press_space` records one as
   // settled.
@@ -235,6 +238,26 @@ pub fn App.answer(edit self, is_yes: Bool) {
     } else {
       old @cast.profile
     }
+
+  // A stop is added only as it's confirmed, and then exactly when the rules allow it.
+  claim if is_yes and old @question is some(:replace(failed)) {
+    is_added_if_allowed(old @cast, @cast, :replacement(failed))
+  } else if is_yes
+      and old @question is some(:add_stop)
+      and plan.parse_depth((old @typed_depth).trim()) is some(depth) {
+    is_added_if_allowed(old @cast, @cast, :extra(depth))
+  } else {
+    old @cast.ascent is none or stops_of(@cast) == stops_of(old @cast)
+  }
+
+  // Only the bottle that was asked about is marked.
+  claim if is_yes and old @question is some(:misfire(failed)) and old @cast.ascent is not none {
+    every bottle: Bottle {
+      misfires(@cast).has(bottle) == (bottle == failed.bottle or misfires(old @cast).has(bottle))
+    }
+  } else {
+    misfires(@cast) == misfires(old @cast)
+  }
 
   // The ascent fixes the stops that were on the screen.
   claim if is_yes and old @question is some(:begin_ascent) { @cast.ascent == (old self).schedule() }

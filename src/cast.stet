@@ -6,7 +6,8 @@ import ./plan { Plan }
 import ./profile { Depth, Profile, keeps_readings, waterline }
 import ./reading { Dbar, Reading, Seconds }
 import ./schedule {
-  Addition, Bottle, Outcome, Refusal, Schedule, Stop, continues, is_safe_depth, planned,
+  Addition, Bottle, Outcome, Refusal, Schedule, Stop, continues, gains, is_safe_depth, may_add,
+  planned,
 }
 import ./track { Band, Track, has_stayed, is_left, is_trusted, max_step }
 
@@ -320,12 +321,26 @@ fn record_next(edit ascent: Schedule?, outcome: Outcome) {
   if edit ascent is some(begun) and begun.next() is not none { begun.record(outcome) }
 }
 
+// The stop has been added if the rules allow it, and otherwise the ascent is as it was.
+pub spec fn is_added_if_allowed(before: Cast, after: Cast, addition: Addition) -> Bool {
+  if before.ascent is some(earlier) and may_add(earlier, addition, before.profile.depth() else 0) {
+    after.ascent is some(later) and gains(earlier, later, addition)
+  } else {
+    after.ascent == before.ascent
+  }
+}
+
 pub fn Cast.refusal(self, addition: Addition) -> Refusal? {
   (try @ascent).refusal(addition, @profile.depth() else 0)
 }
 
 // Gives a spare bottle a stop, or fails with the reason why it can't.
 pub fn Cast.add_stop(edit self, addition: Addition) {
+  claim is_added_if_allowed(old self, self, addition)
+  claim if old @ascent is some(earlier) {
+    succeeds == may_add(earlier, addition, @profile.depth() else 0)
+  }
+
   if edit @ascent is some(ascent) { ascent.add(addition, @profile.depth() else 0) }
 }
 

@@ -1,4 +1,5 @@
 import ./cast { Record }
+import ./plan { Request }
 
 test "whatever the last version saved is read, with its bottles numbered in order" (
   demands: List<Demand>,
@@ -17,4 +18,24 @@ test "whatever the last version saved is read, with its bottles numbered in orde
     depth: shares[at].depth,
     demand: shares[at].demand,
   })
+}
+
+test "a saved schedule that breaks a rule of the spares is refused" {
+  var schedule = Schedule.new([Demand { request: Request { feature: :surface }, depth: 5 }], 3, 2)
+  schedule.record(:unsettled(none))
+  schedule.mark_misfire(1)
+  schedule.add(:replacement(schedule.stops[0]), 100)
+  schedule.add(:extra(4), 100)
+  saved = json.encode(schedule)
+  expect json.decode<Schedule>(saved) == schedule
+
+  (sound, broken) = each(
+    (`"bottle":3`, `"bottle":2`),
+    (`"bottle":2,"depth":5`, `"bottle":2,"depth":6`),
+    (`"depth":4`, `"depth":4,"replaces":1`),
+    (`"demand":0,"replaces":1`, `"demand":1,"replaces":1`),
+    (`"misfired":[1]`, `"misfired":[]`),
+    (`"misfired":[1]`, `"misfired":[1,2]`),
+  )
+  expect json.decode<Schedule>(saved.replace(sound, broken)) fails json.Error { .. }
 }
