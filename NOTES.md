@@ -91,6 +91,8 @@ Added stops and misfires
 Saving
 - A resumed ascent uses the plan that it began with, and doesn't read the plan file. A record or a
   saved `r` that can't be read stops the program from starting, and is left as it is.
+- A folder from before stops could be added is saved again in the new form as soon as it's resumed,
+  and the earlier program then refuses it.
 - A descent is rebuilt from the feed, without the readings from before the latest `r`. If the feed no
   longer has the 4 KB that it ended with then, it has been replaced, and is read whole.
 - The screen goes on during a save, and says "Not saved" until the folder has all that it shows. A

@@ -9,7 +9,7 @@ pressure in decibars (dbar), each of which is about a metre.
 
 That lowers a frame from a simulated ship, at 16 times real speed. Watch the layers appear, and press
 `u` and `y` when the winch stops at 1,000 dbar. The winch driver then goes to each stop. Press Space
-whenever the screen says READY.
+whenever the screen says READY. Two bottles are kept spare, so you can try `a` and `x`.
 
 | Key | |
 |-|-|
@@ -70,10 +70,11 @@ bottle that's already marked, `x` offers just the replacement. None is replaced 
 replacement can itself misfire and be replaced.
 
 **The folder** gets `bottles.csv`, which says what each bottle was meant for and what it sampled, and
-`cast.json`, which also has the profile. Both are saved after each bottle, added stop and misfire. After an `r`, it also gets
-`restart.json`, which says where in the feed the profile begins. A feed with one of those three names
-is refused, wherever it is. If the program stops, run the same command to carry on. Each cast needs
-its own folder. Each of these is safe once the screen no longer says "Not saved".
+`cast.json`, which also has the profile. Both are saved after each bottle, added stop and misfire.
+After an `r`, it also gets `restart.json`, which says where in the feed the profile begins. A feed
+with one of those three names is refused, wherever it is. If the program stops, run the same command
+to carry on. Each cast needs its own folder. A bottle, an added stop, a mark or an `r` is safe once
+the screen no longer says "Not saved".
 
 ## Limits
 - A false pressure partway down enters the profile if it lasts until the frame could have sunk there.
@@ -94,15 +95,26 @@ its own folder. Each of these is safe once the screen no longer says "Not saved"
 
 ## What's proved
 **The stops**
-- Each bottle has at most one stop, and the stops run from deep to shallow. Once the ascent has
-  begun, no key or reading changes a stop, or anything that was recorded for a bottle.
-- The ascent takes the stops that were on offer when it began, and those are always up to date with
-  the profile. Each is at the depth where its request's feature was located.
-- A request whose feature was found goes short only if more important requests hold all of the other
-  bottles. None gets more than it asked for.
+- Each bottle has at most one stop, and the remaining stops run from deep to shallow. Once the ascent
+  has begun, no key or reading changes a stop's bottle, request or depth, or a recorded status or
+  reading, or takes a misfire's mark off.
+- The ascent begins with the stops that were on offer, and those are always up to date with the
+  profile. Each is at the depth where its request's feature was located, and none has a bottle from
+  the reserve.
+- A request whose feature was found goes short then only if more important requests hold all of the
+  other bottles outside the reserve. None gets more than it asked for.
 - No stop is deeper than the profile, or outside its request's range. The surface, the bottom and
   fixed depths are where the table above says. Which depth is a layer's, or the mixed layer's base,
   is only tested, against a plain model and on made-up profiles. No real cast has been tried.
+
+**The spares**
+- No stop is added deeper than the profile, or than the stop of a closed bottle.
+- A stop is added only when the operator confirms it, and then exactly if its depth is allowed, there's
+  a spare, and no bottle would be replaced twice. It gets the lowest-numbered spare, and comes after
+  all that remain at its depth or below. A replacement has the request and depth of a bottle that's
+  marked as misfired.
+- Only a closed bottle is marked, and only the one that the operator confirms. Which bottle `x` asks
+  about, when a question is offered, and reading the typed depth are only tested.
 
 **The calls**
 - A bottle is ready exactly when the feed is live and an unbroken run of readings has kept the frame
@@ -128,19 +140,19 @@ its own folder. Each of these is safe once the screen no longer says "Not saved"
   and can put the bottom stop deeper than the frame has been.
 
 **The record**
-- When the screen closes, either the plan, the profile, the stops and every outcome have been
-  written, or the program fails. Resuming from what was written gives them all back. On the way
+- When the screen closes, either the plan, the profile, the stops and every outcome and mark have
+  been written, or the program fails. Resuming from what was written gives them all back. On the way
   down, the same goes for the latest `r` and its place in the feed.
 - A record or a saved `r` that can't be read is never taken for a new cast, and a practice cast writes
   no file.
-- It's only tested that each bottle and each `r` is saved at once and in the right file, that the
-  screen says "Not saved" until then, and that it outlasts a kill, a power cut or a failing disk. So is
-  which feeds are refused.
+- It's only tested that each bottle, added stop, mark and `r` is saved at once and in the right file,
+  that the screen says "Not saved" until then, and that it outlasts a kill, a power cut or a failing
+  disk. So are which feeds are refused, and resuming a folder from before stops could be added.
 
 The proofs stop short of the screen. What's drawn, and which key does what, are only tested, partly
 against a plain model. So are reading the plan, writing the bottle sheet, and locking the folder. When
-a record is resumed, its stops are checked then against the rules on order and priority, but its
-features aren't located again. Nothing is proved about a call that panics.
+a record is resumed, its stops are checked then against the rules on order, priority and replacement,
+but its features aren't located again. Nothing is proved about a call that panics.
 
 ## Where things are
 | In src/ | |
