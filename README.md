@@ -14,7 +14,7 @@ whenever the screen says READY. Two bottles are kept spare, so you can try `a` a
 | Key | |
 |-|-|
 | `r` | Start the profile again, as after a soak. It's only offered on the way down |
-| `u` | End the descent, and fix the stops |
+| `u` | End the descent, and fix the requests' stops |
 | Space | Record that the next bottle has been closed. If it wasn't ready, this asks first. A Space within a second of the last is ignored |
 | `s` | Skip the next stop |
 | `a` | Add a stop for a spare bottle, on the way up. Type its depth, and press Enter, or Escape to cancel |
