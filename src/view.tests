@@ -797,11 +797,11 @@ fn Log.add(edit self, row: Row) -> Bool {
 }
 
 fn Desk.report_misfire(edit self, edit log: Log, row: Place, is_marked: Bool, is_replaced: Bool) {
-  _ = @press(up.repeat(7) + "\x1b[B".repeat(row))
+  before = @press(up.repeat(7) + "\x1b[B".repeat(row))
   selected = log.route()[min(row, log.rows.size - 1)]
   screen = @press("x")
   bottle = (log.taken + [selected]).last_where(each => log.is_closed(each)) else {
-    expect not screen.contains("misfire")
+    expect screen == before
     return
   }
 
