@@ -1,13 +1,14 @@
 # Notes
 
 ## Open questions
-- **Should a bottle that was closed above its stop limit the added stops to where it really was?** The
-  limit is its stop, as the ticket says. So if the bottle for 80 dbar is closed unsettled at 30, a stop
-  can still be added at 70, which takes that sample back down.
+- **Should `m` take a stop above another that remains?** The ticket refuses only what `a` would, so it
+  does, and the stop is called in its new place by depth, which keeps rule 2. But the other is then
+  next, so `m` is about that one. After a slip such as 5 for 56, the first can't be moved back until
+  it's next again.
 
 ## What must always hold
-1. A bottle gets one stop at most. Its number, request and depth never change, and nor do its recorded
-   status and reading. A misfire's mark is never taken off.
+1. A bottle gets one stop at most. Its number and request never change, and nor do its recorded status
+   and reading. Its depth is fixed once it's closed or skipped. A misfire's mark is never taken off.
 2. The remaining stops always run from deep to shallow.
 3. A bottle is called ready only after the frame has stayed within its own depth band for the full
    settling time.
@@ -15,17 +16,19 @@
 5. A reading taken while the roll reverses the descent never enters the profile.
 6. Of the bottles that aren't in reserve, no request gets one at `u` while a more important one, whose
    feature was found, goes short. After that, the operator decides who gets a spare.
-7. Stopping and starting the program doesn't lose the record of a closed bottle, an added stop or a
-   misfire.
+7. Stopping and starting the program doesn't lose the record of a closed bottle, an added stop, a
+   misfire or a move that was saved.
 8. Nothing is saved over the feed.
 9. A held or bounced Space records one bottle at most.
 10. Nothing but a confirmed `r` takes readings out of the profile, and nothing does once the ascent
     has begun.
 11. After a confirmed `r`, no earlier reading has any part in the profile or the stops, even if the
     program is started again.
-12. No stop is ever added deeper than the profile, or than the stop of a closed bottle. "Closed" means
-    recorded as settled or unsettled, even if it misfired.
+12. No stop is ever added or moved deeper than the profile, or than the stop of a closed bottle.
+    "Closed" means recorded as settled or unsettled, even if it misfired.
 13. Only a bottle that misfired is replaced, and none is replaced twice.
+14. A move changes no other stop's depth, no bottle's number or request, and nothing that has been
+    recorded.
 
 ## Other rules
 Readings
@@ -70,7 +73,7 @@ Bottles
 - At `u`, bottles are numbered from the deepest stop. At one depth the more important comes first, and
   one wait serves them all.
 - A bottle that the requests didn't need is spare too. A skipped one gets no other stop, and doesn't
-  limit the depth of an added one.
+  limit the depth of an added or moved one.
 - A bottle that wasn't ready when Space was pressed is recorded as unsettled, with the reading from
   that moment. It has no reading if the feed wasn't live, its run was under 1 s long, or the frame
   can't have sunk so far.
@@ -78,21 +81,23 @@ Bottles
   was ignored, or came during a question or the descent. "Space ignored" shows for 2 s.
 - A Space that waited while the screen stood still is ignored if it may have come within that second.
 
-Added stops and misfires
+Added stops, moves and misfires
 - All that's typed for a depth counts, except Space. So `6.5` is refused, and isn't taken for 65.
-- A refusal ends the question. Its reason has a line of its own, until the next `a` or `x`, or until a
-  bottle is recorded or skipped.
-- Adding a stop or marking a misfire leaves the same row of the table selected.
+- A refusal ends the question. Its reason has a line of its own, until the next `a`, `m` or `x`, or
+  until a bottle is recorded or skipped.
+- Adding or moving a stop, or marking a misfire, leaves the same row of the table selected.
+- A moved stop comes before any others at its new depth, so a move to its own depth changes nothing.
 - A misfired bottle still counts as settled or unsettled in the closing summary.
 - A bottle whose replacement was skipped has still been replaced, so `x` offers no other. `a` can add
   a stop at that depth.
-- The practice winch goes no deeper than 1,000 dbar, even for a stop that's added below that.
+- The practice winch goes no deeper than 1,000 dbar, even for a stop that's added or moved below that.
 
 Saving
 - A resumed ascent uses the plan that it began with, and doesn't read the plan file. A record or a
   saved `r` that can't be read stops the program from starting, and is left as it is.
 - A folder from before stops could be added is saved again in the new form as soon as it's resumed,
-  and the earlier program then refuses it.
+  and the earlier program then refuses it. A program from before `m` refuses a folder in which a
+  request's stop has been moved.
 - A descent is rebuilt from the feed, without the readings from before the latest `r`. If the feed no
   longer has the 4 KB that it ended with then, it has been replaced, and is read whole.
 - The screen goes on during a save, and says "Not saved" until the folder has all that it shows. A

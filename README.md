@@ -85,6 +85,8 @@ the screen no longer says "Not saved".
   missing, only what had been read is left out.
 - The descent isn't saved, but rebuilt from the feed. If both the deck unit's file and the program are
   started again on the way down, the profile has only what's in the new file.
+- A closed bottle counts by its stop, and not by where it really closed. So if the bottle for 80 dbar
+  is closed unsettled at 30, a later stop can still be put at 70, which takes that sample back down.
 - If a sensor fails, an extreme may be found where it failed.
 - The feed's header isn't read, so nothing notices if two columns are swapped.
 - A line is taken to be as new as its arrival. If the feed runs late, READY is that far behind too.
