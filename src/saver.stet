@@ -17,12 +17,13 @@ pub type Ledger {
   // What to save next. It makes all that was asked for before it needless, so it takes its place.
   waiting: Progress? = none,
   is_writing: Bool = false,
-  // What this run last saved.
+  // What this run last saved, until another save begins. Even one that fails may overwrite it.
   saved: Progress? = none,
   // Why the latest save failed.
   problem: Text? = none,
 }
-  claim every method except [succeed] { @saved == old @saved }
+  claim if @is_writing { @saved is none }
+  claim every method except [succeed] { @saved == old @saved or @saved is none }
 
 pub fn Ledger.new() -> Ledger {
   claim result.saved is none
@@ -31,15 +32,18 @@ pub fn Ledger.new() -> Ledger {
 }
 
 pub fn Ledger.ask(edit self, progress: Progress) {
-  claim @has_saved(progress) or @waiting == progress
+  // Nothing that was asked for earlier is left to land on it.
+  claim if @has_saved(progress) { @is_idle() } else { @waiting == progress }
 
-  if @has_saved(progress) { return }
-  @waiting = progress
+  @waiting = if @has_saved(progress) { none } else { progress }
   changed.wake_all()
 }
 
 fn Ledger.begin(edit self) -> Progress? {
+  claim if result is not none { @saved is none }
+
   @is_writing = @waiting is not none
+  if @is_writing { @saved = none }
   @waiting.take()
 }
 
