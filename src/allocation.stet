@@ -18,12 +18,18 @@ pub spec fn given_to(shares: [Share], demand: Int) -> Int {
   shares.count(share => share.demand == demand)
 }
 
-// Each share is at its feature's depth, and no request gets more than it asked for. One that was
-// found goes short only if every bottle is taken, and then by more important requests.
+// Each share is at its feature's depth, and they went by priority.
 pub spec fn is_fair(shares: [Share], demands: [Demand], bottles: Int) -> Bool {
+  is_by_priority(shares, demands, bottles)
+    and every share in shares { demands[share.demand].depth == share.depth }
+}
+
+// Only a request that was found gets a share, and none gets more than it asked for. One goes short
+// only if every bottle is taken, and then by more important requests.
+pub spec fn is_by_priority(shares: [Share], demands: [Demand], bottles: Int) -> Bool {
   shares.size <= bottles
     and (every share in shares {
-      share.demand < demands.size and demands[share.demand].depth == share.depth
+      share.demand < demands.size and demands[share.demand].depth is not none
     })
     and (every i, demand in demands { given_to(shares, i) <= demand.request.wanted })
     and (every i, demand in demands {

@@ -1,7 +1,7 @@
 // The state of the interface, and what the operator can do to it. There are no ports here, so the
 // caller says what time it is.
 import ./cast {
-  Cast, adds_safely, has_next_stop, is_added_if_allowed, is_settled, keeps_ascent, misfires,
+  Cast, has_next_stop, is_added_if_allowed, is_settled, keeps_ascent, misfires, places_safely,
   recorded, settled_count, stops_of,
 }
 import ./feed { Batch }
@@ -63,7 +63,7 @@ pub type App {
   // The proposal is never out of date.
   claim if @cast.ascent is none { @proposal == @cast.proposal() }
   claim every method {
-    keeps_ascent(old @cast, @cast) and adds_safely(old @cast, @cast)
+    keeps_ascent(old @cast, @cast) and places_safely(old @cast, @cast)
   }
 
   // Nothing is recorded unless the operator says so, and only `press_space` records one as

@@ -7,7 +7,7 @@ import ./profile { Depth, Profile, keeps_readings, waterline }
 import ./reading { Dbar, Reading, Seconds }
 import ./schedule {
   Addition, Bottle, Outcome, Refusal, Schedule, Stop, continues, gains, is_safe_depth, may_add,
-  planned,
+  moves, planned,
 }
 import ./track { Band, Track, has_stayed, is_left, is_trusted, max_step }
 
@@ -50,9 +50,11 @@ pub type Cast {
   // There's no other way to record a bottle as settled.
   claim every method except [close_if_ready] { settled_count(self) == settled_count(old self) }
 
-  // Nor is there another way to add a stop, and none is added below the profile or a sample.
-  claim every method except [begin_ascent, add_stop] { stops_of(self) == stops_of(old self) }
-  claim every method { adds_safely(old self, self) }
+  // Nor is there another way to add or move a stop, and none is put below the profile or a sample.
+  claim every method except [begin_ascent, add_stop, move_stop] {
+    stops_of(self) == stops_of(old self)
+  }
+  claim every method { places_safely(old self, self) }
 
   claim every method except [mark_misfire] { misfires(self) == misfires(old self) }
 
@@ -68,7 +70,7 @@ pub spec fn keeps_ascent(before: Cast, after: Cast) -> Bool {
   }
 }
 
-pub spec fn adds_safely(before: Cast, after: Cast) -> Bool {
+pub spec fn places_safely(before: Cast, after: Cast) -> Bool {
   if before.ascent is some(earlier) {
     every stop in stops_of(after) {
       earlier.stops.has(stop) or is_safe_depth(earlier, stop.depth, before.profile.depth() else 0)
@@ -342,6 +344,29 @@ pub fn Cast.add_stop(edit self, addition: Addition) {
   }
 
   if edit @ascent is some(ascent) { ascent.add(addition, @profile.depth() else 0) }
+}
+
+// The next stop has been moved if the depth is safe, and otherwise the ascent is as it was.
+pub spec fn is_moved_if_allowed(before: Cast, after: Cast, depth: Depth) -> Bool {
+  if before.ascent is some(earlier)
+      and has_next_stop(before)
+      and is_safe_depth(earlier, depth, before.profile.depth() else 0) {
+    after.ascent is some(later) and moves(earlier, later, depth)
+  } else {
+    after.ascent == before.ascent
+  }
+}
+
+// Gives the next stop a new depth, or fails with the reason why it can't.
+pub fn Cast.move_stop(edit self, depth: Depth) {
+  claim is_moved_if_allowed(old self, self, depth)
+  claim if old @ascent is some(earlier) and has_next_stop(old self) {
+    succeeds == is_safe_depth(earlier, depth, @profile.depth() else 0)
+  }
+
+  if edit @ascent is some(ascent) and ascent.next() is not none {
+    ascent.move_next(depth, @profile.depth() else 0)
+  }
 }
 
 pub fn Cast.mark_misfire(edit self, bottle: Bottle) {

@@ -198,12 +198,52 @@ test "a closed bottle limits the depth of an added stop, and a skipped one doesn
   expect cast.route() == [(1, 15), (2, 10), (3, 5), (4, 15)] and cast.call(true) == Call.haul(5)
 }
 
+test "a moved stop needs no spare, and falls behind just those that are then deeper" {
+  var cast = ascending("bottles 4\n15\n10 x2\n5")
+  (depth, route): (Depth, List<(Int, Int)>) = each(
+    (20, [(1, 20), (2, 10), (3, 10), (4, 5)]),
+    (10, [(1, 10), (2, 10), (3, 10), (4, 5)]),
+    (9, [(2, 10), (3, 10), (1, 9), (4, 5)]),
+    (1, [(2, 10), (3, 10), (4, 5), (1, 1)]),
+  )
+  cast.move_stop(depth)
+  expect cast.route() == route
+}
+
+test "a move to a stop's own depth changes nothing" {
+  var cast = ascending("bottles 2\n10 x2")
+  before = copy cast.ascent
+  cast.move_stop(10)
+  expect cast.ascent == before
+}
+
+test "the profile and a closed bottle limit a move, and a skipped one doesn't" {
+  var cast = ascending("bottles 3\n15\n10\n5")
+  expect cast.move_stop(21) fails :outside_profile
+  cast.close_unsettled(none)
+  cast.skip_stop()
+  expect cast.move_stop(16) fails :below_closed(Stop { bottle: 1, .. })
+  cast.move_stop(15)
+  expect cast.route() == [(1, 15), (2, 10), (3, 15)]
+}
+
 // A model of the rules, written from SPEC.md and NOTES.md, which keeps every reading.
 
 type Interval = Int where -1 <= it <= 5  // in half seconds
 type Shift = Int where -8 <= it <= 8     // in half decibars
-type Step = scan(Interval, Shift) | hover | spike | glitch | go_up | close | skip | add(AddedDepth)
-type AddedDepth = Int where 6 <= it <= 13
+
+type Step =
+  | scan(Interval, Shift)
+  | hover
+  | spike
+  | glitch
+  | go_up
+  | close
+  | skip
+  | add(TypedDepth)
+  | move(TypedDepth)
+
+type TypedDepth = Int where 6 <= it <= 13
 
 // Returns the readings at the end of `all` that have no gap or jump among them.
 fn model_run(all: [Reading]) -> [Reading] {
@@ -262,7 +302,7 @@ test "a cast agrees with the model, whatever the frame and the operator do" (ste
       :hover => [(2, 0), (2, 0), (1, 0)]
       :spike => [(1, 400), (1, -400)]
       :glitch => [(1, 30), (2, 1), (1, -31)]
-      :go_up | :close | :skip | :add(_) => []
+      :go_up | :close | :skip | :add(_) | :move(_) => []
     }
 
     for (interval, shift) in scans {
@@ -296,6 +336,16 @@ test "a cast agrees with the model, whatever the frame and the operator do" (ste
           and closed.all(earlier => depth <= earlier) {
         left = (left + [depth]).sorted().reversed()
         spares -= 1
+      }
+    }
+
+    if step is :move(depth) {
+      cast.move_stop(depth) catch _ {}
+      if edit stops is some(left)
+          and not left.is_empty()
+          and kept.any(reading => reading.pressure.units + 500 >= depth * 1000)
+          and closed.all(earlier => depth <= earlier) {
+        left = (left[1..] + [depth]).sorted().reversed()
       }
     }
 

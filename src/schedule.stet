@@ -1,6 +1,6 @@
 // The stops of the ascent, and what has happened at each.
 import json { Json }
-import ./allocation { Demand, Share, is_deep_to_shallow, is_fair }
+import ./allocation { Demand, Share, is_by_priority, is_deep_to_shallow, is_fair }
 import ./plan { BottleCount, Reserve }
 import ./profile { Depth }
 import ./reading { Reading }
@@ -26,7 +26,7 @@ pub data Stop {
 // What the operator wants a spare bottle for. A replacement has the stop of the one that misfired.
 pub type Addition = extra(Depth) | replacement(Stop)
 
-// Why a stop can't be added.
+// Why a stop can't be added or moved.
 pub type Refusal = no_spare | outside_profile | below_closed(Stop) | replaced_by(Bottle)
 
 // The stops are in the order that they're taken, and those beyond the last outcome remain.
@@ -44,7 +44,7 @@ pub type Schedule {
   // allow(slow-guard): as above.
   claim is_in_order(@stops, @outcomes)
   // allow(slow-guard): as above.
-  claim is_fair(planned(@stops), @demands, @bottles - @reserve)
+  claim is_by_priority(planned(@stops), @demands, @bottles - @reserve)
   // allow(slow-guard): as above.
   claim every bottle in @misfired { is_closed(@stops, @outcomes, bottle) }
   // allow(slow-guard): as above.
@@ -53,7 +53,7 @@ pub type Schedule {
     if stop.demand is some(demand) { demand < @demands.size }
   }
   claim every method { continues(old self, self) }
-  claim every method except [add] { @stops == old @stops }
+  claim every method except [add, move_next] { @stops == old @stops }
   claim every method except [mark_misfire] { @misfired == old @misfired }
 
 pub Schedule is Json {
@@ -114,7 +114,7 @@ spec fn replaces_once(stops: [Stop], misfired: [Bottle]) -> Bool {
   }
 }
 
-// What the plan's requests were given when the ascent began.
+// What the plan's requests were given when the ascent began, and where those stops are now.
 pub spec fn planned(stops: [Stop]) -> [Share] {
   stops.filter_map(stop => if stop.replaces is none and stop.demand is some(demand) {
     Share { depth: stop.depth, demand }
@@ -123,12 +123,14 @@ pub spec fn planned(stops: [Stop]) -> [Share] {
   })
 }
 
-// No bottle has been given another stop, and nothing that was recorded has changed.
+// No bottle has lost its stop or its request, and nothing that was recorded has changed.
 pub spec fn continues(earlier: Schedule, later: Schedule) -> Bool {
   later.bottles == earlier.bottles
     and later.reserve == earlier.reserve
     and later.demands == earlier.demands
-    and (every stop in earlier.stops { later.stops.has(stop) })
+    and (every stop in earlier.stops {
+      any kept in later.stops { kept == Stop { ..stop, depth: kept.depth } }
+    })
     and (every bottle in earlier.misfired { later.misfired.has(bottle) })
     and later.outcomes.size >= earlier.outcomes.size
     and later.outcomes[..earlier.outcomes.size] == earlier.outcomes
@@ -168,6 +170,22 @@ pub spec fn gains(earlier: Schedule, later: Schedule, addition: Addition) -> Boo
     }
 }
 
+// The only change is the next stop's depth. It falls behind just those that are now deeper.
+pub spec fn moves(earlier: Schedule, later: Schedule, depth: Depth) -> Bool {
+  next = earlier.outcomes.size
+  later.outcomes == earlier.outcomes
+    and later.misfired == earlier.misfired
+    and later.stops.size == earlier.stops.size
+    and any at in next..earlier.stops.size {
+      later.stops[at] == Stop { ..earlier.stops[next], depth }
+        and later.stops[..at] == earlier.stops[..next] + earlier.stops[next + 1..at + 1]
+        and later.stops[at + 1..] == earlier.stops[at + 1..]
+        and every other in next + 1..earlier.stops.size {
+          (other <= at) == (earlier.stops[other].depth > depth)
+        }
+    }
+}
+
 spec fn is_as_asked(stop: Stop, addition: Addition) -> Bool {
   match addition {
     :extra(depth) => stop.depth == depth and stop.demand is none and stop.replaces is none
@@ -184,6 +202,7 @@ pub fn Schedule.new(
   require reserve < bottles
   claim result.demands == demands and result.bottles == bottles and result.reserve == reserve
   claim result.outcomes.is_empty() and result.stops.size <= bottles - reserve
+  claim is_fair(planned(result.stops), demands, bottles - reserve)
 
   stops = numbered(allocation.assign(demands, bottles - reserve))
   Schedule { bottles, reserve, demands, stops }
@@ -250,8 +269,13 @@ pub fn Schedule.refusal(self, addition: Addition, deepest: Int) -> Refusal? {
     return :replaced_by(other.bottle)
   }
 
-  depth = addition.depth()
   if @spares() == 0 { return :no_spare }
+  @depth_refusal(addition.depth(), deepest)
+}
+
+fn Schedule.depth_refusal(self, depth: Depth, deepest: Int) -> Refusal? {
+  claim (result is none) == is_safe_depth(self, depth, deepest)
+
   if depth > deepest { return :outside_profile }
   if @last_closed() is some(closed) and depth > closed.depth { return :below_closed(closed) }
   none
@@ -280,6 +304,19 @@ fn Addition.depth(self) -> Depth {
     :extra(depth) => depth
     :replacement(failed) => failed.depth
   }
+}
+
+// Gives the next stop a new depth, or fails with the reason why it can't.
+pub fn Schedule.move_next(edit self, depth: Depth, deepest: Int) {
+  require @outcomes.size < @stops.size
+  claim succeeds == is_safe_depth(old self, depth, deepest)
+  claim if succeeds { moves(old self, self, depth) } else { self == old self }
+
+  if @depth_refusal(depth, deepest) is some(reason) { fail reason }
+  moved = Stop { ..@stops.remove(@outcomes.size), depth }
+  remaining = @stops[@outcomes.size..]
+  ahead = remaining.find_where(stop => stop.depth <= depth) else remaining.size
+  @stops.insert(@outcomes.size + ahead, moved)
 }
 
 pub fn Schedule.has_misfired(self, stop: Stop) -> Bool { @misfired.has(stop.bottle) }

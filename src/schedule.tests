@@ -39,3 +39,12 @@ test "a saved schedule that breaks a rule of the spares is refused" {
   )
   expect json.decode<Schedule>(saved.replace(sound, broken)) fails json.Error { .. }
 }
+
+test "a stop can be moved out of its request's range, and the schedule still reads back" {
+  request = plan.parse("bottles 1\noxygen-min 8-12").requests[0]
+  var schedule = Schedule.new([Demand { request, depth: 10 }], 1)
+  depth: Depth = each(7, 13)
+  schedule.move_next(depth, 20)
+  expect schedule.stops == [Stop { bottle: 1, depth, demand: 0 }]
+  expect json.decode<Schedule>(json.encode(schedule)) == schedule
+}
