@@ -1,12 +1,12 @@
 // The state of the interface, and what the operator can do to it. There are no ports here, so the
 // caller says what time it is.
 import ./cast {
-  Cast, has_next_stop, is_added_if_allowed, is_settled, keeps_ascent, misfires, places_safely,
-  recorded, settled_count, stops_of,
+  Cast, has_next_stop, is_added_if_allowed, is_moved_if_allowed, is_settled, keeps_ascent, misfires,
+  places_safely, recorded, settled_count, stops_of,
 }
 import ./feed { Batch }
 import ./plan
-import ./profile { Profile, keeps_readings }
+import ./profile { Depth, Profile, keeps_readings }
 import ./reading { Line, Reading }
 import ./schedule { Addition, Bottle, Outcome, Refusal, Schedule, Stop }
 import ./track { is_trusted }
@@ -25,11 +25,14 @@ pub type Question =
   // This holds the reading from when the key was pressed, since the frame moves on meanwhile.
   | close_unsettled(Reading?)
   | add_stop
+  | move_stop
   | misfire(Stop)
   | replace(Stop)
 
-// A stop that the operator didn't get, and the bottle that it would have replaced.
-pub data Refused { reason: Refusal, replaces: Bottle? = none }
+pub type Wish = add | move(Bottle) | replace(Bottle)
+
+// A stop that the operator didn't get.
+pub data Refused { wish: Wish, reason: Refusal }
 
 pub type SaveStatus = saved | saving | failed(Text)
 
@@ -51,7 +54,7 @@ pub type App {
   // A row of the table of requests or bottles.
   pub selected: Size = 0,
   pub readonly question: Question? = none,
-  // What has been typed at the question that asks for a depth.
+  // What has been typed at a question that asks for a depth.
   pub typed_depth: Text = "",
   pub readonly refused: Refused? = none,
   // A key that comes now may have waited this long, while the screen stood still.
@@ -68,9 +71,11 @@ pub type App {
 
   // Nothing is recorded unless the operator says so, and only `press_space` records one as
   // settled.
-  claim every method except [press_space, answer, add_stop] { @cast.ascent == old @cast.ascent }
+  claim every method except [press_space, answer, add_stop, move_stop] {
+    @cast.ascent == old @cast.ascent
+  }
   claim every method except [press_space] { settled_count(@cast) == settled_count(old @cast) }
-  claim every method except [answer, add_stop] { stops_of(@cast) == stops_of(old @cast) }
+  claim every method except [answer, add_stop, move_stop] { stops_of(@cast) == stops_of(old @cast) }
   claim every method except [answer] { misfires(@cast) == misfires(old @cast) }
 
   // Nor does anything leave the profile unless the operator says so.
@@ -161,9 +166,16 @@ pub fn App.ask_to_ascend(edit self) { @question = :begin_ascent }
 pub fn App.ask_to_skip(edit self) { @question = :skip_stop }
 
 pub fn App.ask_to_add(edit self) {
-  @refused = if @schedule().spares() == 0 { Refused { reason: :no_spare } } else { none }
+  @refused = if @schedule().spares() == 0 {
+    Refused { wish: :add, reason: :no_spare }
+  } else {
+    none
+  }
+
   if @refused is none { (@question, @typed_depth) = (:add_stop, "") }
 }
+
+pub fn App.ask_to_move(edit self) { (@question, @typed_depth, @refused) = (:move_stop, "", none) }
 
 // It's about the selected bottle if that's closed, and otherwise the one that was closed last.
 pub fn App.ask_about_misfire(edit self) {
@@ -174,7 +186,7 @@ pub fn App.ask_about_misfire(edit self) {
 
 fn App.offer_to_replace(edit self, failed: Stop) {
   if @cast.refusal(:replacement(failed)) is some(reason) {
-    @refused = Refused { reason, replaces: failed.bottle }
+    @refused = Refused { wish: :replace(failed.bottle), reason }
   } else {
     @question = :replace(failed)
   }
@@ -228,7 +240,7 @@ pub fn App.answer(edit self, is_yes: Bool) {
       :skip_stop => recorded(@cast) == recorded(old @cast) + [Outcome.skipped]
       :close_unsettled(sample) =>
         recorded(@cast) == recorded(old @cast) + [Outcome.unsettled(sample)]
-      :add_stop | :misfire(_) | :replace(_) => recorded(@cast) == recorded(old @cast)
+      :add_stop | :move_stop | :misfire(_) | :replace(_) => recorded(@cast) == recorded(old @cast)
     }
   }
 
@@ -239,13 +251,17 @@ pub fn App.answer(edit self, is_yes: Bool) {
       old @cast.profile
     }
 
-  // A stop is added only as it's confirmed, and then exactly when the rules allow it.
+  // A stop is added or moved only as it's confirmed, and then exactly when the rules allow it.
   claim if is_yes and old @question is some(:replace(failed)) {
     is_added_if_allowed(old @cast, @cast, :replacement(failed))
   } else if is_yes
       and old @question is some(:add_stop)
       and plan.parse_depth((old @typed_depth).trim()) is some(depth) {
     is_added_if_allowed(old @cast, @cast, :extra(depth))
+  } else if is_yes
+      and old @question is some(:move_stop)
+      and plan.parse_depth((old @typed_depth).trim()) is some(depth) {
+    is_moved_if_allowed(old @cast, @cast, depth)
   } else {
     old @cast.ascent is none or stops_of(@cast) == stops_of(old @cast)
   }
@@ -273,14 +289,8 @@ pub fn App.answer(edit self, is_yes: Bool) {
     :begin_ascent => @cast.begin_ascent()
     :skip_stop => @cast.skip_stop()
     :close_unsettled(sample) => @cast.close_unsettled(sample)
-    :add_stop => {
-      depth = plan.parse_depth(@typed_depth.trim()) else {
-        @refused = Refused { reason: :outside_profile }
-        return
-      }
-
-      return @add_stop(:extra(depth))
-    }
+    :add_stop => return @add_stop(:extra(@read_depth(:add) else return))
+    :move_stop => return @move_stop()
 
     // The selection stays, so that another `x` is about the same bottle.
     :misfire(stop) => {
@@ -294,10 +304,28 @@ pub fn App.answer(edit self, is_yes: Bool) {
   @move_on()
 }
 
+// Refuses the wish if what was typed isn't a depth.
+fn App.read_depth(edit self, wish: Wish) -> Depth? {
+  depth = plan.parse_depth(@typed_depth.trim())
+  if depth is none { @refused = Refused { wish, reason: :outside_profile } }
+  depth
+}
+
 fn App.add_stop(edit self, addition: Addition) {
   @cast.add_stop(addition) catch reason {
-    replaces = if addition is :replacement(failed) { failed.bottle } else { none }
-    @refused = Refused { reason, replaces }
+    wish: Wish = if addition is :replacement(failed) { :replace(failed.bottle) } else { :add }
+    @refused = Refused { wish, reason }
+    return
+  }
+
+  @is_just_resumed = false
+}
+
+fn App.move_stop(edit self) {
+  wish = Wish.move(@cast.ascent?.next()?.bottle else return)
+  depth = @read_depth(wish) else return
+  @cast.move_stop(depth) catch reason {
+    @refused = Refused { wish, reason }
     return
   }
 

@@ -1005,6 +1005,19 @@ test "a practice cast can add a stop too" with scenarios {
   })
 }
 
+test "and move one, and the screen has room for every key" with scenarios {
+  scenarios.run(main, autostart: false, () => {
+    write_file("plan", "bottles 2\n7 x2")
+    program = start_command("practice --plan plan --seed 1", has_terminal: true)
+    expect shows(program, "2 of 2")
+    program.type_text("uy ym6\r")
+    expect shows(program, "Bottle 2 at 6 dbar")
+    expect shows_all(program, ["m move", "x misfire", "q quit", "+ faster", "- slower"])
+    program.type_text("q")
+    expect program.wait_for_exit(1s) == 0 and program.stdout().contains("\n2,7 dbar,6,pending,")
+  })
+}
+
 test "a mark stands though the bottle can't be replaced, and outlasts a kill" with scenarios {
   scenarios.run(main, autostart: false, () => {
     first = start_with_spares(2)
@@ -1078,6 +1091,24 @@ test "a crash, a power cut or a bad disk at any point loses no mark or stop that
     if not shown.contains("Not saved") {
       if shown.contains("misfired") { expect after.misfired == [1] }
       if shown.contains("1 spare left") { expect after.next()?.replaces == 1 }
+    }
+  })
+}
+
+test "each move is saved at once, and outlasts a kill" with scenarios {
+  scenarios.run(main, autostart: false, () => {
+    var program = start_with_spares(1)
+    before = sheet_rows()
+    for depth in [56, 45, 15] {
+      program.type_text("m{depth}\r")
+      rows = ["2 {depth} 50 dbar", "3 20 20 dbar", "2 spares left"]
+      sheet = [before[0], "2,50 dbar,{depth},pending,,,,,,,"] + before[2..]
+      scenarios.wait(50ms)
+      expect sheet_rows() == sheet and shows_all(program, rows.map(row => row[..]))
+      expect not screen(program).contains("Resumed")
+
+      program = start_again(program)
+      expect shows_all(program, rows.map(row => row[..])) and sheet_rows() == sheet
     }
   })
 }

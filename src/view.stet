@@ -66,6 +66,7 @@ fn keys(edit app: App, now: Duration) {
     if ui.is_pressed(:char('r'), help: "start again") { app.ask_to_restart() }
   } else {
     if ui.is_pressed(:char('a'), help: "add stop") { app.ask_to_add() }
+    if has_stop and ui.is_pressed(:char('m'), help: "move") { app.ask_to_move() }
     has_closed = app.schedule().last_closed() is not none
     if has_closed and ui.is_pressed(:char('x'), help: "misfire") { app.ask_about_misfire() }
   }
@@ -95,10 +96,10 @@ fn refusal_line(refused: Refused, deepest: Depth?) {
     :replaced_by(bottle) => "bottle {bottle} already replaces it"
   }
 
-  wish: Text = if refused.replaces is some(bottle) {
-    "replace bottle {bottle}"
-  } else {
-    "add a stop"
+  wish: Text = match refused.wish {
+    :add => "add a stop"
+    :move(bottle) => "move bottle {bottle}"
+    :replace(bottle) => "replace bottle {bottle}"
   }
 
   ui.label("Can't {wish}: {reason}.", style: look.caution)
@@ -188,7 +189,11 @@ fn ask(edit app: App, question: Question, now: Duration) {
       "Replace it with bottle {schedule.stops.size + 1}?",
       "Bottle {failed.bottle} misfired. This adds a stop at {failed.depth} dbar, with its request.",
     )
-    :add_stop => return ask_for_depth(edit app, now)
+    :add_stop => return ask_for_depth(edit app, "Add a stop", "At what depth", "add", now)
+    :move_stop => {
+      heading = "Move bottle {bottle} from {schedule.next()?.depth else 0} dbar"
+      return ask_for_depth(edit app, heading, "To what depth", "move", now)
+    }
   }
 
   ui.dialog("question", title, gap: 1, () => {
@@ -200,7 +205,7 @@ fn ask(edit app: App, question: Question, now: Duration) {
   })
 }
 
-fn ask_for_depth(edit app: App, now: Duration) {
+fn ask_for_depth(edit app: App, title: Str, prompt: Str, verb: Str, now: Duration) {
   // The input would take Space, and the next one could then be the same press.
   ui.intercept_keys(event => {
     if event is not :key(:char(' '), :plain) { return false }
@@ -208,11 +213,11 @@ fn ask_for_depth(edit app: App, now: Duration) {
     true
   })
 
-  ui.dialog("depth", "Add a stop", gap: 1, () => {
-    ui.text("At what depth, in whole dbar?")
+  ui.dialog("depth", title, gap: 1, () => {
+    ui.text("{prompt}, in whole dbar?")
     if ui.text_input("depth", edit app.typed_depth) { app.answer(true) }
     if ui.is_pressed(:escape) { app.answer(false) }
-    ui.label("enter add  esc cancel", style: look.muted)
+    ui.label("enter {verb}  esc cancel", style: look.muted)
   })
 }
 

@@ -511,8 +511,8 @@ test "a glitch is still kept out after r" {
 
 const reserve_plan = "bottles 5\nreserve 2\n80\n50\n20\n10"
 
-fn with_spares() -> Desk {
-  var desk = lowered_to(100, reserve_plan)
+fn with_spares(plan_text: Str = reserve_plan) -> Desk {
+  var desk = lowered_to(100, plan_text)
   _ = desk.press("uy")
   desk
 }
@@ -742,6 +742,93 @@ test "Space records nothing while a misfire is asked about" {
   _ = desk.press("x y")
   expect desk.press_after(1s, " ").contains("Replace it")
   expect has_rows(desk.press("n "), ["2 50 50 dbar next", "Space ignored"])
+}
+
+test "m does nothing on the way down or after the last stop, and isn't offered" {
+  var desk = if each(true, false) { lowered_to(100, reserve_plan) } else { after_closing(3) }
+  screen = desk.screen()
+  expect desk.press("m") == screen and not screen.contains("move")
+}
+
+test "m names the next bottle and its depth, and moves just that stop" {
+  var desk = after_closing(1)
+  expect has_row(desk.screen(), "m move") and desk.press("m").contains("Move bottle 2 from 50 dbar")
+  expect has_rows(desk.press("57\x7f6\r"), [
+    "Bottle 2 at 56 dbar",
+    "1 80 80 dbar 80.0 ✓",
+    "2 56 50 dbar next",
+    "3 20 20 dbar",
+    "2 spares left",
+  ])
+
+  expect desk.press("m").contains("Move bottle 2 from 56 dbar")
+  expect has_row(desk.press("45\r"), "2 45 50 dbar next")
+}
+
+test "a move is refused if its depth isn't a whole decibar of the profile" {
+  var desk = with_spares()
+  before = copy desk.app.cast.ascent
+  expect desk.press("m{each("0", "101", "6.5", "", "-5", "9".repeat(30))}\r")
+    .contains("Can't move bottle 1: the depth has to be a whole number from 1 to 100 dbar.")
+  expect desk.app.cast.ascent == before
+
+  taken = desk.press("m100\r")
+  expect has_row(taken, "1 100 80 dbar next") and not taken.contains("Can't")
+}
+
+test "or if it's below a closed bottle's stop, and Escape cancels it" {
+  var desk = after_closing(1)
+  (before, screen) = (copy desk.app.cast.ascent, desk.screen())
+  expect desk.press("m81\r")
+    .contains("Can't move bottle 2: it would take bottle 1 back down from 80 dbar.")
+  expect desk.press("m60\x1b") == screen and desk.app.cast.ascent == before
+}
+
+test "a move needs no spare" {
+  var desk = with_spares("bottles 3\n80\n50\n20")
+  expect has_rows(desk.press("m85\r"), ["1 85 80 dbar next", "0 spares left"])
+}
+
+test "time that was already spent in a moved stop's band counts, and no other" {
+  var desk = holding_at_50()
+  for (depth, call) in [(51, cast.Call.settling(17)), (53, :lower(3)), (50, :settling(18))] {
+    expect desk.press("m{depth}\r").contains("Bottle 2 at {depth} dbar")
+    expect desk.app.cast.call(true) == call
+  }
+}
+
+test "Space records nothing while a move is asked about, and the move takes ready back" {
+  var desk = after_closing(1)
+  expect desk.settle().contains(ready)
+  _ = desk.press("m4 ")
+  expect desk.move_through([50.4, 50.2]).contains("50.2 dbar")
+  _ = desk.move_through([50])
+  expect has_rows(desk.press("5\r"), ["┗━┓", "╺━┛ dbar to haul", "2 45 50 dbar next"])
+  expect desk.app.cast.call(true) == cast.Call.haul(5)
+  expect desk.press(" ").contains("Bottle 2 wasn't ready")
+}
+
+test "a stop that's moved above another is called after it, with a wait of its own" {
+  var desk = after_closing(1)
+  expect has_rows(desk.press("m15\r"), ["Bottle 3 at 20 dbar", "3 20 20 dbar next", "2 15 50 dbar"])
+  expect desk.settle().contains("Close bottle 3") and not desk.press(" ").contains(ready)
+  expect desk.settle().contains("Close bottle 2")
+}
+
+test "a moved bottle's replacement gets the new depth, and can be moved too" {
+  var desk = after_closing(1)
+  _ = desk.press("m56\r")
+  _ = desk.settle()
+  expect has_row(desk.press(" xyy"), "4 56 50 dbar next")
+
+  // The close-up has a label on that row.
+  expect desk.press("m40\rz")
+    .lines()
+    .any(line => line.trim().starts_with("40") and line.contains("◂4"))
+
+  rows = sheet.write(desk.app.schedule())
+  expect rows.contains("\n4,50 dbar,40,pending,,,,,,,2\n")
+    and rows.contains("\n2,50 dbar,56,settled,")
 }
 
 // A model of the spares, written from the ticket. It keeps a row for each bottle that has a stop,

@@ -107,7 +107,7 @@ fn Watch.read_feed(edit self, path: Path, now: Duration) {
 // Changes whenever `progress` does, and is far cheaper to work out.
 fn Watch.version(self) -> Text {
   if @app.cast.ascent is some(ascent) {
-    return "{ascent.stops.size} stops, {ascent.outcomes.size} outcomes, {ascent.misfired.size} misfires"
+    return "{ascent.stops}, {ascent.outcomes.size} outcomes, {ascent.misfired.size} misfires"
   }
 
   "{@app.cast.restart?.count else 0} restarts, open: {@feed.cut.is_open}"
