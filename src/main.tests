@@ -1049,7 +1049,7 @@ test "a replacement can itself misfire and be replaced" with scenarios {
   })
 }
 
-test "each mark and added stop says Not saved until it's safe" with scenarios {
+test "each mark, added stop and move says Not saved until it's safe" with scenarios {
   scenarios.run(main, autostart: false, () => {
     program = start_with_spares(1)
 
@@ -1058,6 +1058,7 @@ test "each mark and added stop says Not saved until it's safe" with scenarios {
       ("xy", 1, ",yes,"),
       ("y", 4, ",1"),
       ("a65\r", 5, "pending,,,,,,,"),
+      ("m70\r", 4, ",70,pending,,,,,,,1"),
     ] {
       scenarios.set_disk_fault(:stalled("cast"))
       program.type_text(keys)
@@ -1109,6 +1110,86 @@ test "each move is saved at once, and outlasts a kill" with scenarios {
 
       program = start_again(program)
       expect shows_all(program, rows.map(row => row[..])) and sheet_rows() == sheet
+    }
+  })
+}
+
+// Saved before stops could be moved. The plan was `bottles 5`, `reserve 2`, `80`, `50`, `20`, the
+// descent reached 100 dbar, bottle 1 was closed, and a stop was added at 65.
+const record_before_moves: [u8] = embed "../test/cast_before_moves.json"
+
+test "a folder from before stops could be moved resumes as it was, and one can then be moved"
+    with scenarios {
+  scenarios.run(main, autostart: false, () => {
+    write_file("cast/cast.json", record_before_moves)
+    program = start_command(watch_command, has_terminal: true)
+    expect shows_all(program, ["1 80 80 dbar 80.0 ✓", "4 65 extra next", "1 spare left"])
+    scenarios.wait(2s)
+    expect read_file("cast/cast.json")?.bytes == record_before_moves
+    before = sheet_rows()
+
+    program.type_text("m70\r")
+    expect shows_all(program, ["4 70 extra next"])
+    expect sheet_rows() == before[..3] + ["4,extra,70,pending,,,,,,,", "5,,,spare,,,,,,,"]
+  })
+}
+
+test "a stop that's moved back before the first move is saved ends up where it was" with scenarios {
+  scenarios.run(main, autostart: false, () => {
+    program = start_with_spares(1)
+    before = (saved_record(), sheet_rows())
+    scenarios.set_disk_fault(each(scenarios.DiskFault.full, :stalled("cast")))
+    program.type_text("m56\r")
+    expect shows(program, "Not saved")
+    program.type_text("m50\r")
+    expect consistently(2s, () => screen(program).contains("Not saved"))
+
+    scenarios.set_disk_fault(:ok)
+    if each(true, false) {
+      expect becomes_true(2s, () => not screen(program).contains("Not saved"))
+      program.signal(:kill)
+      expect program.wait_for_exit(1s) is not none
+    } else {
+      program.type_text("q")
+      expect program.wait_for_exit(1s) == 0
+    }
+
+    expect (saved_record(), sheet_rows()) == before
+  })
+}
+
+test "a crash, a power cut or a bad disk at any point loses no move that was shown as saved"
+    with scenarios {
+  scenarios.run(main, autostart: false, () => {
+    first = start_ascent()
+    before = saved_record().ascent
+    simulate(() => {
+      first.type_text("m7\r")
+      scenarios.wait(100ms)
+      first.type_text("m6\rm18\r")
+      scenarios.wait(300ms)
+    })
+
+    shown = screen(first)
+    scenarios.power_loss()
+    expect shows(start_command(watch_command, has_terminal: true), "Resumed")
+
+    // The first move puts bottle 2 next, and the second puts bottle 1 next again.
+    after = saved_record().ascent
+    route = after.stops.map(stop => (Int(stop.bottle), Int(stop.depth)))
+    routes: List<List<(Int, Int)>> = [
+      [(1, 18), (2, 10), (3, 5)],
+      [(2, 10), (1, 7), (3, 5)],
+      [(1, 7), (2, 6), (3, 5)],
+      [(1, 18), (2, 6), (3, 5)],
+    ]
+    expect routes.has(route) and after.outcomes == before.outcomes
+    if not shown.contains("Not saved") {
+      words = shown.words().list().join(" ")
+      on_screen = routes.find_where(
+        each => each.all(((bottle, depth)) => words.contains(" {bottle} {depth} "))
+      )
+      if on_screen is some(at) { expect routes[at..].has(route) }
     }
   })
 }

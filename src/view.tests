@@ -831,8 +831,8 @@ test "a moved bottle's replacement gets the new depth, and can be moved too" {
     and rows.contains("\n2,50 dbar,56,settled,")
 }
 
-// A model of the spares, written from the ticket. It keeps a row for each bottle that has a stop,
-// and works out afresh which is next.
+// A model of the spares and of moves, written from the tickets. It keeps a row for each bottle that
+// has a stop, and works out afresh which is next.
 
 type TypedDepth = Int where 0 <= it <= 14
 type Place = Int where 0 <= it <= 6
@@ -842,6 +842,7 @@ type Order =
   | close_early
   | skip
   | add(TypedDepth)
+  | move(TypedDepth)
   | misfire(row: Place, is_marked: Bool, is_replaced: Bool)
   | resume
 
@@ -856,10 +857,11 @@ data Row {
 }
 
 // Bottle `n` has row `n - 1`. `taken` has the bottles that were closed or skipped, in order.
-type Log { rows: List<Row>, taken: List<Int> = [] }
+// `precedence` has every bottle with a row, in the order that breaks a tie in depth.
+type Log { rows: List<Row>, precedence: List<Int>, taken: List<Int> = [] }
 
 fn Log.route(self) -> List<Int> {
-  remaining = List.filled_by(@rows.size, at => at + 1).filter(bottle => not @taken.has(bottle))
+  remaining = @precedence.filter(bottle => not @taken.has(bottle))
   @taken + remaining.sorted_by(bottle => -@rows[bottle - 1].depth)
 }
 
@@ -873,13 +875,22 @@ fn Log.finish(edit self, status: Str) {
   @taken.push(bottle)
 }
 
-// There are 7 bottles, and the profile reaches 13 dbar.
+// The profile reaches 13 dbar.
+fn Log.allows(self, depth: Int) -> Bool {
+  1 <= depth <= 13
+    and @taken.all(bottle => not @is_closed(bottle) or depth <= @rows[bottle - 1].depth)
+}
+
+// There are 7 bottles.
 fn Log.add(edit self, row: Row) -> Bool {
   is_allowed = @rows.size < 7
-    and 1 <= row.depth <= 13
-    and @taken.all(bottle => not @is_closed(bottle) or row.depth <= @rows[bottle - 1].depth)
+    and @allows(row.depth)
     and (row.replaces is none or @rows.all(other => other.replaces != row.replaces))
-  if is_allowed { @rows.push(row) }
+  if is_allowed {
+    @rows.push(row)
+    @precedence.push(@rows.size)
+  }
+
   is_allowed
 }
 
@@ -908,6 +919,20 @@ fn Desk.report_misfire(edit self, edit log: Log, row: Place, is_marked: Bool, is
   if is_replaced { log = replaced }
 }
 
+fn Desk.move_next(edit self, edit log: Log, depth: Int) {
+  (before, screen) = (@screen(), @press("m"))
+  bottle = log.next() else {
+    expect screen == before
+    return
+  }
+
+  expect screen.contains("Move bottle {bottle} from {log.rows[bottle - 1].depth} dbar")
+  expect @press("{depth}\r").contains("Can't move bottle {bottle}:") == not log.allows(depth)
+  if not log.allows(depth) { return }
+  log.rows[bottle - 1].depth = depth
+  log.precedence = [bottle] + log.precedence.filter(other => other != bottle)
+}
+
 fn Desk.obey(edit self, edit log: Log, order: Order) {
   match order {
     :close => {
@@ -929,6 +954,7 @@ fn Desk.obey(edit self, edit log: Log, order: Order) {
       is_added = log.add(Row { request: "extra", depth })
       expect @press("a{depth}\r").contains("Can't add a stop") == not is_added
     }
+    :move(depth) => @move_next(edit log, depth)
     :misfire(row, is_marked, is_replaced) => @report_misfire(edit log, row, is_marked, is_replaced)
     :resume => {
       saved = json.encode(@app.cast.to_record() else panic("the ascent has begun"))
@@ -939,7 +965,11 @@ fn Desk.obey(edit self, edit log: Log, order: Order) {
 
 fn expect_as_logged(orders: [Order]) {
   var desk = lowered_to(13, "bottles 7\nreserve 2\nsettle 2\n8 x2\n11")
-  var log = Log { rows: [11, 8, 8].map(depth => Row { request: "{depth} dbar", depth }) }
+  var log = Log {
+    rows: [11, 8, 8].map(depth => Row { request: "{depth} dbar", depth }),
+    precedence: [1, 2, 3],
+  }
+
   _ = desk.press("uy")
   for order in orders {
     desk.obey(edit log, order)
@@ -964,7 +994,7 @@ fn expect_as_logged(orders: [Order]) {
   }
 }
 
-test "the table and the sheet agree with the model, whatever is done with the spares" (
+test "the table and the sheet agree with the model, whatever is added, moved or replaced" (
   orders: Orders,
 ) {
   expect_as_logged(orders)
@@ -989,5 +1019,28 @@ test "and until there are none left" {
     :add(1),
     :close,
     :close,
+  ])
+}
+
+test "and when each kind of stop is moved past the others" {
+  expect_as_logged([
+    :move(7),
+    :move(8),
+    :add(13),
+    :move(7),
+    :resume,
+    :skip,
+    :move(12),
+    :close,
+    :move(13),
+    :misfire(1, true, true),
+    :move(1),
+    :resume,
+    :close_early,
+    :move(8),
+    :close,
+    :move(7),
+    :close,
+    :move(1),
   ])
 }

@@ -1,6 +1,7 @@
 // Runs the built program, PROGRAM, on a real terminal and the largest cast: 12,000 dbar at 24
 // readings a second, with 99 bottles, after a false start that's just as long. Then it takes
-// that descent again, with all but one of the bottles given their stops on the way up.
+// that descent again, with all but one of the bottles given their stops on the way up, and one
+// moved past all of the others.
 import exec
 import io
 import net
@@ -82,11 +83,13 @@ fn use_every_spare() {
 
     terminal.add(" yxyy".bytes)
     wait_for(terminal, edit screen, "Bottle 99 at 12000 dbar")
+    terminal.add("m1\r".bytes)
+    wait_for(terminal, edit screen, "Bottle 97 at 11999 dbar")
   })
 
   run_program((terminal, edit screen) => wait_for(terminal, edit screen, "0 spares left"))
   sheet = io.read_text("cast/bottles.csv")
-  if not sheet.ends_with(",yes,\n99,extra,12000,pending,,,,,,,98\n") {
+  if not sheet.ends_with(",yes,\n99,extra,1,pending,,,,,,,98\n") {
     panic("the sheet is wrong: {sheet}")
   }
 }
