@@ -56,6 +56,11 @@ pub type Schedule {
   claim every method except [add, move_next] { @stops == old @stops }
   claim every method except [mark_misfire] { @misfired == old @misfired }
 
+  // Whatever is done to the next stop, every other stays just as it was.
+  claim every method {
+    every at, stop in old @stops { at == old @outcomes.size or @stops.has(stop) }
+  }
+
 pub Schedule is Json {
   version = 2
   fn upgrade(take old: ScheduleV1) -> Schedule {
@@ -316,7 +321,33 @@ pub fn Schedule.move_next(edit self, depth: Depth, deepest: Int) {
   moved = Stop { ..@stops.remove(@outcomes.size), depth }
   remaining = @stops[@outcomes.size..]
   ahead = remaining.find_where(stop => stop.depth <= depth) else remaining.size
+  spec next = @outcomes.size
+  spec was = old @stops
+  spec (done, passed, rest) = (was[..next], remaining[..ahead], remaining[ahead..])
   @stops.insert(@outcomes.size + ahead, moved)
+  prove was == done + [was[next]] + passed + rest
+  prove @stops == done + passed + [moved] + rest
+  proof keeps_priority(done, was[next], passed, moved, rest, @demands, @bottles - @reserve)
+}
+
+// Priority depends on neither a stop's depth nor its place.
+proof fn keeps_priority(
+  done: [Stop],
+  stop: Stop,
+  passed: [Stop],
+  moved: Stop,
+  rest: [Stop],
+  demands: [Demand],
+  bottles: Int,
+) {
+  require moved.demand == stop.demand, moved.replaces == stop.replaces
+  require is_by_priority(planned(done + [stop] + passed + rest), demands, bottles)
+  claim is_by_priority(planned(done + passed + [moved] + rest), demands, bottles)
+
+  prove planned(done + [stop] + passed + rest)
+    == planned(done) + planned([stop]) + planned(passed) + planned(rest)
+  prove planned(done + passed + [moved] + rest)
+    == planned(done) + planned(passed) + planned([moved]) + planned(rest)
 }
 
 pub fn Schedule.has_misfired(self, stop: Stop) -> Bool { @misfired.has(stop.bottle) }
