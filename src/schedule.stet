@@ -321,11 +321,13 @@ pub fn Schedule.move_next(edit self, depth: Depth, deepest: Int) {
   moved = Stop { ..@stops.remove(@outcomes.size), depth }
   remaining = @stops[@outcomes.size..]
   ahead = remaining.find_where(stop => stop.depth <= depth) else remaining.size
-  spec next = @outcomes.size
-  spec was = old @stops
-  spec (done, passed, rest) = (was[..next], remaining[..ahead], remaining[ahead..])
   @stops.insert(@outcomes.size + ahead, moved)
+
+  spec (was, next) = (old @stops, @outcomes.size)
+  spec (done, passed, rest) = (was[..next], was[next + 1..][..ahead], was[next + 1..][ahead..])
   prove was == done + [was[next]] + passed + rest
+
+  // It has only changed places with those that it passed.
   prove @stops == done + passed + [moved] + rest
   proof keeps_priority(done, was[next], passed, moved, rest, @demands, @bottles - @reserve)
 }
