@@ -14,10 +14,11 @@ whenever the screen says READY. Two bottles are kept spare, so you can try `a` a
 | Key | |
 |-|-|
 | `r` | Start the profile again, as after a soak. It's only offered on the way down |
-| `u` | End the descent, and fix the requests' stops |
+| `u` | End the descent, and set the requests' stops |
 | Space | Record that the next bottle has been closed. If it wasn't ready, this asks first. A Space within a second of the last is ignored |
 | `s` | Skip the next stop |
 | `a` | Add a stop for a spare bottle, on the way up. Type its depth, and press Enter, or Escape to cancel |
+| `m` | Move the next stop, on the way up. Type its new depth, as for `a` |
 | `x` | Mark a misfire: the selected bottle if that's closed, and otherwise the one closed last |
 | `z` | Zoom in on the frame, or back out |
 | ↑ ↓ | Scroll the table, and see what's in a bottle |
@@ -63,6 +64,12 @@ the stop of a closed bottle. It's called in its place by depth, after any that r
 and time that the frame has already spent in its band counts. The table lists the stops in the order
 that they're taken.
 
+**A moved stop** keeps its bottle and its request, and needs no spare. Its new depth has the same
+limits as an added stop's, and may be outside the request's range. Any kind of stop can be moved while
+it's next, and more than once. It's called in its place by depth, so if you move it above another that
+remains, that one is next. Time that the frame has already spent in the new band counts. The sheet's
+`target` has the new depth, and so does the bottle's replacement if it misfires.
+
 **A misfire** is marked for good. The bottle's status and readings stay as recorded, and the sheet has
 `yes` under `misfired`. You're then offered a spare to replace it. That adds a stop by the rules above,
 with the same request and depth, and its row has the failed bottle's number under `replaces`. For a
@@ -70,11 +77,11 @@ bottle that's already marked, `x` offers just the replacement. None is replaced 
 replacement can itself misfire and be replaced.
 
 **The folder** gets `bottles.csv`, which says what each bottle was meant for and what it sampled, and
-`cast.json`, which also has the profile. Both are saved after each bottle, added stop and misfire.
-After an `r`, it also gets `restart.json`, which says where in the feed the profile begins. A feed
-with one of those three names is refused, wherever it is. If the program stops, run the same command
-to carry on. Each cast needs its own folder. A bottle, an added stop, a mark or an `r` is safe once
-the screen no longer says "Not saved".
+`cast.json`, which also has the profile. Both are saved after each bottle, added stop, move and
+misfire. After an `r`, it also gets `restart.json`, which says where in the feed the profile begins. A
+feed with one of those three names is refused, wherever it is. If the program stops, run the same
+command to carry on. Each cast needs its own folder. A bottle, an added stop, a move, a mark or an `r`
+is safe once the screen no longer says "Not saved".
 
 ## Limits
 - A false pressure partway down enters the profile if it lasts until the frame could have sunk there.
@@ -86,7 +93,8 @@ the screen no longer says "Not saved".
 - The descent isn't saved, but rebuilt from the feed. If both the deck unit's file and the program are
   started again on the way down, the profile has only what's in the new file.
 - A closed bottle counts by its stop, and not by where it really closed. So if the bottle for 80 dbar
-  is closed unsettled at 30, a later stop can still be put at 70, which takes that sample back down.
+  is closed unsettled at 30, a stop can still be added at 70 or moved there, which takes that sample
+  back down.
 - If a sensor fails, an extreme may be found where it failed.
 - The feed's header isn't read, so nothing notices if two columns are swapped.
 - A line is taken to be as new as its arrival. If the feed runs late, READY is that far behind too.
@@ -98,23 +106,27 @@ the screen no longer says "Not saved".
 ## What's proved
 **The stops**
 - Each bottle has at most one stop, and the remaining stops run from deep to shallow. Once the ascent
-  has begun, no key or reading changes a stop's bottle, request or depth, or a recorded status or
-  reading, or takes a misfire's mark off.
+  has begun, no key or reading changes a stop's bottle or request, the depth of one that's closed or
+  skipped, or a recorded status or reading, or takes a misfire's mark off.
 - The ascent begins with the stops that were on offer, and those are always up to date with the
   profile. Each is at the depth where its request's feature was located, and none has a bottle from
   the reserve.
 - A request whose feature was found goes short then only if more important requests hold all of the
   other bottles outside the reserve. None gets more than it asked for.
-- No stop is deeper than the profile, or outside its request's range. The surface, the bottom and
-  fixed depths are where the table above says. Which depth is a layer's, or the mixed layer's base,
-  is only tested, against a plain model and on made-up profiles. No real cast has been tried.
+- As the ascent begins, no stop is deeper than the profile, or outside its request's range. The
+  surface, the bottom and fixed depths are where the table above says. Which depth is a layer's, or
+  the mixed layer's base, is only tested, against a plain model and on made-up profiles. No real cast
+  has been tried.
 
-**The spares**
-- No stop is added deeper than the profile, or than the stop of a closed bottle.
+**The spares and moves**
+- No stop is added or moved deeper than the profile, or than the stop of a closed bottle.
 - A stop is added only when the operator confirms it, and then exactly if its depth is allowed, there's
   a spare, and no bottle would be replaced twice. It gets the lowest-numbered spare, and comes after
   all that remain at its depth or below. A replacement has the request and depth of a bottle that's
   marked as misfired.
+- A stop is moved only when the operator confirms it, and then exactly if its new depth is allowed.
+  Only the next stop's depth changes, and it falls behind just those that are then deeper. No other
+  stop changes, nor the number of spares, nor anything that has been recorded.
 - Only a closed bottle is marked, and only the one that the operator confirms. Which bottle `x` asks
   about, when a question is offered, and reading the typed depth are only tested.
 
@@ -147,14 +159,16 @@ the screen no longer says "Not saved".
   down, the same goes for the latest `r` and its place in the feed.
 - A record or a saved `r` that can't be read is never taken for a new cast, and a practice cast writes
   no file.
-- It's only tested that each bottle, added stop, mark and `r` is saved at once and in the right file,
-  that the screen says "Not saved" until then, and that it outlasts a kill, a power cut or a failing
-  disk. So are which feeds are refused, and resuming a folder from before stops could be added.
+- It's only tested that each bottle, added stop, move, mark and `r` is saved at once and in the right
+  file, that the screen says "Not saved" until then, and that it outlasts a kill, a power cut or a
+  failing disk. So are which feeds are refused, and resuming a folder from before stops could be added
+  or moved.
 
 The proofs stop short of the screen. What's drawn, and which key does what, are only tested, partly
 against a plain model. So are reading the plan, writing the bottle sheet, and locking the folder. When
 a record is resumed, its stops are checked then against the rules on order, priority and replacement,
-but its features aren't located again. Nothing is proved about a call that panics.
+but its features aren't located again, and a stop needn't be at its feature's depth. Nothing is proved
+about a call that panics.
 
 ## Where things are
 | In src/ | |
