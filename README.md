@@ -111,52 +111,59 @@ is safe once the screen no longer says "Not saved".
 - The ascent begins with the stops that were on offer, and those are always up to date with the
   profile. Each is at the depth where its request's feature was located, and none has a bottle from
   the reserve.
-- A request whose feature was found goes short then only if more important requests hold all of the
-  other bottles outside the reserve. None gets more than it asked for.
+- As the ascent begins, no request has more bottles than it asked for. One whose feature was found has
+  fewer only if more important requests hold all of the other bottles outside the reserve.
 - As the ascent begins, no stop is deeper than the profile, or outside its request's range. The
-  surface, the bottom and fixed depths are where the table above says. Which depth is a layer's, or
-  the mixed layer's base, is only tested, against a plain model and on made-up profiles. No real cast
-  has been tried.
+  surface and fixed depths are where the table above says, and the bottom is 2 dbar above the
+  profile's end.
+- Whether a layer or the mixed layer's base is found, and at what depth, is only tested, on made-up
+  profiles. No real cast has been tried. A gap in the descent's readings can put one at the wrong depth
+  (REVIEWS.md, bug 1).
 
 **The spares and moves**
 - No stop is added or moved deeper than the profile, or than the stop of a closed bottle.
 - A stop is added only when the operator confirms it, and then exactly if its depth is allowed, there's
   a spare, and no bottle would be replaced twice. It gets the lowest-numbered spare, and comes after
-  all that remain at its depth or below. A replacement has the request and depth of a bottle that's
-  marked as misfired.
+  all that remain at its depth or below. A replacement has the request and depth of the bottle that it
+  replaces.
 - A stop is moved only when the operator confirms it, and then exactly if its new depth is allowed.
-  Only the next stop's depth changes, and it falls behind just those that are then deeper. No other
-  stop changes, nor the number of spares, nor anything that has been recorded.
-- Only a closed bottle is marked, and only the one that the operator confirms. Which bottle `x` asks
-  about, when a question is offered, and reading the typed depth are only tested.
+  Only the next stop's depth changes, and any remaining stops that are then deeper go ahead of it. No
+  other stop changes, nor the number of spares, nor anything that has been recorded.
+- Only the bottle that the operator confirms is marked as misfired. That a marked bottle was closed,
+  and that a replaced one was marked, are checked on every call.
+- Which bottle `x` asks about, when a question is offered, and reading the typed depth are only tested.
 
 **The calls**
 - A bottle is ready exactly when the feed is live and an unbroken run of readings has kept the frame
   in the stop's band for the full settling time. Only then is it recorded as settled, with the latest
   reading. Until then, the distance to the stop and the time left to settle are exact.
 - Only a reading makes the feed live, and for no more than 3 seconds. Every reading that's taken from
-  the feed counts. Reading the file and its lines, and passing in the right time, are only tested.
-- A Space that comes less than a second after another records nothing and asks nothing. Passing in
-  every Space with its time, and allowing for a screen that stood still, are only tested.
-- A bottle that's closed unsettled gets the reading from when Space was pressed, or none if that was
-  old, came within a second of a break in the readings, or was deeper than the frame can have sunk.
+  the feed counts. Reading the file, and telling which of its lines are new, are only tested. While a
+  feed is being written again, old readings can pass for new ones and give READY (REVIEWS.md, bug 3).
+- A Space that comes less than a second after another records nothing and asks nothing. Noticing each
+  Space and when it came, even if the screen stood still, is only tested.
+- A bottle that's closed unsettled gets the reading from when Space was pressed. It gets none if that
+  was old, came within a second of a break in the readings, or was farther below the profile's end
+  than the frame can have sunk. So a false pressure within the profile is recorded if it lasts a second.
 
 **The profile**
 - Once the operator has begun the ascent, nothing alters the profile.
-- Before that, a confirmed `r` empties it and its counts, and nothing else takes a reading out.
-- A reading that the feed gives as from before `r` never enters it. Telling which those are, and
-  noticing that a feed has been replaced, are only tested.
-- Any other enters it exactly when it's under water, ends a second of unbroken readings, is no deeper
-  than the frame can have sunk by then, and is deeper than both the reading before it and every
-  reading already there. It's added to its own decibar, and each point of the profile is the mean of a
-  decibar.
+- Before that, a confirmed `r` empties it and its counts, and nothing else takes a reading out while
+  the program runs.
+- A reading that's known to be from before `r` never enters it. Telling which those are is only tested,
+  and they can come back if the feed is edited or written again (REVIEWS.md, bug 2).
+- Any other reading of the descent enters it exactly when it's under water, ends a second of unbroken
+  readings, is no deeper than the frame can have sunk by then, and is deeper than both the reading
+  before it and every reading already there. It's added to its own decibar, and each point of the
+  profile is the mean of a decibar.
 - That doesn't keep out every false pressure. One that opens the feed or lasts long enough gets in,
   and can put the bottom stop deeper than the frame has been.
 
 **The record**
 - When the screen closes, either the plan, the profile, the stops and every outcome and mark have
   been written, or the program fails. Resuming from what was written gives them all back. On the way
-  down, the same goes for the latest `r` and its place in the feed.
+  down, the same goes for the latest `r` and its place in the feed. That doesn't mean that the files
+  are still there: nothing notices a folder that's deleted after the last save (REVIEWS.md, bug 4).
 - A record or a saved `r` that can't be read is never taken for a new cast, and a practice cast writes
   no file.
 - It's only tested that each bottle, added stop, move, mark and `r` is saved at once and in the right
@@ -165,10 +172,10 @@ is safe once the screen no longer says "Not saved".
   or moved.
 
 The proofs stop short of the screen. What's drawn, and which key does what, are only tested, partly
-against a plain model. So are reading the plan, writing the bottle sheet, and locking the folder. When
-a record is resumed, its stops are checked then against the rules on order, priority and replacement,
-but its features aren't located again, and a stop needn't be at its feature's depth. Nothing is proved
-about a call that panics.
+against a plain model. So are reading the plan, writing the bottle sheet, and locking the folder. A
+resumed record's stops are checked against the rules on order, priority and replacement, but not
+against its profile. The program isn't proved never to panic, and the rules say nothing about a key or
+a reading that makes it do so.
 
 ## Where things are
 | In src/ | |
