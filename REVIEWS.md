@@ -80,3 +80,81 @@ These limits in README.md are as it says, and each can still put a bottle in the
 - Swapped columns hid the thermocline, and a line that came 10 s late gave READY.
 
 I didn't try a disk that hangs, or a power cut.
+
+## 2027-01-09, a second look, at c5d7852
+I ran the built program on a terminal, and looked where the review above didn't. The code is the same,
+so its bugs stand, and these are numbered on from them. Readings and speed are as above.
+
+**Tried, with nothing wrong:** keys that come in one burst, and a paste, Tab and cursor keys in a typed
+depth; Ctrl-C, and a terminal that's closed just after Space; scrolling and resuming with 36 bottles;
+a plan from a pipe, and odd or malformed plans; folders that are links, `.` or not UTF-8; a feed whose
+folder comes late or is replaced; output sent into the feed; a sheet that can't be written; noisy casts
+with a roll of up to 4 dbar, at 24 lines a second down to one every 2 s; the largest practice seed; and
+99 layer requests at 11,900 dbar, where a key is answered at once and a move outlasts a kill.
+
+### Bugs, worst first
+**5. A layer just outside a request's range is found inside it, and hides the one that's there.**
+- Input: the plan is `bottles 3`, `thermocline 53-300`, to pass over a shallow thermocline and sample
+  the deeper one. The water is 25 °C down to 50 dbar and 20 °C from 51 to 130. It cools by 0.05 °C a
+  dbar to 170, and is 18 °C from there to 300.
+- Right: between 130 and 170 dbar. README.md says the fastest change "between two depths", and nothing
+  else in the range changes at all. `thermocline 55-300` gives 150.
+- Seen: `53`, `1 of 1`, with no warning. The feed has 20.0000 for every line from 51 to 130. With a line
+  every 2 s, `57-300` still gives 57.
+- Likewise for an extreme. Oxygen is 20 above 100 dbar and 200 from there on, but for a dip to 170 at
+  200 dbar. `oxygen-min 100-300` gives 100, which has the range's highest value. The right answer is 200.
+
+**6. A false pressure that was kept out gets into the profile when the same feed is read again.**
+- Input: the plan is `bottles 3`, `bottom`. The frame goes from 2 to 100 dbar, and the ten lines for 21
+  to 30 read 120 too deep, as 141 to 150. `bottom` is 98. Then empty the feed, and 0.3 s later write the
+  same bytes again, in one piece. `r` is never pressed.
+- Right: 98. No reading is new, and README.md lets a false pressure in only "if it lasts until the frame
+  could have sunk there", which this one didn't. Starting the program again on that file gives 98.
+- Seen: `bottom` at 148, and "The frame is coming up. Press u to begin the ascent." After `u`, `y`, the
+  sheet has `1,bottom,148,pending`, 48 dbar below where the frame has been.
+
+**7. A Space that waits while the screen stands still is judged by later readings.**
+- Input: the plan is `bottles 5`, `reserve 2`, `80`, `50`, `20`, and readings come ten a second. Bottle 1
+  has 2 s left to settle, at time 145.0. Pause the program with SIGSTOP, press Space, and let it go on
+  2.5 s later. The pause stands in for the slow disk that README.md says stops the screen.
+- Right: the question, and `unsettled`. NOTES.md says "A bottle that wasn't ready when Space was pressed
+  is recorded as unsettled, with the reading from that moment."
+- Seen: no question, and `1,80 dbar,80,settled,147.500,…`. READY had never been shown.
+- The other way round, press Space at READY, at time 151.0 and 80 dbar, and haul during the pause. The
+  program says that the bottle wasn't ready, and `y` records `unsettled,153.500,77.500`, which is water
+  that the bottle doesn't hold. README.md says that it gets "the reading from when Space was pressed".
+- After a pause of 6 s it asks, and records no reading, which is safe.
+
+**8. With a long feed, a resumed ascent has no signal for minutes.**
+- Input: the deck unit has added to one file for two weeks, at 24 lines a second, which is 1.3 GB. With
+  bug 7's plan, press `r`, `y`, go down to 100, begin the ascent, close bottle 1, and come up to 50.
+  Kill the program and run the same command, while readings keep coming.
+- Right: the countdown is back in seconds. README.md allows a feed that has earlier casts, and sets no
+  limit on its size. The profile is already saved, and the wait used under 8 s of processor time.
+- Seen: "No signal from the frame" for 122 s, with nothing to say that the feed is still being read.
+  Bottle 2, closed after 60 s at its stop, is `2,50 dbar,50,unsettled,,,,,,,`. A week's feed takes 61 s.
+- Each new station waits as long. Meanwhile the screen has an earlier cast's profile, and can say "The
+  frame is coming up. Press u to begin the ascent."
+
+### Gaps for the owner to decide
+I saw each of these. They follow from rules in README.md or NOTES.md, or nothing rules them out.
+- **A reading from the way up can alter the profile, until `u` is pressed.** In a cast to 100, with the
+  frame back at 50 and the screen saying that it's coming up, two false readings of 109 and 110 moved
+  `bottom` from 98 to 108. SPEC.md says that readings from the ascent never alter the profile.
+- **One false reading is enough to put `bottom` below the cast.** With the frame holding at 100, a single
+  106 moved it to 104. README.md speaks of one that "lasts long enough".
+- **A thin layer is dropped as a spike, however many readings show it.** In a cast to 30 dbar at 16
+  readings a dbar, oxygen is 30 in the last 1.5 dbar and 210 to 220 above. `oxygen-min` is 12, where it's
+  210. With a line every 2 s, a maximum that's 4 dbar thick and 80 high, at 40 dbar, gives `oxygen-max` 7.
+- **`mixed-layer-base` is inside the mixed layer if its base is sharp.** With 25 °C down to 50 dbar and
+  20 °C below, it's 49. With a line every 2 s at 2 dbar a second, it's 45.
+- **A salinity of 0 counts as water.** Just under 4 dbar of it, at 202, gave `salinity-min` 202 and
+  `halocline` 205, though the real minimum was at 400. README.md's limit doesn't mention clines.
+- **Resuming a folder writes its sheet again at once.** A note that was added to `bottles.csv` by hand
+  was gone after just starting the program and pressing `q`.
+- **A bounced `y` at a misfire also takes a spare.** Two, a moment apart, marked the bottle and gave its
+  replacement a stop. That can be skipped or moved, but the bottle isn't spare again.
+- **With a narrow band, the distance can read 0.** With `band 0.25` and the frame 0.4 dbar below its
+  stop, the screen says "0 dbar to haul", and the settling time never starts.
+
+I didn't try a disk that really hangs, a full one, or a power cut.
