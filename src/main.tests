@@ -962,9 +962,9 @@ fn start_with_spares(closed: Int) -> HostProcess {
   program = start_command(watch_command, has_terminal: true)
   expect shows(program, "98 kept")
   program.type_text("uy")
-  depths = [100, 80, 50]
+  stops = [100, 80, 50]
   for bottle in 1..=closed {
-    settle(depths[bottle - 1], depths[bottle])
+    settle(stops[bottle - 1], stops[bottle])
     close_bottle(program, bottle)
   }
 
@@ -1191,5 +1191,113 @@ test "a crash, a power cut or a bad disk at any point loses no move that was sho
       )
       if on_screen is some(at) { expect routes[at..].has(route) }
     }
+  })
+}
+
+// A line a second from `first_time` on, with these pressures.
+fn feed_lines(first_time: Int, pressures: [Int]) -> List<Text> {
+  List.filled_by(pressures.size, at => "{first_time + at},{pressures[at]},10,35,200\n")
+}
+
+// Each whole decibar, including both ends.
+fn depths(from: Int, to: Int) -> List<Int> {
+  List.filled_by((to - from).abs() + 1, step => from + step * (to - from).sign())
+}
+
+fn empty_feed() {
+  write_file("feed.csv", "")
+  scenarios.wait(300ms)
+}
+
+// The frame soaked at 5 dbar, closed bottle 1 at 80, and is at 70. This returns the feed's lines.
+fn start_above_first_stop() -> (HostProcess, List<Text>) {
+  lines = feed_lines(
+    1,
+    List.filled(60, 5) + depths(6, 100) + depths(99, 80) + List.filled(32, 80) + depths(79, 70),
+  )
+
+  write_file("plan", "bottles 3\n80\n5\n")
+  add_lines(lines[..155].join(""))
+  program = start_command(watch_command, has_terminal: true)
+  expect shows(program, "100.0 dbar")
+  program.type_text("uy")
+  add_lines(lines[155..207].join(""))
+  close_bottle(program, 1)
+  add_lines(lines[207..].join(""))
+  expect shows(program, "70.0 dbar")
+  (program, lines)
+}
+
+// The frame comes up from 69 dbar to 5 and holds there, and the last line is the first to be ready.
+fn close_second_bottle(program: HostProcess, first_time: Int, ready_time: Int) {
+  lines = feed_lines(first_time, depths(69, 5) + List.filled(ready_time - first_time - 64, 5))
+  add_lines(lines[..lines.size - 1].join(""))
+  expect shows(program, "s to settle")
+  scenarios.wait(1s)
+  add_lines(lines[lines.size - 1])
+  close_bottle(program, 2)
+  expect sheet_rows()[1].starts_with("2,5 dbar,5,settled,{ready_time}.000,5.000,")
+}
+
+test "a feed that's copied again doesn't settle a bottle in the soak" with scenarios {
+  scenarios.run(main, autostart: false, () => {
+    (program, lines) = start_above_first_stop()
+    empty_feed()
+    add_lines(lines[..47].join(""))
+    expect consistently(1s, () => not screen(program).contains("Close bottle"))
+    program.type_text(" ")
+    expect shows(program, "Bottle 2 wasn't ready")
+    program.type_text("n")
+
+    add_lines(lines[47..].join(""))
+    scenarios.wait(3s)
+    expect screen(program).contains("no signal") and screen(program).contains("70.0 dbar")
+    close_second_bottle(program, 218, 310)
+  })
+}
+
+test "but one that starts again with other lines is more of the same cast" with scenarios {
+  scenarios.run(main, autostart: false, () => {
+    (program, _) = start_above_first_stop()
+    empty_feed()
+    close_second_bottle(program, 1, 93)
+  })
+}
+
+fn start_for_bottom(pressures: [Int]) -> HostProcess {
+  write_file("plan", soak_plan)
+  add_readings(pressures)
+  program = start_command(watch_command, has_terminal: true)
+  expect shows(program, " {pressures[pressures.size - 1]}.0 dbar")
+  program
+}
+
+test "a copy doesn't let in a false pressure that was kept out" with scenarios {
+  scenarios.run(main, autostart: false, () => {
+    program = start_for_bottom(depths(2, 20) + depths(141, 150) + depths(31, 100))
+    whole = read_file("feed.csv") else panic("it has the descent")
+    empty_feed()
+    add_lines(whole)
+    scenarios.wait(300ms)
+    expect shows_all(program, ["bottom 98"])
+  })
+}
+
+test "nor what r threw out, even if r came partway through the copy" with scenarios {
+  scenarios.run(main, autostart: false, () => {
+    program = start_for_bottom(depths(2, 500) + depths(499, 1))
+    is_partway = each(true, false)
+    if not is_partway { confirm_restart(program) }
+
+    whole = read_file("feed.csv") else panic("it has the last station's cast")
+    empty_feed()
+    add_lines(whole[..4000])
+    scenarios.wait(300ms)
+    if is_partway { confirm_restart(program) }
+    add_lines(whole[4000..])
+    travel(2, 100)
+
+    rows = ["100.0 dbar", "99 kept, 0 set aside", "bottom 98"]
+    expect shows_all(program, rows) and shows_all(start_again(program), rows)
   })
 }
