@@ -171,3 +171,52 @@ test "a file that can't be read when it's cut is cut at its next end, unless it'
   write("{text}9,12,,,\n")
   expect feed.poll("feed.csv", 3s) == Batch { lines: [line_at(9, 12)], written_after: 2s }
 }
+
+// There are a few different files, and the feed is a copy of one of them that has got some way.
+type Source = Int where 0 <= it <= 2
+type Reach = Int where 0 <= it <= 120
+type Copying = grow(Growth) | start_again(Source, Reach, is_seen_empty: Bool) | cut
+
+// No two lines are alike, but for the header, and every third is damaged.
+fn source_lines(source: Source) -> List<Text> {
+  var lines: List<Text> = ["time,pressure\n"]
+  for at in 0..100 {
+    lines.push("{at},{source}{if at % 3 == 0 { "?" } else { "" }},,,\n")
+  }
+
+  lines
+}
+
+test "no line is given twice or lost, however the feed is copied, and an r outlasts the copy" (
+  steps: List<Copying>,
+) {
+  var feed = Feed.new(), source: Source = 0, size = 0, given = [0; 3], thrown_out = 0
+  for step in steps.first_items(20) {
+    match step {
+      :grow(growth) => size += growth
+      :start_again(next, reach, is_seen_empty) => {
+        write("")
+        if is_seen_empty { expect feed.poll("feed.csv", 0s).lines.is_empty() }
+        if next != source { thrown_out = 0 }
+        (source, size) = (next, reach)
+      }
+      :cut => {}
+    }
+
+    text = source_lines(source).join("")
+    write(text[..size])
+    whole = source_lines(source)[..text[..size].count("\n")].filter(line => line[0] != 't')
+    expect feed.poll("feed.csv", 0s).lines
+      == whole[min(given[source], whole.size)..].map(line => reading.parse_line(line))
+    given[source] = max(given[source], whole.size)
+
+    // Only the latest file to have new lines is known again by a later run.
+    if step is :cut {
+      thrown_out = if given.sum() == given[source] { given[source] } else { 0 }
+    }
+  }
+
+  write(source_lines(source).join(""))
+  var next_run = Feed.new(feed.cut)
+  expect next_run.poll("feed.csv", 0s).earlier >= thrown_out
+}
