@@ -29,6 +29,7 @@
 13. Only a bottle that misfired is replaced, and none is replaced twice.
 14. A move changes no other stop's depth, no bottle's number or request, and nothing that has been
     recorded.
+15. Writing the same feed again never makes a bottle ready, or alters the profile.
 
 ## Other rules
 Readings
@@ -47,13 +48,16 @@ Readings
 - A feed that's missing is waited for. One that gets shorter, or whose last 4 KB that were read have
   changed, is read again from its top, as more of the same cast. If a read of it takes over 1 s, it
   stops being live at once, and is tried again.
+- A repeat is any line that this run read before the feed started again, even in an earlier file. It
+  isn't counted as damaged again. A comment or a new damaged line doesn't end the repeats.
 - `r` doesn't break the run or lift the limit on sinking, so the very next reading can enter the
   profile, and a glitch can't. It leaves the count of damaged lines as it is.
 - A reading is from before `r` if its whole line was in the feed when `r` was confirmed, even if it
-  hadn't been read yet. It stays out if the feed is emptied and the same lines are written again.
+  hadn't been read yet, or if it had been read and a copy hadn't reached it again. It stays out if the
+  feed is emptied and the same lines are written again.
 - If the feed starts again on the way down, and the profile isn't empty, the status line suggests `r`
   in place of `u`, until a reading enters the profile or either key is confirmed. A clock that goes
-  back within one file doesn't count as that.
+  back within one file doesn't count as that, but a copy does.
 - Nothing at 1 dbar or less enters the profile, and no band reaches above 1 dbar.
 
 Features
@@ -97,7 +101,8 @@ Saving
   saved `r` that can't be read stops the program from starting, and is left as it is.
 - A folder from before stops could be added is saved again in the new form as soon as it's resumed,
   and the earlier program then refuses it. A program from before `m` refuses a folder in which a
-  request's stop has been moved.
+  request's stop has been moved. One from before copies were recognised refuses a descent whose `r`
+  this one saved.
 - A descent is rebuilt from the feed, without the readings from before the latest `r`. If the feed no
   longer has the 4 KB that it ended with then, it has been replaced, and is read whole.
 - The screen goes on during a save, and says "Not saved" until the folder has all that it shows. A

@@ -58,6 +58,10 @@ share the rest.
 is back at the surface after its soak, or if the profile holds a false depth or the last station's
 cast. A feed that starts again is otherwise taken as more of the same cast.
 
+**A feed that's copied again** does no harm. From when it starts again until its first new reading,
+lines that have already been read count for nothing. They don't make it live, or change the settling
+time or the profile.
+
 **An added stop** goes to the lowest-numbered spare, with the request `extra`. A skipped bottle isn't
 spare. Its depth is a whole number from 1 to the profile's deepest decibar, and can't be deeper than
 the stop of a closed bottle. It's called in its place by depth, after any that remain at that depth,
@@ -92,6 +96,11 @@ is safe once the screen no longer says "Not saved".
   missing, only what had been read is left out.
 - The descent isn't saved, but rebuilt from the feed. If both the deck unit's file and the program are
   started again on the way down, the profile has only what's in the new file.
+- A repeat can't be recognised if this run of the program hadn't read the line, so don't start the
+  program during a copy. Nor can it if it comes after a new or altered reading, or is added to a feed
+  that hasn't started again. Such lines pass for new ones, and can give READY. The other way round, a
+  new cast's first lines are passed over for as long as they're exactly like lines already read.
+- The program keeps 8 bytes for each line that it has read, which is 17 MB a day at 24 lines a second.
 - A closed bottle counts by its stop, and not by where it really closed. So if the bottle for 80 dbar
   is closed unsettled at 30, a stop can still be added at 70 or moved there, which takes that sample
   back down.
@@ -138,8 +147,8 @@ is safe once the screen no longer says "Not saved".
   in the stop's band for the full settling time. Only then is it recorded as settled, with the latest
   reading. Until then, the distance to the stop and the time left to settle are exact.
 - Only a reading makes the feed live, and for no more than 3 seconds. Every reading that's taken from
-  the feed counts. Reading the file, and telling which of its lines are new, are only tested. While a
-  feed is being written again, old readings can pass for new ones and give READY (REVIEWS.md, bug 3).
+  the feed counts. Reading the file, and telling which of its lines are new, are only tested. So is
+  passing over the lines of a feed that's written again.
 - A Space that comes less than a second after another records nothing and asks nothing. Noticing each
   Space and when it came, even if the screen stood still, is only tested.
 - A bottle that's closed unsettled gets the reading from when Space was pressed. It gets none if that
@@ -151,7 +160,7 @@ is safe once the screen no longer says "Not saved".
 - Before that, a confirmed `r` empties it and its counts, and nothing else takes a reading out while
   the program runs.
 - A reading that's known to be from before `r` never enters it. Telling which those are is only tested,
-  and they can come back if the feed is edited or written again (REVIEWS.md, bug 2).
+  and they can come back if the feed is edited, or the program is started during a copy of it.
 - Any other reading of the descent enters it exactly when it's under water, ends a second of unbroken
   readings, is no deeper than the frame can have sunk by then, and is deeper than both the reading
   before it and every reading already there. It's added to its own decibar, and each point of the
@@ -180,7 +189,7 @@ a reading that makes it do so.
 ## Where things are
 | In src/ | |
 |-|-|
-| reading, feed, plan | The inputs |
+| reading, feed, repeats, plan | The inputs |
 | track, profile, features | The frame's movement, the descent, and its layers |
 | allocation, schedule, cast | The bottles, and the rules of the ascent |
 | saver, archive, sheet | What's saved |

@@ -3,6 +3,7 @@ import cores
 import io
 import tasks
 import ./reading { Line }
+import ./repeats { Repeats }
 
 // A long backlog is read in pieces of this size, so that the screen stays alive.
 const max_poll_bytes = 1 << 20
@@ -21,11 +22,16 @@ pub data Place { offset: Size = 0, tail: List<u8> = [] } where tail.size <= offs
 
 // Where the feed ended when the profile was last started again. It's open if the file couldn't be
 // read just then, and may have gone on past `place`. It then moves to the end that's next seen.
-pub data Cut { place: Place = Place {}, is_open: Bool = false }
+// `read_to` is past `place` if the feed was partway through being written again, and is then the
+// cut in a file that has it.
+pub data Cut { place: Place = Place {}, is_open: Bool = false, read_to: Place = Place {} }
 
 pub type Feed {
   // Where the next line starts.
   next: Place = Place {},
+  // How far the feed has been read. It doesn't go back while the feed only repeats itself.
+  read_to: Place = Place {},
+  repeats: Repeats = Repeats.new(),
   // When a poll last reached the end of the file.
   drained_at: Duration? = none,
   pub readonly cut: Cut = Cut {},
@@ -48,7 +54,7 @@ pub data Batch {
   written_after: Duration?,
   // This many of the first lines are from before the cut.
   earlier: Size = 0,
-  // The file that was being read has been replaced, and these lines are from its top.
+  // The file that was being read has been replaced, and is being read from its top.
   starts_again: Bool = false,
 }
 
@@ -88,15 +94,18 @@ fn Feed.read_piece(self, file: io.File, size: Size) -> Piece {
   count = file.read_at(start, edit bytes)
   bytes.truncate(count)
 
-  var cut_at: Place? = none
-  if (start == 0 or @earlier_bytes is none) and has_place(file, size, @cut.place) {
-    cut_at = if @cut.is_open { end_of(file, size) } else { @cut.place }
-  }
-
-  Piece { start, bytes, cut_at }
+  // A copy may not have reached the cut when it was last looked for.
+  needs_cut = start == 0 or @earlier_bytes is none or @repeats.is_watching()
+  Piece { start, bytes, cut_at: if needs_cut { @cut.find(file, size) } else { none } }
 }
 
-// Returns the whole lines that have been added since the last poll.
+fn Cut.find(self, file: io.File, size: Size) -> Place? {
+  is_copied = @read_to.offset > @place.offset and has_place(file, size, @read_to)
+  if not is_copied and not has_place(file, size, @place) { return none }
+  if @is_open { end_of(file, size) } else if is_copied { @read_to } else { @place }
+}
+
+// Returns the whole lines that have been added since the last poll, unless they're repeats.
 pub fn Feed.poll(edit self, path: Path, now: Duration) -> Batch {
   // Lines are dated from the poll before this one, so they're never taken for newer than they are.
   claim if succeeds and result.written_after is some(time) { old @drained_at == time }
@@ -104,11 +113,15 @@ pub fn Feed.poll(edit self, path: Path, now: Duration) -> Batch {
 
   Piece { start, bytes, cut_at } = with_file(path, (file, size) => @read_piece(file, size))
   starts_again = start != @next.offset
-  if starts_again { (@next, @drained_at) = (Place {}, none) }
+  if starts_again {
+    (@next, @drained_at) = (Place {}, none)
+    @repeats.start_again()
+  }
 
   // The cut outlasts a file that doesn't have it, since the one that does may be put back.
   earlier_bytes = cut_at?.offset else if start == 0 { 0 } else { @earlier_bytes else 0 }
-  (@cut, @earlier_bytes) = (Cut { place: cut_at else @cut.place }, earlier_bytes)
+  (@cut, @earlier_bytes) =
+    (Cut { ..@cut, place: cut_at else @cut.place, is_open: false }, earlier_bytes)
 
   is_backlog = bytes.size == max_poll_bytes
   written_after = if is_backlog { none } else { @drained_at }
@@ -128,29 +141,32 @@ pub fn Feed.poll(edit self, path: Path, now: Duration) -> Batch {
 
   // A line is earlier if it was whole by the cut.
   split = (bytes.first_items(max(earlier_bytes - start, 0)).find_last('\n') else -1) + 1
-  earlier = parse_lines(bytes[..split])
-  Batch {
-    earlier: earlier.size,
-    lines: earlier + parse_lines(bytes[split..used]),
-    written_after,
-    starts_again,
-  }
+  earlier = new_lines(bytes[..split], edit @repeats)
+  later = new_lines(bytes[split..used], edit @repeats)
+  if not @repeats.is_watching() or @next.offset > @read_to.offset { @read_to = @next }
+  Batch { earlier: earlier.size, lines: earlier + later, written_after, starts_again }
 }
 
-fn parse_lines(bytes: [u8]) -> List<Line> {
-  bytes.split('\n').map(line => reading.parse_line(line)).filter(line => line is not :comment)
+fn new_lines(bytes: [u8], edit seen: Repeats) -> List<Line> {
+  var lines = List<Line>()
+  for text in bytes.split('\n') {
+    line = reading.parse_line(text)
+    if line is not :comment and seen.admit(text, is_reading: line is :reading(_)) {
+      lines.push(line)
+    }
+  }
+
+  lines
 }
 
 // From now on, all that the file has so far counts as earlier, even if it hasn't been read yet.
 pub fn Feed.cut_at_end(edit self, path: Path) {
-  @cut = Cut { place: with_file(path, (file, size) => end_of(file, size)) } catch e {
+  (place, is_open) = (with_file(path, (file, size) => end_of(file, size)), false) catch e {
     // The old cut may be ahead of the lines that have been read.
     is_past_cut = @earlier_bytes is some(size) and @next.offset > size
-    Cut {
-      place: if is_past_cut { @next } else { @cut.place },
-      is_open: e is not io.Error(io.Error { reason: :missing, .. }),
-    }
+    is_missing = e is io.Error(io.Error { reason: :missing, .. })
+    (if is_past_cut { @next } else { @cut.place }, not is_missing)
   }
 
-  @earlier_bytes = none
+  (@cut, @earlier_bytes) = (Cut { place, is_open, read_to: @read_to }, none)
 }

@@ -212,6 +212,7 @@ test "no line is given twice or lost, however the feed is copied, and an r outla
 
     // Only the latest file to have new lines is known again by a later run.
     if step is :cut {
+      feed.cut_at_end("feed.csv")
       thrown_out = if given.sum() == given[source] { given[source] } else { 0 }
     }
   }
@@ -219,4 +220,21 @@ test "no line is given twice or lost, however the feed is copied, and an r outla
   write(source_lines(source).join(""))
   var next_run = Feed.new(feed.cut)
   expect next_run.poll("feed.csv", 0s).earlier >= thrown_out
+}
+
+test "a long copy is all repeats, even with other line ends, a new header or a garbled line" {
+  var feed = Feed.new(), text = ""
+  for second in 0..10_000 { text.add("{second},10,,,\n") }
+  write(text)
+  _ = feed.poll("feed.csv", 1s)
+
+  (top, garbled): (Str, List<Line>) = each(("# copied\n", []), ("\x00\x00\n", [:damaged]))
+  copied = top + text.replace("\n", "\r\n")
+  write(copied[..60_000])
+  expect feed.poll("feed.csv", 2s).lines == garbled
+
+  // After a new reading, even a line that has been read before counts.
+  write("{copied}10000,11,,,\n5,10,,,\n")
+  expect feed.poll("feed.csv", 3s)
+    == Batch { lines: [line_at(10_000, 11), line_at(5, 10)], written_after: 2s }
 }

@@ -847,7 +847,8 @@ fn start_at_next_station() -> HostProcess {
   program = start_command(watch_command, has_terminal: true)
   expect shows_all(program, ["bottom 98"]) and not screen(program).contains(new_feed_notice)
 
-  write_file("feed.csv", "")
+  // The comment puts the clock on by a second, so these aren't the same lines again.
+  write_file("feed.csv", "# the next station\n")
   travel(2, 10)
   expect shows(program, new_feed_notice) and not screen(program).contains("coming up")
   program
@@ -894,9 +895,10 @@ test "the notice is shown just while the profile is all from before the feed sta
           if not is_ascending and depth > (deepest else 0) { (deepest, is_shown) = (depth, false) }
         }
 
-        // The frame is at the surface, so nothing enters the profile yet.
+        // The frame is at the surface, so nothing enters the profile yet. Each file's clock begins
+        // later than the last one's, so it's no copy.
         :replace_feed => {
-          write_file("feed.csv", "# file {at}\n")
+          write_file("feed.csv", "# file {at}\n".repeat(2 * at + 1))
           add_readings([1, 1])
           (depth, is_shown) = (1, not is_ascending and deepest is not none)
         }
@@ -1299,5 +1301,17 @@ test "nor what r threw out, even if r came partway through the copy" with scenar
 
     rows = ["100.0 dbar", "99 kept, 0 set aside", "bottom 98"]
     expect shows_all(program, rows) and shows_all(start_again(program), rows)
+  })
+}
+
+// Saved before copies were recognised, when the feed had the first two of the lines below.
+const bookmark_before_copies: [u8] = embed "../test/restart_before_copies.json"
+
+test "an r that an earlier version saved still holds" with scenarios {
+  scenarios.run(main, autostart: false, () => {
+    write_file("plan", soak_plan)
+    write_file("feed.csv", "1,2,,,\n2,3,,,\n3,4,,,\n")
+    write_file("cast/restart.json", bookmark_before_copies)
+    expect shows_all(start_command(watch_command, has_terminal: true), ["4.0 dbar", "1 kept"])
   })
 }

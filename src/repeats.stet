@@ -1,0 +1,54 @@
+// Tells the lines of a feed that's being written again from new ones.
+import xxh
+
+const block_size = 4096
+
+// A 64-bit hash stands for each line that has been read.
+pub type Repeats {
+  // The screen copies its state for every event, so all but the latest are in shared, sorted
+  // blocks.
+  blocks: List<Frozen<List<u64>>> = [],
+  latest: List<u64> = [],
+  // How many blocks were read before the feed started again, until it has a new reading.
+  old_blocks: Size = 0,
+  // A copy keeps its lines in order, so the search begins at the block that had the last one.
+  found_in: Size = 0,
+}
+  claim @old_blocks <= @blocks.size
+
+pub fn Repeats.new() -> Repeats { Repeats {} }
+
+// The feed has started again, and has had no new reading since.
+pub fn Repeats.is_watching(self) -> Bool { @old_blocks > 0 }
+
+pub fn Repeats.start_again(edit self) {
+  if not @latest.is_empty() { @close_block() }
+  @old_blocks = @blocks.size
+}
+
+// Returns false for a repeat, and otherwise remembers the line. After a new reading, one that's
+// like an old one is just chance. A new damaged line says nothing, since a copy can be garbled.
+pub fn Repeats.admit(edit self, line: [u8], is_reading: Bool) -> Bool {
+  hash = xxh.xxh64(line.trim())
+  for step in 0..@old_blocks {
+    at = (@found_in + step) % @old_blocks
+    if has_hash(@blocks[at].value, hash) {
+      @found_in = at
+      return false
+    }
+  }
+
+  if is_reading { @old_blocks = 0 }
+  @latest.push(hash)
+  if @latest.size == block_size { @close_block() }
+  true
+}
+
+fn Repeats.close_block(edit self) {
+  @blocks.push(Frozen.of(@latest.sorted()))
+  @latest.clear()
+}
+
+fn has_hash(block: [u64], hash: u64) -> Bool {
+  block.get(block.partition_point(other => other < hash)) == hash
+}
