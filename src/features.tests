@@ -212,3 +212,48 @@ test "the water has to vary by a sensor's full contrast" {
   levels = List.filled_by(40, at => if at < 20 { Level.of(0) } else { Level.of(height) })
   expect (find(layer, profile_at(sensor, levels)) is not none) == (height == 2)
 }
+
+// The temperature and the oxygen read `units(depth)`, in ten-thousandths. A decibar that's missing
+// has no line, or else a line with no values.
+fn water(
+  deepest: Int,
+  units: fn(Int) -> Int,
+  is_missing: fn(Int) -> Bool,
+  has_empty_lines: Bool = false,
+) -> Profile {
+  var built = Profile.new()
+  for depth in 2..=deepest {
+    (pressure, value) = (Dbar.units(depth * 1000), Quantity.units(units(depth)))
+    if not is_missing(depth) {
+      built.add(Reading { time: 0, pressure, temperature: value, oxygen: value }, 0)
+    } else if has_empty_lines {
+      built.add(Reading { time: 0, pressure }, 0)
+    }
+  }
+
+  built
+}
+
+// It cools by 0.1 °C a dbar from 50 to 90 dbar, and by 0.02 °C a dbar below that.
+fn two_slopes(depth: Int) -> Int {
+  250_000 - 1000 * (depth - 50).clamp(0, 40) - 200 * max(depth - 90, 0)
+}
+
+test "a gap in the descent doesn't move the thermocline" {
+  expect find(:thermocline, water(600, two_slopes, _ => false)) == 70
+  expect find(:thermocline, water(600, two_slopes, depth => 301 <= depth <= 360, each(false, true)))
+    == 70
+}
+
+test "or make one" {
+  last_missing = each(300, 308)
+  gentle = water(600, depth => 250_000 - 70 * (depth - 2), depth => 301 <= depth <= last_missing)
+  expect find(:thermocline, gentle) is none
+}
+
+test "or end the mixed layer above it" {
+  (last_missing, base) = each((30, 73), (90, 91))
+  mixed =
+    water(200, depth => 250_000 - 1000 * max(depth - 70, 0), depth => 31 <= depth <= last_missing)
+  expect locate(:mixed_layer_base, mixed) == base
+}
