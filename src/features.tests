@@ -257,3 +257,70 @@ test "or end the mixed layer above it" {
     water(200, depth => 250_000 - 1000 * max(depth - 70, 0), depth => 31 <= depth <= last_missing)
   expect locate(:mixed_layer_base, mixed) == base
 }
+
+// These say what's true of the water, whichever way a layer is looked for.
+
+// For `length` dbar, the water changes by `slope` in each, and one in `spacing` has a value.
+data Stretch { length: Length, slope: Slope, spacing: Spacing }
+
+type Length = Int where 1 <= it <= 25
+type Slope = Int where -9 <= it <= 9
+type Spacing = Int where 1 <= it <= 30
+type Stretches = List<Stretch> where it.size <= 8
+
+// For each decibar, the sum of the slopes down to it, and whether it's missing.
+fn column(stretches: [Stretch]) -> List<(Int, Bool)> {
+  var decibars = List<(Int, Bool)>(), total = 0
+  for stretch in stretches {
+    for step in 1..=stretch.length {
+      total += stretch.slope
+      decibars.push((total, step % stretch.spacing != 0))
+    }
+  }
+
+  decibars
+}
+
+test "gentle water has no thermocline, whatever is missing" (stretches: Stretches, is_empty: Bool) {
+  decibars = column(stretches)
+  gentle = water(
+    decibars.size + 1,
+    depth => 200_000 + 11 * decibars[depth - 2].0,
+    depth => decibars[depth - 2].1,
+    has_empty_lines: is_empty,
+  )
+
+  expect find(:thermocline, gentle) is none
+}
+
+type Top = Int where 2 <= it <= 20
+
+test "nothing beyond a gap shows in the even water above it" (
+  top: Top,
+  extent: Length,
+  missing: Length,
+  stretches: Stretches,
+) {
+  // The water beyond is colder, however it varies.
+  edge = max(top, 9) + extent
+  (resumes_at, beyond) = (edge + missing + 1, [(0, false)] + column(stretches))
+  broken = water(
+    resumes_at + beyond.size - 1,
+    depth => if depth < resumes_at {
+      400_000
+    } else {
+      200_000 + 100 * beyond[depth - resumes_at].0
+    },
+    depth => depth < top
+      or edge < depth < resumes_at
+      or (depth > edge and beyond[depth - resumes_at].1),
+  )
+
+  expect (locate(:mixed_layer_base, broken) else resumes_at) >= resumes_at
+  expect (find(:temperature_min, broken) else resumes_at) >= resumes_at
+
+  // Across a decibar or two, a step is known as closely as any layer is.
+  if missing > 2 {
+    expect (find(:thermocline, broken) else resumes_at) >= resumes_at
+  }
+}
