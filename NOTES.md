@@ -63,6 +63,11 @@ Readings
 Features
 - Layers are looked for at 5 dbar and below, after a median and then a mean over 5 points. A tie goes
   to the middle one of the tied depths. An extreme may be at the end of the profile or of its range.
+- Where a decibar is missing within 6 points, a layer has to show in the medians and in the measured
+  values too, and counts as the weakest of the three. The mixed layer's reference is then a median of
+  the points down to 20 dbar.
+- A gap is a step between points that's over 3 times the mean of the 5 steps on either side of it.
+  Within 4 points of one, a gradient is only as steep as its gentlest step.
 - An extreme isn't found unless the water varies by 0.1 °C, 0.02 PSU or 5 µmol/kg. A cline has to
   change at a rate of that much in 10 dbar.
 - The mixed layer isn't found if there's no temperature between 10 and 20 dbar. A fixed depth isn't

@@ -104,6 +104,10 @@ is safe once the screen no longer says "Not saved".
 - A closed bottle counts by its stop, and not by where it really closed. So if the bottle for 80 dbar
   is closed unsettled at 30, a stop can still be added at 70 or moved there, which takes that sample
   back down.
+- A layer inside a gap in the descent can't be known, and nothing warns of one. The program chooses
+  among the depths that were measured, so it may give a lesser layer or none. A mixed layer that ends
+  in a gap gets the first depth below it. A cline is still found across two missing decibars, or in
+  readings that are sparse throughout, at a measured depth beside it.
 - If a sensor fails, an extreme may be found where it failed.
 - The feed's header isn't read, so nothing notices if two columns are swapped.
 - A line is taken to be as new as its arrival. If the feed runs late, READY is that far behind too.
@@ -126,8 +130,7 @@ is safe once the screen no longer says "Not saved".
   surface and fixed depths are where the table above says, and the bottom is 2 dbar above the
   profile's end.
 - Whether a layer or the mixed layer's base is found, and at what depth, is only tested, on made-up
-  profiles. No real cast has been tried. A gap in the descent's readings can put one at the wrong depth
-  (REVIEWS.md, bug 1).
+  profiles. So is that missing readings make no false one. No real cast has been tried.
 
 **The spares and moves**
 - No stop is added or moved deeper than the profile, or than the stop of a closed bottle.

@@ -33,11 +33,19 @@ const bottom_clearance = 2
 const mixed_layer_reference: Depth = 10
 const mixed_layer_step = 2000
 
+// With no temperature from there to here, the profile has missed the mixed layer.
+const deepest_reference: Depth = 20
+
 // Smoothing and gradients use this many points on each side.
 const reach = 2
 
 // A gradient is a layer if it would change the water by the sensor's contrast in this many dbar.
 const cline_thickness = 10
+
+// The roll can make a step between readings three times as wide as the mean of the five beside
+// it.
+const max_unevenness = 3
+const usual_steps = 5
 
 // Returns none if the profile doesn't show the feature, or doesn't reach it yet.
 pub fn locate(feature: Feature, profile: Profile) -> Depth? {
@@ -62,7 +70,7 @@ pub fn locate(feature: Feature, profile: Profile) -> Depth? {
   deepest = try profile.depth()
   match feature {
     :layer(layer, range) => locate_shape(layer.shape, range, profile)
-    :mixed_layer_base => mixed_layer_base(smoothed(profile.series(:temperature)))
+    :mixed_layer_base => mixed_layer_base(Water.new(profile.series(:temperature)))
     :surface => if surface_depth <= deepest { surface_depth } else { none }
     :bottom => if deepest - bottom_clearance >= surface_depth {
       deepest - bottom_clearance
@@ -82,16 +90,18 @@ fn locate_shape(shape: Shape, range: Range?, profile: Profile) -> Depth? {
     :minimum(sensor) | :maximum(sensor) | :steepest(sensor) => sensor
   }
 
-  points = smoothed(profile.series(sensor))
-  scored = match shape {
-    :minimum(_) => points.map(point => Point { ..point, value: -point.value })
-    :maximum(_) => points
-    :steepest(_) => steepness(points)
+  water = Water.new(profile.series(sensor))
+  margin = if shape is :steepest(_) { reach } else { 0 }
+  var scores = List<Point>(), lowest = Int.max_value()
+  for at in margin..water.means.size - margin {
+    depth = water.means[at].depth
+    if not is_searched(depth, range) { continue }
+    scores.push(Point { depth, value: water.sure_score(shape, at) })
+    lowest = min(lowest, score(shape, water.means, at))
   }
 
-  scores = scored.filter(point => is_searched(point.depth, range))
   best = try scores.map(point => point.value).max()
-  baseline = if shape is :steepest(_) { 0 } else { try scores.map(point => point.value).min() }
+  baseline = if shape is :steepest(_) { 0 } else { lowest }
   if best - baseline < sensor.contrast.units { return none }
 
   // In a flat core, such as water with no oxygen left, the middle is the surest place to sample.
@@ -104,34 +114,57 @@ fn is_searched(depth: Depth, range: Range?) -> Bool {
     and (if range is some(asked) { asked.from <= depth <= asked.to } else { true })
 }
 
-fn mixed_layer_base(temperatures: [Point]) -> Depth? {
+fn mixed_layer_base(temperatures: Water) -> Depth? {
   claim if result is some(depth) {
-    any point in temperatures { point.depth == depth }
+    any point in temperatures.measured { point.depth == depth }
   }
 
-  start = try temperatures.find_where(point => point.depth >= mixed_layer_reference)
-  reference = temperatures[start]
+  Water { measured, medians, means } = temperatures
+  start = try measured.find_where(point => point.depth >= mixed_layer_reference)
+  if measured[start].depth > deepest_reference { return none }
 
-  // A profile that begins far below the reference has missed the mixed layer.
-  if reference.depth > 2 * mixed_layer_reference { return none }
-  temperatures[start..].first_where(
-    point => (point.value - reference.value).abs() > mixed_layer_step
-  )?.depth
+  reference = if is_patchy(measured, start) {
+    median(measured.filter(point => point.depth <= deepest_reference), start)
+  } else {
+    means[start].value
+  }
+
+  for at in start..measured.size {
+    var change = (means[at].value - reference).abs()
+    if is_patchy(measured, at) {
+      for point in [medians[at], measured[at]] {
+        change = min(change, (point.value - reference).abs())
+      }
+    }
+
+    if change > mixed_layer_step { return measured[at].depth }
+  }
+
+  none
 }
 
-// The median removes a spike, such as a jellyfish in the pump, and then the mean evens out noise.
-fn smoothed(points: [Point]) -> List<Point> {
-  claim result.size == points.size and every i, point in result { point.depth == points[i].depth }
+// One sensor's values at each stage of smoothing. The median removes a spike, such as a jellyfish
+// in the pump, and then the mean evens out noise.
+type Water { measured: List<Point>, medians: List<Point>, means: List<Point> }
+  claim @medians.size == @measured.size and @means.size == @measured.size
+  claim every i, point in @means { point.depth == @measured[i].depth }
 
-  medians = List.filled_by(points.size, at => {
-    values = around(points, at).map(point => point.value).sorted()
-    Point { ..points[at], value: values[values.size / 2] }
-  })
+fn Water.new(take measured: List<Point>) -> Water {
+  claim result.measured == measured
 
-  List.filled_by(medians.size, at => {
+  medians =
+    List.filled_by(measured.size, at => Point { ..measured[at], value: median(measured, at) })
+  means = List.filled_by(medians.size, at => {
     window = around(medians, at)
     Point { ..medians[at], value: window.sum(point => point.value) / window.size }
   })
+
+  Water { measured, medians, means }
+}
+
+fn median(points: [Point], at: Int) -> Int {
+  values = around(points, at).map(point => point.value).sorted()
+  values[values.size / 2]
 }
 
 // The window keeps its size at each end, so that a spike there is removed too.
@@ -141,18 +174,60 @@ fn around(points: [Point], at: Int) -> [Point] {
   points[start..start + size]
 }
 
-// How much the value would change in `cline_thickness`, at each point's gradient.
-fn steepness(points: [Point]) -> List<Point> {
-  claim every step in result {
-    any point in points { point.depth == step.depth }
+// A decibar is missing within reach of the median, the mean and the gradient together. Smoothing
+// may then have brought values from far away.
+fn is_patchy(points: [Point], at: Int) -> Bool {
+  (first, last) = (max(at - 3 * reach, 0), min(at + 3 * reach, points.size - 1))
+  points[last].depth - points[first].depth > last - first
+}
+
+// Where the water is patchy, a depth scores no more than the values that were measured there.
+fn Water.sure_score(self, shape: Shape, at: Int) -> Int {
+  smoothed = score(shape, @means, at)
+  if not is_patchy(@measured, at) { return smoothed }
+  min(smoothed, min(own_score(shape, @medians, at), own_score(shape, @measured, at)))
+}
+
+// The layer is where this is highest.
+fn score(shape: Shape, points: [Point], at: Int) -> Int {
+  match shape {
+    :minimum(_) => -points[at].value
+    :maximum(_) => points[at].value
+    :steepest(_) => steepness(points[at - reach], points[at + reach])
+  }
+}
+
+// A change across a gap may be anywhere in it, and a median can bring it to this side. So near one,
+// a gradient is only as steep as its gentlest step.
+fn own_score(shape: Shape, points: [Point], at: Int) -> Int {
+  if shape is not :steepest(_) or not is_near_gap(points, at) { return score(shape, points, at) }
+
+  var gentlest = Int.max_value()
+  for upper in at - reach..at + reach {
+    gentlest = min(gentlest, steepness(points[upper], points[upper + 1]))
   }
 
-  var steps = List<Point>()
-  for at in reach..points.size - reach {
-    (upper, lower) = (points[at - reach], points[at + reach])
-    value = (lower.value - upper.value).abs() * cline_thickness / (lower.depth - upper.depth)
-    steps.push(Point { depth: points[at].depth, value })
+  gentlest
+}
+
+// A gap is a step between readings that's far wider than is usual just above it, or just below.
+fn is_near_gap(points: [Point], at: Int) -> Bool {
+  for upper in max(at - 2 * reach, 0)..min(at + 2 * reach, points.size - 1) {
+    width = points[upper + 1].depth - points[upper].depth
+    above = points[..upper + 1].last_items(usual_steps + 1)
+    below = points[upper + 1..].first_items(usual_steps + 1)
+    if is_far_wider(width, above) or is_far_wider(width, below) { return true }
   }
 
-  steps
+  false
+}
+
+fn is_far_wider(width: Int, than: [Point]) -> Bool {
+  steps = than.size - 1
+  width * steps > max_unevenness * (than[steps].depth - than[0].depth)
+}
+
+// How much the value would change in `cline_thickness`, at this gradient.
+fn steepness(upper: Point, lower: Point) -> Int {
+  (lower.value - upper.value).abs() * cline_thickness / (lower.depth - upper.depth)
 }

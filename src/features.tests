@@ -153,8 +153,11 @@ fn nearest_five(values: [Int], at: Int) -> List<Int> {
   positions.first_items(5).map(other => values[other]).sorted()
 }
 
-// Each depth that has a value, and that value after a median and then a mean.
-fn model_water(sensor: Sensor, levels: [Level?]) -> List<(Int, Int)> {
+// A depth that has a value. Its stages are that value as measured, after a median, and after a
+// mean.
+data Sounding { depth: Int, stages: [Int; 3] }
+
+fn model_water(sensor: Sensor, levels: [Level?]) -> List<Sounding> {
   var depths = List<Int>(), values = List<Int>()
   for at, level in levels {
     halves = level else continue
@@ -164,28 +167,77 @@ fn model_water(sensor: Sensor, levels: [Level?]) -> List<(Int, Int)> {
 
   count = min(values.size, 5)
   medians = List.filled_by(values.size, at => nearest_five(values, at)[count / 2])
-  List.filled_by(values.size, at => (depths[at], nearest_five(medians, at).sum() / count))
+  List.filled_by(values.size, at => Sounding {
+    depth: depths[at],
+    stages: [values[at], medians[at], nearest_five(medians, at).sum() / count],
+  })
+}
+
+// The stages that have to show a layer: all of them, if a decibar is missing within six points.
+fn model_stages(soundings: [Sounding], at: Int) -> List<Int> {
+  near = soundings[max(at - 6, 0)..].first_items(min(at, 6) + 7)
+  is_whole = List.filled_by(near.size, step => near[0].depth + step) == near.map(each => each.depth)
+  if is_whole { [2] } else { [0, 1, 2] }
+}
+
+// Whether there's a gap between this point and the next.
+fn model_gap(soundings: [Sounding], at: Int) -> Bool {
+  widths =
+    List.filled_by(soundings.size - 1, upper => soundings[upper + 1].depth - soundings[upper].depth)
+  width = widths.get(at) else return false
+  [widths[..at].last_items(5), widths[at + 1..].first_items(5)].any(
+    side => width * side.size > 3 * side.sum()
+  )
+}
+
+fn model_slope(soundings: [Sounding], at: Int, stage: Int) -> Int {
+  five = soundings[at - 2..at + 3]
+  has_gap = stage < 2 and [-4, -3, -2, -1, 0, 1, 2, 3].any(step => model_gap(soundings, at + step))
+  spans: List<(Int, Int)> = if has_gap { [(0, 1), (1, 2), (2, 3), (3, 4)] } else { [(0, 4)] }
+  spans
+    .map(((from, to)) => {
+      10 * (five[to].stages[stage] - five[from].stages[stage]).abs()
+        / (five[to].depth - five[from].depth)
+    })
+    .sorted()[0]
 }
 
 fn model_layer(layer: Layer, from: Int, to: Int, levels: [Level?]) -> Int? {
-  water = model_water(model_sensor(layer), levels)
-  var scores = List<(Int, Int)>()
-  for at, (depth, value) in water {
+  soundings = model_water(model_sensor(layer), levels)
+  (is_cline, sign) =
+    (layer.name.ends_with("cline"), if layer.name.ends_with("min") { -1 } else { 1 })
+  var scores = List<(Int, Int)>(), smoothed = List<Int>()
+  for at, Sounding { depth, stages } in soundings {
     if depth < 5 or depth < from or depth > to { continue }
-    if layer.name.ends_with("min") { scores.push((depth, -value)) }
-    if layer.name.ends_with("max") { scores.push((depth, value)) }
-    if layer.name.ends_with("cline")
-        and water.get(at - 2) is some(upper)
-        and water.get(at + 2) is some(lower) {
-      scores.push((depth, 10 * (lower.1 - upper.1).abs() / (lower.0 - upper.0)))
-    }
+    if is_cline and not (2 <= at < soundings.size - 2) { continue }
+    shown = model_stages(soundings, at)
+      .map(stage => if is_cline { model_slope(soundings, at, stage) } else { sign * stages[stage] })
+
+    scores.push((depth, shown.sorted()[0]))
+    smoothed.push(sign * stages[2])
   }
 
-  ranked = scores.sorted_by(score => score.1)
-  (worst, best) = ((try ranked.first()).1, (try ranked.last()).1)
-  variation = if layer.name.ends_with("cline") { best } else { best - worst }
-  tied = scores.filter(score => score.1 == best)
+  best = try scores.map(each => each.1).max()
+  variation = if is_cline { best } else { best - smoothed.sorted()[0] }
+  tied = scores.filter(each => each.1 == best)
   if variation >= model_contrast(model_sensor(layer)) { tied[tied.size / 2].0 } else { none }
+}
+
+fn model_base(levels: [Level?]) -> Int? {
+  soundings = model_water(:temperature, levels)
+  start = try soundings.find_where(each => 10 <= each.depth <= 20)
+  reference = if model_stages(soundings, start) == [2] {
+    soundings[start].stages[2]
+  } else {
+    model_water(:temperature, levels.first_items(19))[start].stages[1]
+  }
+
+  for at, Sounding { depth, stages } in soundings {
+    differs = model_stages(soundings, at).all(stage => (stages[stage] - reference).abs() > 2000)
+    if at >= start and differs { return depth }
+  }
+
+  none
 }
 
 test "each layer is where the model finds it" (levels: Levels, asked: (Shallow, Shallow)?) {
@@ -197,9 +249,7 @@ test "each layer is where the model finds it" (levels: Levels, asked: (Shallow, 
 }
 
 test "and so is the base of the mixed layer" (levels: Levels) {
-  below = model_water(:temperature, levels).filter(point => point.0 >= 10)
-  base = below.first_where(point => below[0].0 <= 20 and (point.1 - below[0].1).abs() > 2000)
-  expect locate(:mixed_layer_base, profile_at(:temperature, levels)) == base.map(point => point.0)
+  expect locate(:mixed_layer_base, profile_at(:temperature, levels)) == model_base(levels)
 }
 
 test "the water has to vary by a sensor's full contrast" {
@@ -323,4 +373,70 @@ test "nothing beyond a gap shows in the even water above it" (
   if missing > 2 {
     expect (find(:thermocline, broken) else resumes_at) >= resumes_at
   }
+}
+
+// It's 25 °C down to 50 dbar, and 20 °C below.
+fn sharp_step(depth: Int) -> Int {
+  if depth <= 50 { 250_000 } else { 200_000 }
+}
+
+test "layers are still found in readings that are few and far between" {
+  spacing = each(2..=10)
+  expect find(:thermocline, water(300, sharp_step, depth => depth % spacing != 0)) is some(step)
+    and (step - 50).abs() <= spacing
+  expect locate(:mixed_layer_base, water(300, sharp_step, depth => depth % spacing != 0))
+    == (50 / spacing + 1) * spacing
+  expect find(
+    :oxygen_min,
+    water(300, depth => (depth - 120).abs() * 2000, depth => depth % spacing != 0),
+  ) is some(tip) and (tip - 120).abs() <= spacing
+
+  // Or that come a few at a time.
+  expect find(:thermocline, water(600, two_slopes, depth => depth % 10 >= spacing)) is some(slope)
+    and 50 <= slope <= 90
+}
+
+test "a step is found across a decibar or two, but not inside a wider gap" {
+  (last_missing, found): (Int, Depth?) = each((51, 52), (52, 53), (53, none), (120, none))
+  expect find(:thermocline, water(300, sharp_step, depth => 51 <= depth <= last_missing)) == found
+}
+
+test "a spike beside a gap is no layer" {
+  (spike, height) = (each(297..=300), each(-50_000, 50_000))
+  at = each(spike, 661 - spike)
+  spiked = water(
+    600,
+    depth => two_slopes(depth) + if depth == at { height } else { 0 },
+    depth => 301 <= depth <= 360,
+  )
+  expect find(:thermocline, spiked) == 70 and find(:temperature_min, spiked) == 599
+}
+
+test "the practice sea's layers are found with a line only every second or two" {
+  var ship = Ship.new(each(1..=3)), cast = Cast.new(plan.example)
+  scans_per_line = each(10, 20)
+  for scan in 0..10_500 {
+    reading = ship.scan(1000)
+    if scan % scans_per_line == 0 { cast.add(reading) }
+  }
+
+  for (layer, truth, tolerance) in [
+    (Layer.thermocline, ship.sea.thermocline, 5.0),
+    (Layer.oxygen_min, ship.sea.oxygen_minimum, 15.0),
+    (Layer.salinity_min, ship.sea.salinity_minimum, 15.0),
+  ] {
+    expect find(layer, cast.profile) is some(depth) and (F64(depth) - truth).abs() <= tolerance
+  }
+}
+
+test "and so is a sharp step, however the roll spaces the lines" {
+  (seconds, phase) = (each(1, 2), each(0..16))
+  var seen = List<Int>()
+  for second in 0..200 by seconds {
+    depth = (F64(second) + 2.0 * (F64(second + phase) * 0.8).sin()).to_int_clamped(0, 300)
+    if seen.all(earlier => earlier < depth) { seen.push(depth) }
+  }
+
+  expect find(:thermocline, water(190, sharp_step, depth => not seen.has(depth))) is some(step)
+    and (step - 50).abs() <= 6
 }
