@@ -440,3 +440,24 @@ test "and so is a sharp step, however the roll spaces the lines" {
   expect find(:thermocline, water(190, sharp_step, depth => not seen.has(depth))) is some(step)
     and (step - 50).abs() <= 6
 }
+
+fn find_between(layer: Layer, from: Depth, to: Depth, within: Profile) -> Depth? {
+  locate(:layer(layer, Range { from, to }), within)
+}
+
+test "a step just above a range isn't found inside it" {
+  stepped = water(300, depth => sharp_step(depth) - 500 * (depth - 130).clamp(0, 40), _ => false)
+  expect find(:thermocline, stepped) == 51
+  expect find_between(:thermocline, 53, 300, stepped) == 150
+  expect find_between(:thermocline, 53, 120, stepped) is none
+}
+
+test "nor is an extreme" {
+  dipped = water(
+    300,
+    depth => 10_000 * if depth < 100 { 20 } else { min(170 + 2 * (depth - 200).abs(), 200) },
+    _ => false,
+  )
+
+  expect find_between(:oxygen_min, 100, 300, dipped) == 200
+}
