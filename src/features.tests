@@ -461,3 +461,28 @@ test "nor is an extreme" {
 
   expect find_between(:oxygen_min, 100, 300, dipped) == 200
 }
+
+test "water outside a range has no say in its answer" (
+  levels: Levels,
+  others: Levels,
+  from: Shallow,
+  extent: Shallow,
+) {
+  to = from + extent
+  altered = List.filled_by(max(levels.size, others.size), at => {
+    source = if from <= at + 2 <= to { levels } else { others }
+    if at < source.size { source[at] } else { none }
+  })
+
+  for layer in Layer.all {
+    sensor = model_sensor(layer)
+    expect find_between(layer, from, to, profile_at(sensor, altered))
+      == find_between(layer, from, to, profile_at(sensor, levels))
+  }
+}
+
+test "a range with five readings or fewer shows no layer" (levels: Levels, from: Shallow) {
+  for layer in Layer.all {
+    expect find_between(layer, from, from + 4, profile_at(model_sensor(layer), levels)) is none
+  }
+}
