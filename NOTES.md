@@ -30,6 +30,7 @@
 14. A move changes no other stop's depth, no bottle's number or request, and nothing that has been
     recorded.
 15. Writing the same feed again never makes a bottle ready, or alters the profile.
+16. Water outside a request's range never changes where its layer is found.
 
 ## Other rules
 Readings
@@ -63,6 +64,8 @@ Readings
 Features
 - Layers are looked for at 5 dbar and below, after a median and then a mean over 5 points. A tie goes
   to the middle one of the tied depths. An extreme may be at the end of the profile or of its range.
+- A range is a set of the profile's whole decibars, each with the readings within half a decibar of
+  it. Its ends are treated like the profile's, so a change in its outermost two points is a spike.
 - Where a decibar is missing within 6 points, a layer has to show in the medians and in the measured
   values too, and counts as the weakest of the three. The mixed layer's reference is then a median of
   the points down to 20 dbar.

@@ -48,7 +48,7 @@ share the rest.
 |-|-|
 | `oxygen-min`, `oxygen-max`, and the same for `salinity` and `temperature` | The lowest or highest value |
 | `thermocline`, `halocline`, `oxycline` | The fastest change in temperature, salinity or oxygen |
-| Any of those with a range, as in `salinity-min 300-1500` | The same, between two depths |
+| Any of those with a range, as in `salinity-min 300-1500` | The same, from just the water between two depths. That needs at least six decibars with a value |
 | `mixed-layer-base` | The first water that's over 0.2 °C from the temperature at 10 dbar |
 | `surface` | 5 dbar |
 | `bottom` | 2 dbar above the deepest point of the cast |

@@ -69,7 +69,8 @@ pub fn locate(feature: Feature, profile: Profile) -> Depth? {
 
   deepest = try profile.depth()
   match feature {
-    :layer(layer, range) => locate_shape(layer.shape, range, profile)
+    :layer(layer, range) =>
+      locate_shape(layer.shape, within(range, profile.series(layer.shape.sensor())))
     :mixed_layer_base => mixed_layer_base(Water.new(profile.series(:temperature)))
     :surface => if surface_depth <= deepest { surface_depth } else { none }
     :bottom => if deepest - bottom_clearance >= surface_depth {
@@ -81,37 +82,40 @@ pub fn locate(feature: Feature, profile: Profile) -> Depth? {
   }
 }
 
-fn locate_shape(shape: Shape, range: Range?, profile: Profile) -> Depth? {
-  claim if result is some(depth) {
-    is_searched(depth, range) and profile.depth() is some(deepest) and depth <= deepest
-  }
-
-  sensor = match shape {
+fn Shape.sensor(self) -> Sensor {
+  match self {
     :minimum(sensor) | :maximum(sensor) | :steepest(sensor) => sensor
   }
+}
 
-  water = Water.new(profile.series(sensor))
+// This comes before any smoothing, which would bring in the water outside.
+fn within(range: Range?, take points: List<Point>) -> List<Point> {
+  asked = range else return points
+  points.filter(point => asked.from <= point.depth <= asked.to)
+}
+
+fn locate_shape(shape: Shape, take points: List<Point>) -> Depth? {
+  claim if result is some(depth) {
+    depth >= surface_depth and any point in points { point.depth == depth }
+  }
+
+  water = Water.new(points)
   margin = if shape is :steepest(_) { reach } else { 0 }
   var scores = List<Point>(), lowest = Int.max_value()
   for at in margin..water.means.size - margin {
     depth = water.means[at].depth
-    if not is_searched(depth, range) { continue }
+    if depth < surface_depth { continue }
     scores.push(Point { depth, value: water.sure_score(shape, at) })
     lowest = min(lowest, score(shape, water.means, at))
   }
 
   best = try scores.map(point => point.value).max()
   baseline = if shape is :steepest(_) { 0 } else { lowest }
-  if best - baseline < sensor.contrast.units { return none }
+  if best - baseline < shape.sensor().contrast.units { return none }
 
   // In a flat core, such as water with no oxygen left, the middle is the surest place to sample.
   tied = scores.filter(point => point.value == best)
   tied[tied.size / 2].depth
-}
-
-fn is_searched(depth: Depth, range: Range?) -> Bool {
-  depth >= surface_depth
-    and (if range is some(asked) { asked.from <= depth <= asked.to } else { true })
 }
 
 fn mixed_layer_base(temperatures: Water) -> Depth? {

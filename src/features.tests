@@ -203,12 +203,13 @@ fn model_slope(soundings: [Sounding], at: Int, stage: Int) -> Int {
 }
 
 fn model_layer(layer: Layer, from: Int, to: Int, levels: [Level?]) -> Int? {
-  soundings = model_water(model_sensor(layer), levels)
+  inside = List.filled_by(levels.size, at => if from <= at + 2 <= to { levels[at] } else { none })
+  soundings = model_water(model_sensor(layer), inside)
   (is_cline, sign) =
     (layer.name.ends_with("cline"), if layer.name.ends_with("min") { -1 } else { 1 })
   var scores = List<(Int, Int)>(), smoothed = List<Int>()
   for at, Sounding { depth, stages } in soundings {
-    if depth < 5 or depth < from or depth > to { continue }
+    if depth < 5 { continue }
     if is_cline and not (2 <= at < soundings.size - 2) { continue }
     shown = model_stages(soundings, at)
       .map(stage => if is_cline { model_slope(soundings, at, stage) } else { sign * stages[stage] })

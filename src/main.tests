@@ -1315,3 +1315,51 @@ test "an r that an earlier version saved still holds" with scenarios {
     expect shows_all(start_command(watch_command, has_terminal: true), ["4.0 dbar", "1 kept"])
   })
 }
+
+// Bottle 1 is ready at time 146, and the frame has held at 80 dbar until `time`.
+fn start_holding(time: Int) -> HostProcess {
+  program = start_with_spares(0)
+  add_lines(feed_lines(99, depths(99, 80) + List.filled(time - 118, 80)).join(""))
+  expect shows(program, "80.0 dbar")
+  program
+}
+
+// Adds a line every tenth of a second, until `to` on the instrument's clock. Both times are in
+// tenths, and so is the distance that the frame is hauled from 80 dbar for each line.
+fn stream(from: Int, to: Int, haul: Int = 0) {
+  for time in from + 1..=to {
+    pressure = 800 - haul * (time - from)
+    add_lines("{time / 10}.{time % 10},{pressure / 10}.{pressure % 10},10,35,200\n")
+    scenarios.wait(100ms)
+  }
+}
+
+test "a Space that waited while the program was paused asks, and gets no reading" with scenarios {
+  scenarios.run(main, autostart: false, () => {
+    (time, haul) = each((144, 0), (151, 1))
+    program = start_holding(time)
+    scenarios.main_host().pause(2500ms)
+    program.type_text(" ")
+    stream(time * 10, time * 10 + 25, haul)
+    expect shows(program, "Bottle 1 wasn't ready")
+
+    program.type_text("y")
+    expect shows(program, "Bottle 1 unsettled")
+      and sheet_rows()[0] == "1,80 dbar,80,unsettled,,,,,,,"
+  })
+}
+
+test "and after n, the next Space is judged as usual" with scenarios {
+  scenarios.run(main, autostart: false, () => {
+    program = start_holding(144)
+    scenarios.main_host().pause(2500ms)
+    program.type_text(" ")
+    stream(1440, 1465)
+    expect shows(program, "Bottle 1 wasn't ready")
+
+    program.type_text("n")
+    stream(1465, 1485)
+    close_bottle(program, 1)
+    expect sheet_rows()[0].starts_with("1,80 dbar,80,settled,148.500,80.000,")
+  })
+}
