@@ -1363,3 +1363,56 @@ test "and after n, the next Space is judged as usual" with scenarios {
     expect sheet_rows()[0].starts_with("1,80 dbar,80,settled,148.500,80.000,")
   })
 }
+
+type Tenths = Int where 0 <= it <= 12
+
+// The program is paused from `before` Space until `after` it, and its next read of the feed then
+// takes `slow_read`.
+fn expect_judged_when_pressed(is_ready: Bool, before: Tenths, after: Tenths, slow_read: Tenths) {
+  start = if is_ready { 147 } else { 140 }
+  program = start_holding(start)
+  pressed_at = start * 10 + before
+  if slow_read > 0 {
+    scenarios.set_disk_fault(:stalled("feed.csv"), optional: true)
+  }
+
+  scenarios.main_host().pause(100ms * (before + after))
+  stream(start * 10, pressed_at)
+  program.type_text(" ")
+  stream(pressed_at, pressed_at + after + slow_read)
+  if slow_read > 0 { scenarios.set_disk_fault(:ok) }
+  stream(pressed_at + after + slow_read, pressed_at + after + slow_read + 3)
+  program.type_text("yq")
+  expect program.wait_for_exit(3s) == 0
+
+  // A reading is from within a second of the press, give or take a line.
+  [outcome] = saved_record().ascent.outcomes else panic("one bottle was closed")
+  if outcome.reading() is some(sample) { expect (sample.time.units / 100 - pressed_at).abs() <= 11 }
+  if outcome is :settled(_) { expect is_ready }
+
+  // A short wait costs nothing.
+  if before + after + slow_read <= 7 {
+    expect outcome.reading() is not none and (outcome is :settled(_)) == is_ready
+  }
+}
+
+test "however a Space is held up, its bottle never gets a reading from long after it" (
+  is_ready: Bool,
+  before: Tenths,
+  after: Tenths,
+  slow_read: Tenths,
+) with scenarios {
+  scenarios.run(
+    main,
+    autostart: false,
+    () => expect_judged_when_pressed(is_ready, before, after, slow_read),
+  )
+}
+
+// A quick run's few generated waits seldom fall on either side of the limit.
+test "even if a pause and a slow read are each under a second" with scenarios {
+  scenarios.run(main, autostart: false, () => {
+    (after, slow_read) = each((7, 0), (0, 7), (7, 7))
+    expect_judged_when_pressed(each(true, false), 0, after, slow_read)
+  })
+}
