@@ -89,6 +89,9 @@ Bottles
 - A bottle that wasn't ready when Space was pressed is recorded as unsettled, with the reading from
   that moment. It has no reading if the feed wasn't live, its run was under 1 s long, or the frame
   can't have sunk so far.
+- A Space's wait runs from when the keyboard was last read before it, and includes any read of the
+  feed that comes before it's used. One that may have waited over a second gets the usual question,
+  even in practice, and even if the bottle was ready throughout.
 - The second after a Space is real time, even in practice. Every Space starts it again, even one that
   was ignored, or came during a question or the descent. "Space ignored" shows for 2 s.
 - A Space that waited while the screen stood still is ignored if it may have come within that second.

@@ -15,7 +15,7 @@ whenever the screen says READY. Two bottles are kept spare, so you can try `a` a
 |-|-|
 | `r` | Start the profile again, as after a soak. It's only offered on the way down |
 | `u` | End the descent, and set the requests' stops |
-| Space | Record that the next bottle has been closed. If it wasn't ready, this asks first. A Space within a second of the last is ignored |
+| Space | Record that the next bottle has been closed. If it wasn't ready, this asks first. So does a Space that may have waited over a second while the screen stood still, and `y` then records no reading. A Space within a second of the last is ignored |
 | `s` | Skip the next stop |
 | `a` | Add a stop for a spare bottle, on the way up. Type its depth, and press Enter, or Escape to cancel |
 | `m` | Move the next stop, on the way up. Type its new depth, as for `a` |
@@ -111,6 +111,9 @@ is safe once the screen no longer says "Not saved".
 - If a sensor fails, an extreme may be found where it failed.
 - The feed's header isn't read, so nothing notices if two columns are swapped.
 - A line is taken to be as new as its arrival. If the feed runs late, READY is that far behind too.
+- A Space that waited up to a second is judged when it's used. So a bottle closed up to a second early
+  can count as settled, and its reading can be from that much later. A delay before the key reaches
+  this computer, as over a network, can't be seen at all.
 - A disk that hangs just as a saved file is being renamed stops the screen, so keep the folder on a
   local one.
 - A folder that's deleted during a cast isn't made again. The screen says "Not saved", and the bottle
@@ -154,8 +157,10 @@ is safe once the screen no longer says "Not saved".
   passing over the lines of a feed that's written again.
 - A Space that comes less than a second after another records nothing and asks nothing. Noticing each
   Space and when it came, even if the screen stood still, is only tested.
-- A bottle that's closed unsettled gets the reading from when Space was pressed. It gets none if that
-  was old, came within a second of a break in the readings, or was farther below the profile's end
+- A Space that's known to have perhaps waited over a second never settles a bottle or gives it a
+  reading. Working out how long it may have waited is only tested.
+- Any other bottle that's closed unsettled gets the latest reading as Space is used. It gets none if
+  that was old, came within a second of a break in the readings, or was farther below the profile's end
   than the frame can have sunk. So a false pressure within the profile is recorded if it lasts a second.
 
 **The profile**
@@ -196,5 +201,5 @@ a reading that makes it do so.
 | track, profile, features | The frame's movement, the descent, and its layers |
 | allocation, schedule, cast | The bottles, and the rules of the ascent |
 | saver, archive, sheet | What's saved |
-| app, view, plot, tables, countdown, look | The screen |
+| app, view, keys, plot, tables, countdown, look | The screen |
 | main, watch, practice, ship | The two commands, and the simulated ship |

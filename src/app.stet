@@ -17,6 +17,9 @@ const max_silence = 3s
 // A Space that follows another sooner than this may be a key that bounced or is held down.
 const min_space_gap = 1s
 
+// If a Space may have waited longer than this, nobody knows where the frame was when it came.
+const max_space_wait = 1s
+
 // What can't be undone is asked about first.
 pub type Question =
   | restart_profile
@@ -59,6 +62,8 @@ pub type App {
   pub readonly refused: Refused? = none,
   // A key that comes now may have waited this long, while the screen stood still.
   pub key_delay: Duration = 0s,
+  // It may be this much older than the latest readings, since the feed is read before it's used.
+  pub key_wait: Duration = 0s,
   // When the latest Space came, whether or not it counted.
   pub readonly space_at: Duration? = none,
   pub readonly is_space_ignored: Bool = false,
@@ -198,9 +203,11 @@ pub fn App.press_space(edit self, now: Duration) {
   claim @is_space_ignored == (old @space_at is some(previous) and now - @key_delay - previous < 1s)
 
   // A bottle that's ready is recorded at once. Otherwise the operator is asked, and the reading
-  // that's offered is the latest, unless that's old or may be a glitch.
+  // that's offered is the latest, unless that's old, may be a glitch, or may be from long after.
   claim if @is_space_ignored or old @question is not none or not has_next_stop(old @cast) {
     @cast.ascent == old @cast.ascent and @question == old @question
+  } else if @key_wait > 1s {
+    @cast.ascent == old @cast.ascent and @question is some(:close_unsettled(none))
   } else if @is_live(now) and is_settled(old @cast) {
     @cast.track.history.last() is some(latest)
       and recorded(@cast) == recorded(old @cast) + [Outcome.settled(latest)]
@@ -221,8 +228,9 @@ pub fn App.press_space(edit self, now: Duration) {
   @space_at = now
   if @is_space_ignored or @question is not none or @cast.ascent?.next() is none { return }
 
-  if @cast.close_if_ready(@is_live(now)) { return @move_on() }
-  @question = :close_unsettled(if @is_live(now) { @cast.sample() } else { none })
+  is_current = @is_live(now) and @key_wait <= max_space_wait
+  if @cast.close_if_ready(is_current) { return @move_on() }
+  @question = :close_unsettled(if is_current { @cast.sample() } else { none })
 }
 
 pub fn App.answer(edit self, is_yes: Bool) {

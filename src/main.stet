@@ -13,6 +13,7 @@ import ./app { App }
 import ./archive { Progress }
 import ./cast { Cast }
 import ./feed { Cut }
+import ./keys { KeyTimer, Keys, TimedScreen }
 import ./plan { Plan }
 import ./practice { Practice }
 import ./saver { Ledger, Saves }
@@ -48,7 +49,7 @@ fn run_on_screen<S: Copy + Owned>(
   view: concurrent fn(edit S, edit ui.ViewProvider),
 ) -> ui.Ending {
   (ending, received) = terminal.full_screen(time_to_stop, screen => with ScreenIo = screen.io() {
-    ui.run(edit state, ui.Options { uses_mouse: false }, view)
+    with ScreenIo = TimedScreen {} { ui.run(edit state, ui.Options { uses_mouse: false }, view) }
   }) catch e {
     fail Failure { message: "can't use the terminal: {e}" }
   }
@@ -167,9 +168,11 @@ fn run_practice(options: PracticeOptions) -> ui.Ending {
 }
 
 fn run(command: Command) -> ui.Ending {
-  match command {
-    :watch(plan_file, feed, folder) => run_watch(plan_file.path(), feed.path(), folder.path())
-    :practice(options) => run_practice(options)
+  with Keys = KeyTimer.new(Clock.monotonic()) {
+    match command {
+      :watch(plan_file, feed, folder) => run_watch(plan_file.path(), feed.path(), folder.path())
+      :practice(options) => run_practice(options)
+    }
   }
 }
 

@@ -1412,7 +1412,34 @@ test "however a Space is held up, its bottle never gets a reading from long afte
 // A quick run's few generated waits seldom fall on either side of the limit.
 test "even if a pause and a slow read are each under a second" with scenarios {
   scenarios.run(main, autostart: false, () => {
-    (after, slow_read) = each((7, 0), (0, 7), (7, 7))
+    (after, slow_read) = each((7, 0), (0, 7), (7, 7), (9, 2))
     expect_judged_when_pressed(each(true, false), 0, after, slow_read)
+  })
+}
+
+test "a practice cast has the same rule" with scenarios {
+  scenarios.run(main, autostart: false, () => {
+    write_file("plan", "bottles 1\n7")
+    program = start_command("practice --plan plan --seed 1", has_terminal: true)
+    expect shows(program, "1 of 1")
+    program.type_text("uy")
+    expect shows(program, "ASCENT")
+    scenarios.main_host().pause(1500ms)
+    program.type_text(" yq")
+    expect program.wait_for_exit(2s) == 0
+      and program.stdout().contains("1,7 dbar,7,unsettled,,,,,,,")
+  })
+}
+
+test "a Space that may have come within a second of the last is still ignored after a pause"
+    with scenarios {
+  scenarios.run(main, autostart: false, () => {
+    program = start_holding(146)
+    program.type_text(" ")
+    stream(1460, 1465)
+    scenarios.main_host().pause(2500ms)
+    program.type_text(" ")
+    stream(1465, 1490)
+    expect shows(program, "Space ignored") and not screen(program).contains("wasn't ready")
   })
 }

@@ -5,6 +5,7 @@ import ./app { App }
 import ./archive { Bookmark, Progress }
 import ./cast { is_record_of, keeps_ascent }
 import ./feed { Cut, Feed }
+import ./keys
 import ./saver { Saves }
 import ./view
 
@@ -14,17 +15,7 @@ const save_retry_interval = 1s
 // This is longer than a read may take, or reads that hang would leave no time for the keys.
 const hung_poll_interval = 2s
 
-// Each poll shows the screen, so after a longer gap than this, it has been standing still.
-const max_show_gap = 250ms
-
-pub type Watch {
-  pub readonly app: App,
-  feed: Feed,
-  no_poll_until: Duration = 0s,
-  shown_at: Duration = 0s,
-  // When the screen last came back from standing still.
-  woke_at: Duration = 0s,
-}
+pub type Watch { pub readonly app: App, feed: Feed, no_poll_until: Duration = 0s }
   claim every method { keeps_ascent(old @app.cast, @app.cast) }
 
 pub fn Watch.new(take app: App, take cut: Cut = Cut {}) -> Watch {
@@ -54,7 +45,6 @@ pub fn Watch.show(edit self, feed_path: Path) {
   // The feed is cut whenever the operator starts the profile again, and only then.
   claim (Feed.cut_at_end called) == (@app.cast.restart != old @app.cast.restart)
 
-  @time_keys(ui.elapsed())
   if ui.every("poll", poll_interval) { @read_feed(feed_path, ui.elapsed()) }
 
   // This comes before the view, so that nothing is drawn as saved before it is.
@@ -63,19 +53,10 @@ pub fn Watch.show(edit self, feed_path: Path) {
   }
 
   @app.save_status = Saves.status()
+  keys.time(edit @app)
   restart = @app.cast.restart
   view.show(edit @app, "live")
   if @app.cast.restart != restart { @feed.cut_at_end(feed_path) }
-}
-
-// Keys queue up while the screen stands still, so a held one can seem to have been let go.
-fn Watch.time_keys(edit self, now: Duration) {
-  gap = now - replace(edit @shown_at, now)
-  if gap > max_show_gap {
-    (@app.key_delay, @woke_at) = (gap, now)
-  } else if now - @woke_at >= poll_interval {
-    @app.key_delay = 0s
-  }
 }
 
 // The frame won't wait for a missing file, so the problem is shown and the next poll tries again.
