@@ -1443,3 +1443,57 @@ test "a Space that may have come within a second of the last is still ignored af
     expect shows(program, "Space ignored") and not screen(program).contains("wasn't ready")
   })
 }
+
+const settled_row = "1,80 dbar,80,settled,146.000,80.000,"
+
+test "a folder that's deleted is reported, however soon the operator quits" with scenarios {
+  scenarios.run(main, autostart: false, () => {
+    program = start_with_spares(1)
+    io.remove_tree("cast")
+    if each(true, false) {
+      expect becomes_true(3s, () => screen(program).contains("Not saved"))
+    }
+
+    program.type_text("q")
+    expect program.wait_for_exit(2s) == 1 and program.stdout().contains(settled_row)
+  })
+}
+
+test "saving carries on if it's renamed and put back" with scenarios {
+  scenarios.run(main, autostart: false, () => {
+    program = start_with_spares(1)
+    io.rename("cast", "moved")
+    expect becomes_true(3s, () => screen(program).contains("Not saved"))
+    io.rename("moved", "cast")
+    expect becomes_true(3s, () => not screen(program).contains("Not saved"))
+    program.type_text("syq")
+    expect program.wait_for_exit(2s) == 0 and sheet_rows()[1].contains("skipped")
+  })
+}
+
+fn saved_files() -> (Text?, Text?) { (read_file("cast/cast.json"), read_file("cast/bottles.csv")) }
+
+test "nothing is saved over the record of a second copy that has taken its name" with scenarios {
+  scenarios.run(main, autostart: false, () => {
+    first = start_with_spares(1)
+    io.rename("cast", "moved")
+    write_file("plan", "bottles 2\n60\n30\n")
+    second = start_command(watch_command, has_terminal: true)
+    expect shows(second, "98 kept")
+    second.type_text("uy")
+    settle(80, 60)
+    close_bottle(second, 1)
+    if each(true, false) {
+      second.type_text("q")
+      expect second.wait_for_exit(1s) == 0
+    }
+
+    theirs = saved_files()
+    first.type_text("sy")
+    scenarios.wait(2s)
+    expect saved_files() == theirs and screen(first).contains("Not saved")
+    first.type_text("q")
+    expect first.wait_for_exit(2s) == 1 and saved_files() == theirs
+    expect first.stdout().contains(settled_row) and first.stdout().contains("2,50 dbar,50,skipped")
+  })
+}
