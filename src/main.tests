@@ -1497,3 +1497,65 @@ test "nothing is saved over the record of a second copy that has taken its name"
     expect first.stdout().contains(settled_row) and first.stdout().contains("2,50 dbar,50,skipped")
   })
 }
+
+type Mishap = rename | delete | take_name | put_back | record | wait
+type Mishaps = List<Mishap> where it.size <= 6
+
+// Where the cast's own folder is.
+type Whereabouts = home | away | deleted
+
+// Until the cast has something to save, its stage is `begun`.
+type Stage = begun | restarted | ascending
+
+fn expect_folder_watched(stage: Stage, mishaps: [Mishap]) {
+  program = if stage is :ascending { start_ascent() } else { start_soaked() }
+  if stage is :restarted { confirm_restart(program) }
+  scenarios.wait(300ms)
+
+  var own = Whereabouts.home, is_name_taken = false, has_record = stage is not :begun
+  for mishap in mishaps {
+    match mishap {
+      :rename => if own is :home {
+        io.rename("cast", "moved")
+        own = :away
+      }
+      :delete => if own is not :deleted {
+        io.remove_tree(if own is :home { "cast" } else { "moved" })
+        own = :deleted
+      }
+      :take_name => if own is not :home {
+        write_file("cast/cast.json", "another's")
+        is_name_taken = true
+      }
+      :put_back => if own is :away {
+        io.remove_tree("cast")
+        io.rename("moved", "cast")
+        (own, is_name_taken) = (:home, false)
+      }
+      :record => {
+        program.type_text(if stage is :ascending { "m7\r" } else { "ry" })
+        has_record = true
+      }
+      :wait => {
+        scenarios.wait(3s)
+        expect screen(program).contains("Not saved") == (has_record and own is not :home)
+      }
+    }
+  }
+
+  program.type_text("q")
+  expect program.wait_for_exit(2s) == if own is :home { 0 } else { 1 }
+  expect program.stdout().contains("bottle,request") == (stage is :ascending and own is not :home)
+  if is_name_taken {
+    expect io.list_names("cast") == ["cast.json"] and read_file("cast/cast.json") == "another's"
+  } else if own is not :home {
+    expect not io.exists("cast")
+  }
+}
+
+test "whatever befalls the folder, the operator is told, and another's is left alone" (
+  stage: Stage,
+  mishaps: Mishaps,
+) with scenarios {
+  scenarios.run(main, autostart: false, () => expect_folder_watched(stage, mishaps))
+}
