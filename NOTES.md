@@ -31,6 +31,7 @@
     recorded.
 15. Writing the same feed again never makes a bottle ready, or alters the profile.
 16. Water outside a request's range never changes where its layer is found.
+17. A cast never saves over another's record, or ends with exit code 0 when its folder has gone.
 
 ## Other rules
 Readings
@@ -122,4 +123,7 @@ Saving
 - A feed that's a link to one of the folder's saved files is refused too, if that file is there and
   the feed's disk answers within 1 s.
 - Only one copy of the program can use a folder at a time.
+- A folder that goes before there's anything to save gets no "Not saved" until there is, but the exit
+  code is still 1. So it is if the folder's disk doesn't answer at the end, even with all of it saved.
+- A saved file's name can't be a link. A save through one fails, and the screen says so.
 - A practice cast saves nothing, and prints its bottle sheet at the end.

@@ -87,6 +87,10 @@ feed with one of those three names is refused, wherever it is. If the program st
 command to carry on. Each cast needs its own folder. A bottle, an added stop, a move, a mark or an `r`
 is safe once the screen no longer says "Not saved".
 
+If the folder is deleted, renamed or replaced, the screen says "Not saved" within 3 seconds, and nothing
+is saved into one that has taken its name. Put it back, and saving carries on. If it's still gone at
+the end, the bottle sheet is printed and the exit code is 1.
+
 ## Limits
 - A false pressure partway down enters the profile if it lasts until the frame could have sunk there.
   It hides the water above it, and can put `bottom` below the seabed. `r` throws it out only along
@@ -116,8 +120,8 @@ is safe once the screen no longer says "Not saved".
   this computer, as over a network, can't be seen at all.
 - A disk that hangs just as a saved file is being renamed stops the screen, so keep the folder on a
   local one.
-- A folder that's deleted during a cast isn't made again. The screen says "Not saved", and the bottle
-  sheet is printed at the end.
+- A folder that's deleted isn't made again, and a copy of it counts as another folder. Files that are
+  deleted or changed inside the folder aren't noticed, and are only written again at the next save.
 
 ## What's proved
 **The stops**
@@ -179,8 +183,10 @@ is safe once the screen no longer says "Not saved".
 **The record**
 - When the screen closes, either the plan, the profile, the stops and every outcome and mark have
   been written, or the program fails. Resuming from what was written gives them all back. On the way
-  down, the same goes for the latest `r` and its place in the feed. That doesn't mean that the files
-  are still there: nothing notices a folder that's deleted after the last save (REVIEWS.md, bug 4).
+  down, the same goes for the latest `r` and its place in the feed.
+- Files are saved only into the folder that the cast began in, and the program fails unless its name
+  still led there after the last save. Noting which folder that is, saying "Not saved" within 3 seconds
+  of its going, and noticing that the working folder has been deleted are only tested.
 - A record or a saved `r` that can't be read is never taken for a new cast, and a practice cast writes
   no file.
 - It's only tested that each bottle, added stop, move, mark and `r` is saved at once and in the right

@@ -15,6 +15,16 @@ pub Bookmark is Json { is_saved = true }
 
 pub type Progress = descent(Bookmark) | ascent(Record)
 
+// The folder that the cast has locked, which its path may no longer lead to. No other can get its
+// identity while the lock is held.
+pub data Folder { path: Path, identity: io.Stat }
+
+pub data Lost {}
+
+pub Lost is Shown {
+  fn text(self) -> LogLine { "the folder has been deleted, renamed or replaced" }
+}
+
 // All that `save` writes.
 const saved_names: List<Text> = ["cast.json", "bottles.csv", "restart.json"]
 
@@ -69,9 +79,39 @@ pub fn load_bookmark(folder: Path) -> Bookmark? {
   json.decode_saved<Bookmark>(saved)
 }
 
-pub fn save(folder: Path, progress: Progress) {
+fn Folder.must_be(self, opened: io.Folder) {
+  if not (opened.stat() is some(found) and found.is_same_file(@identity)) { fail Lost {} }
+}
+
+// Fails unless the folder still has its name.
+pub fn check(folder: Folder) {
   claim if succeeds {
-    any io.save(_, saved, durable) returned _ {
+    any io.Folder.stat(_, path) returned some(found) {
+      path == "" and found.is_same_file(folder.identity)
+    }
+  }
+
+  opened = io.Folder.open_to_read(folder.path) catch io.Error { reason: :missing, .. } {
+    fail Lost {}
+  }
+
+  folder.must_be(opened)
+
+  // If it's the working folder, "." still leads to it once it has been deleted.
+  _ = io.real_path(folder.path)
+}
+
+pub fn save(folder: Folder, progress: Progress) {
+  // Files go only into an open folder that's the cast's own, whatever takes its name meanwhile.
+  claim never uses files except [files.read, io.Folder.open_to_edit, io.Folder.save]
+  claim before io.Folder.save(into, _, _, _, _) {
+    any io.Folder.stat(looked_at, path) returned some(found) {
+      identical(looked_at, into) and path == "" and found.is_same_file(folder.identity)
+    }
+  }
+
+  claim if succeeds {
+    any io.Folder.save(_, _, saved, _, durable) returned _ {
       durable and match progress {
         :descent(bookmark) => json.spells(saved, bookmark)
         :ascent(record) => json.spells(saved, record)
@@ -79,13 +119,18 @@ pub fn save(folder: Path, progress: Progress) {
     }
   }
 
+  opened = io.Folder.open_to_edit(folder.path) catch io.Error { reason: :missing, .. } {
+    fail Lost {}
+  }
+
+  folder.must_be(opened)
   match progress {
-    :descent(bookmark) => io.save("{folder}/restart.json", json.encode(bookmark))
+    :descent(bookmark) => opened.save("restart.json", json.encode(bookmark))
 
     // The sheet comes second, since it can be made again from the record.
     :ascent(record) => {
-      io.save("{folder}/cast.json", json.encode(record))
-      io.save("{folder}/bottles.csv", sheet.write(record.ascent))
+      opened.save("cast.json", json.encode(record))
+      opened.save("bottles.csv", sheet.write(record.ascent))
     }
   }
 }

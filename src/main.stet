@@ -10,7 +10,7 @@ import tasks
 import terminal
 import extra/term_ui as ui
 import ./app { App }
-import ./archive { Progress }
+import ./archive { Folder, Progress }
 import ./cast { Cast }
 import ./feed { Cut }
 import ./keys { KeyTimer, Keys, TimedScreen }
@@ -64,10 +64,12 @@ fn load_plan(path: Path) -> Plan {
 }
 
 // Two copies of the program would overwrite each other's records.
-fn reserve(folder: Path) -> io.Lock {
+fn reserve(path: Path) -> (Folder, io.Lock) {
   {
-    io.make_folders(folder)
-    io.lock("{folder}/", wait: 0s)
+    io.make_folders(path)
+    opened = io.Folder.open_to_edit(path)
+    identity = opened.stat() else fail io.error(path, :missing)
+    (Folder { path, identity }, opened.lock(wait: 0s))
   } catch e {
     if e.reason is :busy {
       fail Failure { message: "another sampler is using that folder" }
@@ -88,10 +90,13 @@ fn run_watch(plan_path: Path, feed_path: Path, folder: Path) -> ui.Ending {
     fail Failure { message: "can't use the feed: the program saves a file of its own as {name}" }
   }
 
-  _lock = reserve(folder)
+  (reserved, _lock) = reserve(folder)
   var state = open_cast(plan_path, folder)
   with Saves = Ledger.new() {
-    tasks.cancel_when(() => show_and_save(edit state, feed_path), () => saver.keep_saving(folder))
+    tasks.cancel_when(
+      () => show_and_save(edit state, feed_path, reserved),
+      () => saver.keep_saving(reserved),
+    )
   }
 }
 
@@ -115,31 +120,40 @@ fn open_cast(plan_path: Path, folder: Path) -> Watch {
   Watch.new(App.new(Cast.new(load_plan(plan_path), bookmark?.restart)), bookmark?.cut else Cut {})
 }
 
-fn show_and_save(edit state: Watch, feed_path: Path) -> ui.Ending {
+fn show_and_save(edit state: Watch, feed_path: Path, folder: Folder) -> ui.Ending {
   // However the screen ends, there's a last save, and the run ends well only if that does.
   claim save_or_print called
   claim if succeeds {
-    any save_or_print(ended) returned _ { identical(ended, state) }
+    any save_or_print(ended, _) returned _ { identical(ended, state) }
   }
 
   ending = run_on_screen(edit state, (edit draft, edit provider) => with ui.View = edit provider {
     draft.show(feed_path)
   }) catch failure {
-    save_or_print(state)
+    save_or_print(state, folder)
     fail failure
   }
 
-  save_or_print(state)
+  save_or_print(state, folder)
   ending
 }
 
-fn save_or_print(ended: Watch) {
+fn save_or_print(ended: Watch, folder: Folder) {
   claim if fails { print_sheet called }
   claim if succeeds and ended.progress() is some(progress) { saver.finish(progress) returned _ }
 
-  saver.finish(ended.progress() else return) catch e {
+  // However lately the folder went, the run doesn't end well without it.
+  claim if succeeds { saver.confirm(folder) returned _ }
+  claim before saver.finish(_) { saver.confirm never called }
+
+  progress = ended.progress()
+  {
+    if progress is some(latest) { saver.finish(latest) }
+    saver.confirm(folder)
+  } catch e {
     print_sheet(ended.app)
     reason = system.unquoted_line(e.reason)
+    if progress is none { fail Failure { message: "can't use the folder: {reason}" } }
     if ended.app.cast.ascent is none {
       fail Failure { message: "can't save that the profile was started again: {reason}" }
     }

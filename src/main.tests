@@ -1559,3 +1559,36 @@ test "whatever befalls the folder, the operator is told, and another's is left a
 ) with scenarios {
   scenarios.run(main, autostart: false, () => expect_folder_watched(stage, mishaps))
 }
+
+test "even if it's the working folder" with scenarios {
+  scenarios.run(main, autostart: false, () => {
+    write_file("/tmp/plan", small_plan)
+    program = start_command("watch /tmp/plan /tmp/feed.csv .", has_terminal: true)
+    program.type_text("uy")
+    expect becomes_true(2s, () => read_file("bottles.csv") is not none)
+    scenarios.wait(300ms)
+    io.remove_tree("/here")
+    program.type_text("q")
+    expect program.wait_for_exit(2s) == 1 and program.stdout().contains("bottle,request")
+  })
+}
+
+test "looking for the folder on a disk that hangs holds up nothing but the end" with scenarios {
+  scenarios.run(main, autostart: false, () => {
+    program = start_holding(146)
+    scenarios.set_disk_fault(:stalled("cast"))
+    for tenth in 1460..1490 {
+      stream(tenth, tenth + 1, haul: tenth % 2)
+      scenarios.wait(50ms)
+      expect screen(program).contains(if tenth % 2 == 0 { "80.0 dbar" } else { "79.9 dbar" })
+    }
+
+    expect not screen(program).contains("Not saved")
+    program.type_text("q")
+    expect program.wait_for_exit(25s) is none and program.stderr().contains("waiting up to 30s")
+    is_answered = each(true, false)
+    if is_answered { scenarios.set_disk_fault(:ok) }
+    expect program.wait_for_exit(10s) == if is_answered { 0 } else { 1 }
+    expect program.stdout().contains("bottle,request") == not is_answered
+  })
+}

@@ -3,23 +3,36 @@
 import cores
 import tasks
 import ./app { SaveStatus }
-import ./archive { Progress }
+import ./archive { Folder, Progress }
 
 // A save that's still going when the screen closes gets this much longer.
 const time_to_finish = 30s
 
+// Between saves, this is how often it looks to see that the folder is still there.
+const check_interval = 1s
+
 // Woken when a save is asked for, and when one ends.
 const changed = tasks.Notify.new()
 
-pub shared port Saves = Ledger { ask, begin, succeed, give_up, is_idle, has_saved, status }
+pub shared port Saves = Ledger {
+  ask,
+  begin,
+  succeed,
+  give_up,
+  is_idle,
+  has_saved,
+  has_saved_any,
+  status,
+}
 
 pub type Ledger {
   // What to save next. It makes all that was asked for before it needless, so it takes its place.
   waiting: Progress? = none,
   is_writing: Bool = false,
-  // What this run last saved, until another save begins. Even one that fails may overwrite it.
+  // What this run last saved, until another save begins or the folder is lost. Even a save that
+  // fails may overwrite it.
   saved: Progress? = none,
-  // Why the latest save failed.
+  // Why the latest save or check failed.
   problem: Text? = none,
 }
   claim if @is_writing { @saved is none }
@@ -56,7 +69,7 @@ fn Ledger.succeed(edit self, take progress: Progress) {
 }
 
 fn Ledger.give_up(edit self, take problem: Text) {
-  (@is_writing, @problem) = (false, problem)
+  (@is_writing, @saved, @problem) = (false, none, problem)
   changed.wake_all()
 }
 
@@ -68,39 +81,70 @@ fn Ledger.has_saved(self, progress: Progress) -> Bool {
   @saved == progress
 }
 
+fn Ledger.has_saved_any(self) -> Bool { @saved is not none }
+
 pub fn Ledger.status(self) -> SaveStatus {
   if @problem is some(problem) { :failed(problem) } else if @is_idle() { :saved } else { :saving }
 }
 
-// Makes the saves that are asked for, until it's canceled.
-pub fn keep_saving(folder: Path) {
+// Makes the saves that are asked for, and watches over them, until it's canceled.
+pub fn keep_saving(folder: Folder) {
   claim before Saves.succeed(progress) { archive.save(folder, progress) returned _ }
 
-  while changed.wait_for_item(() => Saves.begin()) is :ok(progress) {
-    // Under the limits in package.stet, the rename that ends a save still blocks the core.
-    cores.without_blocking(() => archive.save(folder, progress)) catch e {
-      Saves.give_up("{e}")
-      continue
-    }
+  loop {
+    next = tasks.limit_waits(check_interval, () => changed.wait_for_item(() => Saves.begin()))
+    if tasks.is_canceled() { return }
 
-    Saves.succeed(progress)
+    {
+      if next is :ok(progress) {
+        // Under the limits in package.stet, the rename that ends a save still blocks the core.
+        cores.without_blocking(() => archive.save(folder, progress))
+        Saves.succeed(progress)
+      } else if Saves.has_saved_any() {
+        cores.without_blocking(() => archive.check(folder))
+      }
+    } catch e {
+      Saves.give_up("{e}")
+    }
   }
 }
 
 pub data Unsaved { reason: Text }
+
+const no_answer = "its disk isn't answering"
 
 // Tries once more if the folder doesn't have this yet, and waits for that.
 pub fn finish(progress: Progress) {
   claim if succeeds { Saves.has_saved(progress) returned true }
 
   Saves.ask(progress)
-  if not changed.wait_until(1s, () => Saves.is_idle()) {
-    Log.line("sampler: waiting up to {time_to_finish} for the folder's disk")
-    _ = changed.wait_until(time_to_finish, () => Saves.is_idle())
-  }
-
+  wait_for_disk(limit => changed.wait_until(limit, () => Saves.is_idle()))
   if Saves.has_saved(progress) { return }
-  fail Unsaved {
-    reason: if Saves.status() is :failed(problem) { problem } else { "its disk isn't answering" },
-  }
+  fail Unsaved { reason: if Saves.status() is :failed(problem) { problem } else { no_answer } }
+}
+
+// Fails unless the folder is seen to be there now.
+pub fn confirm(folder: Folder) {
+  claim if succeeds { archive.check(folder) returned _ }
+
+  var problem: Text? = no_answer
+  wait_for_disk(limit => {
+    tasks.limit_waits(limit, () => cores.without_blocking(() => archive.check(folder))) catch e {
+      if e is cores.Interrupted(_) { return false }
+      problem = "{e}"
+      return true
+    }
+
+    problem = none
+    true
+  })
+
+  if problem is some(reason) { fail Unsaved { reason } }
+}
+
+// `has_answered` waits for up to the time that it's given.
+fn wait_for_disk(has_answered: fn(Duration) -> Bool) {
+  if has_answered(1s) { return }
+  Log.line("sampler: waiting up to {time_to_finish} for the folder's disk")
+  _ = has_answered(time_to_finish)
 }
