@@ -136,6 +136,7 @@ the end, the bottle sheet is printed and the exit code is 1.
 - As the ascent begins, no stop is deeper than the profile, or outside its request's range. The
   surface and fixed depths are where the table above says, and the bottom is 2 dbar above the
   profile's end.
+- Two profiles with the same values in a request's range give it the same answer, unless one is empty.
 - Whether a layer or the mixed layer's base is found, and at what depth, is only tested, on made-up
   profiles. So is that missing readings make no false one. No real cast has been tried.
 

@@ -86,8 +86,10 @@ fn Folder.must_be(self, opened: io.Folder) {
 // Fails unless the folder still has its name.
 pub fn check(folder: Folder) {
   claim if succeeds {
-    any io.Folder.stat(_, path) returned some(found) {
-      path == "" and found.is_same_file(folder.identity)
+    any io.Folder.open_to_read(path) returned at_path {
+      identical(path, folder.path) and any io.Folder.stat(looked_at, below) returned some(found) {
+        identical(looked_at, at_path) and below == "" and found.is_same_file(folder.identity)
+      }
     }
   }
 

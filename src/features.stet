@@ -82,6 +82,16 @@ pub fn locate(feature: Feature, profile: Profile) -> Depth? {
   }
 }
 
+// Two profiles that have the same water in a range have its layer at the same depth.
+pub proof fn outside_has_no_say(layer: Layer, range: Range, one: Profile, other: Profile) {
+  claim if one.series(layer.shape.sensor()).filter(point => range.from <= point.depth <= range.to)
+        == other.series(layer.shape.sensor()).filter(point => range.from <= point.depth <= range.to)
+      and one.depth() is not none
+      and other.depth() is not none {
+    locate(:layer(layer, range), one) == locate(:layer(layer, range), other)
+  }
+}
+
 fn Shape.sensor(self) -> Sensor {
   match self {
     :minimum(sensor) | :maximum(sensor) | :steepest(sensor) => sensor
@@ -103,6 +113,10 @@ fn locate_shape(shape: Shape, take points: List<Point>) -> Depth? {
   margin = if shape is :steepest(_) { reach } else { 0 }
   var scores = List<Point>(), lowest = Int.max_value()
   for at in margin..water.means.size - margin {
+    invariant every scored in scores {
+      scored.depth >= surface_depth and any point in water.measured { point.depth == scored.depth }
+    }
+
     depth = water.means[at].depth
     if depth < surface_depth { continue }
     scores.push(Point { depth, value: water.sure_score(shape, at) })
