@@ -232,6 +232,8 @@ fn own_score(shape: Shape, points: [Point], at: Int) -> Int {
 fn is_near_gap(points: [Point], at: Int) -> Bool {
   for upper in max(at - 2 * reach, 0)..min(at + 2 * reach, points.size - 1) {
     width = points[upper + 1].depth - points[upper].depth
+    if width <= max_unevenness { continue }  // No step is under 1 dbar.
+
     above = points[..upper + 1].last_items(usual_steps + 1)
     below = points[upper + 1..].first_items(usual_steps + 1)
     if is_far_wider(width, above) or is_far_wider(width, below) { return true }

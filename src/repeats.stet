@@ -3,8 +3,33 @@ import xxh
 
 const block_size = 4096
 
+// They're kept apart so that a file of garbage isn't compared, line by line, with every reading.
+pub type Repeats { readings: Hashes = Hashes {}, damaged: Hashes = Hashes {} }
+
+pub fn Repeats.new() -> Repeats { Repeats {} }
+
+// The feed has started again, and has had no new reading since.
+pub fn Repeats.is_watching(self) -> Bool { @readings.old_blocks > 0 or @damaged.old_blocks > 0 }
+
+pub fn Repeats.start_again(edit self) {
+  @readings.make_old()
+  @damaged.make_old()
+}
+
+// Returns false for a repeat, and otherwise remembers the line. After a new reading, one that's
+// like an old one is just chance. A new damaged line says nothing, since a copy can be garbled.
+pub fn Repeats.admit(edit self, line: [u8], is_reading: Bool) -> Bool {
+  hash = xxh.xxh64(line.trim())
+  edit kind = if is_reading { @readings } else { @damaged }
+  if kind.find_old(hash) { return false }
+
+  kind.add(hash)
+  if is_reading { (@readings.old_blocks, @damaged.old_blocks) = (0, 0) }
+  true
+}
+
 // A 64-bit hash stands for each line that has been read.
-pub type Repeats {
+type Hashes {
   // The screen copies its state for every event, so all but the latest are in shared, sorted
   // blocks.
   blocks: List<Frozen<List<u64>>> = [],
@@ -16,39 +41,30 @@ pub type Repeats {
 }
   claim @old_blocks <= @blocks.size
 
-pub fn Repeats.new() -> Repeats { Repeats {} }
+fn Hashes.add(edit self, hash: u64) {
+  @latest.push(hash)
+  if @latest.size == block_size { @close_block() }
+}
 
-// The feed has started again, and has had no new reading since.
-pub fn Repeats.is_watching(self) -> Bool { @old_blocks > 0 }
-
-pub fn Repeats.start_again(edit self) {
+fn Hashes.make_old(edit self) {
   if not @latest.is_empty() { @close_block() }
   @old_blocks = @blocks.size
 }
 
-// Returns false for a repeat, and otherwise remembers the line. After a new reading, one that's
-// like an old one is just chance. A new damaged line says nothing, since a copy can be garbled.
-pub fn Repeats.admit(edit self, line: [u8], is_reading: Bool) -> Bool {
-  hash = xxh.xxh64(line.trim())
-  for step in 0..@old_blocks {
-    at = (@found_in + step) % @old_blocks
-    if has_hash(@blocks[at].value, hash) {
-      @found_in = at
-      return false
-    }
-  }
-
-  if is_reading { @old_blocks = 0 }
-  @latest.push(hash)
-  if @latest.size == block_size { @close_block() }
-  true
-}
-
-fn Repeats.close_block(edit self) {
+fn Hashes.close_block(edit self) {
   @blocks.push(Frozen.of(@latest.sorted()))
   @latest.clear()
 }
 
-fn has_hash(block: [u64], hash: u64) -> Bool {
-  block.get(block.partition_point(other => other < hash)) == hash
+fn Hashes.find_old(edit self, hash: u64) -> Bool {
+  for step in 0..@old_blocks {
+    at = (@found_in + step) % @old_blocks
+    block = @blocks[at].value
+    if block.get(block.partition_point(other => other < hash)) == hash {
+      @found_in = at
+      return true
+    }
+  }
+
+  false
 }

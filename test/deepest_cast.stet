@@ -70,6 +70,15 @@ fn run_program<E>(operate: fn(net.Conn, edit tui.Pane) fails E) {
   if not exec.wait_for_end(child) is :exited(0) { panic("it didn't end cleanly") }
 }
 
+// The damaged line shows when all of the copy has been read.
+fn copy_feed_again(terminal: net.Conn, edit screen: tui.Pane) {
+  whole = io.read("feed.csv")
+  io.save("feed.csv", "")
+  wait_for(terminal, edit screen, "The feed started again")
+  io.append_lines("feed.csv", concat([whole, "noise\n"]))
+  wait_for(terminal, edit screen, "287,976 kept, 0 set aside, 1 damaged")
+}
+
 fn use_every_spare() {
   io.remove("cast/cast.json")
   io.save("deep.plan", "bottles 99\nreserve 98\nbottom\n")
@@ -108,6 +117,7 @@ fn main() {
   io.append_lines("feed.csv", io.read("feed.csv"))
   run_program((terminal, edit screen) => {
     wait_for(terminal, edit screen, "287,976 kept, 0 set aside")
+    copy_feed_again(terminal, edit screen)
     terminal.add("uy".bytes)
     wait_for(terminal, edit screen, "Bottle 1 at 11998 dbar")
     hold_at_bottom()
