@@ -1,10 +1,7 @@
 # Notes
 
 ## Open questions
-- **Should `m` take a stop above another that remains?** The ticket refuses only what `a` would, so it
-  does, and the stop is called in its new place by depth, which keeps rule 2. But the other is then
-  next, so `m` is about that one. After a slip such as 5 for 56, the first can't be moved back until
-  it's next again.
+None.
 
 ## What must always hold
 1. A bottle gets one stop at most. Its number and request never change, and nor do its recorded status
@@ -124,6 +121,6 @@ Saving
   the feed's disk answers within 1 s.
 - Only one copy of the program can use a folder at a time.
 - A folder that goes before there's anything to save gets no "Not saved" until there is, but the exit
-  code is still 1. So it is if the folder's disk doesn't answer at the end, even with all of it saved.
+  code is still 1. A folder whose disk doesn't answer at the end counts as gone, even if all was saved.
 - A saved file's name can't be a link. A save through one fails, and the screen says so.
 - A practice cast saves nothing, and prints its bottle sheet at the end.

@@ -58,9 +58,8 @@ share the rest.
 is back at the surface after its soak, or if the profile holds a false depth or the last station's
 cast. A feed that starts again is otherwise taken as more of the same cast.
 
-**A feed that's copied again** does no harm. From when it starts again until its first new reading,
-lines that have already been read count for nothing. They don't make it live, or change the settling
-time or the profile.
+**A copied feed.** From when a feed starts again until its first new reading, lines that have already
+been read count for nothing. They don't make it live, or change the settling time or the profile.
 
 **An added stop** goes to the lowest-numbered spare, with the request `extra`. A skipped bottle isn't
 spare. Its depth is a whole number from 1 to the profile's deepest decibar, and can't be deeper than
@@ -71,8 +70,9 @@ that they're taken.
 **A moved stop** keeps its bottle and its request, and needs no spare. Its new depth has the same
 limits as an added stop's, and may be outside the request's range. Any kind of stop can be moved while
 it's next, and more than once. It's called in its place by depth, so if you move it above another that
-remains, that one is next. Time that the frame has already spent in the new band counts. The sheet's
-`target` has the new depth, and so does the bottle's replacement if it misfires.
+remains, that one is next, and the first can't be moved back until it's next again. Time that the frame
+has already spent in the new band counts. The sheet's `target` has the new depth, and so does the
+bottle's replacement if it misfires.
 
 **A misfire** is marked for good. The bottle's status and readings stay as recorded, and the sheet has
 `yes` under `misfired`. You're then offered a spare to replace it. That adds a stop by the rules above,
@@ -87,9 +87,9 @@ feed with one of those three names is refused, wherever it is. If the program st
 command to carry on. Each cast needs its own folder. A bottle, an added stop, a move, a mark or an `r`
 is safe once the screen no longer says "Not saved".
 
-If the folder is deleted, renamed or replaced, the screen says "Not saved" within 3 seconds, and nothing
-is saved into one that has taken its name. Put it back, and saving carries on. If it's still gone at
-the end, the bottle sheet is printed and the exit code is 1.
+If the folder is deleted, renamed or replaced after a save, the screen says "Not saved" within 3
+seconds, and nothing is saved into one that has taken its name. Put it back, and saving carries on. If
+it's still gone at the end, any bottle sheet is printed and the exit code is 1.
 
 ## Limits
 - A false pressure partway down enters the profile if it lasts until the frame could have sunk there.
@@ -108,10 +108,10 @@ the end, the bottle sheet is printed and the exit code is 1.
 - A closed bottle counts by its stop, and not by where it really closed. So if the bottle for 80 dbar
   is closed unsettled at 30, a stop can still be added at 70 or moved there, which takes that sample
   back down.
-- A layer inside a gap in the descent can't be known, and nothing warns of one. The program chooses
-  among the depths that were measured, so it may give a lesser layer or none. A mixed layer that ends
-  in a gap gets the first depth below it. A cline is still found across two missing decibars, or in
-  readings that are sparse throughout, at a measured depth beside it.
+- A layer inside a gap in the descent, or within two readings of its edge, can't be known, and nothing
+  warns of one. The program chooses among the depths that were measured, so it may give a lesser layer
+  or none. A mixed layer that ends in a gap gets one of the first depths below it. A cline is still
+  found across two missing decibars, or in readings that are sparse throughout, at a depth beside it.
 - If a sensor fails, an extreme may be found where it failed.
 - The feed's header isn't read, so nothing notices if two columns are swapped.
 - A line is taken to be as new as its arrival. If the feed runs late, READY is that far behind too.
@@ -162,8 +162,8 @@ the end, the bottle sheet is printed and the exit code is 1.
   passing over the lines of a feed that's written again.
 - A Space that comes less than a second after another records nothing and asks nothing. Noticing each
   Space and when it came, even if the screen stood still, is only tested.
-- A Space that's known to have perhaps waited over a second never settles a bottle or gives it a
-  reading. Working out how long it may have waited is only tested.
+- A Space that may have waited over a second never settles a bottle or gives it a reading. Working
+  out how long it may have waited is only tested.
 - Any other bottle that's closed unsettled gets the latest reading as Space is used. It gets none if
   that was old, came within a second of a break in the readings, or was farther below the profile's end
   than the frame can have sunk. So a false pressure within the profile is recorded if it lasts a second.

@@ -1,5 +1,7 @@
 # Reviews
 
+Bugs 1 to 7 below have since been mended. Bug 8 stands.
+
 ## 2027-01-09, at f42a01a
 I ran the built program on a terminal. Unless a case says otherwise, readings come once a second,
 and the frame moves at 1 dbar a second.
