@@ -3,27 +3,51 @@ import ./plan
 import ./reading { Dbar, Quantity, Reading }
 import ./ship { Ship }
 
-// Every sensor reads `hundredths(depth)`, at each decibar from `first` to `last`.
-fn profile_of(first: Int, last: Int, hundredths: fn(Int) -> Int) -> Profile {
+// Every sensor reads `units(depth)`, in ten-thousandths, at each decibar from `first` to `last`. A
+// decibar that's missing has no line, or else a line with no values.
+fn profile_with_gaps(
+  first: Int,
+  last: Int,
+  units: fn(Int) -> Int,
+  is_missing: fn(Int) -> Bool,
+  has_empty_lines: Bool = false,
+) -> Profile {
   var built = Profile.new()
   for depth in first..=last {
-    value = Quantity.units(hundredths(depth) * 100)
-    built.add(
-      Reading {
-        time: 0,
-        pressure: Dbar.units(depth * 1000),
-        temperature: value,
-        salinity: value,
-        oxygen: value,
-      },
-      0,
-    )
+    (pressure, value) = (Dbar.units(depth * 1000), Quantity.units(units(depth)))
+    if not is_missing(depth) {
+      built.add(
+        Reading { time: 0, pressure, temperature: value, salinity: value, oxygen: value },
+        0,
+      )
+    } else if has_empty_lines {
+      built.add(Reading { time: 0, pressure }, 0)
+    }
   }
 
   built
 }
 
+// The same with nothing missing, in the hundredths that suit a short test.
+fn profile_of(first: Int, last: Int, hundredths: fn(Int) -> Int) -> Profile {
+  profile_with_gaps(first, last, depth => hundredths(depth) * 100, _ => false)
+}
+
 fn find(layer: Layer, within: Profile) -> Depth? { locate(:layer(layer, none), within) }
+
+fn find_between(layer: Layer, from: Depth, to: Depth, within: Profile) -> Depth? {
+  locate(:layer(layer, Range { from, to }), within)
+}
+
+// It cools by 0.1 °C a dbar from 50 to 90 dbar, and by 0.02 °C a dbar below that.
+fn two_slopes(depth: Int) -> Int {
+  250_000 - 1000 * (depth - 50).clamp(0, 40) - 200 * max(depth - 90, 0)
+}
+
+// It's 25 °C down to 50 dbar, and 20 °C below.
+fn sharp_step(depth: Int) -> Int {
+  if depth <= 50 { 250_000 } else { 200_000 }
+}
 
 test "an extreme is found at the tip of a V" {
   expect find(
@@ -249,7 +273,7 @@ test "each layer is where the model finds it" (levels: Levels, asked: (Shallow, 
   }
 }
 
-test "and so is the base of the mixed layer" (levels: Levels) {
+test "the base of the mixed layer is where the model finds it" (levels: Levels) {
   expect locate(:mixed_layer_base, profile_at(:temperature, levels)) == model_base(levels)
 }
 
@@ -264,48 +288,33 @@ test "the water has to vary by a sensor's full contrast" {
   expect (find(layer, profile_at(sensor, levels)) is not none) == (height == 2)
 }
 
-// The temperature and the oxygen read `units(depth)`, in ten-thousandths. A decibar that's missing
-// has no line, or else a line with no values.
-fn water(
-  deepest: Int,
-  units: fn(Int) -> Int,
-  is_missing: fn(Int) -> Bool,
-  has_empty_lines: Bool = false,
-) -> Profile {
-  var built = Profile.new()
-  for depth in 2..=deepest {
-    (pressure, value) = (Dbar.units(depth * 1000), Quantity.units(units(depth)))
-    if not is_missing(depth) {
-      built.add(Reading { time: 0, pressure, temperature: value, oxygen: value }, 0)
-    } else if has_empty_lines {
-      built.add(Reading { time: 0, pressure }, 0)
-    }
-  }
-
-  built
-}
-
-// It cools by 0.1 °C a dbar from 50 to 90 dbar, and by 0.02 °C a dbar below that.
-fn two_slopes(depth: Int) -> Int {
-  250_000 - 1000 * (depth - 50).clamp(0, 40) - 200 * max(depth - 90, 0)
-}
-
 test "a gap in the descent doesn't move the thermocline" {
-  expect find(:thermocline, water(600, two_slopes, _ => false)) == 70
-  expect find(:thermocline, water(600, two_slopes, depth => 301 <= depth <= 360, each(false, true)))
-    == 70
+  expect find(:thermocline, profile_with_gaps(2, 600, two_slopes, _ => false)) == 70
+  expect find(
+    :thermocline,
+    profile_with_gaps(2, 600, two_slopes, depth => 301 <= depth <= 360, each(false, true)),
+  ) == 70
 }
 
-test "or make one" {
+test "a gap in the descent doesn't make a thermocline" {
   last_missing = each(300, 308)
-  gentle = water(600, depth => 250_000 - 70 * (depth - 2), depth => 301 <= depth <= last_missing)
+  gentle = profile_with_gaps(
+    2,
+    600,
+    depth => 250_000 - 70 * (depth - 2),
+    depth => 301 <= depth <= last_missing,
+  )
   expect find(:thermocline, gentle) is none
 }
 
-test "or end the mixed layer above it" {
+test "a gap in the descent doesn't end the mixed layer above it" {
   (last_missing, base) = each((30, 73), (90, 91))
-  mixed =
-    water(200, depth => 250_000 - 1000 * max(depth - 70, 0), depth => 31 <= depth <= last_missing)
+  mixed = profile_with_gaps(
+    2,
+    200,
+    depth => 250_000 - 1000 * max(depth - 70, 0),
+    depth => 31 <= depth <= last_missing,
+  )
   expect locate(:mixed_layer_base, mixed) == base
 }
 
@@ -334,7 +343,8 @@ fn column(stretches: [Stretch]) -> List<(Int, Bool)> {
 
 test "gentle water has no thermocline, whatever is missing" (stretches: Stretches, is_empty: Bool) {
   decibars = column(stretches)
-  gentle = water(
+  gentle = profile_with_gaps(
+    2,
     decibars.size + 1,
     depth => 200_000 + 11 * decibars[depth - 2].0,
     depth => decibars[depth - 2].1,
@@ -355,7 +365,8 @@ test "nothing beyond a gap shows in the even water above it" (
   // The water beyond is colder, however it varies.
   edge = max(top, 9) + extent
   (resumes_at, beyond) = (edge + missing + 1, [(0, false)] + column(stretches))
-  broken = water(
+  broken = profile_with_gaps(
+    2,
     resumes_at + beyond.size - 1,
     depth => if depth < resumes_at {
       400_000
@@ -376,36 +387,39 @@ test "nothing beyond a gap shows in the even water above it" (
   }
 }
 
-// It's 25 °C down to 50 dbar, and 20 °C below.
-fn sharp_step(depth: Int) -> Int {
-  if depth <= 50 { 250_000 } else { 200_000 }
-}
-
 test "layers are still found in readings that are few and far between" {
   spacing = each(2..=10)
-  expect find(:thermocline, water(300, sharp_step, depth => depth % spacing != 0)) is some(step)
+  expect find(:thermocline, profile_with_gaps(2, 300, sharp_step, depth => depth % spacing != 0))
+      is some(step)
     and (step - 50).abs() <= spacing
-  expect locate(:mixed_layer_base, water(300, sharp_step, depth => depth % spacing != 0))
-    == (50 / spacing + 1) * spacing
+  expect locate(
+    :mixed_layer_base,
+    profile_with_gaps(2, 300, sharp_step, depth => depth % spacing != 0),
+  ) == (50 / spacing + 1) * spacing
   expect find(
     :oxygen_min,
-    water(300, depth => (depth - 120).abs() * 2000, depth => depth % spacing != 0),
+    profile_with_gaps(2, 300, depth => (depth - 120).abs() * 2000, depth => depth % spacing != 0),
   ) is some(tip) and (tip - 120).abs() <= spacing
 
   // Or that come a few at a time.
-  expect find(:thermocline, water(600, two_slopes, depth => depth % 10 >= spacing)) is some(slope)
+  expect find(:thermocline, profile_with_gaps(2, 600, two_slopes, depth => depth % 10 >= spacing))
+      is some(slope)
     and 50 <= slope <= 90
 }
 
 test "a step is found across a decibar or two, but not inside a wider gap" {
   (last_missing, found): (Int, Depth?) = each((51, 52), (52, 53), (53, none), (120, none))
-  expect find(:thermocline, water(300, sharp_step, depth => 51 <= depth <= last_missing)) == found
+  expect find(
+    :thermocline,
+    profile_with_gaps(2, 300, sharp_step, depth => 51 <= depth <= last_missing),
+  ) == found
 }
 
 test "a spike beside a gap is no layer" {
   (spike, height) = (each(297..=300), each(-50_000, 50_000))
   at = each(spike, 661 - spike)
-  spiked = water(
+  spiked = profile_with_gaps(
+    2,
     600,
     depth => two_slopes(depth) + if depth == at { height } else { 0 },
     depth => 301 <= depth <= 360,
@@ -430,7 +444,7 @@ test "the practice sea's layers are found with a line only every second or two" 
   }
 }
 
-test "and so is a sharp step, however the roll spaces the lines" {
+test "a sharp step is found, however the roll spaces the lines" {
   (seconds, phase) = (each(1, 2), each(0..16))
   var seen = List<Int>()
   for second in 0..200 by seconds {
@@ -438,23 +452,26 @@ test "and so is a sharp step, however the roll spaces the lines" {
     if seen.all(earlier => earlier < depth) { seen.push(depth) }
   }
 
-  expect find(:thermocline, water(190, sharp_step, depth => not seen.has(depth))) is some(step)
+  expect find(:thermocline, profile_with_gaps(2, 190, sharp_step, depth => not seen.has(depth)))
+      is some(step)
     and (step - 50).abs() <= 6
 }
 
-fn find_between(layer: Layer, from: Depth, to: Depth, within: Profile) -> Depth? {
-  locate(:layer(layer, Range { from, to }), within)
-}
-
 test "a step just above a range isn't found inside it" {
-  stepped = water(300, depth => sharp_step(depth) - 500 * (depth - 130).clamp(0, 40), _ => false)
+  stepped = profile_with_gaps(
+    2,
+    300,
+    depth => sharp_step(depth) - 500 * (depth - 130).clamp(0, 40),
+    _ => false,
+  )
   expect find(:thermocline, stepped) == 51
   expect find_between(:thermocline, 53, 300, stepped) == 150
   expect find_between(:thermocline, 53, 120, stepped) is none
 }
 
-test "nor is an extreme" {
-  dipped = water(
+test "an extreme just above a range isn't found inside it" {
+  dipped = profile_with_gaps(
+    2,
     300,
     depth => 10_000 * if depth < 100 { 20 } else { min(170 + 2 * (depth - 200).abs(), 200) },
     _ => false,

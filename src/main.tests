@@ -102,11 +102,24 @@ fn add_lines(lines: Str) {
   write_file("feed.csv", "{read_file("feed.csv") else ""}{lines}")
 }
 
-// Adds a reading to the feed for each pressure, a second apart on the instrument's clock.
-fn add_readings(pressures: [Int]) {
-  var text = read_file("feed.csv") else ""
-  for pressure in pressures { text.add("{text.count("\n")},{pressure},10,35,200\n") }
-  write_file("feed.csv", text)
+// Each whole decibar, including both ends.
+fn depths(from: Int, to: Int) -> List<Int> {
+  List.filled_by((to - from).abs() + 1, step => from + step * (to - from).sign())
+}
+
+// A line a second from `first_time` on, with these pressures. The salinity is 20 if the pump is
+// off, and otherwise it's lowest at 60 dbar.
+fn feed_lines(first_time: Int, pressures: [Int], is_pump_on: Bool = true) -> List<Text> {
+  List.filled_by(pressures.size, at => {
+    salinity = if not is_pump_on { 20 } else if 58 <= pressures[at] <= 62 { 34 } else { 35 }
+    "{first_time + at},{pressures[at]},10,{salinity},200\n"
+  })
+}
+
+// Adds such lines to the feed. The time of each is the number of lines before it.
+fn add_readings(pressures: [Int], is_pump_on: Bool = true) {
+  first_time = (read_file("feed.csv") else "").count("\n")
+  add_lines(feed_lines(first_time, pressures, is_pump_on).join(""))
 }
 
 // Goes down to 20 dbar and begins the ascent, with the frame settled at the first stop.
@@ -554,19 +567,6 @@ test "a held Space records one bottle, even if the screen stands still between i
 
 const soak_plan = "bottles 2\nsalinity-min\nbottom\n"
 
-// Adds a reading each second at each whole decibar, including both ends. The salinity is 20 if the
-// pump is off, and otherwise it's lowest at 60 dbar.
-fn travel(from: Int, to: Int, is_pump_on: Bool = true) {
-  var text = read_file("feed.csv") else ""
-  for step in 0..=(to - from).abs() {
-    depth = from + step * (to - from).sign()
-    salinity = if not is_pump_on { 20 } else if 58 <= depth <= 62 { 34 } else { 35 }
-    text.add("{text.count("\n")},{depth},10,{salinity},200\n")
-  }
-
-  write_file("feed.csv", text)
-}
-
 // Whether the screen soon has all of these, however their words are spaced.
 fn shows_all(program: HostProcess, rows: [Str]) -> Bool {
   becomes_true(2s, () => {
@@ -577,8 +577,7 @@ fn shows_all(program: HostProcess, rows: [Str]) -> Bool {
 
 fn start_soaked() -> HostProcess {
   write_file("plan", soak_plan)
-  travel(2, 12, is_pump_on: false)
-  travel(11, 2, is_pump_on: false)
+  add_readings(depths(2, 12) + depths(11, 2), is_pump_on: false)
   program = start_command(watch_command, has_terminal: true)
   expect shows_all(program, ["10 kept, 10 set aside"])
   program
@@ -598,7 +597,7 @@ test "a soak has no part in the stops once the profile is started again" with sc
   scenarios.run(main, autostart: false, () => {
     program = start_soaked()
     confirm_restart(program)
-    travel(3, 100)
+    add_readings(depths(3, 100))
     expect shows_all(program, after_soak)
   })
 }
@@ -607,7 +606,7 @@ test "but it's kept if the operator says no" with scenarios {
   scenarios.run(main, autostart: false, () => {
     program = start_soaked()
     program.type_text(each("rn", "r\x1b"))
-    travel(3, 100)
+    add_readings(depths(3, 100))
     expect shows_all(program, ["98 kept, 20 set aside", "salinity-min 8"])
   })
 }
@@ -615,12 +614,12 @@ test "but it's kept if the operator says no" with scenarios {
 test "a false depth that opens the feed can be thrown out" with scenarios {
   scenarios.run(main, autostart: false, () => {
     write_file("plan", soak_plan)
-    travel(3000, 3002)
-    travel(2, 10)
+    add_readings(depths(3000, 3002))
+    add_readings(depths(2, 10))
     program = start_command(watch_command, has_terminal: true)
     expect shows_all(program, ["bottom 3000"])
     confirm_restart(program)
-    travel(11, 50)
+    add_readings(depths(11, 50))
     expect shows_all(program, ["40 kept, 0 set aside", "bottom 48"])
   })
 }
@@ -633,15 +632,14 @@ test "r also throws out the readings that the feed has, and that haven't been re
     unread = each(Unread.all)
     if unread is :backlog { add_lines("#".repeat(1_500_000) + "\n") }
     if unread is :hung_disk { scenarios.set_disk_fault(:stalled("feed.csv")) }
-    travel(3, 12, is_pump_on: false)
-    travel(11, 2, is_pump_on: false)
+    add_readings(depths(3, 12) + depths(11, 2), is_pump_on: false)
     program.type_text("ry")
     scenarios.wait(5s)
     if unread is :hung_disk { scenarios.set_disk_fault(:ok) }
     scenarios.wait(3s)
     expect shows_all(program, ["0 kept, 0 set aside"])
 
-    travel(3, 100)
+    add_readings(depths(3, 100))
     expect shows_all(program, after_soak)
   })
 }
@@ -654,7 +652,7 @@ test "nor do they come back if the feed is emptied and then written again" with 
     write_file("feed.csv", "")
     scenarios.wait(1s)
     write_file("feed.csv", soak)
-    travel(3, 100)
+    add_readings(depths(3, 100))
     expect shows_all(program, after_soak)
   })
 }
@@ -665,8 +663,8 @@ test "a feed that's missing at r has nothing more to throw out" with scenarios {
     soak = read_file("feed.csv") else panic("it has the soak")
     scenarios.remove_file("feed.csv")
     confirm_restart(program)
-    if each(true, false) { write_file("feed.csv", soak) } else { travel(2, 2) }
-    travel(3, 100)
+    if each(true, false) { write_file("feed.csv", soak) } else { add_readings([2]) }
+    add_readings(depths(3, 100))
     expect shows_all(program, after_soak)
   })
 }
@@ -681,12 +679,12 @@ test "a soak stays out of the profile when the program is started again" with sc
   scenarios.run(main, autostart: false, () => {
     first = start_soaked()
     confirm_restart(first)
-    travel(3, 40)
+    add_readings(depths(3, 40))
     expect shows_all(first, ["38 kept"])
 
     second = start_again(first)
     expect shows_all(second, ["38 kept, 0 set aside"])
-    travel(41, 100)
+    add_readings(depths(41, 100))
     expect shows_all(second, after_soak)
   })
 }
@@ -695,12 +693,12 @@ test "but a feed that was replaced meanwhile is read whole" with scenarios {
   scenarios.run(main, autostart: false, () => {
     first = start_soaked()
     confirm_restart(first)
-    travel(3, 40)
+    add_readings(depths(3, 40))
     first.signal(:kill)
     expect first.wait_for_exit(1s) is not none
 
     write_file("feed.csv", "")
-    travel(2, 70)
+    add_readings(depths(2, 70))
     expect shows_all(start_command(watch_command, has_terminal: true), ["68 kept", "bottom 68"])
   })
 }
@@ -767,7 +765,7 @@ test "an r that can't be saved is reported, and tried again until the end" with 
     program = start_soaked()
     scenarios.set_disk_fault(each(scenarios.DiskFault.full, :stalled("cast")))
     confirm_restart(program)
-    travel(3, 100)
+    add_readings(depths(3, 100))
     expect consistently(3s, () => screen(program).contains("Not saved"))
 
     if each(true, false) {
@@ -788,8 +786,7 @@ test "an r is saved even if the operator quits at once, and the feed's disk has 
     first = start_soaked()
     is_hung = each(true, false)
     if is_hung { scenarios.set_disk_fault(:stalled("feed.csv")) }
-    travel(3, 12, is_pump_on: false)
-    travel(11, 2, is_pump_on: false)
+    add_readings(depths(3, 12) + depths(11, 2), is_pump_on: false)
     first.type_text("ryq")
     scenarios.wait(3s)
     if is_hung { scenarios.set_disk_fault(:ok) }
@@ -797,7 +794,7 @@ test "an r is saved even if the operator quits at once, and the feed's disk has 
 
     second = start_command(watch_command, has_terminal: true)
     expect shows_all(second, ["2.0 dbar", "0 kept, 0 set aside"])
-    travel(3, 100)
+    add_readings(depths(3, 100))
     expect shows_all(second, after_soak) and not screen(second).contains("Not saved")
     expect shows_all(start_again(second), after_soak)
   })
@@ -826,7 +823,7 @@ test "an ascent that's resumed has the profile from after r" with scenarios {
   scenarios.run(main, autostart: false, () => {
     first = start_soaked()
     confirm_restart(first)
-    travel(3, 100)
+    add_readings(depths(3, 100))
     expect shows_all(first, after_soak)
     first.type_text("uy")
     expect shows(first, "ASCENT")
@@ -843,13 +840,13 @@ const new_feed_notice = "The feed started again. If this is a new cast, press r.
 // The last station's file is still there at first, and is then replaced.
 fn start_at_next_station() -> HostProcess {
   write_file("plan", soak_plan)
-  travel(2, 100)
+  add_readings(depths(2, 100))
   program = start_command(watch_command, has_terminal: true)
   expect shows_all(program, ["bottom 98"]) and not screen(program).contains(new_feed_notice)
 
   // The comment puts the clock on by a second, so these aren't the same lines again.
   write_file("feed.csv", "# the next station\n")
-  travel(2, 10)
+  add_readings(depths(2, 10))
   expect shows(program, new_feed_notice) and not screen(program).contains("coming up")
   program
 }
@@ -858,7 +855,7 @@ test "a feed that starts again is pointed out, and r makes it a new cast" with s
   scenarios.run(main, autostart: false, () => {
     program = start_at_next_station()
     confirm_restart(program)
-    travel(11, 30)
+    add_readings(depths(11, 30))
     expect shows_all(program, ["bottom 28"]) and not screen(program).contains(new_feed_notice)
     expect shows_all(start_again(program), ["20 kept, 0 set aside", "bottom 28"])
   })
@@ -867,9 +864,9 @@ test "a feed that starts again is pointed out, and r makes it a new cast" with s
 test "without r it's the same cast, and the notice stays until the profile grows" with scenarios {
   scenarios.run(main, autostart: false, () => {
     program = start_at_next_station()
-    travel(11, 100)
+    add_readings(depths(11, 100))
     expect shows_all(program, ["100.0 dbar", "98 kept", new_feed_notice])
-    travel(101, 101)
+    add_readings([101])
     expect shows_all(program, ["99 kept"]) and not screen(program).contains(new_feed_notice)
   })
 }
@@ -882,7 +879,7 @@ test "the notice is shown just while the profile is all from before the feed sta
 ) with scenarios {
   scenarios.run(main, autostart: false, () => {
     write_file("plan", soak_plan)
-    travel(2, 30)
+    add_readings(depths(2, 30))
     program = start_command(watch_command, has_terminal: true)
     expect shows_all(program, ["28 kept"])
 
@@ -890,7 +887,7 @@ test "the notice is shown just while the profile is all from before the feed sta
     for at, move in [Move.replace_feed] + moves {
       match move {
         :deeper => {
-          travel(depth + 1, depth + 15)
+          add_readings(depths(depth + 1, depth + 15))
           depth += 15
           if not is_ascending and depth > (deepest else 0) { (deepest, is_shown) = (depth, false) }
         }
@@ -936,7 +933,7 @@ test "a folder that the last version saved resumes with its record as it was" wi
       "3,,,spare,,,,,,,",
     ]
 
-    travel(80, 70)
+    add_readings(depths(80, 70))
     again = start_command(watch_command, has_terminal: true)
     expect shows(again, "Resumed")
     again.type_text("a60\r")
@@ -952,15 +949,12 @@ test "but not if its stops are out of order" {
 }
 
 // Comes up at 1 dbar a second, and holds at `to` until it has been in that band for 30 seconds.
-fn settle(from: Int, to: Int) {
-  travel(from - 1, to)
-  for _ in 0..28 { travel(to, to) }
-}
+fn settle(from: Int, to: Int) { add_readings(depths(from - 1, to) + List.filled(28, to)) }
 
 // Goes down to 100 dbar with two bottles in reserve, and closes this many on the way up.
 fn start_with_spares(closed: Int) -> HostProcess {
   write_file("plan", "bottles 5\nreserve 2\n80\n50\n20\n10\n")
-  travel(2, 100)
+  add_readings(depths(2, 100))
   program = start_command(watch_command, has_terminal: true)
   expect shows(program, "98 kept")
   program.type_text("uy")
@@ -1035,7 +1029,7 @@ test "a mark stands though the bottle can't be replaced, and outlasts a kill" wi
 test "a replacement can itself misfire and be replaced" with scenarios {
   scenarios.run(main, autostart: false, () => {
     program = start_with_spares(2)
-    travel(50, 50)
+    add_readings([50])
     scenarios.wait(200ms)
     program.type_text("xyy")
     close_bottle(program, 4)
@@ -1196,16 +1190,6 @@ test "a crash, a power cut or a bad disk at any point loses no move that was sho
   })
 }
 
-// A line a second from `first_time` on, with these pressures.
-fn feed_lines(first_time: Int, pressures: [Int]) -> List<Text> {
-  List.filled_by(pressures.size, at => "{first_time + at},{pressures[at]},10,35,200\n")
-}
-
-// Each whole decibar, including both ends.
-fn depths(from: Int, to: Int) -> List<Int> {
-  List.filled_by((to - from).abs() + 1, step => from + step * (to - from).sign())
-}
-
 fn empty_feed() {
   write_file("feed.csv", "")
   scenarios.wait(300ms)
@@ -1297,7 +1281,7 @@ test "nor what r threw out, even if r came partway through the copy" with scenar
     scenarios.wait(300ms)
     if is_partway { confirm_restart(program) }
     add_lines(whole[4000..])
-    travel(2, 100)
+    add_readings(depths(2, 100))
 
     rows = ["100.0 dbar", "99 kept, 0 set aside", "bottom 98"]
     expect shows_all(program, rows) and shows_all(start_again(program), rows)
