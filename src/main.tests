@@ -2,28 +2,23 @@
 import file_details
 import io
 import json
-import extra/tui
 import server/scenarios {
   HostProcess, becomes_true, consistently, read_file, run_command, start_command, write_file,
 }
 import ./cast { Record }
 import ./reading { Reading }
 import ./schedule { Outcome }
-
-const small_plan = "bottles 3\nsettle 2\nbottom\n10\nsurface\n"
-
-fn screen(program: HostProcess) -> Text {
-  var pane = tui.Pane.new(80, 24, 0)
-  _ = pane.push(program.terminal_output().bytes)
-  pane.frame(0).text()
+import /test/scene {
+  add_lines, add_readings, after_soak, close_bottle, confirm_restart, depths, feed_lines, launch,
+  relaunch, saved_record, screen, settle, sheet_rows, shows, shows_all, small_plan, soak_plan,
+  start_ascent, start_holding, start_soaked, start_with_spares, stream, watch_command,
 }
 
-fn shows(program: HostProcess, text: Str) -> Bool {
-  becomes_true(2s, () => screen(program).contains(text))
-}
+// Runs a scene, with the program installed but not yet launched.
+pub fn play(scene: fn()) { scenarios.run(main, autostart: false, scene: scene) }
 
 test "the screen waits for the feed, and then follows it" with scenarios {
-  scenarios.run(main, autostart: false, () => {
+  play(() => {
     write_file("plan", small_plan)
     program = start_command("watch plan feed.csv cast", has_terminal: true)
     expect shows(program, "Can't read the feed")
@@ -44,14 +39,14 @@ test "the screen waits for the feed, and then follows it" with scenarios {
 }
 
 test "it says so if there's no terminal" with scenarios {
-  scenarios.run(main, autostart: false, () => {
+  play(() => {
     result = run_command("practice")
     expect result.exit_code == 1 and result.stderr.contains("can't use the terminal")
   })
 }
 
 test "a practice cast needs no feed, and can be sped up" with scenarios {
-  scenarios.run(main, autostart: false, () => {
+  play(() => {
     program = start_command("practice --seed 1", has_terminal: true)
     expect shows(program, "● practice ×16") and shows(program, "▼")
     program.type_text("+++")
@@ -63,7 +58,7 @@ test "a practice cast needs no feed, and can be sped up" with scenarios {
 }
 
 test "a mistake in the plan is reported before the screen opens" with scenarios {
-  scenarios.run(main, autostart: false, () => {
+  play(() => {
     write_file("plan", "bottles 12\nbottom x0\n")
     result = run_command("watch plan feed.csv cast")
     expect result.exit_code == 1
@@ -73,7 +68,7 @@ test "a mistake in the plan is reported before the screen opens" with scenarios 
 }
 
 test "so is a bad reserve" with scenarios {
-  scenarios.run(main, autostart: false, () => {
+  play(() => {
     (lines, problem) = each(
       ("reserve 5", "line 2: the reserve goes from 0 to one less than the number of bottles"),
       ("reserve -1", "line 2: the reserve goes from 0 to one less than the number of bottles"),
@@ -86,7 +81,7 @@ test "so is a bad reserve" with scenarios {
 }
 
 test "a practice cast can use any plan, and prints its sheet at the end" with scenarios {
-  scenarios.run(main, autostart: false, () => {
+  play(() => {
     write_file("plan", "bottles 2\n7")
     program = start_command("practice --plan plan --seed 1", has_terminal: true)
     expect shows(program, "1 of 1")
@@ -96,50 +91,8 @@ test "a practice cast can use any plan, and prints its sheet at the end" with sc
   })
 }
 
-const watch_command = "watch plan feed.csv cast"
-
-fn add_lines(lines: Str) {
-  write_file("feed.csv", "{read_file("feed.csv") else ""}{lines}")
-}
-
-// Each whole decibar, including both ends.
-fn depths(from: Int, to: Int) -> List<Int> {
-  List.filled_by((to - from).abs() + 1, step => from + step * (to - from).sign())
-}
-
-// A line a second from `first_time` on, with these pressures. The salinity is 20 if the pump is
-// off, and otherwise it's lowest at 60 dbar.
-fn feed_lines(first_time: Int, pressures: [Int], is_pump_on: Bool = true) -> List<Text> {
-  List.filled_by(pressures.size, at => {
-    salinity = if not is_pump_on { 20 } else if 58 <= pressures[at] <= 62 { 34 } else { 35 }
-    "{first_time + at},{pressures[at]},10,{salinity},200\n"
-  })
-}
-
-// Adds such lines to the feed. The time of each is the number of lines before it.
-fn add_readings(pressures: [Int], is_pump_on: Bool = true) {
-  first_time = (read_file("feed.csv") else "").count("\n")
-  add_lines(feed_lines(first_time, pressures, is_pump_on).join(""))
-}
-
-// Goes down to 20 dbar and begins the ascent, with the frame settled at the first stop.
-fn start_ascent() -> HostProcess {
-  write_file("plan", small_plan)
-  add_readings([0, 4, 8, 12, 16, 20])
-  program = start_command(watch_command, has_terminal: true)
-  expect shows(program, "20.0 dbar")
-  program.type_text("uy")
-  add_readings([18, 18])
-  expect shows(program, "Close bottle")
-  program
-}
-
-fn sheet_rows() -> List<Text> {
-  (read_file("cast/bottles.csv") else "").lines()[1..].map(line => Text(line))
-}
-
 test "a roll out of the band takes ready back at once, however much follows it" with scenarios {
-  scenarios.run(main, autostart: false, () => {
+  play(() => {
     program = start_ascent()
     var lines = "8,20.001,,,\n"
     for millisecond in 1..1000 { lines.add("8.{millisecond.zero_pad(3)},19.5,,,\n") }
@@ -150,7 +103,7 @@ test "a roll out of the band takes ready back at once, however much follows it" 
 }
 
 test "a feed with a line every 2 seconds stays live, and one of garbage doesn't" with scenarios {
-  scenarios.run(main, autostart: false, () => {
+  play(() => {
     program = start_ascent()
     for _ in 0..3 {
       add_readings([18])
@@ -167,7 +120,7 @@ test "a feed with a line every 2 seconds stays live, and one of garbage doesn't"
 }
 
 test "ready is taken back if the feed is on a share that hangs" with scenarios {
-  scenarios.run(main, autostart: false, () => {
+  play(() => {
     program = start_ascent()
     scenarios.set_disk_fault(:stalled("feed.csv"))
     expect shows(program, "isn't answering") and not screen(program).contains("Close bottle")
@@ -185,7 +138,7 @@ test "ready is taken back if the feed is on a share that hangs" with scenarios {
 
 test "the screen goes on if the folder's disk hangs, and the save is made once it answers"
     with scenarios {
-  scenarios.run(main, autostart: false, () => {
+  play(() => {
     program = start_ascent()
     scenarios.set_disk_fault(:stalled("cast"))
     program.type_text(" ")
@@ -205,7 +158,7 @@ test "the screen goes on if the folder's disk hangs, and the save is made once i
 }
 
 test "a bottle that's shown as closed outlasts a crash, and the ascent carries on" with scenarios {
-  scenarios.run(main, autostart: false, () => {
+  play(() => {
     first = start_ascent()
     first.type_text(" ")
     expect shows(first, "18.0 ✓")
@@ -215,7 +168,7 @@ test "a bottle that's shown as closed outlasts a crash, and the ascent carries o
     // The frame settled at the next stop meanwhile, but those readings may be old by now.
     write_file("plan", "bottles 1\nsurface")
     add_readings([14, 10, 10, 10])
-    second = start_command(watch_command, has_terminal: true)
+    second = launch()
     expect shows(second, "10.0 dbar") and shows(second, "Resumed") and shows(second, "No signal")
     add_readings([11])
     expect shows(second, "Close bottle")
@@ -232,12 +185,8 @@ test "a bottle that's shown as closed outlasts a crash, and the ascent carries o
   })
 }
 
-fn saved_record() -> Record {
-  json.decode_saved<Record>(read_file("cast/cast.json") else panic("the ascent has begun"))
-}
-
 test "the descent outlasts a restart, whatever the feed holds by then" with scenarios {
-  scenarios.run(main, autostart: false, () => {
+  play(() => {
     first = start_ascent()
     descent = saved_record().profile
     expect saved_record().plan == plan.parse(small_plan)
@@ -247,7 +196,7 @@ test "the descent outlasts a restart, whatever the feed holds by then" with scen
 
     if each(true, false) { write_file("feed.csv", "") }
     add_readings([22, 26, 30])
-    second = start_command(watch_command, has_terminal: true)
+    second = launch()
     expect shows(second, "30.0 dbar")
     second.type_text("syq")
     expect second.wait_for_exit(1s) == 0
@@ -256,7 +205,7 @@ test "the descent outlasts a restart, whatever the feed holds by then" with scen
 }
 
 test "each kind of outcome is saved as soon as it's shown" with scenarios {
-  scenarios.run(main, autostart: false, () => {
+  play(() => {
     program = start_ascent()
     expect sheet_rows()[0] == "1,bottom,18,pending,,,,,,,"
     for at, (keys, row) in [
@@ -273,20 +222,20 @@ test "each kind of outcome is saved as soon as it's shown" with scenarios {
 }
 
 test "a sheet that a crash left behind its record is written again" with scenarios {
-  scenarios.run(main, autostart: false, () => {
+  play(() => {
     first = start_ascent()
     stale = read_file("cast/bottles.csv") else panic("it's saved when the ascent begins")
     first.type_text("syq")
     expect first.wait_for_exit(1s) == 0
     write_file("cast/bottles.csv", stale)
 
-    expect shows(start_command(watch_command, has_terminal: true), "Resumed")
+    expect shows(launch(), "Resumed")
     expect becomes_true(2s, () => sheet_rows()[0] == "1,bottom,18,skipped,,,,,,,")
   })
 }
 
 test "a full disk is reported, and the save is tried again" with scenarios {
-  scenarios.run(main, autostart: false, () => {
+  play(() => {
     program = start_ascent()
     scenarios.set_disk_fault(:full)
     program.type_text("sy")
@@ -299,7 +248,7 @@ test "a full disk is reported, and the save is tried again" with scenarios {
 }
 
 test "a record that can't be saved by the end is printed" with scenarios {
-  scenarios.run(main, autostart: false, () => {
+  play(() => {
     program = start_ascent()
     scenarios.set_disk_fault(:full)
     program.type_text("syq")
@@ -309,7 +258,7 @@ test "a record that can't be saved by the end is printed" with scenarios {
 
 test "a hung disk is waited for at the end, and if it doesn't answer, the record is printed"
     with scenarios {
-  scenarios.run(main, autostart: false, () => {
+  play(() => {
     program = start_ascent()
     scenarios.set_disk_fault(:stalled("cast"))
     program.type_text("sysyq")
@@ -327,7 +276,7 @@ test "a hung disk is waited for at the end, and if it doesn't answer, the record
 }
 
 test "a sheet that can't be written is reported, and doesn't hold up the record" with scenarios {
-  scenarios.run(main, autostart: false, () => {
+  play(() => {
     write_file("cast/bottles.csv/in-the-way", "")
     program = start_ascent()
     program.type_text(" ")
@@ -337,7 +286,7 @@ test "a sheet that can't be written is reported, and doesn't hold up the record"
 }
 
 test "however the program is told to stop, it saves what it still owes" with scenarios {
-  scenarios.run(main, autostart: false, () => {
+  play(() => {
     program = start_ascent()
     scenarios.set_disk_fault(:full)
     program.type_text(" ")
@@ -357,13 +306,10 @@ test "however the program is told to stop, it saves what it still owes" with sce
 }
 
 test "of two copies that start together, just one gets the folder" with scenarios {
-  scenarios.run(main, autostart: false, () => {
+  play(() => {
     write_file("plan", small_plan)
     copies = simulate(only: [], () => {
-      started = [
-        start_command(watch_command, has_terminal: true),
-        start_command(watch_command, has_terminal: true),
-      ]
+      started = [launch(), launch()]
       expect becomes_true(
         1m,
         () => started.all(
@@ -379,7 +325,7 @@ test "of two copies that start together, just one gets the folder" with scenario
 }
 
 test "a second copy can't use the same folder" with scenarios {
-  scenarios.run(main, autostart: false, () => {
+  play(() => {
     _ = start_ascent()
     result = run_command(watch_command)
     expect result.exit_code == 1 and result.stderr.contains("another sampler")
@@ -387,7 +333,7 @@ test "a second copy can't use the same folder" with scenarios {
 }
 
 test "a record whose stops are out of order is refused, and left alone" with scenarios {
-  scenarios.run(main, autostart: false, () => {
+  play(() => {
     program = start_ascent()
     program.type_text("q")
     expect program.wait_for_exit(1s) == 0
@@ -402,7 +348,7 @@ test "a record whose stops are out of order is refused, and left alone" with sce
 }
 
 test "nor is a record that can't be read taken for a new cast" with scenarios {
-  scenarios.run(main, autostart: false, () => {
+  play(() => {
     write_file("plan", small_plan)
     (path, contents) = each(
       ("cast/cast.json", ""),
@@ -419,7 +365,7 @@ test "nor is a record that can't be read taken for a new cast" with scenarios {
 
 test "a crash, a power cut or a bad disk at any point loses no bottle that was shown as saved"
     with scenarios {
-  scenarios.run(main, autostart: false, () => {
+  play(() => {
     first = start_ascent()
     (before, drawn) = (saved_record(), first.terminal_output().size)
     simulate(() => {
@@ -432,7 +378,7 @@ test "a crash, a power cut or a bad disk at any point loses no bottle that was s
     shown = screen(first)
     scenarios.power_loss()
 
-    second = start_command(watch_command, has_terminal: true)
+    second = launch()
     expect shows(second, "Resumed")
     second.type_text("q")
     expect second.wait_for_exit(1s) == 0
@@ -455,7 +401,7 @@ test "a crash, a power cut or a bad disk at any point loses no bottle that was s
 }
 
 test "a feed with the name of a saved file is refused, and left as it is" with scenarios {
-  scenarios.run(main, autostart: false, () => {
+  play(() => {
     feed = each("out/bottles.csv", "elsewhere/cast.json")
     write_file("plan", small_plan)
     write_file(feed, "0,4,,,\n1,8,,,\n")
@@ -488,7 +434,7 @@ fn expect_refused(command: Str) {
 }
 
 test "no name that's saved under can be the feed's, wherever that is" with scenarios {
-  scenarios.run(main, autostart: false, () => {
+  play(() => {
     folder = each("cast", "new")
     for name in names_saved_under() {
       for place in ["", "./", "cast/", "new/", "cast/../elsewhere/"] {
@@ -499,7 +445,7 @@ test "no name that's saved under can be the feed's, wherever that is" with scena
 }
 
 test "nor can the feed be a saved file under another name" with scenarios {
-  scenarios.run(main, autostart: false, () => {
+  play(() => {
     for at, name in names_saved_under() {
       file_details.make_symlink_below(io.Folder.open_to_edit("."), "link-{at}.csv", "cast/{name}")
       expect_refused("watch plan link-{at}.csv cast")
@@ -508,7 +454,7 @@ test "nor can the feed be a saved file under another name" with scenarios {
 }
 
 test "a feed may be in the folder, with a name that's only like a saved one" with scenarios {
-  scenarios.run(main, autostart: false, () => {
+  play(() => {
     feed = each("out/old-bottles.csv", "out/cast.json.csv", "bottles.csv/feed.csv")
     write_file("plan", small_plan)
     write_file(feed, "0,4,,,\n1,8,,,\n")
@@ -520,13 +466,13 @@ test "a feed may be in the folder, with a name that's only like a saved one" wit
 }
 
 test "a feed on a share that hangs doesn't stop a cast from being resumed" with scenarios {
-  scenarios.run(main, autostart: false, () => {
+  play(() => {
     first = start_ascent()
     first.type_text("q")
     expect first.wait_for_exit(1s) == 0
 
     scenarios.set_disk_fault(:stalled("feed.csv"))
-    second = start_command(watch_command, has_terminal: true)
+    second = launch()
     expect becomes_true(10s, () => screen(second).contains("isn't answering"))
     expect screen(second).contains("ASCENT")
   })
@@ -534,10 +480,10 @@ test "a feed on a share that hangs doesn't stop a cast from being resumed" with 
 
 test "a held Space records one bottle, even if the screen stands still between its repeats"
     with scenarios {
-  scenarios.run(main, autostart: false, () => {
+  play(() => {
     write_file("plan", "bottles 3\nsettle 2\nbottom x3\n")
     add_readings([0, 4, 8, 12, 16, 20])
-    program = start_command(watch_command, has_terminal: true)
+    program = launch()
     expect shows(program, "20.0 dbar")
     program.type_text("uy")
     add_readings([18, 18])
@@ -565,36 +511,8 @@ test "a held Space records one bottle, even if the screen stands still between i
   })
 }
 
-const soak_plan = "bottles 2\nsalinity-min\nbottom\n"
-
-// Whether the screen soon has all of these, however their words are spaced.
-fn shows_all(program: HostProcess, rows: [Str]) -> Bool {
-  becomes_true(2s, () => {
-    words = " {screen(program).words().list().join(" ")} "
-    rows.all(row => words.contains(" {row} ") or words.contains(" {row}, "))
-  })
-}
-
-fn start_soaked() -> HostProcess {
-  write_file("plan", soak_plan)
-  add_readings(depths(2, 12) + depths(11, 2), is_pump_on: false)
-  program = start_command(watch_command, has_terminal: true)
-  expect shows_all(program, ["10 kept, 10 set aside"])
-  program
-}
-
-fn confirm_restart(program: HostProcess) {
-  program.type_text("r")
-  expect shows(program, "Start the profile again?")
-  program.type_text("y")
-  expect becomes_true(2s, () => not screen(program).contains("Start the profile again?"))
-  expect shows_all(program, ["0 kept, 0 set aside", "salinity-min not found", "bottom not found"])
-}
-
-const after_soak: [Str; 3] = ["98 kept, 0 set aside", "salinity-min 60", "bottom 98"]
-
 test "a soak has no part in the stops once the profile is started again" with scenarios {
-  scenarios.run(main, autostart: false, () => {
+  play(() => {
     program = start_soaked()
     confirm_restart(program)
     add_readings(depths(3, 100))
@@ -603,7 +521,7 @@ test "a soak has no part in the stops once the profile is started again" with sc
 }
 
 test "but it's kept if the operator says no" with scenarios {
-  scenarios.run(main, autostart: false, () => {
+  play(() => {
     program = start_soaked()
     program.type_text(each("rn", "r\x1b"))
     add_readings(depths(3, 100))
@@ -612,11 +530,11 @@ test "but it's kept if the operator says no" with scenarios {
 }
 
 test "a false depth that opens the feed can be thrown out" with scenarios {
-  scenarios.run(main, autostart: false, () => {
+  play(() => {
     write_file("plan", soak_plan)
     add_readings(depths(3000, 3002))
     add_readings(depths(2, 10))
-    program = start_command(watch_command, has_terminal: true)
+    program = launch()
     expect shows_all(program, ["bottom 3000"])
     confirm_restart(program)
     add_readings(depths(11, 50))
@@ -627,7 +545,7 @@ test "a false depth that opens the feed can be thrown out" with scenarios {
 type Unread = just_written | backlog | hung_disk
 
 test "r also throws out the readings that the feed has, and that haven't been read" with scenarios {
-  scenarios.run(main, autostart: false, () => {
+  play(() => {
     program = start_soaked()
     unread = each(Unread.all)
     if unread is :backlog { add_lines("#".repeat(1_500_000) + "\n") }
@@ -645,7 +563,7 @@ test "r also throws out the readings that the feed has, and that haven't been re
 }
 
 test "nor do they come back if the feed is emptied and then written again" with scenarios {
-  scenarios.run(main, autostart: false, () => {
+  play(() => {
     program = start_soaked()
     confirm_restart(program)
     soak = read_file("feed.csv") else panic("it has the soak")
@@ -658,7 +576,7 @@ test "nor do they come back if the feed is emptied and then written again" with 
 }
 
 test "a feed that's missing at r has nothing more to throw out" with scenarios {
-  scenarios.run(main, autostart: false, () => {
+  play(() => {
     program = start_soaked()
     soak = read_file("feed.csv") else panic("it has the soak")
     scenarios.remove_file("feed.csv")
@@ -669,20 +587,14 @@ test "a feed that's missing at r has nothing more to throw out" with scenarios {
   })
 }
 
-fn start_again(program: HostProcess) -> HostProcess {
-  program.signal(:kill)
-  expect program.wait_for_exit(1s) is not none
-  start_command(watch_command, has_terminal: true)
-}
-
 test "a soak stays out of the profile when the program is started again" with scenarios {
-  scenarios.run(main, autostart: false, () => {
+  play(() => {
     first = start_soaked()
     confirm_restart(first)
     add_readings(depths(3, 40))
     expect shows_all(first, ["38 kept"])
 
-    second = start_again(first)
+    second = relaunch(first)
     expect shows_all(second, ["38 kept, 0 set aside"])
     add_readings(depths(41, 100))
     expect shows_all(second, after_soak)
@@ -690,7 +602,7 @@ test "a soak stays out of the profile when the program is started again" with sc
 }
 
 test "but a feed that was replaced meanwhile is read whole" with scenarios {
-  scenarios.run(main, autostart: false, () => {
+  play(() => {
     first = start_soaked()
     confirm_restart(first)
     add_readings(depths(3, 40))
@@ -699,7 +611,7 @@ test "but a feed that was replaced meanwhile is read whole" with scenarios {
 
     write_file("feed.csv", "")
     add_readings(depths(2, 70))
-    expect shows_all(start_command(watch_command, has_terminal: true), ["68 kept", "bottom 68"])
+    expect shows_all(launch(), ["68 kept", "bottom 68"])
   })
 }
 
@@ -721,7 +633,7 @@ fn Event.moves(self) -> List<Int> {
 fn expect_stops_to_change_nothing(events: [Event]) {
   write_file("plan", soak_plan)
   add_readings([40, 44])
-  var stopped = start_command(watch_command, has_terminal: true), depth = 44
+  var stopped = launch(), depth = 44
   steady = start_command("watch plan feed.csv steady", has_terminal: true)
   for event in events + [Event.stop, :sink] {
     for move in event.moves() {
@@ -730,7 +642,7 @@ fn expect_stops_to_change_nothing(events: [Event]) {
     }
 
     if event is :noise { add_lines("noise\n") }
-    if event is :stop { stopped = start_again(stopped) }
+    if event is :stop { stopped = relaunch(stopped) }
     scenarios.wait(300ms)
     if event is :restart {
       for program in [stopped, steady] { confirm_restart(program) }
@@ -743,14 +655,14 @@ fn expect_stops_to_change_nothing(events: [Event]) {
 test "stopping the program changes nothing, whenever r was pressed" (before: Events, after: Events)
     with scenarios {
   set_time_limit(120s)
-  scenarios.run(main, autostart: false, () => {
+  play(() => {
     expect_stops_to_change_nothing(before + [Event.restart] + after)
   })
 }
 
 // A quick run's few generated lists seldom have a glitch next to an r.
 test "even if that was during a glitch, or just after one" with scenarios {
-  scenarios.run(main, autostart: false, () => {
+  play(() => {
     cases: List<List<Event>> = [
       [:jump(40), :restart, :rise, :sink],
       [:jump(-40), :jump(40), :noise, :restart, :sink],
@@ -761,7 +673,7 @@ test "even if that was during a glitch, or just after one" with scenarios {
 }
 
 test "an r that can't be saved is reported, and tried again until the end" with scenarios {
-  scenarios.run(main, autostart: false, () => {
+  play(() => {
     program = start_soaked()
     scenarios.set_disk_fault(each(scenarios.DiskFault.full, :stalled("cast")))
     confirm_restart(program)
@@ -771,7 +683,7 @@ test "an r that can't be saved is reported, and tried again until the end" with 
     if each(true, false) {
       scenarios.set_disk_fault(:ok)
       expect becomes_true(2s, () => not screen(program).contains("Not saved"))
-      expect shows_all(start_again(program), after_soak)
+      expect shows_all(relaunch(program), after_soak)
     } else {
       program.type_text("q")
       expect program.wait_for_exit(40s) == 1 and program.stdout().count("bottle,") == 0
@@ -782,7 +694,7 @@ test "an r that can't be saved is reported, and tried again until the end" with 
 
 test "an r is saved even if the operator quits at once, and the feed's disk has hung"
     with scenarios {
-  scenarios.run(main, autostart: false, () => {
+  play(() => {
     first = start_soaked()
     is_hung = each(true, false)
     if is_hung { scenarios.set_disk_fault(:stalled("feed.csv")) }
@@ -792,17 +704,17 @@ test "an r is saved even if the operator quits at once, and the feed's disk has 
     if is_hung { scenarios.set_disk_fault(:ok) }
     expect first.wait_for_exit(1s) == 0
 
-    second = start_command(watch_command, has_terminal: true)
+    second = launch()
     expect shows_all(second, ["2.0 dbar", "0 kept, 0 set aside"])
     add_readings(depths(3, 100))
     expect shows_all(second, after_soak) and not screen(second).contains("Not saved")
-    expect shows_all(start_again(second), after_soak)
+    expect shows_all(relaunch(second), after_soak)
   })
 }
 
 test "a crash, a power cut or a bad disk at any point loses no r that was shown as saved"
     with scenarios {
-  scenarios.run(main, autostart: false, () => {
+  play(() => {
     first = start_soaked()
     simulate(() => {
       first.type_text("ry")
@@ -811,7 +723,7 @@ test "a crash, a power cut or a bad disk at any point loses no r that was shown 
 
     shown = screen(first)
     scenarios.power_loss()
-    second = start_command(watch_command, has_terminal: true)
+    second = launch()
     expect shows(second, "2.0 dbar")
     is_restarted = shows_all(second, ["0 kept, 0 set aside"])
     expect is_restarted or shows_all(second, ["10 kept, 10 set aside"])
@@ -820,18 +732,14 @@ test "a crash, a power cut or a bad disk at any point loses no r that was shown 
 }
 
 test "an ascent that's resumed has the profile from after r" with scenarios {
-  scenarios.run(main, autostart: false, () => {
+  play(() => {
     first = start_soaked()
     confirm_restart(first)
     add_readings(depths(3, 100))
     expect shows_all(first, after_soak)
     first.type_text("uy")
     expect shows(first, "ASCENT")
-    expect shows_all(start_again(first), [
-      "98 kept, 0 set aside",
-      "1 98 bottom",
-      "2 60 salinity-min",
-    ])
+    expect shows_all(relaunch(first), ["98 kept, 0 set aside", "1 98 bottom", "2 60 salinity-min"])
   })
 }
 
@@ -841,7 +749,7 @@ const new_feed_notice = "The feed started again. If this is a new cast, press r.
 fn start_at_next_station() -> HostProcess {
   write_file("plan", soak_plan)
   add_readings(depths(2, 100))
-  program = start_command(watch_command, has_terminal: true)
+  program = launch()
   expect shows_all(program, ["bottom 98"]) and not screen(program).contains(new_feed_notice)
 
   // The comment puts the clock on by a second, so these aren't the same lines again.
@@ -852,17 +760,17 @@ fn start_at_next_station() -> HostProcess {
 }
 
 test "a feed that starts again is pointed out, and r makes it a new cast" with scenarios {
-  scenarios.run(main, autostart: false, () => {
+  play(() => {
     program = start_at_next_station()
     confirm_restart(program)
     add_readings(depths(11, 30))
     expect shows_all(program, ["bottom 28"]) and not screen(program).contains(new_feed_notice)
-    expect shows_all(start_again(program), ["20 kept, 0 set aside", "bottom 28"])
+    expect shows_all(relaunch(program), ["20 kept, 0 set aside", "bottom 28"])
   })
 }
 
 test "without r it's the same cast, and the notice stays until the profile grows" with scenarios {
-  scenarios.run(main, autostart: false, () => {
+  play(() => {
     program = start_at_next_station()
     add_readings(depths(11, 100))
     expect shows_all(program, ["100.0 dbar", "98 kept", new_feed_notice])
@@ -877,10 +785,10 @@ type Moves = List<Move> where it.size <= 8
 test "the notice is shown just while the profile is all from before the feed started again" (
   moves: Moves,
 ) with scenarios {
-  scenarios.run(main, autostart: false, () => {
+  play(() => {
     write_file("plan", soak_plan)
     add_readings(depths(2, 30))
-    program = start_command(watch_command, has_terminal: true)
+    program = launch()
     expect shows_all(program, ["28 kept"])
 
     var depth = 30, deepest: Int? = 30, is_ascending = false, is_shown = false
@@ -921,9 +829,9 @@ test "the notice is shown just while the profile is all from before the feed sta
 const old_record: [u8] = embed "../test/cast_v1.json"
 
 test "a folder that the last version saved resumes with its record as it was" with scenarios {
-  scenarios.run(main, autostart: false, () => {
+  play(() => {
     write_file("cast/cast.json", old_record)
-    program = start_command(watch_command, has_terminal: true)
+    program = launch()
     expect shows_all(program, ["98 kept", "1 80 80 dbar 80.0 ✓", "2 50 50 dbar next"])
     program.type_text("q")
     expect program.wait_for_exit(1s) == 0
@@ -934,7 +842,7 @@ test "a folder that the last version saved resumes with its record as it was" wi
     ]
 
     add_readings(depths(80, 70))
-    again = start_command(watch_command, has_terminal: true)
+    again = launch()
     expect shows(again, "Resumed")
     again.type_text("a60\r")
     expect shows_all(again, ["3 60 extra next"]) and not screen(again).contains("Resumed")
@@ -948,41 +856,15 @@ test "but not if its stops are out of order" {
   expect json.decode_saved<Record>(edited) fails json.Error { .. }
 }
 
-// Comes up at 1 dbar a second, and holds at `to` until it has been in that band for 30 seconds.
-fn settle(from: Int, to: Int) { add_readings(depths(from - 1, to) + List.filled(28, to)) }
-
-// Goes down to 100 dbar with two bottles in reserve, and closes this many on the way up.
-fn start_with_spares(closed: Int) -> HostProcess {
-  write_file("plan", "bottles 5\nreserve 2\n80\n50\n20\n10\n")
-  add_readings(depths(2, 100))
-  program = start_command(watch_command, has_terminal: true)
-  expect shows(program, "98 kept")
-  program.type_text("uy")
-  stops = [100, 80, 50]
-  for bottle in 1..=closed {
-    settle(stops[bottle - 1], stops[bottle])
-    close_bottle(program, bottle)
-  }
-
-  program
-}
-
-fn close_bottle(program: HostProcess, bottle: Int) {
-  expect shows(program, "Close bottle {bottle}, then press Space")
-  program.type_text(" ")
-  expect shows(program, "Bottle {bottle} settled")
-  scenarios.wait(1s)
-}
-
 test "an added stop is saved at once, and outlasts a kill" with scenarios {
-  scenarios.run(main, autostart: false, () => {
+  play(() => {
     first = start_with_spares(1)
     first.type_text("a65\r")
     rows = ["4 65 extra next", "2 50 50 dbar", "3 20 20 dbar", "1 spare left"]
     expect shows_all(first, rows) and sheet_rows()[3] == "4,extra,65,pending,,,,,,,"
     (record, sheet) = (saved_record(), sheet_rows())
 
-    second = start_again(first)
+    second = relaunch(first)
     expect shows_all(second, rows)
     settle(80, 65)
     expect shows(second, "Close bottle 4, then press Space")
@@ -992,7 +874,7 @@ test "an added stop is saved at once, and outlasts a kill" with scenarios {
 }
 
 test "a practice cast can add a stop too" with scenarios {
-  scenarios.run(main, autostart: false, () => {
+  play(() => {
     write_file("plan", "bottles 2\n7")
     program = start_command("practice --plan plan --seed 1", has_terminal: true)
     expect shows(program, "1 of 1")
@@ -1002,7 +884,7 @@ test "a practice cast can add a stop too" with scenarios {
 }
 
 test "and move one, and the screen has room for every key" with scenarios {
-  scenarios.run(main, autostart: false, () => {
+  play(() => {
     write_file("plan", "bottles 2\n7 x2")
     program = start_command("practice --plan plan --seed 1", has_terminal: true)
     expect shows(program, "2 of 2")
@@ -1015,19 +897,19 @@ test "and move one, and the screen has room for every key" with scenarios {
 }
 
 test "a mark stands though the bottle can't be replaced, and outlasts a kill" with scenarios {
-  scenarios.run(main, autostart: false, () => {
+  play(() => {
     first = start_with_spares(2)
     before = sheet_rows()
     first.type_text("\x1b[A\x1b[Axy")
     expect shows(first, "Can't replace bottle 1: it would take bottle 2 back down from 50 dbar.")
     rows = ["1 80 80 dbar misfired", "2 spares left"]
-    expect shows_all(first, rows) and shows_all(start_again(first), rows)
+    expect shows_all(first, rows) and shows_all(relaunch(first), rows)
     expect sheet_rows() == [before[0].trim_suffix(",") + "yes,"] + before[1..]
   })
 }
 
 test "a replacement can itself misfire and be replaced" with scenarios {
-  scenarios.run(main, autostart: false, () => {
+  play(() => {
     program = start_with_spares(2)
     add_readings([50])
     scenarios.wait(200ms)
@@ -1046,7 +928,7 @@ test "a replacement can itself misfire and be replaced" with scenarios {
 }
 
 test "each mark, added stop and move says Not saved until it's safe" with scenarios {
-  scenarios.run(main, autostart: false, () => {
+  play(() => {
     program = start_with_spares(1)
 
     // The mark is saved while the next question is still open.
@@ -1070,7 +952,7 @@ test "each mark, added stop and move says Not saved until it's safe" with scenar
 
 test "a crash, a power cut or a bad disk at any point loses no mark or stop that was shown as saved"
     with scenarios {
-  scenarios.run(main, autostart: false, () => {
+  play(() => {
     first = start_with_spares(1)
     before = saved_record().ascent
     simulate(() => {
@@ -1080,7 +962,7 @@ test "a crash, a power cut or a bad disk at any point loses no mark or stop that
 
     shown = screen(first)
     scenarios.power_loss()
-    expect shows(start_command(watch_command, has_terminal: true), "Resumed")
+    expect shows(launch(), "Resumed")
 
     after = saved_record().ascent
     expect after.outcomes == before.outcomes
@@ -1093,7 +975,7 @@ test "a crash, a power cut or a bad disk at any point loses no mark or stop that
 }
 
 test "each move is saved at once, and outlasts a kill" with scenarios {
-  scenarios.run(main, autostart: false, () => {
+  play(() => {
     var program = start_with_spares(1)
     before = sheet_rows()
     for depth in [56, 45, 15] {
@@ -1104,7 +986,7 @@ test "each move is saved at once, and outlasts a kill" with scenarios {
       expect sheet_rows() == sheet and shows_all(program, rows.map(row => row[..]))
       expect not screen(program).contains("Resumed")
 
-      program = start_again(program)
+      program = relaunch(program)
       expect shows_all(program, rows.map(row => row[..])) and sheet_rows() == sheet
     }
   })
@@ -1116,9 +998,9 @@ const record_before_moves: [u8] = embed "../test/cast_before_moves.json"
 
 test "a folder from before stops could be moved resumes as it was, and one can then be moved"
     with scenarios {
-  scenarios.run(main, autostart: false, () => {
+  play(() => {
     write_file("cast/cast.json", record_before_moves)
-    program = start_command(watch_command, has_terminal: true)
+    program = launch()
     expect shows_all(program, ["1 80 80 dbar 80.0 ✓", "4 65 extra next", "1 spare left"])
     scenarios.wait(2s)
     expect read_file("cast/cast.json")?.bytes == record_before_moves
@@ -1131,7 +1013,7 @@ test "a folder from before stops could be moved resumes as it was, and one can t
 }
 
 test "a stop that's moved back before the first move is saved ends up where it was" with scenarios {
-  scenarios.run(main, autostart: false, () => {
+  play(() => {
     program = start_with_spares(1)
     before = (saved_record(), sheet_rows())
     scenarios.set_disk_fault(each(scenarios.DiskFault.full, :stalled("cast")))
@@ -1156,7 +1038,7 @@ test "a stop that's moved back before the first move is saved ends up where it w
 
 test "a crash, a power cut or a bad disk at any point loses no move that was shown as saved"
     with scenarios {
-  scenarios.run(main, autostart: false, () => {
+  play(() => {
     first = start_ascent()
     before = saved_record().ascent
     simulate(() => {
@@ -1168,7 +1050,7 @@ test "a crash, a power cut or a bad disk at any point loses no move that was sho
 
     shown = screen(first)
     scenarios.power_loss()
-    expect shows(start_command(watch_command, has_terminal: true), "Resumed")
+    expect shows(launch(), "Resumed")
 
     // The first move puts bottle 2 next, and the second puts bottle 1 next again.
     after = saved_record().ascent
@@ -1204,7 +1086,7 @@ fn start_above_first_stop() -> (HostProcess, List<Text>) {
 
   write_file("plan", "bottles 3\n80\n5\n")
   add_lines(lines[..155].join(""))
-  program = start_command(watch_command, has_terminal: true)
+  program = launch()
   expect shows(program, "100.0 dbar")
   program.type_text("uy")
   add_lines(lines[155..207].join(""))
@@ -1226,7 +1108,7 @@ fn close_second_bottle(program: HostProcess, first_time: Int, ready_time: Int) {
 }
 
 test "a feed that's copied again doesn't settle a bottle in the soak" with scenarios {
-  scenarios.run(main, autostart: false, () => {
+  play(() => {
     (program, lines) = start_above_first_stop()
     empty_feed()
     add_lines(lines[..47].join(""))
@@ -1243,7 +1125,7 @@ test "a feed that's copied again doesn't settle a bottle in the soak" with scena
 }
 
 test "but one that starts again with other lines is more of the same cast" with scenarios {
-  scenarios.run(main, autostart: false, () => {
+  play(() => {
     (program, _) = start_above_first_stop()
     empty_feed()
     close_second_bottle(program, 1, 93)
@@ -1253,13 +1135,13 @@ test "but one that starts again with other lines is more of the same cast" with 
 fn start_for_bottom(pressures: [Int]) -> HostProcess {
   write_file("plan", soak_plan)
   add_readings(pressures)
-  program = start_command(watch_command, has_terminal: true)
+  program = launch()
   expect shows(program, " {pressures[pressures.size - 1]}.0 dbar")
   program
 }
 
 test "a copy doesn't let in a false pressure that was kept out" with scenarios {
-  scenarios.run(main, autostart: false, () => {
+  play(() => {
     program = start_for_bottom(depths(2, 20) + depths(141, 150) + depths(31, 100))
     whole = read_file("feed.csv") else panic("it has the descent")
     empty_feed()
@@ -1270,7 +1152,7 @@ test "a copy doesn't let in a false pressure that was kept out" with scenarios {
 }
 
 test "nor what r threw out, even if r came partway through the copy" with scenarios {
-  scenarios.run(main, autostart: false, () => {
+  play(() => {
     program = start_for_bottom(depths(2, 500) + depths(499, 1))
     is_partway = each(true, false)
     if not is_partway { confirm_restart(program) }
@@ -1284,7 +1166,7 @@ test "nor what r threw out, even if r came partway through the copy" with scenar
     add_readings(depths(2, 100))
 
     rows = ["100.0 dbar", "99 kept, 0 set aside", "bottom 98"]
-    expect shows_all(program, rows) and shows_all(start_again(program), rows)
+    expect shows_all(program, rows) and shows_all(relaunch(program), rows)
   })
 }
 
@@ -1292,34 +1174,16 @@ test "nor what r threw out, even if r came partway through the copy" with scenar
 const bookmark_before_copies: [u8] = embed "../test/restart_before_copies.json"
 
 test "an r that an earlier version saved still holds" with scenarios {
-  scenarios.run(main, autostart: false, () => {
+  play(() => {
     write_file("plan", soak_plan)
     write_file("feed.csv", "1,2,,,\n2,3,,,\n3,4,,,\n")
     write_file("cast/restart.json", bookmark_before_copies)
-    expect shows_all(start_command(watch_command, has_terminal: true), ["4.0 dbar", "1 kept"])
+    expect shows_all(launch(), ["4.0 dbar", "1 kept"])
   })
 }
 
-// Bottle 1 is ready at time 146, and the frame has held at 80 dbar until `time`.
-fn start_holding(time: Int) -> HostProcess {
-  program = start_with_spares(0)
-  add_lines(feed_lines(99, depths(99, 80) + List.filled(time - 118, 80)).join(""))
-  expect shows(program, "80.0 dbar")
-  program
-}
-
-// Adds a line every tenth of a second, until `to` on the instrument's clock. Both times are in
-// tenths, and so is the distance that the frame is hauled from 80 dbar for each line.
-fn stream(from: Int, to: Int, haul: Int = 0) {
-  for time in from + 1..=to {
-    pressure = 800 - haul * (time - from)
-    add_lines("{time / 10}.{time % 10},{pressure / 10}.{pressure % 10},10,35,200\n")
-    scenarios.wait(100ms)
-  }
-}
-
 test "a Space that waited while the program was paused asks, and gets no reading" with scenarios {
-  scenarios.run(main, autostart: false, () => {
+  play(() => {
     (time, haul) = each((144, 0), (151, 1))
     program = start_holding(time)
     scenarios.main_host().pause(2500ms)
@@ -1334,7 +1198,7 @@ test "a Space that waited while the program was paused asks, and gets no reading
 }
 
 test "and after n, the next Space is judged as usual" with scenarios {
-  scenarios.run(main, autostart: false, () => {
+  play(() => {
     program = start_holding(144)
     scenarios.main_host().pause(2500ms)
     program.type_text(" ")
@@ -1386,23 +1250,19 @@ test "however a Space is held up, its bottle never gets a reading from long afte
   after: Tenths,
   slow_read: Tenths,
 ) with scenarios {
-  scenarios.run(
-    main,
-    autostart: false,
-    () => expect_judged_when_pressed(is_ready, before, after, slow_read),
-  )
+  play(() => expect_judged_when_pressed(is_ready, before, after, slow_read))
 }
 
 // A quick run's few generated waits seldom fall on either side of the limit.
 test "even if a pause and a slow read are each under a second" with scenarios {
-  scenarios.run(main, autostart: false, () => {
+  play(() => {
     (after, slow_read) = each((7, 0), (0, 7), (7, 7), (9, 2))
     expect_judged_when_pressed(each(true, false), 0, after, slow_read)
   })
 }
 
 test "a practice cast has the same rule" with scenarios {
-  scenarios.run(main, autostart: false, () => {
+  play(() => {
     write_file("plan", "bottles 1\n7")
     program = start_command("practice --plan plan --seed 1", has_terminal: true)
     expect shows(program, "1 of 1")
@@ -1417,7 +1277,7 @@ test "a practice cast has the same rule" with scenarios {
 
 test "a Space that may have come within a second of the last is still ignored after a pause"
     with scenarios {
-  scenarios.run(main, autostart: false, () => {
+  play(() => {
     program = start_holding(146)
     program.type_text(" ")
     stream(1460, 1465)
@@ -1431,7 +1291,7 @@ test "a Space that may have come within a second of the last is still ignored af
 const settled_row = "1,80 dbar,80,settled,146.000,80.000,"
 
 test "a folder that's deleted is reported, however soon the operator quits" with scenarios {
-  scenarios.run(main, autostart: false, () => {
+  play(() => {
     program = start_with_spares(1)
     io.remove_tree("cast")
     if each(true, false) {
@@ -1444,7 +1304,7 @@ test "a folder that's deleted is reported, however soon the operator quits" with
 }
 
 test "saving carries on if it's renamed and put back" with scenarios {
-  scenarios.run(main, autostart: false, () => {
+  play(() => {
     program = start_with_spares(1)
     io.rename("cast", "moved")
     expect becomes_true(3s, () => screen(program).contains("Not saved"))
@@ -1458,11 +1318,11 @@ test "saving carries on if it's renamed and put back" with scenarios {
 fn saved_files() -> (Text?, Text?) { (read_file("cast/cast.json"), read_file("cast/bottles.csv")) }
 
 test "nothing is saved over the record of a second copy that has taken its name" with scenarios {
-  scenarios.run(main, autostart: false, () => {
+  play(() => {
     first = start_with_spares(1)
     io.rename("cast", "moved")
     write_file("plan", "bottles 2\n60\n30\n")
-    second = start_command(watch_command, has_terminal: true)
+    second = launch()
     expect shows(second, "98 kept")
     second.type_text("uy")
     settle(80, 60)
@@ -1541,11 +1401,11 @@ test "whatever befalls the folder, the operator is told, and another's is left a
   stage: Stage,
   mishaps: Mishaps,
 ) with scenarios {
-  scenarios.run(main, autostart: false, () => expect_folder_watched(stage, mishaps))
+  play(() => expect_folder_watched(stage, mishaps))
 }
 
 test "even if it's the working folder" with scenarios {
-  scenarios.run(main, autostart: false, () => {
+  play(() => {
     write_file("/tmp/plan", small_plan)
     program = start_command("watch /tmp/plan /tmp/feed.csv .", has_terminal: true)
     program.type_text("uy")
@@ -1558,7 +1418,7 @@ test "even if it's the working folder" with scenarios {
 }
 
 test "looking for the folder on a disk that hangs holds up nothing but the end" with scenarios {
-  scenarios.run(main, autostart: false, () => {
+  play(() => {
     program = start_holding(146)
     scenarios.set_disk_fault(:stalled("cast"))
     for tenth in 1460..1490 {
