@@ -2,52 +2,11 @@
 import json
 import ./cast { Cast }
 import ./feed { Batch }
-import ./plan
 import ./reading { Dbar, Line, Pressure, Reading }
 import ./sheet
-
-// An operator at the screen, with a feed that brings one reading each second.
-type Desk { app: App, session: ui.Session = ui.Session.new((80, 24)), now: Duration = 0s }
-
-fn Desk.screen(edit self) -> Text {
-  @session
-    .render((edit provider) => with ui.View = edit provider { show(edit @app, "live") })
-    .text()
-}
-
-fn Desk.press(edit self, keys: Str) -> Text {
-  @session.send_keys(keys)
-  @screen()
-}
-
-fn Desk.wait(edit self, time: Duration) {
-  @session.advance(time)
-  @now += time
-}
-
-// The oxygen is lowest at 30 dbar.
-fn Desk.move_through(edit self, pressures: [Pressure]) -> Text {
-  for pressure in pressures {
-    @wait(1s)
-    oxygen = reading.Quantity.units(200_000 + min((pressure.units - 30_000).abs(), 100_000) * 20)
-    scan = Reading { time: reading.Seconds.units(@now.ms()), pressure, temperature: 12, oxygen }
-    @app.receive(Batch { lines: [:reading(scan)], written_after: @now })
-  }
-
-  @screen()
-}
-
-const usual_plan = "bottles 3\nsettle 4\noxygen-min x2\nthermocline\nbottom\nsurface"
-
-fn lowered_to(deepest: Int, plan_text: Str = usual_plan) -> Desk {
-  var desk = Desk { app: App.new(Cast.new(plan.parse(plan_text))) }
-  _ = desk.move_through(List.filled_by(deepest + 1, depth => Dbar.units(depth * 1000)))
-  desk
-}
-
-// Whether a line has these words, however they're spaced.
-fn has_row(screen: Str, words: Str) -> Bool {
-  screen.lines().any(line => line.words().list().join(" ").contains(words))
+import /test/desk {
+  Desk, Reply, after_closing, ascending, at_triple_stop, has_row, has_rows, holding_at_50,
+  lowered_to, ready, reserve_plan, up, with_spares,
 }
 
 test "bottles move to more important features as they're found" {
@@ -85,16 +44,6 @@ test "the ascent begins only once it's confirmed, and then lists the bottles fro
   ] {
     expect has_row(screen, row)
   }
-}
-
-const ready = "╹┗╸┗━╸╹ ╹╺┻┛ ╹"  // The last row of READY.
-
-// The frame is at 51 dbar, and the stops are at 48, 30 and 30.
-fn ascending() -> Desk {
-  var desk = lowered_to(50)
-  _ = desk.press("uy")
-  _ = desk.move_through([51])
-  desk
 }
 
 test "an operator who forgets to begin the ascent is reminded" {
@@ -146,19 +95,6 @@ test "a glitch isn't recorded as what a bottle sampled" {
 test "saying no records nothing" {
   var desk = ascending()
   expect has_row(desk.press(each(" n", "sn", "    n")), "1 48 bottom next")
-}
-
-// The first of three bottles at 50 dbar is ready.
-fn at_triple_stop() -> Desk {
-  var desk = lowered_to(52, "bottles 3\nsettle 2\n50 x3")
-  _ = desk.press("uy")
-  expect desk.move_through([50, 50, 50]).contains(ready)
-  desk
-}
-
-fn Desk.press_after(edit self, time: Duration, keys: Str) -> Text {
-  @wait(time)
-  @press(keys)
 }
 
 test "a Space within a second of the last is ignored, whether or not that one counted" {
@@ -267,8 +203,6 @@ fn resumed() -> Desk {
   Desk { app: App.new(Cast.resume(record)) }
 }
 
-const up = "\x1b[A"
-
 test "what's in a bottle can be seen after a restart" {
   var desk = resumed()
   expect has_row(desk.press(up.repeat(2)), "Bottle 1 unsettled at 51.0 dbar T 12.000")
@@ -333,7 +267,6 @@ test "no keys, readings or window size break the screen" (is_ascending: Bool, st
 // A model of what the operator sees on the way up, written from SPEC.md and NOTES.md.
 
 type Level = Int where 3 <= it <= 13
-type Reply = yes | no | escape
 type Action = scan(Level) | hold | silence | garbage | close(Reply) | skip(Reply) | go_up
 type Actions = List<Action> where it.size <= 20
 
@@ -359,14 +292,6 @@ fn Model.is_ready(self) -> Bool {
   @silent_seconds <= 3
     and @run.size >= 3
     and @run.last_items(3).all(level => (level - stop).abs() <= 2)
-}
-
-fn Desk.reply(edit self, reply: Reply) {
-  _ = match reply {
-    :yes => @press("y")
-    :no => @press("n")
-    :escape => @press("\x1b")
-  }
 }
 
 fn Desk.act(edit self, edit model: Model, action: Action) {
@@ -507,22 +432,6 @@ test "a glitch is still kept out after r" {
   expect desk.move_through([11, 12]).contains(" 1 kept")
 }
 
-// Spares, on a frame that goes down to 100 dbar and comes up at 1 dbar a second.
-
-const reserve_plan = "bottles 5\nreserve 2\n80\n50\n20\n10"
-
-fn with_spares(plan_text: Str = reserve_plan) -> Desk {
-  var desk = lowered_to(100, plan_text)
-  _ = desk.press("uy")
-  desk
-}
-
-// Whether the screen has each of these rows, in this order.
-fn has_rows(screen: Str, rows: [Str]) -> Bool {
-  places = rows.filter_map(row => screen.lines().find_where(line => has_row(line, row)))
-  places.size == rows.size and places.is_sorted()
-}
-
 test "the reserve is kept from the requests, and the screen counts the spares" {
   var desk = with_spares()
   expect has_rows(desk.screen(), [
@@ -532,29 +441,6 @@ test "the reserve is kept from the requests, and the screen counts the spares" {
     "10 10 dbar no bottle",
     "2 spares left",
   ])
-}
-
-// Comes up to the next stop, and holds there until its bottle is ready.
-fn Desk.settle(edit self) -> Text {
-  stop = @app.schedule().next() else panic("a stop remains")
-  for _ in 0..200 {
-    if @app.cast.call(true) == cast.Call.ready { break }
-    now_at = @app.cast.track.latest()?.pressure else panic("the frame has been seen")
-    _ = @move_through([Dbar.units(max(now_at.units - 1000, stop.depth * 1000))])
-  }
-
-  @screen()
-}
-
-// Closes this many bottles, each when it's ready.
-fn after_closing(count: Int) -> Desk {
-  var desk = with_spares()
-  for _ in 0..count {
-    expect desk.settle().contains(ready)
-    _ = desk.press(" ")
-  }
-
-  desk
 }
 
 test "a and x do nothing on the way down, and aren't offered" {
@@ -615,14 +501,6 @@ test "a skipped bottle isn't spare, and doesn't limit the depth" {
     "4 90 extra next",
     "2 50 50 dbar",
   ])
-}
-
-// Bottle 1 is closed, and the frame has reached 50 dbar and held there for 10 seconds more.
-fn holding_at_50() -> Desk {
-  var desk = after_closing(1)
-  _ = desk.move_through(List.filled_by(40, second => Dbar.units(max(79 - second, 50) * 1000)))
-  expect desk.app.cast.call(true) == cast.Call.settling(18)
-  desk
 }
 
 test "time that was already spent in an added stop's band counts" {
