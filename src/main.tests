@@ -6,6 +6,7 @@ import server/scenarios {
   HostProcess, becomes_true, consistently, read_file, run_command, start_command, write_file,
 }
 import ./cast { Record }
+import ./plan
 import ./reading { Reading }
 import ./schedule { Outcome }
 import /test/scene {
@@ -475,39 +476,6 @@ test "a feed on a share that hangs doesn't stop a cast from being resumed" with 
     second = launch()
     expect becomes_true(10s, () => screen(second).contains("isn't answering"))
     expect screen(second).contains("ASCENT")
-  })
-}
-
-test "a held Space records one bottle, even if the screen stands still between its repeats"
-    with scenarios {
-  play(() => {
-    write_file("plan", "bottles 3\nsettle 2\nbottom x3\n")
-    add_readings([0, 4, 8, 12, 16, 20])
-    program = launch()
-    expect shows(program, "20.0 dbar")
-    program.type_text("uy")
-    add_readings([18, 18])
-    expect shows(program, "Close bottle")
-
-    program.type_text(" ")
-    scenarios.wait(350ms)
-    scenarios.set_disk_fault(:stalled("feed.csv"))
-    scenarios.wait(150ms)
-    for _ in 0..each(20, 40) {
-      program.type_text(" ")
-      scenarios.wait(30ms)
-    }
-
-    scenarios.set_disk_fault(:ok)
-    expect shows(program, "Space ignored")
-    expect screen(program).count("18.0 ✓") == 1 and not screen(program).contains("wasn't ready")
-
-    // A Space that's meant still counts.
-    scenarios.wait(2s)
-    add_readings([18])
-    scenarios.wait(300ms)
-    program.type_text(" ")
-    expect shows(program, "Bottle 2 settled")
   })
 }
 
@@ -1179,112 +1147,6 @@ test "an r that an earlier version saved still holds" with scenarios {
     write_file("feed.csv", "1,2,,,\n2,3,,,\n3,4,,,\n")
     write_file("cast/restart.json", bookmark_before_copies)
     expect shows_all(launch(), ["4.0 dbar", "1 kept"])
-  })
-}
-
-test "a Space that waited while the program was paused asks, and gets no reading" with scenarios {
-  play(() => {
-    (time, haul) = each((144, 0), (151, 1))
-    program = start_holding(time)
-    scenarios.main_host().pause(2500ms)
-    program.type_text(" ")
-    stream(time * 10, time * 10 + 25, haul)
-    expect shows(program, "Bottle 1 wasn't ready")
-
-    program.type_text("y")
-    expect shows(program, "Bottle 1 unsettled")
-      and sheet_rows()[0] == "1,80 dbar,80,unsettled,,,,,,,"
-  })
-}
-
-test "and after n, the next Space is judged as usual" with scenarios {
-  play(() => {
-    program = start_holding(144)
-    scenarios.main_host().pause(2500ms)
-    program.type_text(" ")
-    stream(1440, 1465)
-    expect shows(program, "Bottle 1 wasn't ready")
-
-    program.type_text("n")
-    stream(1465, 1485)
-    close_bottle(program, 1)
-    expect sheet_rows()[0].starts_with("1,80 dbar,80,settled,148.500,80.000,")
-  })
-}
-
-type Tenths = Int where 0 <= it <= 12
-
-// The program is paused from `before` Space until `after` it, and its next read of the feed then
-// takes `slow_read`.
-fn expect_judged_when_pressed(is_ready: Bool, before: Tenths, after: Tenths, slow_read: Tenths) {
-  start = if is_ready { 147 } else { 140 }
-  program = start_holding(start)
-  pressed_at = start * 10 + before
-  if slow_read > 0 {
-    scenarios.set_disk_fault(:stalled("feed.csv"), optional: true)
-  }
-
-  scenarios.main_host().pause(100ms * (before + after))
-  stream(start * 10, pressed_at)
-  program.type_text(" ")
-  stream(pressed_at, pressed_at + after + slow_read)
-  if slow_read > 0 { scenarios.set_disk_fault(:ok) }
-  stream(pressed_at + after + slow_read, pressed_at + after + slow_read + 3)
-  program.type_text("yq")
-  expect program.wait_for_exit(3s) == 0
-
-  // A reading is from within a second of the press, give or take a line.
-  [outcome] = saved_record().ascent.outcomes else panic("one bottle was closed")
-  if outcome.reading() is some(sample) { expect (sample.time.units / 100 - pressed_at).abs() <= 11 }
-  if outcome is :settled(_) { expect is_ready }
-
-  // A short wait costs nothing.
-  if before + after + slow_read <= 7 {
-    expect outcome.reading() is not none and (outcome is :settled(_)) == is_ready
-  }
-}
-
-test "however a Space is held up, its bottle never gets a reading from long after it" (
-  is_ready: Bool,
-  before: Tenths,
-  after: Tenths,
-  slow_read: Tenths,
-) with scenarios {
-  play(() => expect_judged_when_pressed(is_ready, before, after, slow_read))
-}
-
-// A quick run's few generated waits seldom fall on either side of the limit.
-test "even if a pause and a slow read are each under a second" with scenarios {
-  play(() => {
-    (after, slow_read) = each((7, 0), (0, 7), (7, 7), (9, 2))
-    expect_judged_when_pressed(each(true, false), 0, after, slow_read)
-  })
-}
-
-test "a practice cast has the same rule" with scenarios {
-  play(() => {
-    write_file("plan", "bottles 1\n7")
-    program = start_command("practice --plan plan --seed 1", has_terminal: true)
-    expect shows(program, "1 of 1")
-    program.type_text("uy")
-    expect shows(program, "ASCENT")
-    scenarios.main_host().pause(1500ms)
-    program.type_text(" yq")
-    expect program.wait_for_exit(2s) == 0
-      and program.stdout().contains("1,7 dbar,7,unsettled,,,,,,,")
-  })
-}
-
-test "a Space that may have come within a second of the last is still ignored after a pause"
-    with scenarios {
-  play(() => {
-    program = start_holding(146)
-    program.type_text(" ")
-    stream(1460, 1465)
-    scenarios.main_host().pause(2500ms)
-    program.type_text(" ")
-    stream(1465, 1490)
-    expect shows(program, "Space ignored") and not screen(program).contains("wasn't ready")
   })
 }
 

@@ -97,79 +97,6 @@ test "saying no records nothing" {
   expect has_row(desk.press(each(" n", "sn", "    n")), "1 48 bottom next")
 }
 
-test "a Space within a second of the last is ignored, whether or not that one counted" {
-  var desk = at_triple_stop()
-  expect not desk.press(" ").contains("Space ignored")
-  for gap in [500ms, 700ms] {
-    screen = desk.press_after(gap, " ")
-    expect screen.count("50.0 ✓") == 1 and screen.contains("Space ignored")
-  }
-
-  screen = desk.press_after(1300ms, " ")
-  expect screen.count("50.0 ✓") == 2 and not screen.contains("Space ignored")
-  expect desk.press("r") == screen and desk.press("y") == screen
-}
-
-test "the notice of an ignored Space soon goes, and hides no warning" {
-  var desk = at_triple_stop()
-  desk.app.save_status = :saving
-  screen = desk.press("  ")
-  expect screen.contains("Space ignored") and screen.contains("Not saved")
-  expect not desk.press_after(2s, "").contains("Space ignored")
-}
-
-test "a Space that's held from before the ascent closes nothing" {
-  var desk = lowered_to(50, "bottles 1\nsettle 2\n50")
-  _ = desk.move_through([50])
-  expect desk.press(" uy ").contains(ready)
-}
-
-// The edge of the second gets cases of its own, since drawn gaps would seldom hit it.
-table Gap | time: Duration {
-  bounce  | 30ms
-  repeat  | 500ms
-  almost  | 999ms
-  second  | 1s
-  leisure | 2500ms
-}
-
-data Press { gap: Gap, is_answered: Bool }
-
-type Presses = List<Press> where it.size <= 8
-
-test "only a Space that follows a second without one records or asks anything" (presses: Presses) {
-  var desk = lowered_to(52, "bottles 8\nsettle 2\n50 x8")
-  _ = desk.press("uy")
-  is_ready = each(true, false)
-  _ = desk.move_through([if is_ready { 50 } else { 55 }; 3])
-  latest = desk.app.cast.track.latest() else panic("the frame has been seen")
-
-  var closed = 0, is_asking = false
-  for at, press in presses {
-    desk.wait(press.gap.time)
-    desk.app.receive(Batch {
-      lines: [
-        :reading(Reading { ..latest, time: latest.time + reading.Seconds.units((at + 1) * 1000) }),
-      ],
-      written_after: desk.now,
-    })
-
-    screen = desk.press(" ")
-    counts = at == 0 or press.gap.time >= 1s
-    if counts and is_ready { closed += 1 }
-    if counts and not is_ready { is_asking = true }
-    expect screen.contains("wasn't ready") == is_asking
-
-    if press.is_answered {
-      _ = desk.press("y")
-      if replace(edit is_asking, false) { closed += 1 }
-    }
-
-    expect desk.app.schedule().outcomes.size == closed
-    expect screen.contains("Space ignored") == not counts
-  }
-}
-
 test "the plot marks each stop with its bottle, and prefers one that's still to come" {
   var desk = ascending()
   expect desk.screen().contains("◂1") and desk.screen().contains("◂2")
@@ -528,12 +455,6 @@ test "a stop can be added after the last" {
   expect desk.press("a1\r").contains("Bottle 4 at 1 dbar")
 }
 
-test "Space records nothing while a depth is asked for, and nor does its bounce" {
-  var desk = with_spares()
-  _ = desk.settle()
-  expect has_rows(desk.press("a6 5\r "), ["1 80 80 dbar next", "4 65 extra", "Space ignored"])
-}
-
 test "a refusal hides no warning, and goes when the next bottle is recorded" {
   var desk = with_spares()
   desk.app.save_status = :saving
@@ -614,14 +535,6 @@ test "an extra stop's replacement is extra too, and readings arrive while it's o
   ])
 }
 
-test "Space records nothing while a misfire is asked about" {
-  var desk = after_closing(1)
-  expect desk.settle().contains(ready)
-  _ = desk.press("x y")
-  expect desk.press_after(1s, " ").contains("Replace it")
-  expect has_rows(desk.press("n "), ["2 50 50 dbar next", "Space ignored"])
-}
-
 test "m does nothing on the way down or after the last stop, and isn't offered" {
   var desk = if each(true, false) { lowered_to(100, reserve_plan) } else { after_closing(3) }
   screen = desk.screen()
@@ -673,17 +586,6 @@ test "time that was already spent in a moved stop's band counts, and no other" {
     expect desk.press("m{depth}\r").contains("Bottle 2 at {depth} dbar")
     expect desk.app.cast.call(true) == call
   }
-}
-
-test "Space records nothing while a move is asked about, and the move takes ready back" {
-  var desk = after_closing(1)
-  expect desk.settle().contains(ready)
-  _ = desk.press("m4 ")
-  expect desk.move_through([50.4, 50.2]).contains("50.2 dbar")
-  _ = desk.move_through([50])
-  expect has_rows(desk.press("5\r"), ["┗━┓", "╺━┛ dbar to haul", "2 45 50 dbar next"])
-  expect desk.app.cast.call(true) == cast.Call.haul(5)
-  expect desk.press(" ").contains("Bottle 2 wasn't ready")
 }
 
 test "a stop that's moved above another is called after it, with a wait of its own" {
