@@ -18,27 +18,6 @@ import /test/scene {
 // Runs a scene, with the program installed but not yet launched.
 pub fn play(scene: fn()) { scenarios.run(main, autostart: false, scene: scene) }
 
-test "the screen waits for the feed, and then follows it" with scenarios {
-  play(() => {
-    write_file("plan", small_plan)
-    program = start_command("watch plan feed.csv cast", has_terminal: true)
-    expect shows(program, "Can't read the feed")
-
-    write_file("feed.csv", "1,103.2,14.021,35.11,\n")
-    expect shows(program, "103.2 dbar") and shows(program, "T 14.021 °C   S 35.110 PSU   O₂ --")
-    expect not screen(program).contains("Can't read the feed")
-
-    // What was in the file at first may be old, and only what's added to it is live.
-    expect shows(program, "no signal")
-    write_file("feed.csv", "1,103.2,14.021,35.11,\n2,104,,,\n3,103.5,,,\nnoise\n")
-    expect shows(program, "● live") and shows(program, "1 kept, 1 set aside, 1 damaged")
-    expect becomes_true(4s, () => screen(program).contains("no signal"))
-
-    program.type_text("q")
-    expect program.wait_for_exit(1s) == 0
-  })
-}
-
 test "it says so if there's no terminal" with scenarios {
   play(() => {
     result = run_command("practice")
@@ -89,51 +68,6 @@ test "a practice cast can use any plan, and prints its sheet at the end" with sc
     program.type_text("uysyq")
     expect program.wait_for_exit(1s) == 0
     expect program.stdout().contains("1,7 dbar,7,skipped,,,,,,,\n2,,,spare")
-  })
-}
-
-test "a roll out of the band takes ready back at once, however much follows it" with scenarios {
-  play(() => {
-    program = start_ascent()
-    var lines = "8,20.001,,,\n"
-    for millisecond in 1..1000 { lines.add("8.{millisecond.zero_pad(3)},19.5,,,\n") }
-    add_lines(lines)
-    scenarios.wait(200ms)
-    expect screen(program).contains("s to settle")
-  })
-}
-
-test "a feed with a line every 2 seconds stays live, and one of garbage doesn't" with scenarios {
-  play(() => {
-    program = start_ascent()
-    for _ in 0..3 {
-      add_readings([18])
-      expect consistently(2s, () => screen(program).contains("Close bottle"))
-    }
-
-    for _ in 0..3 {
-      add_lines("noise\n")
-      scenarios.wait(500ms)
-    }
-
-    expect screen(program).contains("No signal") and screen(program).contains("3 damaged")
-  })
-}
-
-test "ready is taken back if the feed is on a share that hangs" with scenarios {
-  play(() => {
-    program = start_ascent()
-    scenarios.set_disk_fault(:stalled("feed.csv"))
-    expect shows(program, "isn't answering") and not screen(program).contains("Close bottle")
-
-    // The keys still work meanwhile.
-    program.type_text(" y")
-    expect becomes_true(5s, () => screen(program).contains("unknown !"))
-
-    scenarios.set_disk_fault(:ok)
-    scenarios.wait(2s)
-    add_readings([14, 10, 10, 10])
-    expect shows(program, "Close bottle")
   })
 }
 

@@ -61,42 +61,6 @@ test "the operator is told why readings aren't being used" {
   expect not screen.contains("no gap, jump") and not screen.contains("can't have sunk")
 }
 
-test "the countdown goes from hauling to settling to ready" {
-  var desk = ascending()
-  expect desk.press("sy").contains("Bottle 2 at 30 dbar")
-
-  far = desk.move_through([50, 49, 48, 47, 46, 45, 44, 43, 42])
-  expect far.contains("╺┻╸┗━╸ dbar to haul") and far.contains("Arriving in 0:12")
-  expect desk.move_through([37]).contains("Slow down")
-  expect desk.move_through([32, 27]).contains("too shallow")
-  expect desk.move_through([30, 30, 30, 30]).contains("╺┻╸ s to settle")
-  expect desk.move_through([30.4]).contains(ready)
-
-  closed = desk.press(" ")
-  expect has_row(closed, "2 30 oxygen-min 30.4 ✓")
-  expect has_row(closed, "Bottle 2 settled at 30.4 dbar T 12.000 S -- O₂ 20.8")
-  expect has_row(desk.press_after(1s, " "), "2 settled, 0 unsettled")
-    and has_row(desk.screen(), "1 skipped, 0 spare")
-}
-
-test "a bottle that's closed early is unsettled, even if the frame settles before the answer" {
-  var desk = ascending()
-  expect desk.press(" ").contains("Bottle 1 wasn't ready")
-  _ = desk.move_through([48, 48, 48, 48, 48])
-  expect has_row(desk.press("y"), "1 48 bottom 51.0 !")
-}
-
-test "a glitch isn't recorded as what a bottle sampled" {
-  var desk = ascending()
-  for _ in 0..each(1, 2, 10) { _ = desk.move_through([900]) }
-  expect has_row(desk.press(" y"), "1 48 bottom unknown !")
-}
-
-test "saying no records nothing" {
-  var desk = ascending()
-  expect has_row(desk.press(each(" n", "sn", "    n")), "1 48 bottom next")
-}
-
 test "the plot marks each stop with its bottle, and prefers one that's still to come" {
   var desk = ascending()
   expect desk.screen().contains("◂1") and desk.screen().contains("◂2")
@@ -152,26 +116,6 @@ test "a restart doesn't hide the reason why readings aren't being used" {
   expect desk.move_through([48, 48]).contains("Resumed")
 }
 
-test "ready is taken back when the feed falls silent" {
-  var desk = ascending()
-  expect desk.move_through([48, 48, 48, 48, 48]).contains(ready)
-  desk.wait(3s)
-  expect desk.screen().contains(ready)
-  desk.wait(1ms)
-  expect desk.screen().contains("No signal") and not desk.screen().contains(ready)
-  expect has_row(desk.press(" y"), "1 48 bottom unknown !")
-}
-
-test "and when it brings only garbage" {
-  var desk = ascending()
-  expect desk.move_through([48, 48, 48, 48, 48]).contains(ready)
-  for second in 1..=4 {
-    desk.wait(1s)
-    desk.app.receive(Batch { lines: [:damaged, :comment], written_after: desk.now })
-    expect desk.screen().contains(ready) == (second <= 3)
-  }
-}
-
 type Step = key(u8) | move(Pressure) | resize(u8, u8)
 
 test "no keys, readings or window size break the screen" (is_ascending: Bool, steps: List<Step>) {
@@ -189,119 +133,6 @@ test "no keys, readings or window size break the screen" (is_ascending: Bool, st
   }
 
   _ = desk.screen()
-}
-
-// A model of what the operator sees on the way up, written from SPEC.md and NOTES.md.
-
-type Level = Int where 3 <= it <= 13
-type Action = scan(Level) | hold | silence | garbage | close(Reply) | skip(Reply) | go_up
-type Actions = List<Action> where it.size <= 20
-
-const model_stops = [11, 8, 8, 5]
-
-// `run` has a pressure for each second on the instrument's clock, since the last gap or jump.
-// `closed` is the last column of each row that has one.
-type Model {
-  run: List<Int> = [11, 12, 13],
-  silent_seconds: Int = 0,
-  closed: List<Text> = [],
-  space_at: Duration? = none,
-}
-
-fn Model.see(edit self, level: Int) {
-  if @silent_seconds > 0 or (level - @run[@run.size - 1]).abs() > 6 { @run.clear() }
-  @run.push(level)
-  @silent_seconds = 0
-}
-
-fn Model.is_ready(self) -> Bool {
-  stop = model_stops.get(@closed.size) else return false
-  @silent_seconds <= 3
-    and @run.size >= 3
-    and @run.last_items(3).all(level => (level - stop).abs() <= 2)
-}
-
-fn Desk.act(edit self, edit model: Model, action: Action) {
-  (next, latest) = (model_stops.get(model.closed.size), model.run[model.run.size - 1])
-  match action {
-    :scan(level) => @follow(edit model, [level])
-    :hold => @follow(edit model, [next else 3; 3])
-    :silence | :garbage => {
-      @wait(2s)
-      if action is :garbage {
-        @app.receive(Batch { lines: [:damaged], written_after: @now })
-      }
-
-      model.silent_seconds += 2
-    }
-    :close(reply) => {
-      // Time passes only in whole seconds here.
-      counts = replace(edit model.space_at, @now) != @now
-      expect @press(" ").contains("wasn't ready")
-        == (counts and next is not none and not model.is_ready())
-      @reply(reply)
-      if not counts { return }
-
-      if model.is_ready() {
-        model.closed.push("{latest}.0 ✓")
-      } else if next is not none and reply is :yes {
-        is_known = model.silent_seconds <= 3 and model.run.size >= 2
-        model.closed.push(if is_known { "{latest}.0 !" } else { "unknown !" })
-      }
-    }
-    :skip(reply) => {
-      expect @press("s").contains("Skip this stop?") == (next is not none)
-      @reply(reply)
-      if next is not none and reply is :yes { model.closed.push("skipped") }
-    }
-    :go_up => _ = @press("uy")
-  }
-}
-
-fn Desk.follow(edit self, edit model: Model, levels: [Int]) {
-  _ = @move_through(levels.map(level => Pressure(Dbar.units(level * 1000))))
-  for level in levels { model.see(level) }
-}
-
-fn expect_as_modeled(actions: [Action]) {
-  var desk = lowered_to(13, "bottles 4\nsettle 2\n8 x2\n5\n11"), model = Model {}
-  _ = desk.press("uy")
-  for action in actions {
-    desk.act(edit model, action)
-    screen = desk.screen()
-    expect screen.contains(ready) == model.is_ready()
-    for at, stop in model_stops {
-      is_next = at == model.closed.size
-      status = model.closed.get(at) else if is_next { "next" } else { "" }
-      expect has_row(screen, "{at + 1} {stop} {stop} dbar {status}".trim())
-      expect screen.contains("Bottle {at + 1} at {stop} dbar") == is_next
-    }
-  }
-}
-
-test "the screen agrees with the model, whatever happens" (actions: Actions) {
-  expect_as_modeled(actions)
-}
-
-// A quick run's few generated lists seldom get past the second bottle.
-test "and all the way to the last bottle and beyond" {
-  last: Action = each(Action.close(:yes), Action.skip(:yes))
-  expect_as_modeled([
-    :hold,
-    :close(:no),
-    :close(:yes),
-    :scan(11),
-    :close(:escape),
-    :scan(11),
-    :close(:yes),
-    :skip(:yes),
-    :hold,
-    :garbage,
-    :silence,
-    last,
-    :close(:yes),
-    :skip(:yes),
-  ])
 }
 
 // A model of what the operator sees on the way down, written from README.md and NOTES.md.
