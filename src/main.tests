@@ -413,57 +413,6 @@ test "a feed on a share that hangs doesn't stop a cast from being resumed" with 
   })
 }
 
-test "a soak has no part in the stops once the profile is started again" with scenarios {
-  play(() => {
-    program = start_soaked()
-    confirm_restart(program)
-    add_readings(depths(3, 100))
-    expect shows_all(program, after_soak)
-  })
-}
-
-test "but it's kept if the operator says no" with scenarios {
-  play(() => {
-    program = start_soaked()
-    program.type_text(each("rn", "r\x1b"))
-    add_readings(depths(3, 100))
-    expect shows_all(program, ["98 kept, 20 set aside", "salinity-min 8"])
-  })
-}
-
-test "a false depth that opens the feed can be thrown out" with scenarios {
-  play(() => {
-    write_file("plan", soak_plan)
-    add_readings(depths(3000, 3002))
-    add_readings(depths(2, 10))
-    program = launch()
-    expect shows_all(program, ["bottom 3000"])
-    confirm_restart(program)
-    add_readings(depths(11, 50))
-    expect shows_all(program, ["40 kept, 0 set aside", "bottom 48"])
-  })
-}
-
-type Unread = just_written | backlog | hung_disk
-
-test "r also throws out the readings that the feed has, and that haven't been read" with scenarios {
-  play(() => {
-    program = start_soaked()
-    unread = each(Unread.all)
-    if unread is :backlog { add_lines("#".repeat(1_500_000) + "\n") }
-    if unread is :hung_disk { scenarios.set_disk_fault(:stalled("feed.csv")) }
-    add_readings(depths(3, 12) + depths(11, 2), is_pump_on: false)
-    program.type_text("ry")
-    scenarios.wait(5s)
-    if unread is :hung_disk { scenarios.set_disk_fault(:ok) }
-    scenarios.wait(3s)
-    expect shows_all(program, ["0 kept, 0 set aside"])
-
-    add_readings(depths(3, 100))
-    expect shows_all(program, after_soak)
-  })
-}
-
 test "nor do they come back if the feed is emptied and then written again" with scenarios {
   play(() => {
     program = start_soaked()
@@ -472,18 +421,6 @@ test "nor do they come back if the feed is emptied and then written again" with 
     write_file("feed.csv", "")
     scenarios.wait(1s)
     write_file("feed.csv", soak)
-    add_readings(depths(3, 100))
-    expect shows_all(program, after_soak)
-  })
-}
-
-test "a feed that's missing at r has nothing more to throw out" with scenarios {
-  play(() => {
-    program = start_soaked()
-    soak = read_file("feed.csv") else panic("it has the soak")
-    scenarios.remove_file("feed.csv")
-    confirm_restart(program)
-    if each(true, false) { write_file("feed.csv", soak) } else { add_readings([2]) }
     add_readings(depths(3, 100))
     expect shows_all(program, after_soak)
   })

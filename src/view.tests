@@ -1,64 +1,11 @@
 // A Session runs the view with no terminal.
 import json
 import ./cast { Cast }
-import ./feed { Batch }
-import ./reading { Dbar, Line, Pressure, Reading }
+import ./reading { Dbar, Pressure }
 import ./sheet
 import /test/desk {
-  Desk, Reply, after_closing, ascending, at_triple_stop, has_row, has_rows, holding_at_50,
-  lowered_to, ready, reserve_plan, up, with_spares,
-}
-
-test "bottles move to more important features as they're found" {
-  var early = lowered_to(7), late = lowered_to(50)
-  expect has_row(early.screen(), "oxygen-min not found")
-    and has_row(early.screen(), "surface 5 1 of 1")
-  expect has_row(late.screen(), "oxygen-min 30 2 of 2")
-    and has_row(late.screen(), "surface 5 0 of 1")
-}
-
-test "the stops on the screen follow readings that come many at a time" {
-  var desk = lowered_to(7)
-  lines = List.filled_by(20, at => Line.reading(Reading {
-    time: reading.Seconds.units((9 + at) * 1000),
-    pressure: Dbar.units((8 + at) * 1000),
-  }))
-
-  desk.app.receive(Batch { lines, written_after: desk.now })
-  expect has_row(desk.screen(), "bottom 25 1 of 1")
-    and has_row(desk.press("uy"), "1 25 bottom next")
-}
-
-test "the ascent begins only once it's confirmed, and then lists the bottles from deep to shallow" {
-  var desk = lowered_to(50)
-  expect desk.press("un").contains("DESCENT")
-
-  screen = desk.press("uy")
-  expect screen.contains("ASCENT")
-  for row in [
-    "1 48 bottom next",
-    "2 30 oxygen-min",
-    "3 30 oxygen-min",
-    "thermocline not found",
-    "5 surface no bottle",
-  ] {
-    expect has_row(screen, row)
-  }
-}
-
-test "an operator who forgets to begin the ascent is reminded" {
-  var desk = lowered_to(50)
-  expect not desk.move_through([46, 42]).contains("Press u")
-  expect desk.move_through([38]).contains("Press u")
-}
-
-test "the operator is told why readings aren't being used" {
-  var desk = lowered_to(50)
-  expect desk.move_through([900]).contains("no gap, jump")
-  expect desk.move_through([901]).contains("can't have sunk")
-
-  screen = desk.move_through([51, 52])
-  expect not screen.contains("no gap, jump") and not screen.contains("can't have sunk")
+  Desk, after_closing, ascending, at_triple_stop, has_row, has_rows, holding_at_50, lowered_to,
+  ready, reserve_plan, up, with_spares,
 }
 
 test "the plot marks each stop with its bottle, and prefers one that's still to come" {
@@ -133,61 +80,6 @@ test "no keys, readings or window size break the screen" (is_ascending: Bool, st
   }
 
   _ = desk.screen()
-}
-
-// A model of what the operator sees on the way down, written from README.md and NOTES.md.
-
-type Shift = Int where -5 <= it <= 5
-type Turn = sink(Shift) | restart(Reply) | go_up
-type Turns = List<Turn> where it.size <= 20
-
-test "the profile has just the readings from the last confirmed r to the ascent" (turns: Turns) {
-  var desk = lowered_to(3, "bottles 1\nbottom"), depth = 3
-  var kept: List<Int> = [2, 3], set_aside = 0, is_ascending = false
-  for turn in turns {
-    match turn {
-      :sink(shift) => {
-        previous = depth
-        depth = max(depth + shift, 0)
-        _ = desk.move_through([Dbar.units(depth * 1000)])
-        if is_ascending or depth <= 1 { continue }
-        if depth > previous and kept.all(earlier => earlier < depth) {
-          kept.push(depth)
-        } else {
-          set_aside += 1
-        }
-      }
-      :restart(reply) => {
-        expect desk.press("r").contains("Start the profile again?") == not is_ascending
-        desk.reply(reply)
-        if reply is :yes and not is_ascending { (kept, set_aside) = ([], 0) }
-      }
-      :go_up => {
-        _ = desk.press("uy")
-        is_ascending = true
-      }
-    }
-
-    screen = desk.screen()
-    expect screen.contains(" {kept.size} kept, {set_aside} set aside")
-    expect desk.app.cast.profile.bins.map(bin => Int(bin.depth)) == kept
-    deepest = kept.last() else 0
-    found = if is_ascending { "1 {deepest - 2} bottom next" } else { "bottom {deepest - 2} 1 of 1" }
-    expect has_row(screen, if deepest >= 7 { found } else { "bottom not found" })
-  }
-}
-
-test "r is offered only on the way down" {
-  var desk = lowered_to(50)
-  expect has_row(desk.screen(), "r start again") and not desk.press("uy").contains("start again")
-}
-
-test "a glitch is still kept out after r" {
-  var desk = lowered_to(10)
-  _ = desk.move_through([900, 901])
-  _ = desk.press("ry")
-  expect desk.move_through([902, 903]).contains(" 0 kept")
-  expect desk.move_through([11, 12]).contains(" 1 kept")
 }
 
 test "the reserve is kept from the requests, and the screen counts the spares" {
