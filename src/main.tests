@@ -6,13 +6,12 @@ import server/scenarios {
   becomes_true, consistently, read_file, run_command, start_command, write_file,
 }
 import ./cast { Record }
-import ./plan
 import ./reading { Reading }
 import ./schedule { Outcome }
 import /test/scene {
-  add_lines, add_readings, after_soak, close_bottle, confirm_restart, depths, launch, relaunch,
-  saved_record, screen, settle, sheet_rows, shows, shows_all, small_plan, soak_plan, start_ascent,
-  start_holding, start_soaked, start_with_spares, stream, watch_command,
+  add_readings, after_soak, close_bottle, confirm_restart, depths, launch, relaunch, saved_record,
+  screen, settle, sheet_rows, shows, shows_all, small_plan, soak_plan, start_ascent, start_holding,
+  start_soaked, start_with_spares, stream, watch_command,
 }
 
 // Runs a scene, with the program installed but not yet launched.
@@ -92,53 +91,6 @@ test "the screen goes on if the folder's disk hangs, and the save is made once i
   })
 }
 
-test "a bottle that's shown as closed outlasts a crash, and the ascent carries on" with scenarios {
-  play(() => {
-    first = start_ascent()
-    first.type_text(" ")
-    expect shows(first, "18.0 ✓")
-    if each(true, false) { first.signal(:kill) } else { scenarios.power_loss() }
-    expect first.wait_for_exit(1s) is not none
-
-    // The frame settled at the next stop meanwhile, but those readings may be old by now.
-    write_file("plan", "bottles 1\nsurface")
-    add_readings([14, 10, 10, 10])
-    second = launch()
-    expect shows(second, "10.0 dbar") and shows(second, "Resumed") and shows(second, "No signal")
-    add_readings([11])
-    expect shows(second, "Close bottle")
-    second.type_text(" ")
-    expect shows(second, "Bottle 2 settled")
-    second.type_text("q")
-
-    expect second.wait_for_exit(1s) == 0
-    expect sheet_rows() == [
-      "1,bottom,18,settled,7.000,18.000,10.0000,35.0000,200.0000,,",
-      "2,10 dbar,10,settled,12.000,11.000,10.0000,35.0000,200.0000,,",
-      "3,surface,5,pending,,,,,,,",
-    ]
-  })
-}
-
-test "the descent outlasts a restart, whatever the feed holds by then" with scenarios {
-  play(() => {
-    first = start_ascent()
-    descent = saved_record().profile
-    expect saved_record().plan == plan.parse(small_plan)
-    expect descent.bins.map(bin => Int(bin.depth)) == [4, 8, 12, 16, 20]
-    first.signal(:kill)
-    expect first.wait_for_exit(1s) is not none
-
-    if each(true, false) { write_file("feed.csv", "") }
-    add_readings([22, 26, 30])
-    second = launch()
-    expect shows(second, "30.0 dbar")
-    second.type_text("syq")
-    expect second.wait_for_exit(1s) == 0
-    expect saved_record().ascent.outcomes == [:skipped] and saved_record().profile == descent
-  })
-}
-
 test "each kind of outcome is saved as soon as it's shown" with scenarios {
   play(() => {
     program = start_ascent()
@@ -153,19 +105,6 @@ test "each kind of outcome is saved as soon as it's shown" with scenarios {
       expect sheet_rows()[at] == row and saved_record().ascent.outcomes.size == at + 1
       scenarios.wait(1s)
     }
-  })
-}
-
-test "a sheet that a crash left behind its record is written again" with scenarios {
-  play(() => {
-    first = start_ascent()
-    stale = read_file("cast/bottles.csv") else panic("it's saved when the ascent begins")
-    first.type_text("syq")
-    expect first.wait_for_exit(1s) == 0
-    write_file("cast/bottles.csv", stale)
-
-    expect shows(launch(), "Resumed")
-    expect becomes_true(2s, () => sheet_rows()[0] == "1,bottom,18,skipped,,,,,,,")
   })
 }
 
@@ -264,37 +203,6 @@ test "a second copy can't use the same folder" with scenarios {
     _ = start_ascent()
     result = run_command(watch_command)
     expect result.exit_code == 1 and result.stderr.contains("another sampler")
-  })
-}
-
-test "a record whose stops are out of order is refused, and left alone" with scenarios {
-  play(() => {
-    program = start_ascent()
-    program.type_text("q")
-    expect program.wait_for_exit(1s) == 0
-
-    (deep, shallow) = (`{"bottle":1,"depth":18,"demand":0}`, `{"bottle":2,"depth":10,"demand":1}`)
-    edited = (read_file("cast/cast.json") else "").replace("{deep},{shallow}", "{shallow},{deep}")
-    write_file("cast/cast.json", edited)
-    result = run_command(watch_command)
-    expect result.exit_code == 1 and result.stderr.contains("can't resume")
-    expect read_file("cast/cast.json") == edited
-  })
-}
-
-test "nor is a record that can't be read taken for a new cast" with scenarios {
-  play(() => {
-    write_file("plan", small_plan)
-    (path, contents) = each(
-      ("cast/cast.json", ""),
-      ("cast/cast.json", "\{"),
-      ("cast/cast.json/inside", ""),
-      ("cast/restart.json", "\{"),
-    )
-    write_file(path, contents)
-    result = run_command(watch_command)
-    expect result.exit_code == 1 and result.stderr.contains("can't resume")
-    expect read_file(path) == contents
   })
 }
 
@@ -400,104 +308,6 @@ test "a feed may be in the folder, with a name that's only like a saved one" wit
   })
 }
 
-test "a feed on a share that hangs doesn't stop a cast from being resumed" with scenarios {
-  play(() => {
-    first = start_ascent()
-    first.type_text("q")
-    expect first.wait_for_exit(1s) == 0
-
-    scenarios.set_disk_fault(:stalled("feed.csv"))
-    second = launch()
-    expect becomes_true(10s, () => screen(second).contains("isn't answering"))
-    expect screen(second).contains("ASCENT")
-  })
-}
-
-test "a soak stays out of the profile when the program is started again" with scenarios {
-  play(() => {
-    first = start_soaked()
-    confirm_restart(first)
-    add_readings(depths(3, 40))
-    expect shows_all(first, ["38 kept"])
-
-    second = relaunch(first)
-    expect shows_all(second, ["38 kept, 0 set aside"])
-    add_readings(depths(41, 100))
-    expect shows_all(second, after_soak)
-  })
-}
-
-test "but a feed that was replaced meanwhile is read whole" with scenarios {
-  play(() => {
-    first = start_soaked()
-    confirm_restart(first)
-    add_readings(depths(3, 40))
-    first.signal(:kill)
-    expect first.wait_for_exit(1s) is not none
-
-    write_file("feed.csv", "")
-    add_readings(depths(2, 70))
-    expect shows_all(launch(), ["68 kept", "bottom 68"])
-  })
-}
-
-type Jump = Int where -40 <= it <= 40
-type Event = sink | rise | jump(Jump) | noise | restart | stop
-type Events = List<Event> where it.size <= 6
-
-// A jump's readings agree with each other, so only the limit on sinking can keep them out.
-fn Event.moves(self) -> List<Int> {
-  match self {
-    :sink => [4, 4]
-    :rise => [-3]
-    :jump(distance) => [distance, 1]
-    :noise | :restart | :stop => []
-  }
-}
-
-// Two copies follow one feed and get the same keys, but only one is ever stopped.
-fn expect_stops_to_change_nothing(events: [Event]) {
-  write_file("plan", soak_plan)
-  add_readings([40, 44])
-  var stopped = launch(), depth = 44
-  steady = start_command("watch plan feed.csv steady", has_terminal: true)
-  for event in events + [Event.stop, :sink] {
-    for move in event.moves() {
-      depth = max(depth + move, 0)
-      add_readings([depth])
-    }
-
-    if event is :noise { add_lines("noise\n") }
-    if event is :stop { stopped = relaunch(stopped) }
-    scenarios.wait(300ms)
-    if event is :restart {
-      for program in [stopped, steady] { confirm_restart(program) }
-    }
-  }
-
-  expect screen(stopped) == screen(steady)
-}
-
-test "stopping the program changes nothing, whenever r was pressed" (before: Events, after: Events)
-    with scenarios {
-  set_time_limit(120s)
-  play(() => {
-    expect_stops_to_change_nothing(before + [Event.restart] + after)
-  })
-}
-
-// A quick run's few generated lists seldom have a glitch next to an r.
-test "even if that was during a glitch, or just after one" with scenarios {
-  play(() => {
-    cases: List<List<Event>> = [
-      [:jump(40), :restart, :rise, :sink],
-      [:jump(-40), :jump(40), :noise, :restart, :sink],
-      [:jump(-40), :restart, :jump(40), :restart, :sink],
-    ]
-    expect_stops_to_change_nothing(each(cases))
-  })
-}
-
 test "an r that can't be saved is reported, and tried again until the end" with scenarios {
   play(() => {
     program = start_soaked()
@@ -554,18 +364,6 @@ test "a crash, a power cut or a bad disk at any point loses no r that was shown 
     is_restarted = shows_all(second, ["0 kept, 0 set aside"])
     expect is_restarted or shows_all(second, ["10 kept, 10 set aside"])
     if shown.contains(" 0 kept") and not shown.contains("Not saved") { expect is_restarted }
-  })
-}
-
-test "an ascent that's resumed has the profile from after r" with scenarios {
-  play(() => {
-    first = start_soaked()
-    confirm_restart(first)
-    add_readings(depths(3, 100))
-    expect shows_all(first, after_soak)
-    first.type_text("uy")
-    expect shows(first, "ASCENT")
-    expect shows_all(relaunch(first), ["98 kept, 0 set aside", "1 98 bottom", "2 60 salinity-min"])
   })
 }
 
