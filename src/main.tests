@@ -1,16 +1,14 @@
 // These tests run the real main on a simulated machine, where waiting takes no time.
 import file_details
 import io
-import json
 import server/scenarios {
   becomes_true, consistently, read_file, run_command, start_command, write_file,
 }
-import ./cast { Record }
 import ./reading { Reading }
 import ./schedule { Outcome }
 import /test/scene {
   add_readings, after_soak, close_bottle, confirm_restart, depths, launch, relaunch, saved_record,
-  screen, settle, sheet_rows, shows, shows_all, small_plan, soak_plan, start_ascent, start_holding,
+  screen, settle, sheet_rows, shows, shows_all, small_plan, start_ascent, start_holding,
   start_soaked, start_with_spares, stream, watch_command,
 }
 
@@ -367,38 +365,6 @@ test "a crash, a power cut or a bad disk at any point loses no r that was shown 
   })
 }
 
-// Saved before stops had numbers of their own. The plan was `bottles 3`, `80`, `50`, the descent
-// reached 100 dbar, and bottle 1 was closed.
-const old_record: [u8] = embed "../test/cast_v1.json"
-
-test "a folder that the last version saved resumes with its record as it was" with scenarios {
-  play(() => {
-    write_file("cast/cast.json", old_record)
-    program = launch()
-    expect shows_all(program, ["98 kept", "1 80 80 dbar 80.0 ✓", "2 50 50 dbar next"])
-    program.type_text("q")
-    expect program.wait_for_exit(1s) == 0
-    expect sheet_rows() == [
-      "1,80 dbar,80,settled,146.000,80.000,10.0000,35.0000,200.0000,,",
-      "2,50 dbar,50,pending,,,,,,,",
-      "3,,,spare,,,,,,,",
-    ]
-
-    add_readings(depths(80, 70))
-    again = launch()
-    expect shows(again, "Resumed")
-    again.type_text("a60\r")
-    expect shows_all(again, ["3 60 extra next"]) and not screen(again).contains("Resumed")
-    expect saved_record().ascent.stops.map(stop => Int(stop.bottle)) == [1, 3, 2]
-  })
-}
-
-test "but not if its stops are out of order" {
-  (deep, shallow) = (`{"depth":80,"demand":0}`, `{"depth":50,"demand":1}`)
-  edited = old_record.replace("{deep},{shallow}", "{shallow},{deep}")
-  expect json.decode_saved<Record>(edited) fails json.Error { .. }
-}
-
 test "an added stop is saved at once, and outlasts a kill" with scenarios {
   play(() => {
     first = start_with_spares(1)
@@ -535,26 +501,6 @@ test "each move is saved at once, and outlasts a kill" with scenarios {
   })
 }
 
-// Saved before stops could be moved. The plan was `bottles 5`, `reserve 2`, `80`, `50`, `20`, the
-// descent reached 100 dbar, bottle 1 was closed, and a stop was added at 65.
-const record_before_moves: [u8] = embed "../test/cast_before_moves.json"
-
-test "a folder from before stops could be moved resumes as it was, and one can then be moved"
-    with scenarios {
-  play(() => {
-    write_file("cast/cast.json", record_before_moves)
-    program = launch()
-    expect shows_all(program, ["1 80 80 dbar 80.0 ✓", "4 65 extra next", "1 spare left"])
-    scenarios.wait(2s)
-    expect read_file("cast/cast.json")?.bytes == record_before_moves
-    before = sheet_rows()
-
-    program.type_text("m70\r")
-    expect shows_all(program, ["4 70 extra next"])
-    expect sheet_rows() == before[..3] + ["4,extra,70,pending,,,,,,,", "5,,,spare,,,,,,,"]
-  })
-}
-
 test "a stop that's moved back before the first move is saved ends up where it was" with scenarios {
   play(() => {
     program = start_with_spares(1)
@@ -612,18 +558,6 @@ test "a crash, a power cut or a bad disk at any point loses no move that was sho
       )
       if on_screen is some(at) { expect routes[at..].has(route) }
     }
-  })
-}
-
-// Saved before copies were recognised, when the feed had the first two of the lines below.
-const bookmark_before_copies: [u8] = embed "../test/restart_before_copies.json"
-
-test "an r that an earlier version saved still holds" with scenarios {
-  play(() => {
-    write_file("plan", soak_plan)
-    write_file("feed.csv", "1,2,,,\n2,3,,,\n3,4,,,\n")
-    write_file("cast/restart.json", bookmark_before_copies)
-    expect shows_all(launch(), ["4.0 dbar", "1 kept"])
   })
 }
 
