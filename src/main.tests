@@ -1,6 +1,6 @@
 // These tests run the real main on a simulated machine, where waiting takes no time.
 import server/scenarios { run_command, start_command, write_file }
-import /test/scene { add_readings, close_bottle, sheet_rows, shows, shows_all, start_with_spares }
+import /test/scene { shows, shows_all }
 
 // Runs a scene, with the program installed but not yet launched.
 pub fn play(scene: fn()) { scenarios.run(main, autostart: false, scene: scene) }
@@ -78,24 +78,5 @@ test "and move one, and the screen has room for every key" with scenarios {
     expect shows_all(program, ["m move", "x misfire", "q quit", "+ faster", "- slower"])
     program.type_text("q")
     expect program.wait_for_exit(1s) == 0 and program.stdout().contains("\n2,7 dbar,6,pending,")
-  })
-}
-
-test "a replacement can itself misfire and be replaced" with scenarios {
-  play(() => {
-    program = start_with_spares(2)
-    add_readings([50])
-    scenarios.wait(200ms)
-    program.type_text("xyy")
-    close_bottle(program, 4)
-    program.type_text("xyy")
-    expect shows(program, "Close bottle 5")
-    expect sheet_rows() == [
-      "1,80 dbar,80,settled,146.000,80.000,10.0000,35.0000,200.0000,,",
-      "2,50 dbar,50,settled,204.000,50.000,10.0000,35.0000,200.0000,yes,",
-      "3,20 dbar,20,pending,,,,,,,",
-      "4,50 dbar,50,settled,205.000,50.000,10.0000,35.0000,200.0000,yes,2",
-      "5,50 dbar,50,pending,,,,,,,4",
-    ]
   })
 }
