@@ -31,7 +31,7 @@ test "a spike in the pressure doesn't hide the rest of the descent" {
   expect temperatures(cast) == [(10, 20), (13, 18)]
 }
 
-test "nor does one that lasts for two readings" {
+test "a spike that lasts for two readings doesn't hide the rest of the descent" {
   cast = cast_after([(9, 20), (10, 20), (3000, 30), (3000.5, 30), (13, 30), (14, 18)])
   expect temperatures(cast) == [(10, 20), (14, 18)]
 }
@@ -53,7 +53,7 @@ test "the profile carries on after a break in the feed, as far down as a frame c
   expect deepest_after_break(102, 511) == 511 and deepest_after_break(102, 511.001) == 10
 }
 
-test "or at any depth, if the instrument's clock has started again" {
+test "the profile carries on at any depth if the instrument's clock has gone back" {
   expect deepest_after_break(1, 900) == 900
 }
 

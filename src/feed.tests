@@ -19,7 +19,7 @@ test "each line is given once, when it's whole" {
   expect feed.poll("feed.csv", 3s) == Batch { lines: [line_at(2, 11), :damaged], written_after: 2s }
 }
 
-test "a file that's started again is read from its top" {
+test "a file that's replaced by a shorter or equal one is read from its top" {
   var feed = Feed.new()
   write("1,10,,,\n2,11,,,\n")
   _ = feed.poll("feed.csv", 1s)
@@ -28,7 +28,7 @@ test "a file that's started again is read from its top" {
     == Batch { lines: [line_at(0, 12)], written_after: none, starts_again: true }
 }
 
-test "and so is one that's replaced by a longer one" {
+test "a file that's replaced by a longer one is read from its top" {
   var feed = Feed.new()
   write("1,0,,,\n")
   _ = feed.poll("feed.csv", 1s)

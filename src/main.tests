@@ -1,14 +1,37 @@
-// These tests run the real main on a simulated machine, where waiting takes no time.
+// Launching the program, and practice casts. The tests of a real cast are in test/, by subject.
 import server/scenarios { run_command, start_command, write_file }
 import /test/scene { shows, shows_all }
 
 // Runs a scene, with the program installed but not yet launched.
 pub fn play(scene: fn()) { scenarios.run(main, autostart: false, scene: scene) }
 
-test "it says so if there's no terminal" with scenarios {
+test "the program says so if there's no terminal" with scenarios {
   play(() => {
     result = run_command("practice")
     expect result.exit_code == 1 and result.stderr.contains("can't use the terminal")
+  })
+}
+
+test "a mistake in the plan is reported before the screen opens" with scenarios {
+  play(() => {
+    write_file("plan", "bottles 12\nbottom x0\n")
+    result = run_command("watch plan feed.csv cast")
+    expect result.exit_code == 1
+    expect result.stderr
+      == "sampler: can't use the plan: line 2: a count of bottles goes from 1 to 99\n"
+  })
+}
+
+test "a bad reserve is reported before the screen opens" with scenarios {
+  play(() => {
+    (lines, problem) = each(
+      ("reserve 5", "line 2: the reserve goes from 0 to one less than the number of bottles"),
+      ("reserve -1", "line 2: the reserve goes from 0 to one less than the number of bottles"),
+      ("reserve 2\nreserve 2", "line 3: that was already set"),
+    )
+    write_file("plan", "bottles 5\n{lines}\n80\n50\n20\n10\n")
+    result = run_command("watch plan feed.csv cast")
+    expect result.exit_code == 1 and result.stderr == "sampler: can't use the plan: {problem}\n"
   })
 }
 
@@ -24,29 +47,6 @@ test "a practice cast needs no feed, and can be sped up" with scenarios {
   })
 }
 
-test "a mistake in the plan is reported before the screen opens" with scenarios {
-  play(() => {
-    write_file("plan", "bottles 12\nbottom x0\n")
-    result = run_command("watch plan feed.csv cast")
-    expect result.exit_code == 1
-    expect result.stderr
-      == "sampler: can't use the plan: line 2: a count of bottles goes from 1 to 99\n"
-  })
-}
-
-test "so is a bad reserve" with scenarios {
-  play(() => {
-    (lines, problem) = each(
-      ("reserve 5", "line 2: the reserve goes from 0 to one less than the number of bottles"),
-      ("reserve -1", "line 2: the reserve goes from 0 to one less than the number of bottles"),
-      ("reserve 2\nreserve 2", "line 3: that was already set"),
-    )
-    write_file("plan", "bottles 5\n{lines}\n80\n50\n20\n10\n")
-    result = run_command("watch plan feed.csv cast")
-    expect result.exit_code == 1 and result.stderr == "sampler: can't use the plan: {problem}\n"
-  })
-}
-
 test "a practice cast can use any plan, and prints its sheet at the end" with scenarios {
   play(() => {
     write_file("plan", "bottles 2\n7")
@@ -58,7 +58,7 @@ test "a practice cast can use any plan, and prints its sheet at the end" with sc
   })
 }
 
-test "a practice cast can add a stop too" with scenarios {
+test "a practice cast can add a stop" with scenarios {
   play(() => {
     write_file("plan", "bottles 2\n7")
     program = start_command("practice --plan plan --seed 1", has_terminal: true)
@@ -68,7 +68,7 @@ test "a practice cast can add a stop too" with scenarios {
   })
 }
 
-test "and move one, and the screen has room for every key" with scenarios {
+test "a practice cast can move a stop, and its screen has room for every key" with scenarios {
   play(() => {
     write_file("plan", "bottles 2\n7 x2")
     program = start_command("practice --plan plan --seed 1", has_terminal: true)

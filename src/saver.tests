@@ -43,7 +43,7 @@ test "the latest record counts as saved only while the folder has it" (steps: Li
   expect_no_false_comfort(steps)
 }
 
-test "even if it was saved before, and another has been asked for since" {
+test "a record that was saved before has to be saved again if another may have overwritten it" {
   between: List<List<Step>> = [[], [:begin], [:begin, :give_up]]
   expect_no_false_comfort(
     [Step.ask(0), :begin, :succeed, :ask(1)] + each(between) + [Step.ask(0), :begin, :succeed]

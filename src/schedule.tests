@@ -1,7 +1,7 @@
 import ./cast { Record }
 import ./plan { Request }
 
-test "whatever the last version saved is read, with its bottles numbered in order" (
+test "whatever was saved before stops could be added is read, with its bottles numbered in order" (
   demands: List<Demand>,
   bottles: BottleCount,
   happened: List<Outcome>,

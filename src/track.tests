@@ -17,11 +17,11 @@ test "the countdown starts at the first reading in the band, whose edges count" 
   expect left_after([(0, 103), (1, 102), (2, 98), (4, 100)]) == 0
 }
 
-test "one reading outside the band starts the countdown again" {
+test "one reading outside the band resets the countdown" {
   expect left_after([(0, 100), (2, 100), (4, 100), (4.1, 99), (4.2, 97.999), (4.3, 99)]) == 3
 }
 
-test "so does a gap, or a clock that stops or goes back" {
+test "a gap, or a clock that stops or goes back, resets the countdown" {
   expect left_after([(10, 100), (12, 100), (each(14.001, 9000, 12, 5), 100)]) == 3
 }
 

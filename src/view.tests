@@ -1,6 +1,14 @@
-// A Session runs the view with no terminal.
+// What the screen shows beside the calls. The tests of each key are in test/, by subject.
 import ./cast { Cast }
 import /test/desk { Desk, ascending, has_row, lowered_to, up }
+
+// The first bottle was closed at 51 dbar and the second was skipped, before a relaunch.
+fn resumed() -> Desk {
+  var desk = ascending()
+  _ = desk.press(" ysy")
+  record = desk.app.cast.to_record() else panic("the ascent has begun")
+  Desk { app: App.new(Cast.resume(record)) }
+}
 
 test "the plot marks each stop with its bottle, and prefers one that's still to come" {
   var desk = ascending()
@@ -27,15 +35,7 @@ test "no other message hides a failed save" {
   expect desk.move_through([900]).contains("Not saved")
 }
 
-// The first bottle was closed at 51 dbar and the second was skipped, before a restart.
-fn resumed() -> Desk {
-  var desk = ascending()
-  _ = desk.press(" ysy")
-  record = desk.app.cast.to_record() else panic("the ascent has begun")
-  Desk { app: App.new(Cast.resume(record)) }
-}
-
-test "what's in a bottle can be seen after a restart" {
+test "what's in a bottle can be seen after a relaunch" {
   var desk = resumed()
   expect has_row(desk.press(up.repeat(2)), "Bottle 1 unsettled at 51.0 dbar T 12.000")
 }
@@ -51,7 +51,7 @@ test "no message hides the bottle that's selected" {
   expect has_row(desk.press(up), "Bottle 1 unsettled at 51.0 dbar T 12.000")
 }
 
-test "a restart doesn't hide the reason why readings aren't being used" {
+test "the notice of a resumed ascent doesn't hide the reason why readings aren't being used" {
   var desk = resumed()
   expect desk.move_through([48, 900]).contains("no gap, jump")
   expect desk.move_through([48, 48]).contains("Resumed")
