@@ -47,6 +47,21 @@ test "a practice cast needs no feed, and can be sped up" with scenarios {
   })
 }
 
+test "a practice cast slows to real time and no further, and prints no sheet on the way down"
+    with scenarios {
+  play(() => {
+    program = start_command("practice --seed 1", has_terminal: true)
+    for (key, pace) in [("-", 8), ("-", 4), ("-", 2), ("-", 1), ("-", 1), ("+", 2)] {
+      program.type_text(key)
+      scenarios.wait(200ms)
+      expect shows_all(program, ["● practice ×{pace}"])
+    }
+
+    program.type_text("q")
+    expect program.wait_for_exit(1s) == 0 and not program.stdout().contains("bottle,request")
+  })
+}
+
 test "a practice cast can use any plan, and prints its sheet at the end" with scenarios {
   play(() => {
     write_file("plan", "bottles 2\n7")

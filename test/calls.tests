@@ -1,10 +1,14 @@
 // Calling a stop: the countdown, when a bottle is ready, and what it records.
+import io
 import server/scenarios { becomes_true, consistently, start_command, write_file }
 import /src/feed { Batch }
 import /src/main { play }
 import /src/reading { Dbar, Pressure }
 import ./desk { Desk, Reply, ascending, has_row, lowered_to, ready }
-import ./scene { add_lines, add_readings, screen, shows, small_plan, start_ascent }
+import ./scene {
+  add_lines, add_readings, depths, feed_lines, launch, screen, shows, shows_all, small_plan,
+  start_ascent, start_at_bottom, three_stops_plan,
+}
 
 test "the countdown goes from hauling to settling to ready" {
   var desk = ascending()
@@ -22,6 +26,30 @@ test "the countdown goes from hauling to settling to ready" {
   expect has_row(closed, "Bottle 2 settled at 30.4 dbar T 12.000 S -- O₂ 20.8")
   expect has_row(desk.press_after(1s, " "), "2 settled, 0 unsettled")
     and has_row(desk.screen(), "1 skipped, 0 spare")
+}
+
+test "a frame that's holding below its stop is hauled in, and one above it is lowered"
+    with scenarios {
+  play(() => {
+    program = start_at_bottom()
+    program.type_text("uy")
+    add_readings(List.filled(10, 100))
+    expect shows_all(program, [
+      "holding",
+      "│ ╺━┓┏━┓ │",
+      "│ ┏━┛┃ ┃ │",
+      "│ ┗━╸┗━┛ dbar to haul",
+      "Haul in",
+    ])
+
+    add_readings(depths(99, 75))
+    expect shows_all(program, [
+      "│ ┏━╸ │",
+      "│ ┗━┓ │",
+      "│ ╺━┛ dbar too shallow",
+      "Lower, or skip with s",
+    ])
+  })
 }
 
 test "a roll out of the band takes ready back at once, however much follows it" with scenarios {
@@ -73,6 +101,20 @@ test "the screen waits for the feed, and then follows it" with scenarios {
 
     program.type_text("q")
     expect program.wait_for_exit(1s) == 0
+  })
+}
+
+test "a feed that's a folder is reported until a file takes its place" with scenarios {
+  play(() => {
+    write_file("plan", three_stops_plan)
+    io.make_folders("feed.csv")
+    program = launch()
+    expect shows(program, "DESCENT") and shows(program, "Can't read the feed")
+
+    io.remove("feed.csv")
+    add_lines(feed_lines(1, depths(2, 100)).join(""))
+    expect shows(program, "98 kept, 0 set aside")
+    expect not screen(program).contains("Can't read the feed")
   })
 }
 

@@ -1,13 +1,20 @@
 // The way down: the stops that are on offer, and which readings the profile has, with or without
 // `r`.
-import server/scenarios { read_file, write_file }
+import server/scenarios { HostProcess, read_file, write_file }
 import /src/feed { Batch }
 import /src/main { play }
 import /src/reading { Dbar, Line, Reading }
 import ./desk { Reply, has_row, lowered_to }
 import ./scene {
-  add_lines, add_readings, after_soak, confirm_restart, depths, launch, shows_all, soak_plan,
-  start_soaked,
+  add_lines, add_readings, after_soak, confirm_restart, depths, launch, sheet_rows, shows_all,
+  soak_plan, start_soaked,
+}
+
+// The frame has gone down from 2 to 100 dbar, through water with this much oxygen.
+fn start_with_oxygen(requests: Str, oxygen: fn(Int) -> Int) -> HostProcess {
+  write_file("plan", "bottles 5\nreserve 2\n{requests}")
+  add_lines(depths(2, 100).map(depth => "{depth - 1},{depth},10,35,{oxygen(depth)}\n").join(""))
+  launch()
 }
 
 test "bottles move to more important features as they're found" {
@@ -28,6 +35,36 @@ test "the stops on the screen follow readings that come many at a time" {
   desk.app.receive(Batch { lines, written_after: desk.now })
   expect has_row(desk.screen(), "bottom 25 1 of 1")
     and has_row(desk.press("uy"), "1 25 bottom next")
+}
+
+test "a range needs six decibars to show a layer" with scenarios {
+  play(() => {
+    program = start_with_oxygen("oxygen-min 60-65\noxygen-min 60-64\n", depth => if depth <= 62 {
+      200
+    } else {
+      100
+    })
+
+    expect shows_all(program, [
+      "98 kept",
+      "oxygen-min 60-65 64 1 of 1",
+      "oxygen-min 60-64 not found",
+    ])
+  })
+}
+
+test "smoothing flattens a slope in a narrow range, and a range from 0 begins at 1" with scenarios {
+  play(() => {
+    program = start_with_oxygen("oxygen-min 60-65\noxygen-min 0-50\n", depth => 1000 - 10 * depth)
+    expect shows_all(program, [
+      "98 kept",
+      "oxygen-min 60-65 not found",
+      "oxygen-min 1-50 49 1 of 1",
+    ])
+    program.type_text("uyq")
+    expect program.wait_for_exit(1s) == 0
+      and sheet_rows()[0] == "1,oxygen-min 1-50,49,pending,,,,,,,"
+  })
 }
 
 test "the operator is told why readings aren't being used" {

@@ -2,11 +2,14 @@
 // has gone.
 import file_details
 import io
-import server/scenarios { becomes_true, read_file, run_command, start_command, write_file }
+import server/scenarios {
+  becomes_true, consistently, read_file, run_command, start_command, write_file,
+}
 import /src/main { play }
 import ./scene {
-  close_bottle, confirm_restart, launch, screen, settle, sheet_rows, shows, small_plan,
-  start_ascent, start_holding, start_soaked, start_with_spares, stream, watch_command,
+  add_readings, close_bottle, confirm_restart, depths, launch, screen, settle, sheet_rows, shows,
+  small_plan, start_ascent, start_at_bottom, start_holding, start_soaked, start_with_spares, stream,
+  three_stops_plan, watch_command,
 }
 
 const settled_row = "1,80 dbar,80,settled,146.000,80.000,"
@@ -31,6 +34,34 @@ fn expect_refused(command: Str) {
   program = start_command(command, has_terminal: true)
   expect program.wait_for_exit(2s) == 1 and all_files() == before
   expect program.stderr().lines() is [line] and line.contains("can't use the feed")
+}
+
+// A cast writes nothing outside its folder.
+
+test "a plain file can't be the folder, and is left as it is" with scenarios {
+  play(() => {
+    write_file("plan", three_stops_plan)
+    add_readings(depths(2, 100))
+    write_file("cast", "some notes")
+    program = launch()
+    expect program.wait_for_exit(1s) == 1 and program.stderr().contains("can't use the folder")
+    expect read_file("cast") == "some notes"
+  })
+}
+
+test "a sheet that's a link isn't saved through, and is printed at the end" with scenarios {
+  play(() => {
+    write_file("notes.csv", "some notes")
+    io.make_folders("cast")
+    file_details.make_symlink_below(io.Folder.open_to_edit("."), "cast/bottles.csv", "../notes.csv")
+    program = start_at_bottom()
+    program.type_text("uy")
+    expect shows(program, "Not saved: ") and read_file("cast/cast.json") is not none
+
+    program.type_text("q")
+    expect program.wait_for_exit(2s) == 1 and program.stdout().contains("1,80 dbar,80,pending")
+    expect read_file("notes.csv") == "some notes"
+  })
 }
 
 // Only one copy of the program can use a folder at a time.
@@ -134,6 +165,20 @@ test "a folder that's deleted is reported even if it's the working folder" with 
     io.remove_tree("/here")
     program.type_text("q")
     expect program.wait_for_exit(2s) == 1 and program.stdout().contains("bottle,request")
+  })
+}
+
+test "a folder that's deleted before there's anything to save is reported only at the end"
+    with scenarios {
+  play(() => {
+    program = start_at_bottom()
+    io.remove_tree("cast")
+    expect consistently(4s, () => not screen(program).contains("Not saved"))
+
+    program.type_text("q")
+    expect program.wait_for_exit(2s) == 1 and not program.stdout().contains("bottle,request")
+    expect program.stderr()
+      .contains("can't use the folder: the folder has been deleted, renamed or replaced")
   })
 }
 

@@ -123,6 +123,18 @@ pub fn confirm_restart(program: HostProcess) {
 // What the screen has once the frame has gone on down to 100 dbar, if the soak was thrown out.
 pub const after_soak: [Str; 3] = ["98 kept, 0 set aside", "salinity-min 60", "bottom 98"]
 
+pub const three_stops_plan = "bottles 5\nreserve 2\n80\n50\n20\n"
+
+// The frame has gone down from 2 dbar at time 1 to 100 dbar.
+pub fn start_at_bottom() -> HostProcess {
+  write_file("plan", three_stops_plan)
+  add_lines("time,pressure,temperature,salinity,oxygen\n")
+  add_readings(depths(2, 100))
+  program = launch()
+  expect shows(program, "98 kept, 0 set aside")
+  program
+}
+
 // Goes down to 100 dbar with two bottles in reserve, and closes this many on the way up.
 pub fn start_with_spares(closed: Int) -> HostProcess {
   write_file("plan", "bottles 5\nreserve 2\n80\n50\n20\n10\n")

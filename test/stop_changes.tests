@@ -1,6 +1,6 @@
 // Changing the stops on the way up: adding one for a spare, marking and replacing a misfire, and
 // moving the next. stop_changes_model.tests tries them together.
-import server/scenarios
+import server/scenarios { write_file }
 import /src/cast
 import /src/main { play }
 import /src/sheet
@@ -8,7 +8,10 @@ import ./desk {
   after_closing, at_triple_stop, has_row, has_rows, holding_at_50, lowered_to, ready, reserve_plan,
   up, with_spares,
 }
-import ./scene { add_readings, close_bottle, sheet_rows, shows, start_with_spares }
+import ./scene {
+  add_readings, close_bottle, launch, settle, sheet_rows, shows, shows_all, start_at_bottom,
+  start_with_spares, three_stops_plan,
+}
 
 // Adding a stop.
 
@@ -106,6 +109,23 @@ test "a stop can be added after the last" {
   var desk = after_closing(3)
   expect desk.screen().contains("No more stops")
   expect desk.press("a1\r").contains("Bottle 4 at 1 dbar")
+}
+
+test "an ascent from an empty profile has only spares, and none can be given a stop"
+    with scenarios {
+  play(() => {
+    write_file("plan", three_stops_plan)
+    write_file("feed.csv", "")
+    program = launch()
+    program.type_text("uy")
+    expect shows(program, "No more stops") and shows(program, "5 spares left")
+    program.type_text("a5\r")
+    expect shows(program, "Can't add a stop: the profile is empty.")
+
+    program.type_text("q")
+    expect program.wait_for_exit(1s) == 0
+    expect sheet_rows() == List.filled_by(5, at => "{at + 1},,,spare,,,,,,,")
+  })
 }
 
 test "a refusal hides no warning, and goes when the next bottle is recorded" {
@@ -206,6 +226,24 @@ test "a replacement can itself misfire and be replaced" with scenarios {
       "4,50 dbar,50,settled,205.000,50.000,10.0000,35.0000,200.0000,yes,2",
       "5,50 dbar,50,pending,,,,,,,4",
     ]
+  })
+}
+
+test "a bottle whose replacement was skipped gets no other, but a stop can be added at its depth"
+    with scenarios {
+  play(() => {
+    program = start_at_bottom()
+    program.type_text("uy")
+    settle(100, 80)
+    close_bottle(program, 1)
+    program.type_text("xyy")
+    expect shows_all(program, ["1 80 80 dbar misfired", "4 80 80 dbar next"])
+    program.type_text("syx")
+    expect shows(program, "Can't replace bottle 1: bottle 4 already replaces it.")
+
+    program.type_text("a80\r")
+    expect shows_all(program, ["5 80 extra next"])
+    expect sheet_rows()[3..] == ["4,80 dbar,80,skipped,,,,,,,1", "5,extra,80,pending,,,,,,,"]
   })
 }
 
