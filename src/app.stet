@@ -50,8 +50,8 @@ pub type App {
   pub save_status: SaveStatus = :saved,
   // The cast was taken up from a record, and the operator hasn't added to that yet.
   pub readonly is_just_resumed: Bool,
-  // The feed has started again since the profile last grew, so that may be another cast's. It means
-  // nothing during the ascent.
+  // The feed has been replaced since the profile last grew, so that may be another cast's. It
+  // means nothing during the ascent.
   pub readonly may_be_new_cast: Bool = false,
   pub is_close_up: Bool = false,
   // A row of the table of requests or bottles.
@@ -128,7 +128,7 @@ pub fn App.receive(edit self, batch: Batch) {
       old @heard_at
     }
 
-  if batch.starts_again and not @cast.profile.bins.is_empty() { @may_be_new_cast = true }
+  if batch.is_file_replaced and not @cast.profile.bins.is_empty() { @may_be_new_cast = true }
 
   kept = @cast.profile.kept
   for at, line in batch.lines {

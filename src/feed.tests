@@ -25,7 +25,7 @@ test "a file that's replaced by a shorter or equal one is read from its top" {
   _ = feed.poll("feed.csv", 1s)
   write(each("0,12,,,\n", "0,12.000000,,,\n"))
   expect feed.poll("feed.csv", 2s)
-    == Batch { lines: [line_at(0, 12)], written_after: none, starts_again: true }
+    == Batch { lines: [line_at(0, 12)], written_after: none, is_file_replaced: true }
 }
 
 test "a file that's replaced by a longer one is read from its top" {
@@ -33,8 +33,11 @@ test "a file that's replaced by a longer one is read from its top" {
   write("1,0,,,\n")
   _ = feed.poll("feed.csv", 1s)
   write("1,10,,,\n2,11,,,\n")
-  expect feed.poll("feed.csv", 2s)
-    == Batch { lines: [line_at(1, 10), line_at(2, 11)], written_after: none, starts_again: true }
+  expect feed.poll("feed.csv", 2s) == Batch {
+    lines: [line_at(1, 10), line_at(2, 11)],
+    written_after: none,
+    is_file_replaced: true,
+  }
 }
 
 test "a line too long for one poll doesn't hold up the rest, and no backlog counts as new" {
@@ -82,13 +85,13 @@ test "whatever happens to the file, each of its lines is given, and only added o
   changes: List<Change>,
 ) {
   var feed = Feed.new(), text = "", next_second = 0
-  var has_read_any = false, starts_again = false, polled_at: Duration? = none
+  var has_read_any = false, is_file_replaced = false, polled_at: Duration? = none
   for second, change in changes.first_items(12) {
     if change is not :add(_) {
       text = ""
 
       // Until a line has been read, a new file can't be told from one that has grown.
-      if has_read_any { (starts_again, polled_at) = (true, none) }
+      if has_read_any { (is_file_replaced, polled_at) = (true, none) }
       has_read_any = false
     }
 
@@ -107,8 +110,8 @@ test "whatever happens to the file, each of its lines is given, and only added o
 
     write(text)
     expect feed.poll("feed.csv", 1s * second)
-      == Batch { lines, written_after: polled_at, starts_again }
-    (has_read_any, starts_again, polled_at) = (not text.is_empty(), false, 1s * second)
+      == Batch { lines, written_after: polled_at, is_file_replaced }
+    (has_read_any, is_file_replaced, polled_at) = (not text.is_empty(), false, 1s * second)
   }
 }
 
@@ -175,7 +178,7 @@ test "a file that can't be read when it's cut is cut at its next end, unless it'
 // There are a few different files, and the feed is a copy of one of them that has got some way.
 type Source = Int where 0 <= it <= 2
 type Reach = Int where 0 <= it <= 120
-type Copying = grow(Growth) | start_again(Source, Reach, is_seen_empty: Bool) | cut
+type Copying = grow(Growth) | replace(Source, Reach, is_seen_empty: Bool) | cut
 
 // No two lines are alike, but for the header, and every third is damaged.
 fn source_lines(source: Source) -> List<Text> {
@@ -194,7 +197,7 @@ test "no line is given twice or lost, however the feed is copied, and an r outla
   for step in steps.first_items(20) {
     match step {
       :grow(growth) => size += growth
-      :start_again(next, reach, is_seen_empty) => {
+      :replace(next, reach, is_seen_empty) => {
         write("")
         if is_seen_empty { expect feed.poll("feed.csv", 0s).lines.is_empty() }
         if next != source { thrown_out = 0 }
@@ -210,7 +213,7 @@ test "no line is given twice or lost, however the feed is copied, and an r outla
       == whole[min(given[source], whole.size)..].map(line => reading.parse_line(line))
     given[source] = max(given[source], whole.size)
 
-    // Only the latest file to have new lines is known again by a later run.
+    // Only the latest file to have new lines is known again by a relaunch.
     if step is :cut {
       feed.cut_at_end("feed.csv")
       thrown_out = if given.sum() == given[source] { given[source] } else { 0 }
@@ -218,8 +221,8 @@ test "no line is given twice or lost, however the feed is copied, and an r outla
   }
 
   write(source_lines(source).join(""))
-  var next_run = Feed.new(feed.cut)
-  expect next_run.poll("feed.csv", 0s).earlier >= thrown_out
+  var relaunched = Feed.new(feed.cut)
+  expect relaunched.poll("feed.csv", 0s).earlier >= thrown_out
 }
 
 test "a long copy is all repeats, even with other line ends, a new header or a garbled line" {

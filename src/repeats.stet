@@ -8,10 +8,11 @@ pub type Repeats { readings: Hashes = Hashes {}, damaged: Hashes = Hashes {} }
 
 pub fn Repeats.new() -> Repeats { Repeats {} }
 
-// The feed has started again, and has had no new reading since.
-pub fn Repeats.is_watching(self) -> Bool { @readings.old_blocks > 0 or @damaged.old_blocks > 0 }
+// The feed has been replaced, and has had no new reading since.
+pub fn Repeats.may_be_copy(self) -> Bool { @readings.old_blocks > 0 or @damaged.old_blocks > 0 }
 
-pub fn Repeats.start_again(edit self) {
+// Call this when the feed has been replaced. Every line so far then counts as old.
+pub fn Repeats.expect_copy(edit self) {
   @readings.make_old()
   @damaged.make_old()
 }
@@ -34,7 +35,7 @@ type Hashes {
   // blocks.
   blocks: List<Frozen<List<u64>>> = [],
   latest: List<u64> = [],
-  // How many blocks were read before the feed started again, until it has a new reading.
+  // How many blocks were read before the feed was replaced, until it has a new reading.
   old_blocks: Size = 0,
   // A copy keeps its lines in order, so the search begins at the block that had the last one.
   found_in: Size = 0,
