@@ -287,5 +287,5 @@ against the rules on order, priority and replacement, but not against its profil
 | track, profile, features | The frame's movement, the descent, and its layers |
 | allocation, schedule, cast | The bottles, and the rules of the ascent |
 | saver, archive, sheet | What's saved |
-| app, view, keys, plot, tables, countdown, look | The screen |
+| app, view, space_timing, plot, tables, countdown, look | The screen |
 | main, watch, practice, ship | The two commands, and the simulated ship |

@@ -9,16 +9,11 @@ import ./plan
 import ./profile { Depth, Profile, keeps_readings }
 import ./reading { Line, Reading }
 import ./schedule { Addition, Bottle, Outcome, Refusal, Schedule, Stop }
+import ./space_timing { Press }
 import ./track { is_trusted }
 
 // After this long with no new reading, nobody knows where the frame is.
 const max_silence = 3s
-
-// A Space that follows another sooner than this may be a key that bounced or is held down.
-const min_space_gap = 1s
-
-// If a Space may have waited longer than this, nobody knows where the frame was when it came.
-const max_space_wait = 1s
 
 // What can't be undone is asked about first.
 pub type Question =
@@ -60,10 +55,6 @@ pub type App {
   // What has been typed at a question that asks for a depth.
   pub typed_depth: Text = "",
   pub readonly refused: Refused? = none,
-  // A key that comes now may have waited this long, while the screen stood still.
-  pub key_delay: Duration = 0s,
-  // It may be this much older than the latest readings, since the feed is read before it's used.
-  pub key_wait: Duration = 0s,
   // When the latest Space came, whether or not it counted.
   pub readonly space_at: Duration? = none,
   pub readonly is_space_ignored: Bool = false,
@@ -198,24 +189,25 @@ fn App.offer_to_replace(edit self, failed: Stop) {
 }
 
 // Every Space comes here, even when there's no bottle to close, since the next may be its bounce.
-pub fn App.press_space(edit self, now: Duration) {
-  claim @space_at == now
-  claim @is_space_ignored == (old @space_at is some(previous) and now - @key_delay - previous < 1s)
+pub fn App.press_space(edit self, press: Press) {
+  claim @space_at == press.used_at
+  claim @is_space_ignored
+    == (old @space_at is some(previous) and press.used_at - press.stood_still_for - previous < 1s)
 
   // A bottle that's ready is recorded at once. Otherwise the operator is asked, and the reading
   // that's offered is the latest, unless that's old, may be a glitch, or may be from long after.
   claim if @is_space_ignored or old @question is not none or not has_next_stop(old @cast) {
     @cast.ascent == old @cast.ascent and @question == old @question
-  } else if @key_wait > 1s {
+  } else if press.max_age > 1s {
     @cast.ascent == old @cast.ascent and @question is some(:close_unsettled(none))
-  } else if @is_live(now) and is_settled(old @cast) {
+  } else if @is_live(press.used_at) and is_settled(old @cast) {
     @cast.track.history.last() is some(latest)
       and recorded(@cast) == recorded(old @cast) + [Outcome.settled(latest)]
   } else {
     @cast.ascent == old @cast.ascent
       and @question is some(:close_unsettled(sample))
       and sample
-        == if @is_live(now)
+        == if @is_live(press.used_at)
             and is_trusted(@cast.track.history)
             and @cast.believed == @cast.track.history.last() {
               @cast.track.history.last()
@@ -224,11 +216,11 @@ pub fn App.press_space(edit self, now: Duration) {
             }
   }
 
-  @is_space_ignored = @space_at is some(previous) and now - @key_delay - previous < min_space_gap
-  @space_at = now
+  @is_space_ignored = press.may_be_bounce(@space_at)
+  @space_at = press.used_at
   if @is_space_ignored or @question is not none or @cast.ascent?.next() is none { return }
 
-  is_current = @is_live(now) and @key_wait <= max_space_wait
+  is_current = @is_live(press.used_at) and not press.may_be_stale()
   if @cast.close_if_ready(is_current) { return @move_on() }
   @question = :close_unsettled(if is_current { @cast.sample() } else { none })
 }

@@ -13,11 +13,11 @@ import ./app { App }
 import ./archive { Folder, Progress }
 import ./cast { Cast }
 import ./feed { Cut }
-import ./keys { KeyTimer, Keys, TimedScreen }
 import ./plan { Plan }
 import ./practice { Practice }
 import ./saver { Ledger, Saves }
 import ./sheet
+import ./space_timing { KeyboardTimer, SpaceTiming, TimedScreen }
 import ./watch { Watch }
 
 // Nothing else writes to the folder, or says that a record has been saved.
@@ -182,7 +182,7 @@ fn run_practice(options: PracticeOptions) -> ui.Ending {
 }
 
 fn run(command: Command) -> ui.Ending {
-  with Keys = KeyTimer.new(Clock.monotonic()) {
+  with SpaceTiming = KeyboardTimer.new(Clock.monotonic()) {
     match command {
       :watch(plan_file, feed, folder) => run_watch(plan_file.path(), feed.path(), folder.path())
       :practice(options) => run_practice(options)

@@ -3,7 +3,6 @@ import extra/term_ui as ui
 import ./app { App }
 import ./cast { keeps_ascent }
 import ./feed { Batch }
-import ./keys
 import ./profile { Depth }
 import ./reading { Line }
 import ./ship { Ship }
@@ -21,7 +20,6 @@ pub fn Practice.new(take app: App, seed: Int) -> Practice { Practice { app, ship
 
 pub fn Practice.show(edit self) {
   if ui.every("scan", ship.scan_interval) { @scan(ui.elapsed()) }
-  keys.time(edit @app)
   view.show(edit @app, "practice ×{@pace}")
   if ui.is_pressed(:char('+'), help: "faster") { @pace = min(@pace * 2, max_pace) }
   if ui.is_pressed(:char('-'), help: "slower") { @pace = max(@pace / 2, 1) }

@@ -1,5 +1,6 @@
 import ./cast { Call, Cast }
 import ./plan
+import ./space_timing { Press }
 
 test "an operator who follows the calls fills every bottle but the reserve within its band" {
   var practice = Practice.new(App.new(Cast.new(plan.example)), each(1, 2))
@@ -11,7 +12,9 @@ test "an operator who follows the calls fills every bottle but the reserve withi
 
   for second in 0..400 {
     practice.scan(1s * second)
-    if practice.app.cast.call(true) == Call.ready { practice.app.press_space(1s * second) }
+    if practice.app.cast.call(true) == Call.ready {
+      practice.app.press_space(Press { used_at: 1s * second })
+    }
   }
 
   ascent = practice.app.schedule()

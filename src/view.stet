@@ -9,6 +9,7 @@ import ./plot
 import ./profile { Depth }
 import ./reading { Dbar, Sensor }
 import ./schedule { Schedule }
+import ./space_timing
 import ./tables
 
 const side_columns = 37
@@ -51,15 +52,27 @@ pub fn show(edit app: App, source: Str) {
   if app.cast.ascent is some(ascent) { sample_line(ascent, app.selected) }
   if app.refused is some(refused) { refusal_line(refused, app.cast.profile.depth()) }
   status_line(app)
-  keys(edit app, now)
+  handle_space(edit app, now)
+  handle_shortcuts(edit app)
   ui.key_help()
   space_notice(app, now)
-  if app.question is some(question) { ask(edit app, question, now) }
+  if app.question is some(question) { ask(edit app, question) }
 }
 
-fn keys(edit app: App, now: Duration) {
+// This gets every Space, even during a question. If one went unseen, its bounce would count.
+fn handle_space(edit app: App, now: Duration) {
+  ui.intercept_keys(event => {
+    if event is not :key(:char(' '), :plain) { return false }
+    app.press_space(space_timing.time_press(now))
+    true
+  })
+}
+
+fn handle_shortcuts(edit app: App) {
   has_stop = app.cast.ascent?.next() is not none
-  if ui.is_pressed(:char(' '), help: if has_stop { "closed" } else { "" }) { app.press_space(now) }
+
+  // This only lists Space in the help, since `handle_space` takes it first.
+  _ = ui.is_pressed(:char(' '), help: if has_stop { "closed" } else { "" })
   if has_stop and ui.is_pressed(:char('s'), help: "skip") { app.ask_to_skip() }
   if app.cast.ascent is none {
     if ui.is_pressed(:char('u'), help: "go up") { app.ask_to_ascend() }
@@ -166,7 +179,7 @@ fn sample_line(ascent: Schedule, selected: Size) {
   ui.label(line, style: look.stop(ascent, index))
 }
 
-fn ask(edit app: App, question: Question, now: Duration) {
+fn ask(edit app: App, question: Question) {
   schedule = app.schedule()
   (bottle, deepest) = (schedule.next()?.bottle else 0, app.cast.profile.depth() else 0)
   (title, detail): (Text, Text) = match question {
@@ -189,10 +202,10 @@ fn ask(edit app: App, question: Question, now: Duration) {
       "Replace it with bottle {schedule.stops.size + 1}?",
       "Bottle {failed.bottle} misfired. This adds a stop at {failed.depth} dbar, with its request.",
     )
-    :add_stop => return ask_for_depth(edit app, "Add a stop", "At what depth", "add", now)
+    :add_stop => return ask_for_depth(edit app, "Add a stop", "At what depth", "add")
     :move_stop => {
       heading = "Move bottle {bottle} from {schedule.next()?.depth else 0} dbar"
-      return ask_for_depth(edit app, heading, "To what depth", "move", now)
+      return ask_for_depth(edit app, heading, "To what depth", "move")
     }
   }
 
@@ -200,19 +213,11 @@ fn ask(edit app: App, question: Question, now: Duration) {
     ui.text(detail)
     if ui.is_pressed(:char('y'), help: "yes") { app.answer(true) }
     if ui.is_pressed(:char('n'), help: "no") or ui.is_pressed(:escape) { app.answer(false) }
-    if ui.is_pressed(:char(' ')) { app.press_space(now) }
     ui.key_help()
   })
 }
 
-fn ask_for_depth(edit app: App, title: Str, prompt: Str, verb: Str, now: Duration) {
-  // The input would take Space, and the next one could then be the same press.
-  ui.intercept_keys(event => {
-    if event is not :key(:char(' '), :plain) { return false }
-    app.press_space(now)
-    true
-  })
-
+fn ask_for_depth(edit app: App, title: Str, prompt: Str, verb: Str) {
   ui.dialog("depth", title, gap: 1, () => {
     ui.text("{prompt}, in whole dbar?")
     if ui.text_input("depth", edit app.typed_depth) { app.answer(true) }

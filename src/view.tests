@@ -57,7 +57,7 @@ test "the notice of a resumed ascent doesn't hide the reason why readings aren't
   expect desk.move_through([48, 48]).contains("Resumed")
 }
 
-type Step = key(u8) | move(reading.Pressure) | resize(u8, u8)
+type Step = key(u8) | space | move(reading.Pressure) | resize(u8, u8)
 
 test "no keys, readings or window size break the screen" (is_ascending: Bool, steps: List<Step>) {
   var desk = if is_ascending { ascending() } else { lowered_to(0) }
@@ -68,6 +68,7 @@ test "no keys, readings or window size break the screen" (is_ascending: Bool, st
         events = desk.session.active_events()
         desk.session.send_event(events[choice % events.size])
       }
+      :space => _ = desk.press(" ")
       :move(pressure) => _ = desk.move_through([pressure, pressure])
       :resize(columns, rows) => desk.session.resize((columns, rows / 4))
     }

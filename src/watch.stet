@@ -5,7 +5,6 @@ import ./app { App }
 import ./archive { Bookmark, Progress }
 import ./cast { is_record_of, keeps_ascent }
 import ./feed { Cut, Feed }
-import ./keys
 import ./saver { Saves }
 import ./view
 
@@ -53,7 +52,6 @@ pub fn Watch.show(edit self, feed_path: Path) {
   }
 
   @app.save_status = Saves.status()
-  keys.time(edit @app)
   restart = @app.cast.restart
   view.show(edit @app, "live")
   if @app.cast.restart != restart { @feed.cut_at_end(feed_path) }

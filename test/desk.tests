@@ -5,15 +5,19 @@ import /src/cast { Call, Cast }
 import /src/feed { Batch }
 import /src/plan
 import /src/reading { Dbar, Pressure, Quantity, Reading, Seconds }
+import /src/space_timing { KeyboardTimer, SpaceTiming }
 import /src/view
 
 // An operator at the screen, with a feed that brings one reading each second.
 pub data Desk { app: App, session: ui.Session = ui.Session.new((80, 24)), now: Duration = 0s }
 
+// The timer is new each time, so no key has waited.
 pub fn Desk.screen(edit self) -> Text {
-  @session
-    .render((edit provider) => with ui.View = edit provider { view.show(edit @app, "live") })
-    .text()
+  with SpaceTiming = KeyboardTimer.new(Clock.monotonic()) {
+    @session
+      .render((edit provider) => with ui.View = edit provider { view.show(edit @app, "live") })
+      .text()
+  }
 }
 
 pub fn Desk.press(edit self, keys: Str) -> Text {
