@@ -284,7 +284,7 @@ against the rules on order, priority and replacement, but not against its profil
 | In src/ | What it holds |
 |-|-|
 | reading, feed, repeats, plan | The inputs |
-| track, profile, features | The frame's movement, the descent, and its layers |
+| track, profile, water, features | The frame's movement, the descent, and its layers |
 | allocation, schedule, cast | The bottles, and the rules of the ascent |
 | saver, archive, sheet | What's saved |
 | app, view, space_timing, plot, tables, countdown, look | The screen |

@@ -1,6 +1,7 @@
 // The things that a scientist can ask to have sampled, and how each is found in a profile.
 import ./profile { Depth, Point, Profile }
 import ./reading { Sensor }
+import ./water { Water, is_near_gap, median, reach }
 
 // `oxygen_min` is written `oxygen-min` in a plan.
 pub table Layer   | shape: Shape {
@@ -36,16 +37,8 @@ const mixed_layer_step = 2000
 // With no temperature from there to here, the profile has missed the mixed layer.
 const deepest_reference: Depth = 20
 
-// Smoothing and gradients use this many points on each side.
-const reach = 2
-
 // A gradient is a layer if it would change the water by the sensor's contrast in this many dbar.
 const cline_thickness = 10
-
-// The roll can make a step between readings three times as wide as the mean of the five beside
-// it.
-const max_unevenness = 3
-const usual_steps = 5
 
 // Returns none if the profile doesn't show the feature, or doesn't reach it yet.
 pub fn locate(feature: Feature, profile: Profile) -> Depth? {
@@ -119,8 +112,10 @@ fn locate_shape(shape: Shape, take points: List<Point>) -> Depth? {
 
     depth = water.means[at].depth
     if depth < surface_depth { continue }
-    scores.push(Point { depth, value: water.sure_score(shape, at) })
-    lowest = min(lowest, score(shape, water.means, at))
+    smoothed = score(shape, water.means, at)
+    value = water.weakest_showing(at, smoothed, stage => score_allowing_for_gaps(shape, stage, at))
+    scores.push(Point { depth, value })
+    lowest = min(lowest, smoothed)
   }
 
   best = try scores.map(point => point.value).max()
@@ -137,73 +132,24 @@ fn mixed_layer_base(temperatures: Water) -> Depth? {
     any point in temperatures.measured { point.depth == depth }
   }
 
-  Water { measured, medians, means } = temperatures
+  Water { measured, means, .. } = temperatures
   start = try measured.find_where(point => point.depth >= mixed_layer_reference)
   if measured[start].depth > deepest_reference { return none }
 
-  reference = if is_patchy(measured, start) {
+  reference = if temperatures.is_near_missing_decibar(start) {
     median(measured.filter(point => point.depth <= deepest_reference), start)
   } else {
     means[start].value
   }
 
   for at in start..measured.size {
-    var change = (means[at].value - reference).abs()
-    if is_patchy(measured, at) {
-      for point in [medians[at], measured[at]] {
-        change = min(change, (point.value - reference).abs())
-      }
-    }
-
+    smoothed = (means[at].value - reference).abs()
+    change =
+      temperatures.weakest_showing(at, smoothed, stage => (stage[at].value - reference).abs())
     if change > mixed_layer_step { return measured[at].depth }
   }
 
   none
-}
-
-// One sensor's values at each stage of smoothing. The median removes a spike, such as a jellyfish
-// in the pump, and then the mean evens out noise.
-type Water { measured: List<Point>, medians: List<Point>, means: List<Point> }
-  claim @medians.size == @measured.size and @means.size == @measured.size
-  claim every i, point in @means { point.depth == @measured[i].depth }
-
-fn Water.new(take measured: List<Point>) -> Water {
-  claim result.measured == measured
-
-  medians =
-    List.filled_by(measured.size, at => Point { ..measured[at], value: median(measured, at) })
-  means = List.filled_by(medians.size, at => {
-    window = around(medians, at)
-    Point { ..medians[at], value: window.sum(point => point.value) / window.size }
-  })
-
-  Water { measured, medians, means }
-}
-
-fn median(points: [Point], at: Int) -> Int {
-  values = around(points, at).map(point => point.value).sorted()
-  values[values.size / 2]
-}
-
-// The window keeps its size at each end, so that a spike there is removed too.
-fn around(points: [Point], at: Int) -> [Point] {
-  size = min(2 * reach + 1, points.size)
-  start = (at - reach).clamp(0, points.size - size)
-  points[start..start + size]
-}
-
-// A decibar is missing within reach of the median, the mean and the gradient together. Smoothing
-// may then have brought values from far away.
-fn is_patchy(points: [Point], at: Int) -> Bool {
-  (first, last) = (max(at - 3 * reach, 0), min(at + 3 * reach, points.size - 1))
-  points[last].depth - points[first].depth > last - first
-}
-
-// Where the water is patchy, a depth scores no more than the values that were measured there.
-fn Water.sure_score(self, shape: Shape, at: Int) -> Int {
-  smoothed = score(shape, @means, at)
-  if not is_patchy(@measured, at) { return smoothed }
-  min(smoothed, min(own_score(shape, @medians, at), own_score(shape, @measured, at)))
 }
 
 // The layer is where this is highest.
@@ -217,7 +163,7 @@ fn score(shape: Shape, points: [Point], at: Int) -> Int {
 
 // A change across a gap may be anywhere in it, and a median can bring it to this side. So near one,
 // a gradient is only as steep as its gentlest step.
-fn own_score(shape: Shape, points: [Point], at: Int) -> Int {
+fn score_allowing_for_gaps(shape: Shape, points: [Point], at: Int) -> Int {
   if shape is not :steepest(_) or not is_near_gap(points, at) { return score(shape, points, at) }
 
   var gentlest = Int.max_value()
@@ -226,25 +172,6 @@ fn own_score(shape: Shape, points: [Point], at: Int) -> Int {
   }
 
   gentlest
-}
-
-// A gap is a step between readings that's far wider than is usual just above it, or just below.
-fn is_near_gap(points: [Point], at: Int) -> Bool {
-  for upper in max(at - 2 * reach, 0)..min(at + 2 * reach, points.size - 1) {
-    width = points[upper + 1].depth - points[upper].depth
-    if width <= max_unevenness { continue }  // No step is under 1 dbar.
-
-    above = points[..upper + 1].last_items(usual_steps + 1)
-    below = points[upper + 1..].first_items(usual_steps + 1)
-    if is_far_wider(width, above) or is_far_wider(width, below) { return true }
-  }
-
-  false
-}
-
-fn is_far_wider(width: Int, than: [Point]) -> Bool {
-  steps = than.size - 1
-  width * steps > max_unevenness * (than[steps].depth - than[0].depth)
 }
 
 // How much the value would change in `cline_thickness`, at this gradient.
