@@ -26,19 +26,26 @@ pub Lost is Shown {
 }
 
 // All that `save` writes.
-const saved_names: List<Text> = ["cast.json", "bottles.csv", "restart.json"]
+table SavedFile | file_name: Str {
+  record        | "cast.json"
+  sheet         | "bottles.csv"
+  bookmark      | "restart.json"
+}
+
+fn SavedFile.path_in(self, folder: Path) -> Path { "{folder}/{@file_name}" }
 
 // Returns the saved name that the feed has, wherever it is, or that it's a link to in this folder.
 pub fn name_clash(folder: Path, feed_path: Path) -> Text? {
-  saved_names.first_where(name => feed_path.name()?.bytes == name.bytes)
-    else linked_name(folder, feed_path)
+  clash = SavedFile.all.first_where(file => feed_path.name()?.bytes == file.file_name.bytes)
+    else linked_file(folder, feed_path)
+  Text((try clash).file_name)
 }
 
 // A feed that can't be reached mustn't stop a cast from being resumed. The screen reports it.
-fn linked_name(folder: Path, feed_path: Path) -> Text? {
+fn linked_file(folder: Path, feed_path: Path) -> SavedFile? {
   tasks.limit_waits(feed.max_read_time, () => cores.without_blocking(() => {
-    for name in saved_names {
-      if io.is_same_file(feed_path, "{folder}/{name}") { return some(copy name) }
+    for file in SavedFile.all {
+      if io.is_same_file(feed_path, file.path_in(folder)) { return some(file) }
     }
 
     none
@@ -61,7 +68,10 @@ pub fn load(folder: Path) -> Cast? {
     }
   }
 
-  saved = io.read("{folder}/cast.json") catch io.Error { reason: :missing, .. } { return none }
+  saved = io.read(SavedFile.record.path_in(folder)) catch io.Error { reason: :missing, .. } {
+    return none
+  }
+
   Cast.resume(json.decode_saved<Record>(saved))
 }
 
@@ -75,7 +85,10 @@ pub fn load_bookmark(folder: Path) -> Bookmark? {
     }
   }
 
-  saved = io.read("{folder}/restart.json") catch io.Error { reason: :missing, .. } { return none }
+  saved = io.read(SavedFile.bookmark.path_in(folder)) catch io.Error { reason: :missing, .. } {
+    return none
+  }
+
   json.decode_saved<Bookmark>(saved)
 }
 
@@ -127,12 +140,12 @@ pub fn save(folder: Folder, progress: Progress) {
 
   folder.must_be(opened)
   match progress {
-    :descent(bookmark) => opened.save("restart.json", json.encode(bookmark))
+    :descent(bookmark) => opened.save(SavedFile.bookmark.file_name, json.encode(bookmark))
 
     // The sheet comes second, since it can be made again from the record.
     :ascent(record) => {
-      opened.save("cast.json", json.encode(record))
-      opened.save("bottles.csv", sheet.write(record.ascent))
+      opened.save(SavedFile.record.file_name, json.encode(record))
+      opened.save(SavedFile.sheet.file_name, sheet.write(record.ascent))
     }
   }
 }

@@ -21,7 +21,7 @@ pub shared port Saves = Ledger {
   give_up,
   is_idle,
   has_saved,
-  has_saved_any,
+  has_intact_save,
   status,
 }
 
@@ -29,7 +29,7 @@ pub type Ledger {
   // What to save next. It makes all that was asked for before it needless, so it takes its place.
   waiting: Progress? = none,
   is_writing: Bool = false,
-  // What this run last saved, until another save begins or the folder is lost. Even a save that
+  // What was last saved, until another save begins or the folder is lost. Even a save that
   // fails may overwrite it.
   saved: Progress? = none,
   // Why the latest save or check failed.
@@ -81,7 +81,8 @@ fn Ledger.has_saved(self, progress: Progress) -> Bool {
   @saved == progress
 }
 
-fn Ledger.has_saved_any(self) -> Bool { @saved is not none }
+// The latest save succeeded, and the folder hasn't been found to be gone since.
+fn Ledger.has_intact_save(self) -> Bool { @saved is not none }
 
 pub fn Ledger.status(self) -> SaveStatus {
   if @problem is some(problem) { :failed(problem) } else if @is_idle() { :saved } else { :saving }
@@ -100,7 +101,7 @@ pub fn keep_saving(folder: Folder) {
         // Under the limits in package.stet, the rename that ends a save still blocks the core.
         cores.without_blocking(() => archive.save(folder, progress))
         Saves.succeed(progress)
-      } else if Saves.has_saved_any() {
+      } else if Saves.has_intact_save() {
         cores.without_blocking(() => archive.check(folder))
       }
     } catch e {
@@ -118,7 +119,7 @@ pub fn finish(progress: Progress) {
   claim if succeeds { Saves.has_saved(progress) returned true }
 
   Saves.ask(progress)
-  wait_for_disk(limit => changed.wait_until(limit, () => Saves.is_idle()))
+  _ = wait_for_disk(limit => changed.wait_until(limit, () => Saves.is_idle()))
   if Saves.has_saved(progress) { return }
   fail Unsaved { reason: if Saves.status() is :failed(problem) { problem } else { no_answer } }
 }
@@ -127,24 +128,22 @@ pub fn finish(progress: Progress) {
 pub fn confirm(folder: Folder) {
   claim if succeeds { archive.check(folder) returned _ }
 
-  var problem: Text? = no_answer
-  wait_for_disk(limit => {
-    tasks.limit_waits(limit, () => cores.without_blocking(() => archive.check(folder))) catch e {
-      if e is cores.Interrupted(_) { return false }
-      problem = "{e}"
-      return true
-    }
-
-    problem = none
-    true
-  })
-
-  if problem is some(reason) { fail Unsaved { reason } }
+  if not wait_for_disk(limit => check_within(limit, folder)) { fail Unsaved { reason: no_answer } }
 }
 
-// `has_answered` waits for up to the time that it's given.
-fn wait_for_disk(has_answered: fn(Duration) -> Bool) {
-  if has_answered(1s) { return }
+// Returns false if the disk doesn't answer in time, and fails if its answer is bad.
+fn check_within(limit: Duration, folder: Folder) -> Bool {
+  tasks.limit_waits(limit, () => cores.without_blocking(() => archive.check(folder))) catch e {
+    if e is cores.Interrupted(_) { return false }
+    fail Unsaved { reason: "{e}" }
+  }
+
+  true
+}
+
+// `has_answered` waits for up to the time that it's given. Returns false if it never does answer.
+fn wait_for_disk<E>(has_answered: fn(Duration) -> Bool fails E) -> Bool {
+  if has_answered(1s) { return true }
   Log.line("sampler: waiting up to {time_to_finish} for the folder's disk")
-  _ = has_answered(time_to_finish)
+  has_answered(time_to_finish)
 }
