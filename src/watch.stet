@@ -14,13 +14,27 @@ const save_retry_interval = 1s
 // This is longer than a read may take, or reads that hang would leave no time for the keys.
 const hung_poll_interval = 2s
 
-pub type Watch { pub readonly app: App, feed: Feed, no_poll_until: Duration = 0s }
+pub type Watch {
+  pub readonly app: App,
+  feed: Feed,
+  no_poll_until: Duration = 0s,
+  // What `progress` was when it was last looked at. It's shared, since the screen copies its state
+  // for every event.
+  noted: Frozen<Progress?> = Frozen.of(none),
+}
   claim every method { keeps_ascent(old @app.cast, @app.cast) }
+  claim if @noted.value is some(:ascent(record)) {
+    record.plan == @app.cast.plan
+      and record.profile == @app.cast.profile
+      and @app.cast.ascent is not none
+  }
 
 pub fn Watch.new(take app: App, take cut: Cut = Cut {}) -> Watch {
   claim identical(result.app, app) and result.feed.cut == cut
 
-  Watch { app, feed: Feed.new(cut) }
+  var watch = Watch { app, feed: Feed.new(cut) }
+  watch.noted = Frozen.of(watch.progress())
+  watch
 }
 
 // What the folder should have. That's nothing until the operator has confirmed `r` or `u`.
@@ -37,6 +51,22 @@ pub fn Watch.progress(self) -> Progress? {
   :descent(Bookmark { restart: try @app.cast.restart, cut: @feed.cut })
 }
 
+// Returns true if the progress has changed since it was last noted.
+fn Watch.note_progress(edit self) -> Bool {
+  claim @noted.value == @progress() and result == (@noted.value != old @noted.value)
+
+  // This runs for every frame, so it leaves out a record's profile, which is large and can't
+  // change.
+  has_changed = if @noted.value is some(:ascent(record)) {
+    record.ascent != @app.cast.ascent
+  } else {
+    @noted.value != @progress()
+  }
+
+  if has_changed { @noted = Frozen.of(@progress()) }
+  has_changed
+}
+
 pub fn Watch.show(edit self, feed_path: Path) {
   // The screen stands still during any call on a file, and only these have a time limit.
   claim never uses files except [Feed.poll, Feed.cut_at_end]
@@ -47,8 +77,8 @@ pub fn Watch.show(edit self, feed_path: Path) {
   if ui.every("poll", poll_interval) { @read_feed(feed_path, ui.elapsed()) }
 
   // This comes before the view, so that nothing is drawn as saved before it is.
-  if ui.has_changed("progress", @version()) or ui.every("retry", save_retry_interval) {
-    if @progress() is some(progress) { Saves.ask(progress) }
+  if @note_progress() or ui.every("retry", save_retry_interval) {
+    if @noted.value is some(progress) { Saves.ask(progress) }
   }
 
   @app.save_status = Saves.status()
@@ -81,13 +111,4 @@ fn Watch.read_feed(edit self, path: Path, now: Duration) {
 
   @app.feed_problem = none
   @app.receive(batch)
-}
-
-// Changes whenever `progress` does, and is far cheaper to work out.
-fn Watch.version(self) -> Text {
-  if @app.cast.ascent is some(ascent) {
-    return "{ascent.stops}, {ascent.outcomes.size} outcomes, {ascent.misfired.size} misfires"
-  }
-
-  "{@app.cast.restart?.count else 0} restarts, open: {@feed.cut.is_open}"
 }
