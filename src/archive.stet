@@ -8,7 +8,7 @@ import ./cast { Cast, Record, Restart, is_record_of }
 import ./feed { Cut }
 import ./sheet
 
-// All that's needed to rebuild a profile that was started again.
+// All that's needed to rebuild a profile that was restarted.
 pub data Bookmark { restart: Restart, cut: Cut }
 
 pub Bookmark is Json { is_saved = true }
@@ -75,7 +75,7 @@ pub fn load(folder: Path) -> Cast? {
   Cast.resume(json.decode_saved<Record>(saved))
 }
 
-// Returns none if the profile has never been started again in this folder.
+// Returns none if the profile has never been restarted in this folder.
 pub fn load_bookmark(folder: Path) -> Bookmark? {
   // One that can't be read is never passed over, which would bring a false start back.
   claim if succeeds and result is none { io.read failed io.Error { reason: :missing, .. } }

@@ -19,7 +19,7 @@ pub type Call =
   | settling(Seconds)  // It has to stay in the band for this much longer.
   | ready
 
-// The latest of the times that the operator has started the profile again.
+// The latest of the operator's restarts of the profile, with `r`. Nothing else is called a restart.
 // `believed` is kept since it depended on the profile that was thrown out, so the feed alone can't
 // give it again.
 pub data Restart { count: Size, believed: Reading? }
@@ -108,7 +108,7 @@ pub spec fn is_settled(cast: Cast) -> Bool {
     and has_stayed(cast.track.history, band_at(cast.plan, stop.depth), cast.plan.settling_time)
 }
 
-// `restart` is from an earlier run of the program.
+// `restart` is from before a relaunch.
 pub fn Cast.new(take plan: Plan, restart: Restart? = none) -> Cast {
   claim result.plan == plan and result.profile.bins.is_empty() and result.ascent is none
   claim result.track.history.size == 0 and result.believed is none and result.restart == restart
@@ -174,7 +174,7 @@ pub fn Cast.add(edit self, reading: Reading) {
   if @ascent is none and latest is some(previous) { @profile.add(reading, previous.pressure) }
 }
 
-// A reading from before the profile was started again only says where the frame has been.
+// A reading from before the profile was restarted only says where the frame has been.
 pub fn Cast.pass_over(edit self, reading: Reading) {
   claim @track.history == old @track.history + [reading] and @ascent == old @ascent
   claim @believed == @restart?.believed
@@ -187,7 +187,7 @@ pub fn Cast.pass_over(edit self, reading: Reading) {
 // all the water above it. This measures from the profile's end if that's deeper, so that a glitch
 // toward the surface can't put the real frame out of reach.
 pub fn Cast.is_within_reach(self, reading: Reading) -> Bool {
-  // That's 1 dbar and 5 dbar a second. A clock that has started again says nothing about it.
+  // That's 1 dbar and 5 dbar a second. A clock that has gone back says nothing about it.
   claim result
     == if @believed is some(known) and reading.time > known.time {
       reading.pressure.units - max(known.pressure.units, @profile.deepest.units)

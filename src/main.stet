@@ -21,7 +21,7 @@ import ./space_timing { KeyboardTimer, SpaceTiming, TimedScreen }
 import ./watch { Watch }
 
 // Nothing else writes to the folder, or says that a record has been saved.
-claim never uses files except [files.read, reserve, archive.save]
+claim never uses files except [files.read, lock_folder, archive.save]
 claim never uses archive.save except [saver.keep_saving]
 claim never uses Saves.succeed except [saver.keep_saving]
 
@@ -64,7 +64,7 @@ fn load_plan(path: Path) -> Plan {
 }
 
 // Two copies of the program would overwrite each other's records.
-fn reserve(path: Path) -> (Folder, io.Lock) {
+fn lock_folder(path: Path) -> (Folder, io.Lock) {
   {
     io.make_folders(path)
     opened = io.Folder.open_to_edit(path)
@@ -81,21 +81,21 @@ fn reserve(path: Path) -> (Folder, io.Lock) {
 
 fn run_watch(plan_path: Path, feed_path: Path, folder: Path) -> ui.Ending {
   // Nothing is written unless the feed is safe from it.
-  claim before reserve(_) { archive.name_clash(folder, feed_path) returned none }
+  claim before lock_folder(_) { archive.name_clash(folder, feed_path) returned none }
 
-  claim before open_cast(_, _) { reserve returned _ }
+  claim before open_cast(_, _) { lock_folder returned _ }
   claim if succeeds { show_and_save returned _ }
 
   if archive.name_clash(folder, feed_path) is some(name) {
     fail Failure { message: "can't use the feed: the program saves a file of its own as {name}" }
   }
 
-  (reserved, _lock) = reserve(folder)
+  (locked, _lock) = lock_folder(folder)
   var state = open_cast(plan_path, folder)
   with Saves = Ledger.new() {
     tasks.cancel_when(
-      () => show_and_save(edit state, feed_path, reserved),
-      () => saver.keep_saving(reserved),
+      () => show_and_save(edit state, feed_path, locked),
+      () => saver.keep_saving(locked),
     )
   }
 }

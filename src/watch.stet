@@ -71,7 +71,7 @@ pub fn Watch.show(edit self, feed_path: Path) {
   // The screen stands still during any call on a file, and only these have a time limit.
   claim never uses files except [Feed.poll, Feed.cut_at_end]
 
-  // The feed is cut whenever the operator starts the profile again, and only then.
+  // The feed is cut whenever the operator restarts the profile, and only then.
   claim (Feed.cut_at_end called) == (@app.cast.restart != old @app.cast.restart)
 
   if ui.every("poll", poll_interval) { @read_feed(feed_path, ui.elapsed()) }
