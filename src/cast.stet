@@ -73,7 +73,7 @@ pub spec fn keeps_ascent(before: Cast, after: Cast) -> Bool {
 pub spec fn places_safely(before: Cast, after: Cast) -> Bool {
   if before.ascent is some(earlier) {
     every stop in stops_of(after) {
-      earlier.stops.has(stop) or is_safe_depth(earlier, stop.depth, before.profile.depth() else 0)
+      earlier.stops.has(stop) or is_safe_depth(earlier, stop.depth, before.profile.depth())
     }
   }
 }
@@ -325,7 +325,7 @@ fn record_next(edit ascent: Schedule?, outcome: Outcome) {
 
 // The stop has been added if the rules allow it, and otherwise the ascent is as it was.
 pub spec fn is_added_if_allowed(before: Cast, after: Cast, addition: Addition) -> Bool {
-  if before.ascent is some(earlier) and may_add(earlier, addition, before.profile.depth() else 0) {
+  if before.ascent is some(earlier) and may_add(earlier, addition, before.profile.depth()) {
     after.ascent is some(later) and gains(earlier, later, addition)
   } else {
     after.ascent == before.ascent
@@ -333,24 +333,23 @@ pub spec fn is_added_if_allowed(before: Cast, after: Cast, addition: Addition) -
 }
 
 pub fn Cast.refusal(self, addition: Addition) -> Refusal? {
-  (try @ascent).refusal(addition, @profile.depth() else 0)
+  (try @ascent).refusal(addition, @profile.depth())
 }
 
 // Gives a spare bottle a stop, or fails with the reason why it can't.
 pub fn Cast.add_stop(edit self, addition: Addition) {
   claim is_added_if_allowed(old self, self, addition)
-  claim if old @ascent is some(earlier) {
-    succeeds == may_add(earlier, addition, @profile.depth() else 0)
-  }
+  claim if old @ascent is some(earlier) { succeeds == may_add(earlier, addition, @profile.depth()) }
 
-  if edit @ascent is some(ascent) { ascent.add(addition, @profile.depth() else 0) }
+  // allow(slow-guard): it looks through at most 99 stops, to check that a replaced bottle misfired.
+  if edit @ascent is some(ascent) { ascent.add(addition, @profile.depth()) }
 }
 
 // The next stop has been moved if the depth is safe, and otherwise the ascent is as it was.
 pub spec fn is_moved_if_allowed(before: Cast, after: Cast, depth: Depth) -> Bool {
   if before.ascent is some(earlier)
       and has_next_stop(before)
-      and is_safe_depth(earlier, depth, before.profile.depth() else 0) {
+      and is_safe_depth(earlier, depth, before.profile.depth()) {
     after.ascent is some(later) and moves(earlier, later, depth)
   } else {
     after.ascent == before.ascent
@@ -361,15 +360,16 @@ pub spec fn is_moved_if_allowed(before: Cast, after: Cast, depth: Depth) -> Bool
 pub fn Cast.move_stop(edit self, depth: Depth) {
   claim is_moved_if_allowed(old self, self, depth)
   claim if old @ascent is some(earlier) and has_next_stop(old self) {
-    succeeds == is_safe_depth(earlier, depth, @profile.depth() else 0)
+    succeeds == is_safe_depth(earlier, depth, @profile.depth())
   }
 
   if edit @ascent is some(ascent) and ascent.next() is not none {
-    ascent.move_next(depth, @profile.depth() else 0)
+    ascent.move_next(depth, @profile.depth())
   }
 }
 
 pub fn Cast.mark_misfire(edit self, bottle: Bottle) {
+  // allow(slow-guard): it looks through at most 99 stops, to check that the bottle was closed.
   if edit @ascent is some(ascent) { ascent.mark_misfire(bottle) }
 }
 

@@ -142,15 +142,16 @@ pub spec fn continues(earlier: Schedule, later: Schedule) -> Bool {
     and every at in 0..earlier.outcomes.size { later.stops[at] == earlier.stops[at] }
 }
 
-// It's within the profile, and no sample would be taken back down to it.
-pub spec fn is_safe_depth(schedule: Schedule, depth: Int, deepest: Int) -> Bool {
-  depth <= deepest and every at, outcome in schedule.outcomes {
+// It's within the profile, and no sample would be taken back down to it. `deepest` is how far down
+// the profile goes. An empty one has no such depth, and so no safe one.
+pub spec fn is_safe_depth(schedule: Schedule, depth: Depth, deepest: Depth?) -> Bool {
+  deepest is some(limit) and depth <= limit and every at, outcome in schedule.outcomes {
     outcome is :skipped or depth <= schedule.stops[at].depth
   }
 }
 
 // There's a spare, the depth is safe, and no bottle would be replaced twice.
-pub spec fn may_add(schedule: Schedule, addition: Addition, deepest: Int) -> Bool {
+pub spec fn may_add(schedule: Schedule, addition: Addition, deepest: Depth?) -> Bool {
   schedule.stops.size < schedule.bottles and match addition {
     :extra(depth) => is_safe_depth(schedule, depth, deepest)
     :replacement(failed) => is_safe_depth(schedule, failed.depth, deepest)
@@ -265,8 +266,8 @@ pub fn Schedule.last_closed(self) -> Stop? {
   @stops[try @outcomes.find_last_where(outcome => outcome is not :skipped)]
 }
 
-// Returns none if the stop may be added. `deepest` is how far down the profile goes.
-pub fn Schedule.refusal(self, addition: Addition, deepest: Int) -> Refusal? {
+// Returns none if the stop may be added. `deepest` is the profile's depth, or none if it's empty.
+pub fn Schedule.refusal(self, addition: Addition, deepest: Depth?) -> Refusal? {
   claim (result is none) == may_add(self, addition, deepest)
 
   if addition is :replacement(failed)
@@ -278,16 +279,17 @@ pub fn Schedule.refusal(self, addition: Addition, deepest: Int) -> Refusal? {
   @depth_refusal(addition.depth(), deepest)
 }
 
-fn Schedule.depth_refusal(self, depth: Depth, deepest: Int) -> Refusal? {
+fn Schedule.depth_refusal(self, depth: Depth, deepest: Depth?) -> Refusal? {
   claim (result is none) == is_safe_depth(self, depth, deepest)
 
-  if depth > deepest { return :outside_profile }
+  limit = deepest else return :outside_profile
+  if depth > limit { return :outside_profile }
   if @last_closed() is some(closed) and depth > closed.depth { return :below_closed(closed) }
   none
 }
 
 // Gives the lowest-numbered spare a stop, or fails with the reason why it can't.
-pub fn Schedule.add(edit self, addition: Addition, deepest: Int) {
+pub fn Schedule.add(edit self, addition: Addition, deepest: Depth?) {
   require if addition is :replacement(failed) { @stops.has(failed) and @has_misfired(failed) }
   claim succeeds == may_add(old self, addition, deepest)
   claim if succeeds { gains(old self, self, addition) } else { self == old self }
@@ -312,7 +314,7 @@ fn Addition.depth(self) -> Depth {
 }
 
 // Gives the next stop a new depth, or fails with the reason why it can't.
-pub fn Schedule.move_next(edit self, depth: Depth, deepest: Int) {
+pub fn Schedule.move_next(edit self, depth: Depth, deepest: Depth?) {
   require @outcomes.size < @stops.size
   claim succeeds == is_safe_depth(old self, depth, deepest)
   claim if succeeds { moves(old self, self, depth) } else { self == old self }

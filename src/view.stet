@@ -181,7 +181,8 @@ fn sample_line(ascent: Schedule, selected: Size) {
 
 fn ask(edit app: App, question: Question) {
   schedule = app.schedule()
-  (bottle, deepest) = (schedule.next()?.bottle else 0, app.cast.profile.depth() else 0)
+  bottle = schedule.next()?.bottle else 0
+  deepest = app.cast.profile.depth() else 0  // An empty profile ends at the surface.
   (title, detail): (Text, Text) = match question {
     :restart_profile => (
       "Start the profile again?",
