@@ -111,9 +111,9 @@ pub fn Feed.poll(edit self, path: Path, now: Duration) -> Batch {
   written_after = @date(piece, now)
   (earlier, later) = @take_lines(piece.whole_lines())
   Batch {
+    earlier: earlier.size,
     lines: earlier + later,
     written_after,
-    earlier: earlier.size,
     is_file_replaced: piece.is_file_replaced,
   }
 }
