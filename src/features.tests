@@ -76,13 +76,6 @@ test "a spike isn't a minimum, even at the end of the profile" {
   expect find(:oxygen_min, spiked) == 120
 }
 
-test "a range picks out the second of two minima" {
-  two = profile_of(2, 200, depth => min((depth - 30).abs() * 10, 100 + (depth - 150).abs() * 20))
-  expect find(:salinity_min, two) == 30
-  expect locate(:layer(:salinity_min, Range { from: 100, to: 900 }), two) == 150
-  expect locate(:layer(:salinity_min, Range { from: 300, to: 900 }), two) is none
-}
-
 test "a cline is found at a step, whichever way it goes" {
   sign = each(1, -1)
   stepped = profile_of(2, 200, depth => 2000 + sign * (depth - 80).clamp(-1, 1) * 500)
@@ -288,6 +281,9 @@ test "the water has to vary by a sensor's full contrast" {
   expect (find(layer, profile_at(sensor, levels)) is not none) == (height == 2)
 }
 
+// Missing readings make no false layer. These say what's true of the water, whichever way a layer
+// is looked for.
+
 test "a gap in the descent doesn't move the thermocline" {
   expect find(:thermocline, profile_with_gaps(2, 600, two_slopes, _ => false)) == 70
   expect find(
@@ -317,8 +313,6 @@ test "a gap in the descent doesn't end the mixed layer above it" {
   )
   expect locate(:mixed_layer_base, mixed) == base
 }
-
-// These say what's true of the water, whichever way a layer is looked for.
 
 // For `length` dbar, the water changes by `slope` in each, and one in `spacing` has a value.
 data Stretch { length: Length, slope: Slope, spacing: Spacing }
@@ -455,6 +449,15 @@ test "a sharp step is found, however the roll spaces the lines" {
   expect find(:thermocline, profile_with_gaps(2, 190, sharp_step, depth => not seen.has(depth)))
       is some(step)
     and (step - 50).abs() <= 6
+}
+
+// A request with a range looks at just the water inside it.
+
+test "a range picks out the second of two minima" {
+  two = profile_of(2, 200, depth => min((depth - 30).abs() * 10, 100 + (depth - 150).abs() * 20))
+  expect find(:salinity_min, two) == 30
+  expect locate(:layer(:salinity_min, Range { from: 100, to: 900 }), two) == 150
+  expect locate(:layer(:salinity_min, Range { from: 300, to: 900 }), two) is none
 }
 
 test "a step just above a range isn't found inside it" {

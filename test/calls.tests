@@ -172,7 +172,7 @@ test "ready is taken back if the feed is on a share that hangs" with scenarios {
   })
 }
 
-// A model of what the operator sees on the way up, written from SPEC.md and NOTES.md.
+// A model of what the operator sees on the way up, written from the rules, and not the code.
 
 type Level = Int where 3 <= it <= 13
 type Action = scan(Level) | hold | silence | garbage | close(Reply) | skip(Reply) | go_up

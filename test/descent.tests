@@ -106,7 +106,7 @@ test "r is offered only on the way down" {
   expect has_row(desk.screen(), "r start again") and not desk.press("uy").contains("start again")
 }
 
-test "a soak has no part in the stops once the profile is started again" with scenarios {
+test "a soak has no part in the stops once the profile is restarted" with scenarios {
   play(() => {
     program = start_soaked()
     confirm_restart(program)

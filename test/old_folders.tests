@@ -7,15 +7,15 @@ import ./scene {
   add_readings, depths, launch, saved_record, screen, sheet_rows, shows, shows_all, soak_plan,
 }
 
-// Saved before stops could be added. The plan was `bottles 3`, `80`, `50`, the descent
-// reached 100 dbar, and bottle 1 was closed.
+// Saved before stops could be added. The plan was `bottles 3`, `80`, `50`, the descent reached
+// 100 dbar, and bottle 1 was closed.
 const record_before_spares: [u8] = embed "cast_v1.json"
 
 // Saved before stops could be moved. The plan was `bottles 5`, `reserve 2`, `80`, `50`, `20`, the
 // descent reached 100 dbar, bottle 1 was closed, and a stop was added at 65.
 const record_before_moves: [u8] = embed "cast_before_moves.json"
 
-// Saved before copies were recognised, when the feed had the first two of the lines below.
+// Saved before copies were recognised, when the feed had the first two of its test's lines.
 const bookmark_before_copies: [u8] = embed "restart_before_copies.json"
 
 test "a folder from before stops could be added resumes with its record as it was" with scenarios {

@@ -49,11 +49,11 @@ table Gap | time: Duration {
   leisure | 2500ms
 }
 
-data Press { gap: Gap, is_answered: Bool }
+data Tap { gap: Gap, is_answered: Bool }
 
-type Presses = List<Press> where it.size <= 8
+type Taps = List<Tap> where it.size <= 8
 
-test "only a Space that follows a second without one records or asks anything" (presses: Presses) {
+test "only a Space that follows a second without one records or asks anything" (taps: Taps) {
   var desk = lowered_to(52, "bottles 8\nsettle 2\n50 x8")
   _ = desk.press("uy")
   is_ready = each(true, false)
@@ -61,8 +61,8 @@ test "only a Space that follows a second without one records or asks anything" (
   latest = desk.app.cast.track.latest() else panic("the frame has been seen")
 
   var closed = 0, is_asking = false
-  for at, press in presses {
-    desk.wait(press.gap.time)
+  for at, tap in taps {
+    desk.wait(tap.gap.time)
     desk.app.receive(Batch {
       lines: [
         :reading(Reading { ..latest, time: latest.time + reading.Seconds.units((at + 1) * 1000) }),
@@ -71,12 +71,12 @@ test "only a Space that follows a second without one records or asks anything" (
     })
 
     screen = desk.press(" ")
-    counts = at == 0 or press.gap.time >= 1s
+    counts = at == 0 or tap.gap.time >= 1s
     if counts and is_ready { closed += 1 }
     if counts and not is_ready { is_asking = true }
     expect screen.contains("wasn't ready") == is_asking
 
-    if press.is_answered {
+    if tap.is_answered {
       _ = desk.press("y")
       if replace(edit is_asking, false) { closed += 1 }
     }
