@@ -33,8 +33,8 @@ None.
 ## Other rules
 Readings
 - A run of readings is broken by a gap of over 2 s, a time that doesn't advance, or a jump of more
-  than 1 dbar plus 5 dbar a second. A break sets the settling time back to zero, and the profile takes
-  nothing until the new run is 1 s long.
+  than 1 dbar plus 5 dbar a second. A break resets the countdown, and the profile takes nothing
+  until the new run is 1 s long.
 - Nor does the profile take a reading that the frame can't have sunk to, at that same speed, since the
   last one that was believed. That's measured from the end of the profile, if it's deeper. There's no
   such limit at the start of a feed, or when the instrument's clock has gone back. A false pressure

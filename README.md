@@ -46,10 +46,10 @@ the frame to 30 dbar and holds it there.
     tmp/main watch plans/example.plan tmp/feed.csv tmp/station-1
 
 Press `u` and `y` when the frame reaches 30 dbar. It's then close enough to the first stop, so READY
-comes half a minute later. Press Space and `q`, and look at `tmp/station-1/bottles.csv`.
+comes within half a minute. Press Space and `q`, and look at `tmp/station-1/bottles.csv`.
 
 ## The keys
-What can't be undone is asked about first. Answer with `y` or `n`.
+The program asks before it acts on `r`, `u`, `s` or `x`. Answer with `y` or `n`.
 
 | Key | What it does |
 |-|-|
@@ -289,3 +289,15 @@ against the rules on order, priority and replacement, but not against its profil
 | saver, archive, sheet | What's saved |
 | app, view, space_timing, plot, tables, countdown, look | The screen |
 | main, watch, practice, ship | The two commands, and the simulated ship |
+
+A module's own tests are beside it. Those that go through the screen or the whole program are in
+test/, in a file for each subject. `stet test --scripts` runs them all, and `stet prove` checks the proofs.
+
+| In test/ | What it tests |
+|-|-|
+| descent, replaced_feed | The stops on offer, `r`, and a feed that's replaced or copied |
+| calls, space | The countdown, the signal, and which Spaces count |
+| stop_changes, stop_changes_model | Added stops, misfires and moves |
+| saving, folder, relaunch, old_folders | What's saved, where it goes, and carrying on from it |
+| deepest_cast | The built program, on the largest cast |
+| desk, scene | Nothing, but they have the helpers for the screen alone and for the whole program |
